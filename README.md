@@ -1,0 +1,2 @@
+# formfit
+Fits shapes to measured points by true perpendicular distance.

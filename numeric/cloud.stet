@@ -1,0 +1,108 @@
+// Moves the points to a frame of their own, so that no fit depends on where the part lies, how it's
+// turned or what units it's measured in.
+
+import vectors { Vec2, Vec3, vec3 }
+import ../report/problem { BadInput, NoFit, max_coordinate, min_spread }
+import ./eigen
+
+pub type V2 = Vec2<F64>
+pub type V3 = Vec3<F64>
+
+// Points whose centroid is the origin, and whose root mean square distance from it is 1. They
+// spread most along x and least along z. 2D points have a z of 0.
+pub data Cloud {
+  points: List<V3>,
+  spread: V3,  // The root mean square of each coordinate.
+  grain: F64,  // A length that's small enough to be just the rounding of the caller's coordinates.
+
+  // Where this frame lies in the caller's.
+  origin: V3,
+  axes: [V3; 3],
+  unit: F64,
+}
+
+pub fn Cloud.of_2d(points: [V2], needed: Int) -> Cloud {
+  Cloud.of(points.map(point => Vec3.of(point, 0.0)), needed)
+}
+
+pub fn Cloud.of(points: [V3], needed: Int) -> Cloud {
+  var magnitude = 0.0
+  for index, point in points {
+    largest = point.max_abs_component()
+    if not point.is_finite() or largest > max_coordinate { fail BadInput.point(index) }
+    magnitude = max(magnitude, largest)
+  }
+
+  if points.is_empty() or points.size < needed { fail NoFit.too_few_points(needed) }
+
+  origin = centroid(points)
+  unit = root_mean_squares(points.map(point => point - origin)).length()
+  rounding = 4.0 * F64.epsilon() * magnitude
+  if unit <= max(rounding, min_spread) { fail NoFit.coincident }
+
+  var cloud = Cloud {
+    points: points.map(point => (point - origin) / unit),
+    spread: Vec3.zero(),
+    grain: rounding / unit,
+    origin,
+    axes: [vec3(1.0, 0.0, 0.0), vec3(0.0, 1.0, 0.0), vec3(0.0, 0.0, 1.0)],
+    unit,
+  }
+
+  // Squaring hides any spread under 1e-8 of the largest, so a thin cloud needs a second turn.
+  for _ in 0..2 { cloud.turn_to_principal_axes() }
+  cloud.spread = root_mean_squares(cloud.points)
+  cloud
+}
+
+fn Cloud.turn_to_principal_axes(edit self) {
+  var scatter = [[0.0; 3]; 3]
+  for point in @points { eigen.add_outer(edit scatter, [point.x, point.y, point.z]) }
+
+  // Rounding can make the scatter across a 2D line negative. This keeps z last even so.
+  if scatter[2][2] == 0.0 { scatter[2][2] = -1.0 }
+
+  [x, y, z] = eigen.decompose(scatter).vectors
+  turn = [vec3(x[0], x[1], x[2]), vec3(y[0], y[1], y[2]), vec3(z[0], z[1], z[2])]
+  for edit point in @points {
+    point = vec3(point.dot(turn[0]), point.dot(turn[1]), point.dot(turn[2]))
+  }
+
+  @axes = [@direction(turn[0]), @direction(turn[1]), @direction(turn[2])]
+}
+
+// These two convert from the cloud's frame to the caller's.
+pub fn Cloud.direction(self, local: V3) -> V3 {
+  @axes[0] * local.x + @axes[1] * local.y + @axes[2] * local.z
+}
+
+pub fn Cloud.position(self, local: V3) -> V3 { @origin + @direction(local) * @unit }
+
+// Returns how far the points stretch along a unit vector, in the caller's units.
+pub fn Cloud.extent(self, along: V3) -> F64 {
+  var low = F64.infinity(), high = -F64.infinity()
+  for point in @points {
+    low = min(low, point.dot(along))
+    high = max(high, point.dot(along))
+  }
+
+  (high - low) * @unit
+}
+
+// The second pass corrects the first one's rounding, which is large far from the origin.
+fn centroid(points: [V3]) -> V3 {
+  var mean = Vec3<F64>.zero()
+  for _ in 0..2 {
+    var total = Vec3<F64>.zero()
+    for point in points { total += point - mean }
+    mean += total / F64(points.size)
+  }
+
+  mean
+}
+
+fn root_mean_squares(points: [V3]) -> V3 {
+  var total = Vec3<F64>.zero()
+  for point in points { total += point * point }
+  (total / F64(points.size)).map(F64.sqrt)
+}

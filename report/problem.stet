@@ -1,0 +1,31 @@
+// The reasons why a shape can't be fitted.
+
+// Fitting squares distances, so these leave room in an F64 for doing that.
+pub const max_coordinate = 1e100
+pub const min_spread = 1e-100
+
+// The input is wrong, whatever the shape. `point` holds the index of the first point that has a
+// coordinate that's NaN or beyond ±1e100.
+pub type BadInput = point(Int)
+
+BadInput is Shown {
+  fn text(self) -> Text {
+    match self {
+      :point(index) => "point {index} has a coordinate that isn't a number from -1e100 to 1e100"
+    }
+  }
+}
+
+// The points are valid, but don't determine this shape. `too_few_points` holds how many it needs.
+pub type NoFit = too_few_points(Int) | coincident | collinear | coplanar
+
+NoFit is Shown {
+  fn text(self) -> Text {
+    match self {
+      :too_few_points(needed) => "it takes at least {needed} points"
+      :coincident => "the points are all in one place"
+      :collinear => "the points lie along a straight line"
+      :coplanar => "the points lie in a plane"
+    }
+  }
+}
