@@ -89,6 +89,12 @@ pub fn Cloud.extent(self, along: V3) -> F64 {
   (high - low) * @unit
 }
 
+// Returns how far one principal axis tilts toward another, in radians for each unit of the points'
+// error, given their spreads. It grows without limit as the two become too alike to tell apart.
+pub fn Cloud.tilt_gain(self, wide: F64, narrow: F64) -> F64 {
+  wide / (F64(@points.size).sqrt() * (wide * wide - narrow * narrow).abs())
+}
+
 // The second pass corrects the first one's rounding, which is large far from the origin.
 fn centroid(points: [V3]) -> V3 {
   var mean = Vec3<F64>.zero()
