@@ -11,6 +11,7 @@ import ./report/form
 import ./report/options as settings
 import ./report/problem
 import ./shapes/line
+import ./shapes/plane
 
 pub type Point2 = Vec2<F64>
 pub type Point3 = Vec3<F64>
@@ -19,6 +20,7 @@ pub type BadInput = problem.BadInput
 pub type NoFit = problem.NoFit
 
 pub type Line = line.Line
+pub type Plane = plane.Plane
 
 pub type Fit<S: form.Shape> = form.Fit<S>
 pub type Extreme = form.Extreme
@@ -35,4 +37,13 @@ pub fn fit_line(points: [Point2], options: Options = Options {}) -> Fit<Line>
 
   settings.validate(options)
   form.measure(line.fit(points, options), points)
+}
+
+// Needs 3 points that aren't along one line.
+pub fn fit_plane(points: [Point3], options: Options = Options {}) -> Fit<Plane>
+    fails BadInput | NoFit {
+  claim if succeeds { result.is_report_on(points) }
+
+  settings.validate(options)
+  form.measure(plane.fit(points, options), points)
 }

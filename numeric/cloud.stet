@@ -71,6 +71,8 @@ fn Cloud.turn_to_principal_axes(edit self) {
   @axes = [@direction(turn[0]), @direction(turn[1]), @direction(turn[2])]
 }
 
+pub fn Cloud.is_collinear(self) -> Bool { @spread.y <= @grain }
+
 // These two convert from the cloud's frame to the caller's.
 pub fn Cloud.direction(self, local: V3) -> V3 {
   @axes[0] * local.x + @axes[1] * local.y + @axes[2] * local.z

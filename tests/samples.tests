@@ -1,9 +1,10 @@
 // Makes points on known shapes, using nothing from the package.
 
 import random { Rng }
-import vectors { Vec2, vec2 }
+import vectors { Vec2, Vec3, vec2, vec3 }
 
 pub type V2 = Vec2<F64>
+pub type V3 = Vec3<F64>
 
 pub fn uniform(edit rng: Rng, low: F64, high: F64) -> F64 { low + (high - low) * rng.float() }
 
@@ -13,6 +14,23 @@ pub fn heading(angle: F64) -> V2 { vec2(angle.cos(), angle.sin()) }
 pub fn shaken_2d(points: [V2], noise: F64, edit rng: Rng) -> List<V2> {
   points.map(point => point + vec2(rng.normal(), rng.normal()) * noise)
 }
+
+pub fn shaken(points: [V3], noise: F64, edit rng: Rng) -> List<V3> {
+  points.map(point => point + gaussian(edit rng) * noise)
+}
+
+fn gaussian(edit rng: Rng) -> V3 { vec3(rng.normal(), rng.normal(), rng.normal()) }
+
+// Where a part lies in space, and which way its own axes point.
+pub data Pose { origin: V3, x: V3, y: V3, z: V3 }
+
+pub fn Pose.random(edit rng: Rng) -> Pose {
+  z = gaussian(edit rng).normalize_or_zero()
+  x = z.cross(gaussian(edit rng)).normalize_or_zero()
+  Pose { origin: gaussian(edit rng) * 100.0, x, y: z.cross(x), z }
+}
+
+pub fn Pose.at(self, x: F64, y: F64, z: F64) -> V3 { @origin + @x * x + @y * y + @z * z }
 
 // Whether `hits` of 400 trials is about 19 in 20. This allows three standard deviations.
 pub fn is_about_95_percent(hits: Int) -> Bool { 367 <= hits <= 393 }

@@ -1,0 +1,58 @@
+import vectors { vec2, vec3 }
+import ../numeric/cloud { Cloud, V2, V3 }
+import ../numeric/noise
+import ../report/estimate { Direction3, oriented }
+import ../report/form { Shape }
+import ../report/options { Options }
+import ../report/problem { NoFit }
+
+// A deviation is positive on the side that `normal` points to.
+pub data Plane {
+  point: V3,                // The points' centroid, which the plane passes through.
+  offset_uncertainty: F64,  // How far the plane may be off along its normal, at `point`.
+  normal: Direction3,
+
+  // The points span `length` in the direction `along`, where they spread most, and `width` across.
+  along: V3,
+  length: F64,
+  width: F64,
+}
+
+pub Plane is Shape {
+  Point = V3
+
+  fn deviation(self, point: V3) -> F64 { @normal.value.dot(point - @point) }
+}
+
+// Returns a point's 2D coordinates in the plane, so that a curve can be fitted to a probed section.
+pub fn Plane.flatten(self, point: V3) -> V2 {
+  vec2(@along.dot(point - @point), @across().dot(point - @point))
+}
+
+// Returns the point of the plane that has these 2D coordinates.
+pub fn Plane.lift(self, flat: V2) -> V3 { @point + @along * flat.x + @across() * flat.y }
+
+fn Plane.across(self) -> V3 { @normal.value.cross(@along) }
+
+// The last principal axis is exactly the normal of least squared distances, so it needs no
+// refining.
+pub fn fit(points: [V3], options: Options) -> Plane {
+  cloud = Cloud.of(points, 3)
+  if cloud.is_collinear() { fail NoFit.collinear }
+
+  count = F64(points.size)
+  spread = cloud.spread
+  margin = noise.point_margin(cloud, count * spread.z.powi(2), 3, options.point_noise)
+  tilt_gain = cloud.tilt_gain(spread.x, spread.z).hypot(cloud.tilt_gain(spread.y, spread.z))
+  Plane {
+    point: cloud.origin,
+    offset_uncertainty: noise.uncertainty(margin, cloud.unit / count.sqrt()),
+    normal: Direction3 {
+      value: oriented(cloud.axes[2]),
+      uncertainty: noise.uncertainty(margin, tilt_gain),
+    },
+    along: oriented(cloud.axes[0]),
+    length: cloud.extent(vec3(1.0, 0.0, 0.0)),
+    width: cloud.extent(vec3(0.0, 1.0, 0.0)),
+  }
+}
