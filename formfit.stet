@@ -10,6 +10,7 @@ import ./report/estimate
 import ./report/form
 import ./report/options as settings
 import ./report/problem
+import ./shapes/circle
 import ./shapes/line
 import ./shapes/plane
 
@@ -20,6 +21,7 @@ pub type BadInput = problem.BadInput
 pub type NoFit = problem.NoFit
 
 pub type Line = line.Line
+pub type Circle = circle.Circle
 pub type Plane = plane.Plane
 
 pub type Fit<S: form.Shape> = form.Fit<S>
@@ -37,6 +39,15 @@ pub fn fit_line(points: [Point2], options: Options = Options {}) -> Fit<Line>
 
   settings.validate(options)
   form.measure(line.fit(points, options), points)
+}
+
+// Needs 3 points that aren't along one line.
+pub fn fit_circle(points: [Point2], options: Options = Options {}) -> Fit<Circle>
+    fails BadInput | NoFit {
+  claim if succeeds { result.is_report_on(points) }
+
+  settings.validate(options)
+  form.measure(circle.fit(points, options), points)
 }
 
 // Needs 3 points that aren't along one line.

@@ -80,6 +80,12 @@ pub fn Cloud.direction(self, local: V3) -> V3 {
 
 pub fn Cloud.position(self, local: V3) -> V3 { @origin + @direction(local) * @unit }
 
+// Gives `f` each of the caller's x, y and z axes, as a direction in the cloud's frame.
+pub fn Cloud.by_coordinate(self, f: fn(V3) -> F64) -> V3 {
+  [a, b, c] = @axes
+  vec3(f(vec3(a.x, b.x, c.x)), f(vec3(a.y, b.y, c.y)), f(vec3(a.z, b.z, c.z)))
+}
+
 // Returns how far the points stretch along a unit vector, in the caller's units.
 pub fn Cloud.extent(self, along: V3) -> F64 {
   var low = F64.infinity(), high = -F64.infinity()

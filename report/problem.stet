@@ -18,7 +18,7 @@ BadInput is Shown {
 }
 
 // The points are valid, but don't determine this shape. `too_few_points` holds how many it needs.
-pub type NoFit = too_few_points(Int) | coincident | collinear | coplanar
+pub type NoFit = too_few_points(Int) | coincident | collinear | coplanar | no_curvature
 
 NoFit is Shown {
   fn text(self) -> Text {
@@ -27,6 +27,7 @@ NoFit is Shown {
       :coincident => "the points are all in one place"
       :collinear => "the points lie along a straight line"
       :coplanar => "the points lie in a plane"
+      :no_curvature => "no bend fits the points better than a flat shape does"
     }
   }
 }

@@ -10,6 +10,14 @@ pub fn uniform(edit rng: Rng, low: F64, high: F64) -> F64 { low + (high - low) *
 
 pub fn heading(angle: F64) -> V2 { vec2(angle.cos(), angle.sin()) }
 
+// Spaces the points evenly, from one end of the arc to the other.
+pub fn arc(center: V2, radius: F64, from: F64, degrees: F64, count: Size) -> List<V2> {
+  List.filled_by(
+    count,
+    i => center + heading(from + degrees.to_radians() * F64(i) / F64(count - 1)) * radius,
+  )
+}
+
 // Adds an error with the standard deviation `noise` to each coordinate.
 pub fn shaken_2d(points: [V2], noise: F64, edit rng: Rng) -> List<V2> {
   points.map(point => point + vec2(rng.normal(), rng.normal()) * noise)

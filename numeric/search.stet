@@ -1,0 +1,64 @@
+// Refines several first guesses, since the sum of squared distances can have several local minima.
+
+import random
+import vectors { vec3 }
+import ./cloud { Cloud, V3 }
+import ./solver { Model, Solution }
+
+// A larger cloud is explored through a sample, and only the finalists are refined on all of it.
+const sample_size = 300
+const max_finalists = 4
+const finalist_cost_ratio = 1.5
+
+// The draw is random because a fixed stride could fall in step with the probing pattern.
+pub fn sample(points: [V3]) -> List<V3> {
+  if points.size <= sample_size { return copy points }
+
+  var rng = random.new(0)
+  List.filled_by(sample_size, _ => points[rng.below(points.size)])
+}
+
+// Returns the different minima that the starts lead to, with the lowest first.
+pub fn minima<M: Model>(starts: [M], cloud: Cloud) -> List<Solution<M>> {
+  chosen = if cloud.points.size <= sample_size { copy starts } else { finalists(starts, cloud) }
+  ranked(chosen.map(start => solver.refine(start, cloud.points)))
+}
+
+pub fn best<M: Model>(starts: [M], cloud: Cloud) -> Solution<M> {
+  minima(starts, cloud).first() else panic("every shape has a start")
+}
+
+fn finalists<M: Model>(starts: [M], cloud: Cloud) -> List<M> {
+  few = sample(cloud.points)
+  explored = ranked(starts.map(start => {
+    // If the sample missed a few points that matter, it can lead away from a good start.
+    before = solver.evaluate(start, cloud.points)
+    after = solver.evaluate(solver.refine(start, few).model, cloud.points)
+    if after.cost < before.cost { after } else { before }
+  }))
+
+  leader = explored.first() else return []
+  limit = finalist_cost_ratio * leader.cost + F64(cloud.points.size) * cloud.grain.powi(2)
+  explored.first_items(max_finalists).filter(each => each.cost <= limit).map(each => each.model)
+}
+
+fn ranked<M: Model>(solutions: [Solution<M>]) -> List<Solution<M>> {
+  var kept = List<Solution<M>>()
+  for solution in solutions.sorted_by(each => each.cost) {
+    if not kept.any(other => are_alike(other.model, solution.model)) { kept.push(solution) }
+  }
+
+  kept
+}
+
+// One shape can have many sets of parameters, so two are compared by their distances from a few
+// arbitrary places.
+fn are_alike<M: Model>(a: M, b: M) -> Bool {
+  places = [
+    vec3(0.9, 0.3, -0.4),
+    vec3(-0.7, 0.8, 0.2),
+    vec3(0.1, -0.6, 1.0),
+    vec3(-0.5, -0.2, -0.9),
+  ]
+  places.all(place => a.distance(place).0.abs().is_near(b.distance(place).0.abs(), 1e-4))
+}
