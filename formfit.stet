@@ -6,10 +6,12 @@
 pub module
 
 import vectors { Vec2, Vec3 }
+import ./report/coverage
 import ./report/estimate
 import ./report/form
 import ./report/options as settings
 import ./report/problem
+import ./report/radius
 import ./shapes/circle
 import ./shapes/line
 import ./shapes/plane
@@ -26,6 +28,8 @@ pub type Plane = plane.Plane
 
 pub type Fit<S: form.Shape> = form.Fit<S>
 pub type Extreme = form.Extreme
+pub type Coverage = coverage.Coverage
+pub type Radius = radius.Radius
 pub type Estimate = estimate.Estimate
 pub type Position2 = estimate.Position2
 pub type Position3 = estimate.Position3
@@ -45,6 +49,9 @@ pub fn fit_line(points: [Point2], options: Options = Options {}) -> Fit<Line>
 pub fn fit_circle(points: [Point2], options: Options = Options {}) -> Fit<Circle>
     fails BadInput | NoFit {
   claim if succeeds { result.is_report_on(points) }
+  claim if succeeds {
+    result.shape.radius.respects(result.shape.coverage, options.min_arc, options)
+  }
 
   settings.validate(options)
   form.measure(circle.fit(points, options), points)

@@ -4,25 +4,39 @@ import ./cloud { Cloud }
 
 const normal_quantile = 1.959963984540054
 
-// Returns the 95% half-width for the error of one point, in the cloud's units. `cost` is the sum of
-// squared deviations from a shape that has `parameters` free numbers. `known` is the standard
-// deviation that the caller gave, in the caller's units, or 0.
-pub fn point_margin(cloud: Cloud, cost: F64, parameters: Int, known: F64) -> F64 {
-  known_margin = normal_quantile * max(known / cloud.unit, cloud.grain)
+// A bend stands out if the points are this many times farther from flat than from the shape. Noise
+// alone gets to about 2, when a thin shape wraps around it.
+const least_visible_bend = 3.0
+
+// The error of one point, in the cloud's units: its standard deviation, and its 95% half-width.
+pub type Noise { deviation: F64, margin: F64 }
+
+// `cost` is the sum of squared deviations from a shape that has `parameters` free numbers. `known`
+// is the standard deviation that the caller gave, in the caller's units, or 0.
+pub fn Noise.of(cloud: Cloud, cost: F64, parameters: Int, known: F64) -> Noise {
+  least = max(known / cloud.unit, cloud.grain)
   spare = cloud.points.size - parameters
 
   // With no spare point the shape passes through them all, however bad they are.
   if spare <= 0 {
-    return if known > 0.0 { known_margin } else { F64.infinity() }
+    deviation = if known > 0.0 { least } else { F64.infinity() }
+    return Noise { deviation, margin: normal_quantile * deviation }
   }
 
-  max(student_quantile(spare) * (cost / F64(spare)).sqrt(), known_margin)
+  scatter = (cost / F64(spare)).sqrt()
+  Noise {
+    deviation: max(scatter, least),
+    margin: max(student_quantile(spare) * scatter, normal_quantile * least),
+  }
 }
 
 // Returns the uncertainty of a dimension that moves by `gain` for each unit of a point's error.
-pub fn uncertainty(margin: F64, gain: F64) -> F64 {
-  if margin.is_finite() and gain.is_finite() { margin * gain } else { F64.infinity() }
+pub fn Noise.uncertainty(self, gain: F64) -> F64 {
+  if @margin.is_finite() and gain.is_finite() { @margin * gain } else { F64.infinity() }
 }
+
+// `bend` is the root mean square of the points' distances from the best flat shape.
+pub fn Noise.hides(self, bend: F64) -> Bool { bend < least_visible_bend * @deviation }
 
 // The 97.5th percentile of Student's t distribution.
 fn student_quantile(degrees_of_freedom: Int) -> F64 {

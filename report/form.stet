@@ -23,7 +23,7 @@ pub type Fit<S: Shape> {
 
 // Measures the caller's own points against the very shape that the caller will be given.
 pub fn measure<S: Shape>(take shape: S, points: [S.Point]) -> Fit<S> {
-  claim result.is_report_on(points)
+  claim result.is_report_on(points) and identical(result.shape, old shape)
 
   deviations = points.map(point => shape.deviation(point))
   (highest, lowest) = extremes(deviations)

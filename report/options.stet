@@ -1,11 +1,25 @@
+import math { pi }
 import ./problem { BadInput }
 
 pub data Options {
   // The standard deviation of one measurement, if you know it. Uncertainties come from this or from
   // the points' own scatter, whichever gives more.
   point_noise: F64 = 0.0,
+
+  // A radius is flagged if the points span a smaller angle than this. At 30°, an error of form
+  // already changes the radius by some 30 times its own size.
+  min_arc: F64 = pi / 6.0,
+
+  // A radius is also flagged if its uncertainty is more than this share of it.
+  max_relative_uncertainty: F64 = 0.05,
 }
 
 pub fn validate(options: Options) {
-  if not (options.point_noise >= 0.0) { fail BadInput.option("point_noise") }
+  refuse_negative("point_noise", options.point_noise)
+  refuse_negative("min_arc", options.min_arc)
+  refuse_negative("max_relative_uncertainty", options.max_relative_uncertainty)
+}
+
+pub fn refuse_negative(name: Str, value: F64) {
+  if value.is_nan() or value < 0.0 { fail BadInput.option(name) }
 }

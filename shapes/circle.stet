@@ -1,43 +1,52 @@
 import vectors { vec3 }
 import ../numeric/cloud { Cloud, V2 }
-import ../numeric/noise
+import ../numeric/noise { Noise }
 import ../numeric/round { Round }
 import ../numeric/search
 import ../numeric/solver { Solution }
-import ../report/estimate { Estimate, Position2 }
+import ../report/coverage { Coverage, of_circle }
+import ../report/estimate { Position2 }
 import ../report/form { Shape }
 import ../report/options { Options }
 import ../report/problem { NoFit }
+import ../report/radius { Evidence, Radius, judge }
+import ./dimensions
 
 // A deviation is positive outside the circle.
-pub data Circle { center: Position2, radius: Estimate }
+pub data Circle { center: Position2, radius: Radius, coverage: Coverage }
 
 pub Circle is Shape {
   Point = V2
 
-  fn deviation(self, point: V2) -> F64 { (point - @center.value).length() - @radius.value }
+  fn deviation(self, point: V2) -> F64 {
+    (point - @center.value).length() - @radius.even_if_flagged().value
+  }
 }
 
 pub fn fit(points: [V2], options: Options) -> Circle {
+  claim if succeeds {
+    result.radius.respects(result.coverage, options.min_arc, options)
+  }
+
   cloud = Cloud.of_2d(points, 3)
   if cloud.is_collinear() { fail NoFit.collinear }
 
   solution = solve(cloud)
   if solution.model.is_flat() { fail NoFit.no_curvature }
 
-  margin = cloud.unit * noise.point_margin(cloud, solution.cost, 3, options.point_noise)
-  center_uncertainty = cloud.by_coordinate(
-    direction => noise.uncertainty(margin, round.center_gain(solution, direction))
-  )
+  noise = Noise.of(cloud, solution.cost, 3, options.point_noise)
+  coverage = of_circle(solution.model.bearings(cloud.points))
+  evidence = Evidence {
+    arc: coverage.angle,
+    min_arc: options.min_arc,
+    is_bend_hidden: noise.hides(cloud.spread.y),
+  }
+
+  center = dimensions.center(solution, cloud, noise)
   Circle {
-    center: Position2 {
-      value: cloud.position(solution.model.center()).xy(),
-      uncertainty: center_uncertainty.xy(),
-    },
-    radius: Estimate {
-      value: solution.model.radius() * cloud.unit,
-      uncertainty: noise.uncertainty(margin, round.radius_gain(solution)),
-    },
+    center: Position2 { value: center.value.xy(), uncertainty: center.uncertainty.xy() },
+    radius: judge(dimensions.radius(solution, cloud, noise), evidence, options),
+    coverage,
   }
 }
 

@@ -1,6 +1,6 @@
 import vectors { vec3 }
 import ../numeric/cloud { Cloud, V2 }
-import ../numeric/noise
+import ../numeric/noise { Noise }
 import ../report/estimate { Direction2, oriented }
 import ../report/form { Shape }
 import ../report/options { Options }
@@ -23,13 +23,13 @@ pub Line is Shape {
 pub fn fit(points: [V2], options: Options) -> Line {
   cloud = Cloud.of_2d(points, 2)
   count = F64(points.size)
-  margin = noise.point_margin(cloud, count * cloud.spread.y.powi(2), 2, options.point_noise)
+  noise = Noise.of(cloud, count * cloud.spread.y.powi(2), 2, options.point_noise)
   Line {
     point: cloud.origin.xy(),
-    offset_uncertainty: noise.uncertainty(margin, cloud.unit / count.sqrt()),
+    offset_uncertainty: noise.uncertainty(cloud.unit / count.sqrt()),
     direction: Direction2 {
       value: oriented(cloud.axes[0]).xy(),
-      uncertainty: noise.uncertainty(margin, cloud.tilt_gain(cloud.spread.x, cloud.spread.y)),
+      uncertainty: noise.uncertainty(cloud.tilt_gain(cloud.spread.x, cloud.spread.y)),
     },
     length: cloud.extent(vec3(1.0, 0.0, 0.0)),
   }

@@ -1,6 +1,6 @@
 import vectors { vec2, vec3 }
 import ../numeric/cloud { Cloud, V2, V3 }
-import ../numeric/noise
+import ../numeric/noise { Noise }
 import ../report/estimate { Direction3, oriented }
 import ../report/form { Shape }
 import ../report/options { Options }
@@ -42,14 +42,14 @@ pub fn fit(points: [V3], options: Options) -> Plane {
 
   count = F64(points.size)
   spread = cloud.spread
-  margin = noise.point_margin(cloud, count * spread.z.powi(2), 3, options.point_noise)
+  noise = Noise.of(cloud, count * spread.z.powi(2), 3, options.point_noise)
   tilt_gain = cloud.tilt_gain(spread.x, spread.z).hypot(cloud.tilt_gain(spread.y, spread.z))
   Plane {
     point: cloud.origin,
-    offset_uncertainty: noise.uncertainty(margin, cloud.unit / count.sqrt()),
+    offset_uncertainty: noise.uncertainty(cloud.unit / count.sqrt()),
     normal: Direction3 {
       value: oriented(cloud.axes[2]),
-      uncertainty: noise.uncertainty(margin, tilt_gain),
+      uncertainty: noise.uncertainty(tilt_gain),
     },
     along: oriented(cloud.axes[0]),
     length: cloud.extent(vec3(1.0, 0.0, 0.0)),

@@ -20,7 +20,7 @@ test "the circle of Gander, Golub and Strebel" {
   ]
   circle = fit_circle(points).shape
   expect (circle.center.value - vec2(4.7398, 2.9835)).length() < 1e-4
-  expect circle.radius.value.is_near(4.7142, 1e-4)
+  expect circle.radius.even_if_flagged().value.is_near(4.7142, 1e-4)
 }
 
 test "a three-lobed bore has its lobes as deviations, positive outside" {
@@ -29,7 +29,8 @@ test "a three-lobed bore has its lobes as deviations, positive outside" {
     i => heading(tau * F64(i) / 12.0) * (10.0 + 0.02 * (tau * F64(i) / 4.0).cos()),
   )
   fit = fit_circle(points)
-  expect fit.shape.radius.value.is_near(10.0, 1e-9) and fit.form_error().is_near(0.04, 1e-9)
+  expect fit.shape.radius.even_if_flagged().value.is_near(10.0, 1e-9)
+    and fit.form_error().is_near(0.04, 1e-9)
   for i in 0..12 {
     expect fit.deviations[i].is_near([0.02, 0.0, -0.02, 0.0][i % 4], 1e-9)
   }
@@ -40,7 +41,8 @@ test "an exact arc is recovered, however short" (seed: u32) {
   center = vec2(rng.normal(), rng.normal()) * 50.0
   circle =
     fit_circle(arc(center, 20.0, uniform(edit rng, 0.0, tau), each(1.0, 90.0, 300.0), 6)).shape
-  expect (circle.center.value - center).length() < 1e-7 and circle.radius.value.is_near(20.0, 1e-7)
+  expect (circle.center.value - center).length() < 1e-7
+    and circle.radius.even_if_flagged().value.is_near(20.0, 1e-7)
 }
 
 test "no nearby circle fits noisy points better, and nor does the true one" (seed: u32) {
@@ -54,11 +56,12 @@ test "no nearby circle fits noisy points better, and nor does the true one" (see
   )
   points = shaken_2d(exact, 0.05, edit rng)
   circle = fit_circle(points).shape
-  least = cost(points, circle.center.value, circle.radius.value)
+  least = cost(points, circle.center.value, circle.radius.even_if_flagged().value)
   expect least <= cost(points, vec2(3.0, 4.0), 5.0)
   for _ in 0..10 {
     center = circle.center.value + vec2(rng.normal(), rng.normal()) * 1e-4
-    expect least <= cost(points, center, circle.radius.value + rng.normal() * 1e-4)
+    expect least
+      <= cost(points, center, circle.radius.even_if_flagged().value + rng.normal() * 1e-4)
   }
 }
 
@@ -66,7 +69,8 @@ test "no nearby circle fits noisy points better, and nor does the true one" (see
 test "a point at the very center doesn't trap the search" {
   points = [vec2(1.0, 0.0), vec2(-1.0, 0.0), vec2(0.0, 1.0), vec2(0.0, -1.0), vec2(0.0, 0.0)]
   circle = fit_circle(points).shape
-  expect cost(points, circle.center.value, circle.radius.value).is_near(0.5889, 1e-4)
+  expect cost(points, circle.center.value, circle.radius.even_if_flagged().value)
+    .is_near(0.5889, 1e-4)
 }
 
 test "points that don't bend have no circle" {
@@ -80,7 +84,10 @@ test "a circle's uncertainties hold 19 times in 20" {
   exact = arc(vec2(3.0, 4.0), 5.0, 0.3, 80.0, 7)
   for _ in 0..400 {
     circle = fit_circle(shaken_2d(exact, 0.002, edit rng)).shape
-    radii += Int(circle.radius.value.is_near(5.0, circle.radius.uncertainty))
+    radii += Int(
+      circle.radius.even_if_flagged().value
+        .is_near(5.0, circle.radius.even_if_flagged().uncertainty)
+    )
     xs += Int(circle.center.value.x.is_near(3.0, circle.center.uncertainty.x))
     ys += Int(circle.center.value.y.is_near(4.0, circle.center.uncertainty.y))
   }
