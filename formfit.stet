@@ -15,6 +15,7 @@ import ./report/radius
 import ./shapes/circle
 import ./shapes/line
 import ./shapes/plane
+import ./shapes/sphere
 
 pub type Point2 = Vec2<F64>
 pub type Point3 = Vec3<F64>
@@ -25,6 +26,7 @@ pub type NoFit = problem.NoFit
 pub type Line = line.Line
 pub type Circle = circle.Circle
 pub type Plane = plane.Plane
+pub type Sphere = sphere.Sphere
 
 pub type Fit<S: form.Shape> = form.Fit<S>
 pub type Extreme = form.Extreme
@@ -64,4 +66,16 @@ pub fn fit_plane(points: [Point3], options: Options = Options {}) -> Fit<Plane>
 
   settings.validate(options)
   form.measure(plane.fit(points, options), points)
+}
+
+// Needs 4 points that aren't in one plane.
+pub fn fit_sphere(points: [Point3], options: Options = Options {}) -> Fit<Sphere>
+    fails BadInput | NoFit {
+  claim if succeeds { result.is_report_on(points) }
+  claim if succeeds {
+    result.shape.radius.respects(result.shape.coverage, options.min_arc, options)
+  }
+
+  settings.validate(options)
+  form.measure(sphere.fit(points, options), points)
 }

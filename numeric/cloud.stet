@@ -73,6 +73,8 @@ fn Cloud.turn_to_principal_axes(edit self) {
 
 pub fn Cloud.is_collinear(self) -> Bool { @spread.y <= @grain }
 
+pub fn Cloud.is_coplanar(self) -> Bool { @spread.z <= @grain }
+
 // These two convert from the cloud's frame to the caller's.
 pub fn Cloud.direction(self, local: V3) -> V3 {
   @axes[0] * local.x + @axes[1] * local.y + @axes[2] * local.z

@@ -1,5 +1,6 @@
 // Makes points on known shapes, using nothing from the package.
 
+import math { tau }
 import random { Rng }
 import vectors { Vec2, Vec3, vec2, vec3 }
 
@@ -39,6 +40,16 @@ pub fn Pose.random(edit rng: Rng) -> Pose {
 }
 
 pub fn Pose.at(self, x: F64, y: F64, z: F64) -> V3 { @origin + @x * x + @y * y + @z * z }
+
+// Points on a cap of a sphere about the pose's origin. The first three are spaced around its rim.
+pub fn cap(pose: Pose, radius: F64, degrees: F64, count: Size, edit rng: Rng) -> List<V3> {
+  List.filled_by(count, i => {
+    from_pole = degrees.to_radians() / 2.0 * if i < 3 { 1.0 } else { rng.float().sqrt() }
+    around = heading(if i < 3 { tau * F64(i) / 3.0 } else { uniform(edit rng, 0.0, tau) })
+      * from_pole.sin()
+    pose.at(radius * around.x, radius * around.y, radius * from_pole.cos())
+  })
+}
 
 // Whether `hits` of 400 trials is about 19 in 20. This allows three standard deviations.
 pub fn is_about_95_percent(hits: Int) -> Bool { 367 <= hits <= 393 }

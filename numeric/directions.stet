@@ -1,0 +1,16 @@
+import math { pi }
+import vectors { vec3 }
+import ./cloud { V3 }
+
+// Returns unit vectors that are spread evenly over the half of the sphere where z is positive.
+pub fn hemisphere(count: Size) -> List<V3> {
+  golden_angle = pi * (3.0 - F64(5.0).sqrt())
+  List.filled_by(count, i => {
+    z = (F64(i) + 0.5) / F64(count)
+    ring = (1.0 - z * z).sqrt()
+    vec3(ring * (golden_angle * F64(i)).cos(), ring * (golden_angle * F64(i)).sin(), z)
+  })
+}
+
+// Unlike the arccosine of their dot product, this is accurate for nearly parallel vectors.
+pub fn angle_between(a: V3, b: V3) -> F64 { a.cross(b).length().atan2(a.dot(b)) }

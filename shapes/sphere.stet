@@ -1,0 +1,53 @@
+import vectors { vec3 }
+import ../numeric/cloud { Cloud, V3 }
+import ../numeric/noise { Noise }
+import ../numeric/round { Round }
+import ../numeric/search
+import ../report/coverage { Coverage, of_sphere }
+import ../report/estimate { Position3 }
+import ../report/form { Shape }
+import ../report/options { Options }
+import ../report/problem { NoFit }
+import ../report/radius { Evidence, Radius, judge }
+import ./dimensions
+
+// A deviation is positive outside the sphere.
+pub data Sphere { center: Position3, radius: Radius, coverage: Coverage }
+
+pub Sphere is Shape {
+  Point = V3
+
+  fn deviation(self, point: V3) -> F64 {
+    (point - @center.value).length() - @radius.even_if_flagged().value
+  }
+}
+
+pub fn fit(points: [V3], options: Options) -> Sphere {
+  claim if succeeds {
+    result.radius.respects(result.coverage, options.min_arc, options)
+  }
+
+  cloud = Cloud.of(points, 4)
+  if cloud.is_collinear() { fail NoFit.collinear }
+  if cloud.is_coplanar() { fail NoFit.coplanar }
+
+  var starts: List<Round> = [Round.flat(:sphere)]
+  if Round.guess(:sphere, cloud.points, vec3(0.0, 0.0, 1.0)) is some(guess) { starts.push(guess) }
+  solution = search.best(starts, cloud)
+  if solution.model.is_flat() { fail NoFit.no_curvature }
+
+  noise = Noise.of(cloud, solution.cost, 4, options.point_noise)
+  center = solution.model.center()
+  coverage = of_sphere(cloud.points.filter_map(point => (point - center).normalize()))
+  evidence = Evidence {
+    arc: coverage.angle,
+    min_arc: options.min_arc,
+    is_bend_hidden: noise.hides(cloud.spread.z),
+  }
+
+  Sphere {
+    center: dimensions.center(solution, cloud, noise),
+    radius: judge(dimensions.radius(solution, cloud, noise), evidence, options),
+    coverage,
+  }
+}
