@@ -13,6 +13,7 @@ import ./report/options as settings
 import ./report/problem
 import ./report/radius
 import ./shapes/circle
+import ./shapes/cylinder
 import ./shapes/line
 import ./shapes/plane
 import ./shapes/sphere
@@ -27,6 +28,7 @@ pub type Line = line.Line
 pub type Circle = circle.Circle
 pub type Plane = plane.Plane
 pub type Sphere = sphere.Sphere
+pub type Cylinder = cylinder.Cylinder
 
 pub type Fit<S: form.Shape> = form.Fit<S>
 pub type Extreme = form.Extreme
@@ -78,4 +80,16 @@ pub fn fit_sphere(points: [Point3], options: Options = Options {}) -> Fit<Sphere
 
   settings.validate(options)
   form.measure(sphere.fit(points, options), points)
+}
+
+// Needs 5 points that aren't along one line.
+pub fn fit_cylinder(points: [Point3], options: Options = Options {}) -> Fit<Cylinder>
+    fails BadInput | NoFit {
+  claim if succeeds { result.is_report_on(points) }
+  claim if succeeds {
+    result.shape.radius.respects(result.shape.coverage, options.min_arc, options)
+  }
+
+  settings.validate(options)
+  form.measure(cylinder.fit(points, options), points)
 }

@@ -172,3 +172,8 @@ pub fn center_gain(solution: Solution<Round>, direction: V3) -> F64 {
     -across * round.slide(),
   ])
 }
+
+// Returns the gain of the angle by which a cylinder's axis is off, in any direction.
+pub fn axis_gain(solution: Solution<Round>) -> F64 {
+  solution.gain([0.0, 0.0, 0.0, 1.0, 0.0]).hypot(solution.gain([0.0, 0.0, 0.0, 0.0, 1.0]))
+}

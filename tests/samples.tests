@@ -51,5 +51,28 @@ pub fn cap(pose: Pose, radius: F64, degrees: F64, count: Size, edit rng: Rng) ->
   })
 }
 
+// Points scattered over part of a cylinder about the pose's z axis.
+pub fn sleeve(
+  pose: Pose,
+  radius: F64,
+  length: F64,
+  degrees: F64,
+  count: Size,
+  edit rng: Rng,
+) -> List<V3> {
+  List.filled_by(count, _ => {
+    around = heading(uniform(edit rng, 0.0, degrees.to_radians())) * radius
+    pose.at(around.x, around.y, uniform(edit rng, 0.0, length))
+  })
+}
+
+// Points probed in whole rings about the pose's z axis, one ring at each height.
+pub fn rings(pose: Pose, radius: F64, heights: [F64], per_ring: Size) -> List<V3> {
+  heights.flat_map(height => List.filled_by(per_ring, i => {
+    around = heading(tau * F64(i) / F64(per_ring)) * radius
+    pose.at(around.x, around.y, height)
+  }))
+}
+
 // Whether `hits` of 400 trials is about 19 in 20. This allows three standard deviations.
 pub fn is_about_95_percent(hits: Int) -> Bool { 367 <= hits <= 393 }

@@ -1,0 +1,59 @@
+// First guesses for a cylinder. Seen along its axis a cylinder is a circle, so this looks from many
+// directions, fits a circle algebraically to each view, and keeps the best views.
+
+import vectors { vec3 }
+import ./cloud { Cloud, V3 }
+import ./directions { hemisphere }
+import ./round { Round }
+import ./search
+import ./solver
+
+const even_views = 100
+const stretched_views = 100
+const max_guesses = 16
+
+// With this few points, false minima are many and the true one is narrow, so every view is
+// followed.
+const few_points = 8
+
+// The sine of the angle within which two views would most likely lead to the same cylinder.
+const same_view = 0.25
+
+pub fn guesses(cloud: Cloud) -> List<Round> {
+  sample = search.sample(cloud.points)
+  views = axes_to_try(cloud).filter_map(axis => Round.guess(:cylinder, sample, axis))
+
+  // The flat start keeps the result from being worse than the best plane.
+  var chosen = if sample.size <= few_points { views } else { most_promising(views, sample, cloud) }
+  chosen.push(Round.flat(:cylinder))
+  chosen
+}
+
+fn most_promising(views: [Round], sample: [V3], cloud: Cloud) -> List<Round> {
+  scored = views.map(view => solver.evaluate(view, sample))
+  var chosen = List<Round>()
+  for view in scored.sorted_by(each => each.cost) {
+    if chosen.size == max_guesses { break }
+    if not chosen.any(other => are_near(other.along, view.model.along, cloud)) {
+      chosen.push(view.model)
+    }
+  }
+
+  chosen
+}
+
+// An even spread of views is too coarse for a long rod or a shallow patch, whose axis is very near
+// the cloud's long direction or its plane. So a second set is stretched as the cloud is.
+fn axes_to_try(cloud: Cloud) -> List<V3> {
+  principal: List<V3> = [vec3(1.0, 0.0, 0.0), vec3(0.0, 1.0, 0.0), vec3(0.0, 0.0, 1.0)]
+  stretched = hemisphere(stretched_views).filter_map(axis => (axis * cloud.spread).normalize())
+  principal + hemisphere(even_views) + stretched
+}
+
+// Two views only count as one if they're close both as they are and with the stretch undone.
+fn are_near(a: V3, b: V3, cloud: Cloud) -> Bool {
+  stretch = cloud.spread.map(spread => max(spread, cloud.grain))
+  sine_between(a, b) < same_view and sine_between(a / stretch, b / stretch) < same_view
+}
+
+fn sine_between(a: V3, b: V3) -> F64 { a.cross(b).length() / (a.length() * b.length()) }

@@ -1,0 +1,73 @@
+import formfit { NoFit, fit_cylinder }
+import random
+import ./samples { Pose, is_about_95_percent, rings, shaken, sleeve, uniform }
+
+test "a washer, a bore and a rod are recovered exactly, whole or in part" {
+  var rng = random.new(1)
+  pose = Pose.random(edit rng)
+  points = sleeve(pose, 4.0, each(0.2, 8.0, 4000.0), each(10.0, 100.0, 360.0), 15, edit rng)
+  cylinder = fit_cylinder(points).shape
+  expect cylinder.radius.even_if_flagged().value.is_near(4.0, 1e-6)
+  expect cylinder.axis.value.cross(pose.z).length() < 1e-7
+  expect (cylinder.center.value - pose.origin).cross(pose.z).length() < 1e-6
+}
+
+test "a bore's length, coverage and middle are reported, and a burr is its lowest point" {
+  var rng = random.new(2)
+  pose = Pose.random(edit rng)
+  var points = rings(pose, 4.0, [0.0, 5.0, 10.0], 12)
+  points[12] = pose.at(3.99, 0.0, 5.0)
+  fit = fit_cylinder(points)
+  expect fit.shape.length.is_near(10.0, 1e-6) and fit.shape.radius is :pinned(_)
+  expect fit.shape.coverage.angle.to_degrees().is_near(330.0, 0.1)
+  expect (fit.shape.center.value - pose.at(0.0, 0.0, 5.0)).length() < 0.001
+  expect fit.lowest.index == 12 and -0.01 < fit.lowest.deviation < -0.009
+}
+
+test "the search never ends on a worse cylinder than the true one" (seed: u32) {
+  set_time_limit(120s)
+  var rng = random.new(seed)
+  pose = Pose.random(edit rng)
+  length = F64(10.0).pow(uniform(edit rng, -1.0, 2.0))
+  exact = sleeve(pose, 1.0, length, uniform(edit rng, 10.0, 360.0), rng.between(7, 30), edit rng)
+  points = shaken(exact, 1e-4, edit rng)
+  true_cost = points.sum(point => ((point - pose.origin).cross(pose.z).length() - 1.0).powi(2))
+  expect fit_cylinder(points).deviations.sum(deviation => deviation * deviation) <= true_cost
+}
+
+test "a narrow strip is flagged, however long, and so is a single ring" {
+  var rng = random.new(3)
+  pose = Pose.random(edit rng)
+  expect fit_cylinder(sleeve(pose, 4.0, 100.0, 20.0, 30, edit rng)).shape.radius
+    is :arc_too_short(_)
+  ring = shaken(rings(pose, 4.0, [0.0], 30), each(0.0, 0.001), edit rng)
+  expect fit_cylinder(ring).shape.radius is :too_uncertain(_)
+}
+
+test "points along a line have no cylinder, and their noise isn't taken for a wire" {
+  var rng = random.new(4)
+  pose = Pose.random(edit rng)
+  line = List.filled_by(200, i => pose.at(0.0, 0.0, F64(i)))
+  expect fit_cylinder(line) fails NoFit.collinear
+  expect fit_cylinder(shaken(line, 0.01, edit rng)).shape.radius is :too_uncertain(_)
+}
+
+test "a cylinder's uncertainties hold 19 times in 20" {
+  set_time_limit(120s)
+  var rng = random.new(5), radii = 0, axes = 0, xs = 0
+  pose = Pose.random(edit rng)
+  exact = sleeve(pose, 5.0, 12.0, 100.0, 14, edit rng)
+  middle = pose.at(0.0, 0.0, exact.sum(point => (point - pose.origin).dot(pose.z)) / 14.0)
+  for _ in 0..400 {
+    cylinder = fit_cylinder(shaken(exact, 0.001, edit rng)).shape
+    radius = cylinder.radius.even_if_flagged()
+    radii += Int(radius.value.is_near(5.0, radius.uncertainty))
+    axes += Int(cylinder.axis.value.cross(pose.z).length() <= cylinder.axis.uncertainty)
+    xs += Int(cylinder.center.value.x.is_near(middle.x, cylinder.center.uncertainty.x))
+  }
+
+  expect is_about_95_percent(radii) and is_about_95_percent(xs)
+
+  // One angle bounds the tilt in two directions, so it may hold more often.
+  expect 367 <= axes < 400
+}
