@@ -11,5 +11,5 @@
 3. The shape that's chosen is one that I allowed, it meets my tolerance, and no simpler one that I allowed does. If none does, none is chosen.
 4. A radius from an arc that's too short to pin it down never reaches me unflagged.
 5. If I ask for an ellipse, I never get some other curve.
-6. The fit is the one with the least sum of squared perpendicular distances, wherever my part lies and whatever my units are.
+6. The fit is the one with the least sum of squared perpendicular distances, wherever my part lies and whatever my units are. Only my own `axis_hint` can pick a cylinder that's slightly worse.
 7. The true dimension is within the stated uncertainty about 19 times in 20.

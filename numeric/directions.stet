@@ -14,3 +14,6 @@ pub fn hemisphere(count: Size) -> List<V3> {
 
 // Unlike the arccosine of their dot product, this is accurate for nearly parallel vectors.
 pub fn angle_between(a: V3, b: V3) -> F64 { a.cross(b).length().atan2(a.dot(b)) }
+
+// An axis is the same as its opposite, so this is at most a right angle.
+pub fn angle_between_axes(a: V3, b: V3) -> F64 { a.cross(b).length().atan2(a.dot(b).abs()) }

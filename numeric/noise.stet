@@ -38,6 +38,13 @@ pub fn Noise.uncertainty(self, gain: F64) -> F64 {
 // `bend` is the root mean square of the points' distances from the best flat shape.
 pub fn Noise.hides(self, bend: F64) -> Bool { bend < least_visible_bend * @deviation }
 
+// Returns the cost up to which a quite different shape explains the points as well as the best one.
+// It's generous, since the best of several was picked for having the least scatter by luck.
+pub fn Noise.tying_cost(self, best_cost: F64, cloud: Cloud) -> F64 {
+  margin = if @margin.is_finite() { @margin } else { normal_quantile * cloud.grain }
+  1.5 * best_cost + (5.0 * margin).powi(2)
+}
+
 // The 97.5th percentile of Student's t distribution.
 fn student_quantile(degrees_of_freedom: Int) -> F64 {
   match degrees_of_freedom {

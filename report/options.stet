@@ -1,4 +1,5 @@
 import math { pi }
+import ../numeric/cloud { V3 }
 import ./problem { BadInput }
 
 pub data Options {
@@ -12,12 +13,19 @@ pub data Options {
 
   // A radius is also flagged if its uncertainty is more than this share of it.
   max_relative_uncertainty: F64 = 0.05,
+
+  // Roughly the direction of a cylinder's axis. It's only used to choose among cylinders that fit
+  // about equally well.
+  axis_hint: V3? = none,
 }
 
 pub fn validate(options: Options) {
   refuse_negative("point_noise", options.point_noise)
   refuse_negative("min_arc", options.min_arc)
   refuse_negative("max_relative_uncertainty", options.max_relative_uncertainty)
+  if options.axis_hint is some(hint) and (not hint.is_finite() or hint.max_abs_component() == 0.0) {
+    fail BadInput.axis_hint
+  }
 }
 
 pub fn refuse_negative(name: Str, value: F64) {

@@ -6,13 +6,14 @@ pub const min_spread = 1e-100
 
 // The input is wrong, whatever the shape. `point` holds the index of the first point that has a
 // coordinate that's NaN or beyond ±1e100, and `option` the name of one that's negative or NaN.
-pub type BadInput = point(Int) | option(Text)
+pub type BadInput = point(Int) | option(Text) | axis_hint
 
 BadInput is Shown {
   fn text(self) -> Text {
     match self {
       :point(index) => "point {index} has a coordinate that isn't a number from -1e100 to 1e100"
       :option(name) => "{name} has to be a number that isn't negative"
+      :axis_hint => "axis_hint has to be a finite vector that isn't zero"
     }
   }
 }

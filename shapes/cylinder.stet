@@ -1,8 +1,10 @@
 import ../numeric/axis_search
 import ../numeric/cloud { Cloud, V3 }
+import ../numeric/directions { angle_between_axes }
 import ../numeric/noise { Noise }
-import ../numeric/round { axis_gain }
+import ../numeric/round { Round, axis_gain }
 import ../numeric/search
+import ../numeric/solver { Solution }
 import ../report/coverage { Coverage, of_circle }
 import ../report/estimate { Direction3, Position3, oriented }
 import ../report/form { Shape }
@@ -28,6 +30,9 @@ pub Cylinder is Shape {
   }
 }
 
+// A hint only rules out an axis that's this much farther from it than another, in radians.
+const hint_slack = 0.2
+
 pub fn fit(points: [V3], options: Options) -> Cylinder {
   claim if succeeds {
     result.radius.respects(result.coverage, options.min_arc, options)
@@ -36,11 +41,23 @@ pub fn fit(points: [V3], options: Options) -> Cylinder {
   cloud = Cloud.of(points, 5)
   if cloud.is_collinear() { fail NoFit.collinear }
 
-  solution = search.best(axis_search.guesses(cloud), cloud)
+  candidates = plausible(cloud, options)
+  solution = candidates.first() else fail NoFit.no_curvature
   model = solution.model
-  if model.is_flat() { fail NoFit.no_curvature }
-
   noise = Noise.of(cloud, solution.cost, 5, options.point_noise)
+  var center = dimensions.center(solution, cloud, noise)
+  var radius = dimensions.radius(solution, cloud, noise)
+  var tilt = noise.uncertainty(axis_gain(solution))
+
+  // The part may be any of the others, so each uncertainty has to reach them.
+  for rival in candidates[1..] {
+    shift = cloud.position(rival.model.center()) - center.value
+    center.uncertainty = center.uncertainty.max(shift.abs())
+    radius.uncertainty =
+      max(radius.uncertainty, (rival.model.radius() * cloud.unit - radius.value).abs())
+    tilt = max(tilt, angle_between_axes(rival.model.along, model.along))
+  }
+
   coverage = of_circle(model.bearings(cloud.points))
   evidence = Evidence {
     arc: coverage.angle,
@@ -49,13 +66,29 @@ pub fn fit(points: [V3], options: Options) -> Cylinder {
   }
 
   Cylinder {
-    center: dimensions.center(solution, cloud, noise),
-    axis: Direction3 {
-      value: oriented(cloud.direction(model.along)),
-      uncertainty: noise.uncertainty(axis_gain(solution)),
-    },
-    radius: judge(dimensions.radius(solution, cloud, noise), evidence, options),
+    center,
+    axis: Direction3 { value: oriented(cloud.direction(model.along)), uncertainty: tilt },
+    radius: judge(radius, evidence, options),
     coverage,
     length: cloud.extent(model.along),
   }
+}
+
+// Returns the cylinders that fit about equally well, with the best first, or nothing if the best is
+// flat. Common probing patterns have several: two rings of four points lie on three cylinders.
+fn plausible(cloud: Cloud, options: Options) -> List<Solution<Round>> {
+  minima = search.minima(axis_search.guesses(cloud), cloud)
+  best = minima.first() else panic("there's always the flat start")
+  if best.model.is_flat() { return [] }
+
+  limit = Noise.of(cloud, best.cost, 5, options.point_noise).tying_cost(best.cost, cloud)
+  tied = minima.filter(each => each.cost <= limit and not each.model.is_flat())
+  hint = options.axis_hint else return tied
+  nearest = tied.map(each => angle_to_hint(each.model, hint, cloud)).min()
+    else panic("the best is tied with itself")
+  tied.filter(each => angle_to_hint(each.model, hint, cloud) <= nearest + hint_slack)
+}
+
+fn angle_to_hint(model: Round, hint: V3, cloud: Cloud) -> F64 {
+  angle_between_axes(cloud.direction(model.along), hint / hint.max_abs_component())
 }
