@@ -17,6 +17,9 @@ pub trait Model: Plain {
 
   // Returns none if the step leads to something that isn't this kind of shape.
   moved(self, step: Row) -> Self? uses nothing
+
+  // How far a step's first part can go below 0 before the shape meets a limit.
+  least_first_step(self) -> F64 uses nothing { -F64.infinity() }
 }
 
 pub data Solution<M: Model> {
@@ -88,7 +91,16 @@ pub fn Solution.gain(self, slopes: Row) -> F64 {
 
 fn Solution.step(self, damping: F64) -> Row? {
   factor = try @factor(damping)
-  factor.backward(factor.forward(@descent))
+  var step = factor.backward(factor.forward(@descent))
+
+  // At a limit, this is the best step that stops there, so the search slides along it.
+  shortfall = @model.least_first_step() - step[0]
+  if shortfall > 0.0 {
+    push = factor.backward(factor.forward([1.0, 0.0, 0.0, 0.0, 0.0]))
+    for i in 0..5 { step[i] += push[i] * (shortfall / push[0]) }
+  }
+
+  step
 }
 
 // Returns how much a step would lower the cost if the distances changed in proportion to it.

@@ -1,0 +1,48 @@
+import random
+import vectors { vec3 }
+
+fn random_oval(edit rng: random.Rng) -> Oval {
+  angle = rng.normal()
+  b = 0.5 + rng.float()
+  center = vec2(rng.normal(), rng.normal())
+  Oval.of(center, vec2(angle.cos(), angle.sin()), b + 2.0 * rng.float(), b)
+    else panic("it's an ellipse")
+}
+
+fn Oval.nudged(self, parameter: Int, change: F64) -> Oval {
+  var step = [0.0; 5]
+  step[parameter] = change
+  @moved(step) else panic("a small step is allowed")
+}
+
+test "slopes match the change in distance over a small step" (seed: u32) {
+  var rng = random.new(seed)
+  oval = random_oval(edit rng)
+  point = vec3(rng.normal(), rng.normal(), 0.0)
+  for i, slope in oval.distance(point).1 {
+    change = oval.nudged(i, 1e-7).distance(point).0 - oval.nudged(i, -1e-7).distance(point).0
+    expect slope.is_near(change / 2e-7, 1e-6)
+  }
+}
+
+test "a step toward a hyperbola stops at the longest ellipse" {
+  var rng = random.new(1)
+  oval = random_oval(edit rng).nudged(0, -1.0)
+  expect oval.is_at_limit() and oval.a.is_near(max_semi_major, 0.01)
+}
+
+test "the algebraic guess is exact for exact points" {
+  points =
+    List.filled_by(6, i => vec2(5.0 * F64(i).cos(), 2.0 * F64(i).sin()).rotate(vec2(0.6, 0.8)))
+  cloud = Cloud.of_2d(points, 5)
+  oval = Oval.guess(cloud) else panic("the points are on an ellipse")
+  expect (oval.a * cloud.unit).is_near(5.0, 1e-9) and (oval.b * cloud.unit).is_near(2.0, 1e-9)
+  expect cloud.position(vec3(oval.center.x, oval.center.y, 0.0)).length() < 1e-9
+}
+
+test "the solver slides along the limit to fit a parabola" {
+  cloud = Cloud.of_2d(List.filled_by(9, i => vec2(F64(i - 3), F64((i - 3) * (i - 3)))), 5)
+  start = Oval.of(vec2(0.0, 0.0), vec2(1.0, 0.0), 1.4, 0.4) else panic("it's an ellipse")
+  solution = solver.refine(start, cloud.points)
+  expect solution.has_settled and solution.model.is_at_limit() and solution.cost < 1e-10
+}
