@@ -14,6 +14,7 @@ import ./report/problem
 import ./report/radius
 import ./shapes/circle
 import ./shapes/cylinder
+import ./shapes/ellipse
 import ./shapes/line
 import ./shapes/plane
 import ./shapes/sphere
@@ -26,11 +27,14 @@ pub type NoFit = problem.NoFit
 
 pub type Line = line.Line
 pub type Circle = circle.Circle
+pub type Ellipse = ellipse.Ellipse
 pub type Plane = plane.Plane
 pub type Sphere = sphere.Sphere
 pub type Cylinder = cylinder.Cylinder
 
-pub type Fit<S: form.Shape> = form.Fit<S>
+pub trait Shape = form.Shape
+
+pub type Fit<S: Shape> = form.Fit<S>
 pub type Extreme = form.Extreme
 pub type Coverage = coverage.Coverage
 pub type Radius = radius.Radius
@@ -59,6 +63,20 @@ pub fn fit_circle(points: [Point2], options: Options = Options {}) -> Fit<Circle
 
   settings.validate(options)
   form.measure(circle.fit(points, options), points)
+}
+
+// Needs 5 points that aren't along one line. Points that suit an open curve better, such as a
+// parabola, get a very long ellipse whose axes are flagged.
+pub fn fit_ellipse(points: [Point2], options: Options = Options {}) -> Fit<Ellipse>
+    fails BadInput | NoFit {
+  claim if succeeds { result.is_report_on(points) }
+  claim if succeeds {
+    result.shape.semi_major.respects(result.shape.coverage, options.min_ellipse_arc, options)
+      and result.shape.semi_minor.respects(result.shape.coverage, options.min_ellipse_arc, options)
+  }
+
+  settings.validate(options)
+  form.measure(ellipse.fit(points, options), points)
 }
 
 // Needs 3 points that aren't along one line.

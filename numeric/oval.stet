@@ -122,6 +122,28 @@ pub Oval is Model {
   }
 }
 
+// These four say how fast a dimension changes with each part of a step.
+pub fn Oval.b_slopes(self) -> Row {
+  center = @own_center()
+  terms = [center.x * center.x, center.x * center.y, center.x, center.y, 1.0]
+  arrays.map(terms, term => term / (-2.0 * @b))
+}
+
+pub fn Oval.a_slopes(self) -> Row {
+  var slopes = arrays.map(@b_slopes(), slope => slope * @a / @b)
+  slopes[0] -= @a / (2.0 * @squash())
+  slopes
+}
+
+pub fn Oval.angle_slopes(self) -> Row { [0.0, -0.5 / (1.0 - @squash()), 0.0, 0.0, 0.0] }
+
+pub fn Oval.center_slopes(self, direction: V2) -> Row {
+  center = @own_center()
+  along = -0.5 * @major.dot(direction) / @squash()
+  across = -0.5 * @major.cross(direction)
+  [2.0 * center.x * along, center.y * along + center.x * across, along, across, 0.0]
+}
+
 // Returns the algebraic fit of Fitzgibbon, Pilu and Fisher, whose constraint 4 xx yy - xy² = 1
 // admits only ellipses. It's made with both coordinates scaled to a spread of 1, where x, y and 1
 // are orthonormal over the points, so the best linear terms are just projections.

@@ -25,6 +25,19 @@ test "slopes match the change in distance over a small step" (seed: u32) {
   }
 }
 
+test "each dimension's slopes match its change over a small step" (seed: u32) {
+  var rng = random.new(seed)
+  oval = random_oval(edit rng)
+  i = each(0..5)
+  (before, after) = (oval.nudged(i, -1e-7), oval.nudged(i, 1e-7))
+  direction = vec2(0.6, -0.8)
+  expect oval.a_slopes()[i].is_near((after.a - before.a) / 2e-7, 1e-4)
+  expect oval.b_slopes()[i].is_near((after.b - before.b) / 2e-7, 1e-4)
+  expect oval.angle_slopes()[i].is_near(before.major.cross(after.major) / 2e-7, 1e-2)
+  expect oval.center_slopes(direction)[i]
+    .is_near((after.center - before.center).dot(direction) / 2e-7, 1e-4)
+}
+
 test "a step toward a hyperbola stops at the longest ellipse" {
   var rng = random.new(1)
   oval = random_oval(edit rng).nudged(0, -1.0)

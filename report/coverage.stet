@@ -2,7 +2,7 @@
 
 import math { tau }
 import vectors { Vec3 }
-import ../numeric/cloud { V3 }
+import ../numeric/cloud { V2, V3 }
 import ../numeric/directions { angle_between, hemisphere }
 
 // `angle` is the opening of the smallest arc or cap that holds every point, as seen from the center
@@ -30,6 +30,26 @@ pub fn spanning_arc(take bearings: List<F64>) -> Arc {
 pub fn of_circle(take bearings: List<F64>) -> Coverage {
   angle = spanning_arc(bearings).angle
   Coverage { angle, fraction: angle / tau }
+}
+
+// Each phase is the (cos t, sin t) of a point (a cos t, b sin t).
+pub fn of_ellipse(a: F64, b: F64, phases: [V2]) -> Coverage {
+  arc = spanning_arc(phases.map(phase => phase.y.atan2(phase.x)))
+  covered = elliptic_length(a, b, arc)
+  gap = elliptic_length(a, b, Arc { start: arc.start + arc.angle, angle: tau - arc.angle })
+  Coverage { angle: arc.angle, fraction: covered / (covered + gap) }
+}
+
+// The midpoint rule, which is good to about five digits here.
+fn elliptic_length(a: F64, b: F64, arc: Arc) -> F64 {
+  step = arc.angle / 512.0
+  var length = 0.0
+  for i in 0..512 {
+    t = arc.start + step * (F64(i) + 0.5)
+    length += step * (a * t.sin()).hypot(b * t.cos())
+  }
+
+  length
 }
 
 // Takes the unit vectors from the center to the points. The cap that's found holds them all, but

@@ -45,6 +45,9 @@ fn extremes(deviations: [F64]) -> (Extreme, Extreme) {
   )
 }
 
+// Measures any other point against the fitted shape.
+pub fn Fit.deviation_of(self, point: S.Point) -> F64 { @shape.deviation(point) }
+
 // The distance between the worst points on the two sides: straightness, roundness, flatness and so
 // on, as measured from the least-squares shape.
 pub fn Fit.form_error(self) -> F64 { @highest.deviation - @lowest.deviation }

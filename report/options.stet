@@ -11,6 +11,9 @@ pub data Options {
   // already changes the radius by some 30 times its own size.
   min_arc: F64 = pi / 6.0,
 
+  // The same for an ellipse, whose axes depend on how the bend changes along the arc.
+  min_ellipse_arc: F64 = pi / 2.0,
+
   // A radius is also flagged if its uncertainty is more than this share of it.
   max_relative_uncertainty: F64 = 0.05,
 
@@ -22,6 +25,7 @@ pub data Options {
 pub fn validate(options: Options) {
   refuse_negative("point_noise", options.point_noise)
   refuse_negative("min_arc", options.min_arc)
+  refuse_negative("min_ellipse_arc", options.min_ellipse_arc)
   refuse_negative("max_relative_uncertainty", options.max_relative_uncertainty)
   if options.axis_hint is some(hint) and (not hint.is_finite() or hint.max_abs_component() == 0.0) {
     fail BadInput.axis_hint

@@ -19,6 +19,12 @@ pub fn arc(center: V2, radius: F64, from: F64, degrees: F64, count: Size) -> Lis
   )
 }
 
+// The same for an ellipse about (3, 4), whose major axis is at the angle `tilt`.
+pub fn elliptic_arc(a: F64, b: F64, tilt: F64, from: F64, degrees: F64, count: Size) -> List<V2> {
+  arc(vec2(0.0, 0.0), 1.0, from, degrees, count)
+    .map(phase => vec2(3.0, 4.0) + (vec2(a, b) * phase).rotate(heading(tilt)))
+}
+
 // Adds an error with the standard deviation `noise` to each coordinate.
 pub fn shaken_2d(points: [V2], noise: F64, edit rng: Rng) -> List<V2> {
   points.map(point => point + vec2(rng.normal(), rng.normal()) * noise)

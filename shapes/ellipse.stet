@@ -1,0 +1,125 @@
+import vectors { Vec3, vec2 }
+import ../numeric/cloud { Cloud, V2 }
+import ../numeric/foot
+import ../numeric/noise { Noise }
+import ../numeric/oval { Oval }
+import ../numeric/search
+import ../numeric/solver { Row, Solution }
+import ../report/coverage { Coverage, of_ellipse }
+import ../report/estimate { Direction2, Estimate, Position2, oriented }
+import ../report/form { Shape }
+import ../report/options { Options }
+import ../report/problem { NoFit }
+import ../report/radius { Evidence, Radius, judge }
+import ./circle
+
+// A deviation is positive outside the ellipse.
+pub type Ellipse {
+  pub readonly center: Position2,
+  pub readonly major_axis: Direction2,
+  pub readonly semi_major: Radius,
+  pub readonly semi_minor: Radius,
+
+  // The angle is measured as if the ellipse were squeezed into a circle.
+  pub readonly coverage: Coverage,
+}
+  claim is_ellipse(
+    @center.value,
+    @semi_major.even_if_flagged().value,
+    @semi_minor.even_if_flagged().value,
+  )
+
+pub Ellipse is Shape {
+  Point = V2
+
+  fn deviation(self, point: V2) -> F64 {
+    offset = point - @center.value
+    local = vec2(@major_axis.value.dot(offset), @major_axis.value.cross(offset))
+    foot.nearest(
+      @semi_major.even_if_flagged().value,
+      @semi_minor.even_if_flagged().value,
+      local,
+    ).distance
+  }
+}
+
+// It's closed, and hasn't collapsed to a line or a point.
+fn is_ellipse(center: V2, semi_major: F64, semi_minor: F64) -> Bool {
+  center.is_finite() and semi_major.is_finite() and 0.0 < semi_minor <= semi_major
+}
+
+pub fn fit(points: [V2], options: Options) -> Ellipse {
+  claim if succeeds {
+    result.semi_major.respects(result.coverage, options.min_ellipse_arc, options)
+      and result.semi_minor.respects(result.coverage, options.min_ellipse_arc, options)
+  }
+
+  cloud = Cloud.of_2d(points, 5)
+  if cloud.is_collinear() { fail NoFit.collinear }
+
+  solution = search.best(starts(cloud), cloud)
+  model = solution.model
+  noise = Noise.of(cloud, solution.cost, 5, options.point_noise)
+  center = Position2 {
+    value: cloud.position(Vec3.of(model.center, 0.0)).xy(),
+    uncertainty: cloud
+      .by_coordinate(direction => {
+        uncertainty(solution, noise, model.center_slopes(direction.xy())) * cloud.unit
+      })
+      .xy(),
+  }
+
+  major_axis = Direction2 {
+    value: oriented(cloud.direction(Vec3.of(model.major, 0.0))).xy(),
+    uncertainty: uncertainty(solution, noise, model.angle_slopes()),
+  }
+
+  a = Estimate {
+    value: model.a * cloud.unit,
+    uncertainty: uncertainty(solution, noise, model.a_slopes()) * cloud.unit,
+  }
+
+  b = Estimate {
+    value: model.b * cloud.unit,
+    uncertainty: uncertainty(solution, noise, model.b_slopes()) * cloud.unit,
+  }
+
+  if not is_ellipse(center.value, a.value, b.value) { panic("an Oval is an ellipse in any units") }
+
+  coverage = of_ellipse(model.a, model.b, cloud.points.map(point => model.foot(point).phase))
+  evidence = Evidence {
+    arc: coverage.angle,
+    min_arc: options.min_ellipse_arc,
+    is_bend_hidden: noise.hides(cloud.spread.y),
+  }
+
+  Ellipse {
+    center,
+    major_axis,
+    semi_major: judge(a, evidence, options),
+    semi_minor: judge(b, evidence, options),
+    coverage,
+  }
+}
+
+// At the limit on length, it's the limit that fixed the dimensions and not the points.
+fn uncertainty(solution: Solution<Oval>, noise: Noise, slopes: Row) -> F64 {
+  if solution.model.is_at_limit() {
+    F64.infinity()
+  } else {
+    noise.uncertainty(solution.gain(slopes))
+  }
+}
+
+// The best circle keeps the result from being worse than that. The ellipse that has the points' own
+// spread is there for when the other two don't exist.
+fn starts(cloud: Cloud) -> List<Oval> {
+  round = circle.solve(cloud).model
+  long = cloud.spread.x * F64(2.0).sqrt()
+  short = min(cloud.spread.y * F64(2.0).sqrt(), long)
+  [
+    Oval.guess(cloud),
+    Oval.of(round.center().xy(), vec2(1.0, 0.0), round.radius(), round.radius()),
+    Oval.of(vec2(0.0, 0.0), vec2(1.0, 0.0), long, short),
+  ].filter_map(start => start)
+}
