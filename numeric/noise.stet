@@ -35,6 +35,9 @@ pub fn Noise.uncertainty(self, gain: F64) -> F64 {
   if @margin.is_finite() and gain.is_finite() { @margin * gain } else { F64.infinity() }
 }
 
+// For a shape whose dimensions the points put no bound on.
+pub fn Noise.unbounded(self) -> Noise { Noise { ..self, margin: F64.infinity() } }
+
 // `bend` is the root mean square of the points' distances from the best flat shape.
 pub fn Noise.hides(self, bend: F64) -> Bool { bend < least_visible_bend * @deviation }
 

@@ -76,7 +76,7 @@ fn Oval.conic(self) -> Conic {
   }
 }
 
-fn Oval.squash(self) -> F64 { (@b / @a).powi(2) }
+pub fn Oval.squash(self) -> F64 { (@b / @a).powi(2) }
 
 // The center's coordinates along the ellipse's own axes.
 fn Oval.own_center(self) -> V2 { vec2(@major.dot(@center), @major.cross(@center)) }
@@ -176,6 +176,20 @@ pub fn Oval.guess(cloud: Cloud) -> Oval? {
   }
 
   conic.to_oval(vec2(1.0, 0.0))
+}
+
+// Returns the longest ellipse that follows the regression of y on x², x and 1. Here x is measured
+// along `across`, which is one of the cloud's axes, so y is already uncorrelated with x and 1.
+pub fn Oval.guess_parabola(cloud: Cloud, across: V2) -> Oval? {
+  points = cloud.points.map(point => vec2(across.dot(point.xy()), across.cross(point.xy())))
+  squares = points.sum(p => p.x * p.x)
+  skew = points.sum(p => p.x * p.x * p.x) / squares
+  mean_square = squares / F64(points.size)
+  bends = points.map(p => p.x * p.x - skew * p.x - mean_square)
+  width = math.dot(bends, bends) / math.sum_of_pairs(bends, points, (bend, p) => bend * p.y)
+  Conic { xx: 1.0, xy: 0.0, yy: 0.0, linear: vec2(-skew, -width), constant: -mean_square }.to_oval(
+    across
+  )
 }
 
 fn terms(p: V2) -> ([F64; 3], [F64; 3]) { ([p.x * p.x, p.x * p.y, p.y * p.y], [p.x, p.y, 1.0]) }

@@ -3,8 +3,8 @@ import ../numeric/cloud { Cloud, V2 }
 import ../numeric/foot
 import ../numeric/noise { Noise }
 import ../numeric/oval { Oval }
+import ../numeric/parabola
 import ../numeric/search
-import ../numeric/solver { Row, Solution }
 import ../report/coverage { Coverage, of_ellipse }
 import ../report/estimate { Direction2, Estimate, Position2, oriented }
 import ../report/form { Shape }
@@ -57,31 +57,38 @@ pub fn fit(points: [V2], options: Options) -> Ellipse {
   cloud = Cloud.of_2d(points, 5)
   if cloud.is_collinear() { fail NoFit.collinear }
 
-  solution = search.best(starts(cloud), cloud)
+  open = parabola.solve(cloud)
+  solution = search.best(starts(cloud, open?.model.oval), cloud)
   model = solution.model
-  noise = Noise.of(cloud, solution.cost, 5, options.point_noise)
+  scatter = Noise.of(cloud, solution.cost, 5, options.point_noise)
+
+  // A thin ellipse can hook its tips around the ends of a short noisy arc, and then looks both well
+  // covered and precise. What gives it away is that an open curve does about as well.
+  may_be_open = model.is_at_limit()
+    or (open is some(rival) and rival.cost <= scatter.tying_cost(solution.cost, cloud))
+  noise = if may_be_open { scatter.unbounded() } else { scatter }
   center = Position2 {
     value: cloud.position(Vec3.of(model.center, 0.0)).xy(),
     uncertainty: cloud
       .by_coordinate(direction => {
-        uncertainty(solution, noise, model.center_slopes(direction.xy())) * cloud.unit
+        noise.uncertainty(solution.gain(model.center_slopes(direction.xy()))) * cloud.unit
       })
       .xy(),
   }
 
   major_axis = Direction2 {
     value: oriented(cloud.direction(Vec3.of(model.major, 0.0))).xy(),
-    uncertainty: uncertainty(solution, noise, model.angle_slopes()),
+    uncertainty: noise.uncertainty(solution.gain(model.angle_slopes())),
   }
 
   a = Estimate {
     value: model.a * cloud.unit,
-    uncertainty: uncertainty(solution, noise, model.a_slopes()) * cloud.unit,
+    uncertainty: noise.uncertainty(solution.gain(model.a_slopes())) * cloud.unit,
   }
 
   b = Estimate {
     value: model.b * cloud.unit,
-    uncertainty: uncertainty(solution, noise, model.b_slopes()) * cloud.unit,
+    uncertainty: noise.uncertainty(solution.gain(model.b_slopes())) * cloud.unit,
   }
 
   if not is_ellipse(center.value, a.value, b.value) { panic("an Oval is an ellipse in any units") }
@@ -102,23 +109,15 @@ pub fn fit(points: [V2], options: Options) -> Ellipse {
   }
 }
 
-// At the limit on length, it's the limit that fixed the dimensions and not the points.
-fn uncertainty(solution: Solution<Oval>, noise: Noise, slopes: Row) -> F64 {
-  if solution.model.is_at_limit() {
-    F64.infinity()
-  } else {
-    noise.uncertainty(solution.gain(slopes))
-  }
-}
-
-// The best circle keeps the result from being worse than that. The ellipse that has the points' own
-// spread is there for when the other two don't exist.
-fn starts(cloud: Cloud) -> List<Oval> {
+// The best parabola and circle keep the result from being worse than those. The ellipse that has
+// the points' own spread is there for when the others don't exist.
+fn starts(cloud: Cloud, parabola_start: Oval?) -> List<Oval> {
   round = circle.solve(cloud).model
   long = cloud.spread.x * F64(2.0).sqrt()
   short = min(cloud.spread.y * F64(2.0).sqrt(), long)
   [
     Oval.guess(cloud),
+    parabola_start,
     Oval.of(round.center().xy(), vec2(1.0, 0.0), round.radius(), round.radius()),
     Oval.of(vec2(0.0, 0.0), vec2(1.0, 0.0), long, short),
   ].filter_map(start => start)

@@ -1,4 +1,4 @@
-import formfit { BadInput, Options, fit_circle }
+import formfit { BadInput, Options, fit_circle, fit_ellipse }
 import math { tau }
 import random
 import vectors { vec2 }
@@ -59,4 +59,17 @@ test "a radius that isn't flagged is never far off" {
   }
 
   expect 100 < pinned < 400
+}
+
+// Some of these used to be pinned as ellipses a tenth of the true size, and within 2%.
+test "a short noisy arc isn't taken for half of a thin ellipse" {
+  var rng = random.new(5), hooked = 0
+  for _ in 0..300 {
+    points = shaken_2d(arc(center, 5.0, 0.0, 20.0, 8), 0.008, edit rng)
+    ellipse = fit_ellipse(points).shape
+    hooked += Int(ellipse.coverage.angle > tau / 4.0)
+    expect ellipse.semi_major is not :pinned(_) and ellipse.semi_minor is not :pinned(_)
+  }
+
+  expect hooked > 30
 }
