@@ -13,11 +13,13 @@ import ./report/options as settings
 import ./report/problem
 import ./report/radius
 import ./shapes/circle
+import ./shapes/curve
 import ./shapes/cylinder
 import ./shapes/ellipse
 import ./shapes/line
 import ./shapes/plane
 import ./shapes/sphere
+import ./shapes/surface
 
 pub type Point2 = Vec2<F64>
 pub type Point3 = Vec3<F64>
@@ -31,6 +33,11 @@ pub type Ellipse = ellipse.Ellipse
 pub type Plane = plane.Plane
 pub type Sphere = sphere.Sphere
 pub type Cylinder = cylinder.Cylinder
+
+pub type Curve = curve.Curve
+pub type CurveKind = curve.CurveKind
+pub type Surface = surface.Surface
+pub type SurfaceKind = surface.SurfaceKind
 
 pub trait Shape = form.Shape
 
@@ -110,4 +117,31 @@ pub fn fit_cylinder(points: [Point3], options: Options = Options {}) -> Fit<Cyli
 
   settings.validate(options)
   form.measure(cylinder.fit(points, options), points)
+}
+
+// Fits a kind of curve that's chosen as the program runs.
+pub fn fit_curve(points: [Point2], kind: CurveKind, options: Options = Options {}) -> Fit<Curve>
+    fails BadInput | NoFit {
+  claim if succeeds { result.is_report_on(points) }
+  claim if succeeds {
+    result.shape.kind() == kind and result.shape.flags_short_arcs(options)
+  }
+
+  settings.validate(options)
+  form.measure(curve.fit(points, kind, options), points)
+}
+
+// Fits a kind of surface that's chosen as the program runs.
+pub fn fit_surface(
+  points: [Point3],
+  kind: SurfaceKind,
+  options: Options = Options {},
+) -> Fit<Surface> fails BadInput | NoFit {
+  claim if succeeds { result.is_report_on(points) }
+  claim if succeeds {
+    result.shape.kind() == kind and result.shape.flags_short_arcs(options)
+  }
+
+  settings.validate(options)
+  form.measure(surface.fit(points, kind, options), points)
 }

@@ -1,0 +1,112 @@
+// What has to hold for every kind of shape.
+
+import formfit { BadInput, CurveKind, Fit, NoFit, Shape, SurfaceKind, fit_curve, fit_surface }
+import random
+import vectors { vec2, vec3 }
+import ./samples { Pose, V2, V3, cap, elliptic_arc, heading, shaken, shaken_2d, sleeve }
+
+fn sample_2d(edit rng: random.Rng) -> List<V2> {
+  shaken_2d(elliptic_arc(10.0, 8.0, 0.5, 0.0, 150.0, 12), 0.05, edit rng)
+}
+
+fn sample_3d(kind: SurfaceKind, edit rng: random.Rng) -> List<V3> {
+  pose = Pose.random(edit rng)
+  exact = if kind is :cylinder {
+    sleeve(pose, 5.0, 9.0, 150.0, 14, edit rng)
+  } else {
+    cap(pose, 5.0, 90.0, 14, edit rng)
+  }
+
+  shaken(exact, 0.02, edit rng)
+}
+
+test "a curve's deviations follow its points when they're reversed, moved and rescaled" (
+  seed: u32,
+) {
+  var rng = random.new(seed)
+  (kind, scale) = (each(CurveKind.all), each(1e-90, 25.4, 1e90))
+  points = sample_2d(edit rng)
+  before = fit_curve(points, kind)
+  after = fit_curve(points.reversed().map(point => (point + vec2(1e6, -3e6)) * scale), kind)
+  for i, deviation in before.deviations.reversed() {
+    expect (after.deviations[i] / scale).is_near(deviation, 1e-6)
+  }
+}
+
+test "a surface's deviations follow its points when they're reversed, moved and rescaled" (
+  seed: u32,
+) {
+  var rng = random.new(seed)
+  (kind, scale) = (each(SurfaceKind.all), each(1e-90, 25.4, 1e90))
+  points = sample_3d(kind, edit rng)
+  before = fit_surface(points, kind)
+  after = fit_surface(points.reversed().map(point => (point + vec3(1e6, -3e6, 0.0)) * scale), kind)
+  for i, deviation in before.deviations.reversed() {
+    expect (after.deviations[i] / scale).is_near(deviation, 1e-6)
+  }
+}
+
+// A point of the curve is that far away in some direction, and no point of it is any nearer.
+test "a deviation is the distance to the nearest point of the curve" (seed: u32) {
+  var rng = random.new(seed)
+  points = sample_2d(edit rng)
+  fit = fit_curve(points, each(CurveKind.all))
+  (point, deviation) = (points[fit.lowest.index], fit.lowest.deviation)
+  around = List.filled_by(360, degrees => heading(F64(degrees).to_radians()) * deviation)
+  expect around.all(step => fit.deviation_of(point + step * 0.999) < 0.0)
+  expect around.any(step => fit.deviation_of(point + step * 1.001) > 0.0)
+}
+
+fn is_sound<S: Shape>(fit: Fit<S>, count: Int) -> Bool {
+  fit.deviations.size == count and fit.deviations.all(deviation => deviation.is_finite())
+}
+
+// On so small a grid, points are often repeated, in line or symmetric.
+type Cell = Int where -2 <= it <= 2
+type Cells = List<(Cell, Cell, Cell)> where it.size <= 12
+
+test "points on a small grid are fitted or refused, and never fitted worse than flat" (
+  cells: Cells,
+) {
+  points = cells.map(((x, y, z)) => vec3(F64(x), F64(y), F64(z)))
+  for kind in SurfaceKind.all {
+    fit = fit_surface(points, kind) catch NoFit(_) { continue }
+    expect is_sound(fit, points.size) and points.size >= kind.parameters
+    expect fit.rms_deviation() <= fit_surface(points, :plane).rms_deviation() + 1e-7
+  }
+
+  flat = points.map(point => point.xy())
+  for kind in CurveKind.all {
+    fit = fit_curve(flat, kind) catch NoFit(_) { continue }
+    expect is_sound(fit, flat.size) and flat.size >= kind.parameters
+    expect fit.rms_deviation() <= fit_curve(flat, :line).rms_deviation() + 1e-7
+  }
+}
+
+test "coordinates of wildly different sizes are fitted or refused" (
+  cells: Cells,
+  powers: (i8, i8, i8),
+) {
+  scale = vec3(F64(powers.0), F64(powers.1), F64(powers.2)).map(power => F64(10.0).pow(power))
+  points = cells.map(((x, y, z)) => vec3(F64(x), F64(y), F64(z)) * scale)
+  for kind in SurfaceKind.all {
+    expect is_sound(fit_surface(points, kind) catch _ { continue }, points.size)
+  }
+
+  for kind in CurveKind.all {
+    expect is_sound(
+      fit_curve(points.map(point => point.xy()), kind) catch _ { continue },
+      points.size,
+    )
+  }
+}
+
+test "a point that isn't a number is named, whatever the shape" {
+  expect fit_curve(
+    [vec2(0.0, 0.0), vec2(F64.nan(), 1.0)],
+    each(CurveKind.all),
+  ) fails BadInput.point(1)
+  expect fit_surface([vec3(0.0, 0.0, F64.infinity())], each(SurfaceKind.all)) fails BadInput.point(
+    0
+  )
+}
