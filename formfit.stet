@@ -6,6 +6,7 @@
 pub module
 
 import vectors { Vec2, Vec3 }
+import ./report/choice
 import ./report/coverage
 import ./report/estimate
 import ./report/form
@@ -42,6 +43,8 @@ pub type SurfaceKind = surface.SurfaceKind
 pub trait Shape = form.Shape
 
 pub type Fit<S: Shape> = form.Fit<S>
+pub type Choice<Kind: Plain, S: Shape> = choice.Choice<Kind, S>
+pub type Rejection<Kind: Plain, S: Shape> = choice.Rejection<Kind, S>
 pub type Extreme = form.Extreme
 pub type Coverage = coverage.Coverage
 pub type Radius = radius.Radius
@@ -50,6 +53,62 @@ pub type Position2 = estimate.Position2
 pub type Position3 = estimate.Position3
 pub type Direction2 = estimate.Direction2
 pub type Direction3 = estimate.Direction3
+
+// Tries a line, a circle and an ellipse, in that order, leaving out any that isn't allowed. It
+// chooses the first that has every point within `tolerance` of it.
+pub fn simplest_curve(
+  points: [Point2],
+  tolerance: F64,
+  allowed: [CurveKind] = CurveKind.all,
+  options: Options = Options {},
+) -> Choice<CurveKind, Curve> fails BadInput {
+  claim if succeeds and result.chosen is some(fit) {
+    allowed.has(fit.shape.kind())
+      and fit.is_report_on(points)
+      and fit.shape.flags_short_arcs(options)
+      and every deviation in fit.deviations { deviation.abs() <= tolerance }
+  }
+
+  // Nothing simpler would have done, and if none is chosen, nothing at all.
+  claim if succeeds {
+    every kind in allowed {
+      (result.chosen is some(fit) and fit.shape.kind().parameters <= kind.parameters)
+        or not is_adequate_curve(points, kind, tolerance, options)
+    }
+  }
+
+  settings.refuse_negative("tolerance", tolerance)
+  kinds = CurveKind.all.filter(kind => allowed.has(kind))
+  choice.first_adequate(kinds, tolerance, kind => fit_curve(points, kind, options))
+}
+
+// Tries a plane, a sphere and a cylinder, in that order, leaving out any that isn't allowed. It
+// chooses the first that has every point within `tolerance` of it.
+pub fn simplest_surface(
+  points: [Point3],
+  tolerance: F64,
+  allowed: [SurfaceKind] = SurfaceKind.all,
+  options: Options = Options {},
+) -> Choice<SurfaceKind, Surface> fails BadInput {
+  claim if succeeds and result.chosen is some(fit) {
+    allowed.has(fit.shape.kind())
+      and fit.is_report_on(points)
+      and fit.shape.flags_short_arcs(options)
+      and every deviation in fit.deviations { deviation.abs() <= tolerance }
+  }
+
+  // Nothing simpler would have done, and if none is chosen, nothing at all.
+  claim if succeeds {
+    every kind in allowed {
+      (result.chosen is some(fit) and fit.shape.kind().parameters <= kind.parameters)
+        or not is_adequate_surface(points, kind, tolerance, options)
+    }
+  }
+
+  settings.refuse_negative("tolerance", tolerance)
+  kinds = SurfaceKind.all.filter(kind => allowed.has(kind))
+  choice.first_adequate(kinds, tolerance, kind => fit_surface(points, kind, options))
+}
 
 // Needs 2 points.
 pub fn fit_line(points: [Point2], options: Options = Options {}) -> Fit<Line>
@@ -144,4 +203,21 @@ pub fn fit_surface(
 
   settings.validate(options)
   form.measure(surface.fit(points, kind, options), points)
+}
+
+// Only claims call this.
+fn is_adequate_curve(points: [Point2], kind: CurveKind, tolerance: F64, options: Options) -> Bool {
+  fit = fit_curve(points, kind, options) catch _ { return false }
+  fit.deviations.all(deviation => deviation.abs() <= tolerance)
+}
+
+// Only claims call this.
+fn is_adequate_surface(
+  points: [Point3],
+  kind: SurfaceKind,
+  tolerance: F64,
+  options: Options,
+) -> Bool {
+  fit = fit_surface(points, kind, options) catch _ { return false }
+  fit.deviations.all(deviation => deviation.abs() <= tolerance)
 }

@@ -55,6 +55,13 @@ pub fn Fit.form_error(self) -> F64 { @highest.deviation - @lowest.deviation }
 // The distance from the shape to the point that's farthest from it.
 pub fn Fit.max_deviation(self) -> F64 { max(@highest.deviation, -@lowest.deviation) }
 
+// Whether every point is within `tolerance` of the shape, on either side.
+pub fn Fit.meets(self, tolerance: F64) -> Bool {
+  claim result == every deviation in @deviations { deviation.abs() <= tolerance }
+
+  @deviations.all(deviation => deviation.abs() <= tolerance)
+}
+
 pub fn Fit.rms_deviation(self) -> F64 {
   (math.dot(@deviations, @deviations) / F64(@deviations.size)).sqrt()
 }
