@@ -4,7 +4,6 @@
 // along the major axis and 1 as the coefficient of y². Unlike a step in the center, the axes and
 // the angle, that has no trouble with a circle or a short arc.
 
-import arrays
 import math
 import vectors { vec2 }
 import ./cloud { Cloud, V2, V3 }
@@ -96,11 +95,7 @@ pub Oval is Model {
     nearest = @foot(point)
     from_center = vec2(@a, @b) * nearest.phase
     scale = 0.5 / vec2(@squash() * from_center.x, from_center.y).length()
-    at = from_center + @own_center()
-    (
-      nearest.distance,
-      [at.x * at.x * scale, at.x * at.y * scale, at.x * scale, at.y * scale, scale],
-    )
+    (nearest.distance, step_terms(from_center + @own_center(), scale))
   }
 
   fn moved(self, step: Row) -> Oval? {
@@ -122,15 +117,16 @@ pub Oval is Model {
   }
 }
 
-// These four say how fast a dimension changes with each part of a step.
-pub fn Oval.b_slopes(self) -> Row {
-  center = @own_center()
-  terms = [center.x * center.x, center.x * center.y, center.x, center.y, 1.0]
-  arrays.map(terms, term => term / (-2.0 * @b))
+// The five terms that a step adds multiples of, at one place, times `scale`.
+fn step_terms(at: V2, scale: F64) -> Row {
+  [at.x * at.x * scale, at.x * at.y * scale, at.x * scale, at.y * scale, scale]
 }
 
+// These four say how fast a dimension changes with each part of a step.
+pub fn Oval.b_slopes(self) -> Row { step_terms(@own_center(), -0.5 / @b) }
+
 pub fn Oval.a_slopes(self) -> Row {
-  var slopes = arrays.map(@b_slopes(), slope => slope * @a / @b)
+  var slopes = step_terms(@own_center(), -0.5 * @a / (@b * @b))
   slopes[0] -= @a / (2.0 * @squash())
   slopes
 }
@@ -161,7 +157,8 @@ pub fn Oval.guess(cloud: Cloud) -> Oval? {
 
   for point in cloud.points {
     (quadratic, linear) = terms(point.xy() / spread)
-    rest: [F64; 3] = arrays.filled_by(i => quadratic[i] - math.dot(projection[i], linear))
+    var rest = copy quadratic
+    for i in 0..3 { rest[i] -= math.dot(projection[i], linear) }
     eigen.add_outer(edit scatter, rest)
   }
 
@@ -214,9 +211,15 @@ fn best_elliptic_terms(scatter: Matrix<3>) -> [F64; 3]? {
   }
 
   best = combine(basis, eigen.decompose(constraint).vectors[0])
-  arrays.map(best, term => term / (best[0] + best[2]))
+  scale = best[0] + best[2]
+  [best[0] / scale, best[1] / scale, best[2] / scale]
 }
 
 fn combine(rows: Matrix<3>, weights: [F64; 3]) -> [F64; 3] {
-  arrays.filled_by(j => rows[0][j] * weights[0] + rows[1][j] * weights[1] + rows[2][j] * weights[2])
+  var total = [0.0; 3]
+  for i, row in rows {
+    for j in 0..3 { total[j] += row[j] * weights[i] }
+  }
+
+  total
 }

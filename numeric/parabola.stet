@@ -26,5 +26,5 @@ pub Parabola is Model {
 // Starts from the parabolas that open across the cloud and along it.
 pub fn solve(cloud: Cloud) -> Solution<Parabola>? {
   starts = [vec2(1.0, 0.0), vec2(0.0, 1.0)].filter_map(across => Oval.guess_parabola(cloud, across))
-  search.minima(starts.map(oval => Parabola { oval }), cloud).first()
+  search.rough_minima(starts.map(oval => Parabola { oval }), cloud).first()
 }

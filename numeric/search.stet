@@ -20,26 +20,32 @@ pub fn sample(points: [V3]) -> List<V3> {
 
 // Returns the different minima that the starts lead to, with the lowest first.
 pub fn minima<M: Model>(starts: [M], cloud: Cloud) -> List<Solution<M>> {
-  chosen = if cloud.points.size <= sample_size { copy starts } else { finalists(starts, cloud) }
-  ranked(chosen.map(start => solver.refine(start, cloud.points)))
+  explored = rough_minima(starts, cloud)
+  if cloud.points.size <= sample_size { return explored }
+
+  leader = explored.first() else return []
+  limit = finalist_cost_ratio * leader.cost + F64(cloud.points.size) * cloud.grain.powi(2)
+  finalists = explored.first_items(max_finalists).filter(each => each.cost <= limit)
+  ranked(finalists.map(each => solver.refine(each.model, cloud.points)))
 }
 
 pub fn best<M: Model>(starts: [M], cloud: Cloud) -> Solution<M> {
   minima(starts, cloud).first() else panic("every shape has a start")
 }
 
-fn finalists<M: Model>(starts: [M], cloud: Cloud) -> List<M> {
+// Like `minima`, but a large cloud's are only refined on a sample. Their costs are over all the
+// points, and typically 2% above the least.
+pub fn rough_minima<M: Model>(starts: [M], cloud: Cloud) -> List<Solution<M>> {
   few = sample(cloud.points)
-  explored = ranked(starts.map(start => {
+  ranked(starts.map(start => {
+    refined = solver.refine(start, few)
+    if few.size == cloud.points.size { return refined }
+
     // If the sample missed a few points that matter, it can lead away from a good start.
     before = solver.evaluate(start, cloud.points)
-    after = solver.evaluate(solver.refine(start, few).model, cloud.points)
+    after = solver.evaluate(refined.model, cloud.points)
     if after.cost < before.cost { after } else { before }
   }))
-
-  leader = explored.first() else return []
-  limit = finalist_cost_ratio * leader.cost + F64(cloud.points.size) * cloud.grain.powi(2)
-  explored.first_items(max_finalists).filter(each => each.cost <= limit).map(each => each.model)
 }
 
 fn ranked<M: Model>(solutions: [Solution<M>]) -> List<Solution<M>> {

@@ -1,0 +1,33 @@
+// Clouds that are large enough to be explored through a sample.
+
+import formfit { fit_cylinder, fit_ellipse, fit_sphere }
+import random
+import ./samples { Pose, elliptic_arc, heading, rings, shaken, shaken_2d }
+
+test "a dense ring and a few points off it fix a sphere" {
+  var rng = random.new(each(1..=4))
+  pose = Pose.random(edit rng)
+  points = shaken(rings(pose, 4.0, [3.0], 5000) + rings(pose, 3.0, [-4.0], 3), 0.001, edit rng)
+  expect fit_sphere(points).shape.radius is :pinned(radius) and radius.value.is_near(5.0, 0.002)
+}
+
+test "a dense ring and a few points off it fix a cylinder" {
+  var rng = random.new(each(1..=4))
+  pose = Pose.random(edit rng)
+  points = shaken(rings(pose, 4.0, [0.0], 5000) + rings(pose, 4.0, [9.0], 3), 0.001, edit rng)
+  cylinder = fit_cylinder(points).shape
+  expect cylinder.radius is :pinned(radius) and radius.value.is_near(4.0, 0.001)
+  expect cylinder.axis.value.cross(pose.z).length() < 0.001
+}
+
+// A fit of just the sample would be off by about 0.001.
+test "every point counts in the final fit, so no tiny shift improves it" {
+  var rng = random.new(1)
+  points = shaken_2d(elliptic_arc(10.0, 6.0, 1.0, 0.0, 200.0, 5000), 0.01, edit rng)
+  fit = fit_ellipse(points)
+  expect fit.shape.semi_major is :pinned(major) and major.value.is_near(10.0, 0.002)
+  least = fit.deviations.sum(deviation => deviation * deviation)
+  for i in 0..6 {
+    expect least < points.sum(point => fit.deviation_of(point + heading(F64(i)) * 1e-7).powi(2))
+  }
+}
