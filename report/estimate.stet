@@ -10,6 +10,16 @@ pub data Estimate { value: F64, uncertainty: F64 }
 pub data Position2 { value: V2, uncertainty: V2 }
 pub data Position3 { value: V3, uncertainty: V3 }
 
+pub fn Position2.x(self) -> Estimate { Estimate { value: @value.x, uncertainty: @uncertainty.x } }
+
+pub fn Position2.y(self) -> Estimate { Estimate { value: @value.y, uncertainty: @uncertainty.y } }
+
+pub fn Position3.x(self) -> Estimate { Estimate { value: @value.x, uncertainty: @uncertainty.x } }
+
+pub fn Position3.y(self) -> Estimate { Estimate { value: @value.y, uncertainty: @uncertainty.y } }
+
+pub fn Position3.z(self) -> Estimate { Estimate { value: @value.z, uncertainty: @uncertainty.z } }
+
 // A unit vector whose largest component is positive. The uncertainty is an angle in radians.
 pub data Direction2 { value: V2, uncertainty: F64 }
 pub data Direction3 { value: V3, uncertainty: F64 }
