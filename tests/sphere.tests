@@ -81,3 +81,11 @@ test "a sphere's uncertainties hold 19 times in 20" {
 
   expect [radii, xs, zs].all(is_about_95_percent)
 }
+
+test "a crowd of points at a cap's rim doesn't widen its coverage" (seed: u32) {
+  var rng = random.new(seed)
+  points = cap(Pose.random(edit rng), 12.0, 28.0, 10, edit rng)
+  sphere = fit_sphere(points + List.filled(200, points[0])).shape
+  expect sphere.coverage.angle.to_degrees().is_near(28.0, 0.28)
+    and sphere.radius is :arc_too_short(_)
+}

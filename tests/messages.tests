@@ -1,0 +1,21 @@
+import formfit { BadInput, Estimate, NoFit, Position3, Radius }
+import vectors { vec3 }
+
+test "a failure says what's wrong" {
+  expect "{BadInput.point(3)}"
+    == "point 3 has a coordinate that isn't a number from -1e100 to 1e100"
+  expect "{BadInput.option("tolerance")}" == "tolerance has to be a number that isn't negative"
+  expect "{NoFit.too_few_points(5)}" == "it takes at least 5 points"
+}
+
+test "a flag is printed with its radius" {
+  estimate = Estimate { value: 5.0, uncertainty: 1.5 }
+  expect "{Radius.pinned(estimate)}" == "5.0 ± 1.5"
+  expect "{Radius.arc_too_short(estimate)}" == "5.0 ± 1.5 (the arc is too short to trust this)"
+  expect "{Radius.too_uncertain(estimate)}" == "5.0 ± 1.5 (the points don't pin this down)"
+}
+
+test "each coordinate is printed with its own uncertainty" {
+  at = Position3 { value: vec3(1.0, 2.0, 3.0), uncertainty: vec3(0.25, 0.05, 4.0) }
+  expect "{at.x()}, {at.y()}, {at.z()}" == "1.00 ± 0.25, 2.000 ± 0.050, 3.0 ± 4.0"
+}
