@@ -13,3 +13,17 @@
 5. If I ask for an ellipse, I never get some other curve.
 6. The fit is the one with the least sum of squared perpendicular distances, wherever my part lies and whatever my units are. Only my own `axis_hint` can pick a cylinder that's slightly worse.
 7. The true dimension is within the stated uncertainty about 19 times in 20.
+
+## Other rules
+- With just the points that a shape needs (2 for a line, 3 for a circle or a plane, 4 for a sphere, 5 for an ellipse or a cylinder), uncertainties are infinite unless `point_noise` is given.
+- A radius is also `:too_uncertain` if the points stand off their best line or plane by less than 3 times their noise. That covers a single ring fitted as a sphere or a cylinder, and a thin shape that wraps around the noise of a straight edge.
+- A flagged shape can still be chosen, since it meets the tolerance. So a rough straight edge can come back as a thin, flagged ellipse, unless ellipses aren't allowed.
+- If several cylinders fit about equally well and no hint settles it, the best is returned, with uncertainties that reach the others.
+- If a parabola fits about as well as the best ellipse, all the ellipse's uncertainties are infinite. Its semi-major axis stops at about 100,000 times the points' spread.
+- A circle, sphere or cylinder whose radius would be over about 67 million times the points' spread fails with `:no_curvature`.
+- Points count as `:coincident`, `:collinear` or `:coplanar` when they're so to within the rounding of their largest coordinate. They're also `:coincident` if they spread less than 1e-100.
+- A direction points so that its largest component is positive. That sets the sign of a line's or a plane's deviations, whatever the points' order.
+- A sphere's coverage comes from a search, so its cap holds every point but may be about 1% wider than the smallest.
+- Of several worst points that tie, the first is named.
+- Deviations include rounding, so even perfect points may not meet a tolerance of 0.
+- With no shape allowed, nothing is chosen, and the points and options aren't looked at.

@@ -1,2 +1,93 @@
 # formfit
-Fits shapes to measured points by true perpendicular distance.
+Turns measured points into a radius, a center and an axis. It fits lines, circles and ellipses to 2D points, and planes, spheres and cylinders to 3D points, by the least sum of squared perpendicular distances. It picks the simplest shape that meets your tolerance, and reports its dimensions with uncertainties, each point's signed deviation, and the worst point on either side.
+
+Add it to a program with `stet add PATH/TO/THIS/FOLDER shop/formfit`.
+
+```stet
+import shop/formfit
+import vectors { vec2 }
+
+fn main() {
+  points = [
+    vec2(15.002, 20.0), vec2(13.0, 23.999), vec2(7.0, 24.001),
+    vec2(5.001, 20.0), vec2(7.0, 15.998), vec2(13.0, 16.002),
+  ]
+
+  // Every point has to be within 0.005 of the shape.
+  fit = formfit.simplest_curve(points, 0.005).chosen else {
+    Console.print("no shape meets the tolerance")
+    return
+  }
+
+  if fit.shape is :circle(circle) {
+    match circle.radius {
+      :pinned(radius) => Console.print("radius {radius}")
+      :arc_too_short(_) | :too_uncertain(_) => Console.print("probe more of the circle")
+    }
+  }
+
+  Console.print("point {fit.highest.index} is highest, by {fit.highest.deviation.to_fixed(4)}")
+}
+```
+This prints:
+```text
+radius 5.0002 ± 0.0025
+point 0 is highest, by 0.0018
+```
+demo/main.stet is a longer example, which inspects a traced outline and a probed bore.
+
+## Calls
+| Call | Returns |
+|-|-|
+| `simplest_curve(points, tolerance, allowed, options)` | The first of line, circle and ellipse that meets the tolerance as `chosen`, or none. `rejected` holds the fits that fell short |
+| `simplest_surface(points, tolerance, allowed, options)` | The same for plane, sphere and cylinder |
+| `fit_line`, `fit_circle`, `fit_ellipse`, `fit_plane`, `fit_sphere`, `fit_cylinder`, each of `(points, options)` | The `Fit` of that shape, however well or badly it fits |
+| `fit_curve(points, kind, options)`, `fit_surface(points, kind, options)` | The same, for a kind that's chosen as the program runs |
+
+`allowed` and `options` can be left out. Every call fails with `BadInput` for a coordinate that's NaN or beyond ±1e100, or for a negative tolerance or option. A `fit_` call fails with `NoFit` if the points are too few, or don't determine the shape, as points along a line don't determine a circle.
+
+**Allow only the shapes that the part could be.** Two rings probed in a bore also lie exactly on a sphere, which is simpler than a cylinder. So pass `[:plane, :cylinder]`, or probe three rings.
+
+## What a Fit holds
+- `deviations` has one for each point, in input order. They're positive outside a round shape, left of a line's `direction`, and on the side of a plane's `normal`.
+- `highest` and `lowest` are the worst points, each an `index` and a `deviation`. `form_error()` is the distance between them, which is the straightness, roundness or flatness as measured from this fit.
+- There are also `max_deviation()`, `rms_deviation()`, `meets(tolerance)` and `deviation_of(another_point)`.
+- `shape` is one of these:
+
+| Shape | Dimensions | How much the points cover |
+|-|-|-|
+| `Line` | `point`, `offset_uncertainty`, `direction` | `length` |
+| `Circle` | `center`, `radius` | `coverage` |
+| `Ellipse` | `center`, `major_axis`, `semi_major`, `semi_minor` | `coverage` |
+| `Plane` | `point`, `offset_uncertainty`, `normal` | `length`, `width` |
+| `Sphere` | `center`, `radius` | `coverage` |
+| `Cylinder` | `center`, `axis`, `radius` | `coverage`, `length` |
+
+A center or a direction has a `value` and an `uncertainty`. An uncertainty is the half-width of a 95% confidence interval, supposing that the points' errors are independent and alike. It's infinite if the points put no bound on the dimension. `coverage` has the `angle` of the smallest arc or cap that holds the points, and that part's `fraction` of the whole. Angles are in radians.
+
+A radius or a semi-axis is `:pinned(estimate)`, or else it's flagged as `:arc_too_short(estimate)` or `:too_uncertain(estimate)`. `even_if_flagged()` returns the estimate in any case.
+
+To fit a circle to a ring that was probed in 3D, fit a plane, pass each point through its `flatten`, and bring the center back with its `lift`.
+
+## Options
+| Field of `Options` | Default | Meaning |
+|-|-|-|
+| `point_noise` | 0 | The standard deviation of one measurement, if you know it. Uncertainties come from this or from the points' scatter, whichever gives more |
+| `min_arc` | 30° | A radius is `:arc_too_short` if the points span less |
+| `min_ellipse_arc` | 90° | The same, for an ellipse |
+| `max_relative_uncertainty` | 0.05 | A radius is `:too_uncertain` if its uncertainty is a larger share of it |
+| `axis_hint` | none | Roughly a cylinder's axis, for when several cylinders fit alike, as three do for two rings of four points |
+
+## Speed
+bench/main.stet fits a million points on one core. A line or a plane takes 0.05 s, a circle or a sphere 0.5 s, a cylinder 2 s and an ellipse 4 s. The slowest case is an ellipse on a straight edge, at about 25 s.
+
+## What's proved, and what's tested
+These are proved, for every call that doesn't fail:
+- Each point has exactly one deviation, in input order, and it's measured against the shape that's returned.
+- `highest` and `lowest` are among the points, and no deviation is beyond them.
+- A chosen shape is an allowed one, and every deviation is within the tolerance. No simpler allowed shape has a fit from this package that meets the tolerance. If none is chosen, no allowed shape has.
+- A radius is `:arc_too_short` exactly when the reported coverage is under the limit. One that's `:pinned` has a reported uncertainty within the limit.
+
+That an ellipse is closed, with a finite center and finite, positive semi-axes, is checked on every call.
+
+The arithmetic is only tested: that a deviation is the true perpendicular distance, that a fit is found and is the best one, that coverage is measured rightly, and that uncertainties hold 19 times in 20. The tests use published examples, known shapes with random noise, a brute-force search and degenerate points. A round shape comes from a search with several starts, which can miss the best fit, most likely when there are hardly more points than the shape needs.
