@@ -1,8 +1,10 @@
 // Cylinders through eight points or fewer, which can't show their own noise.
 
-import formfit { Options, fit_cylinder, simplest_surface }
-import vectors { vec3 }
-import ./samples { V3 }
+import formfit { Cylinder, Options, fit_cylinder, simplest_surface }
+import math { tau }
+import random { Rng }
+import vectors { Vec3, vec3 }
+import ./samples { Pose, V3, heading, rings, shaken, uniform }
 
 // Three probings of a bore of radius 12.5 about the z axis.
 const rings_of_three: List<V3> = [
@@ -77,4 +79,149 @@ test "staggered rings pin the bore, even against a hint" {
     and radius.value.is_near(12.5002, 1e-4)
     and radius.uncertainty < 0.001
   expect cylinder.axis.value.cross(along_bore).length() < 0.001
+}
+
+// A cylinder of this radius about the pose's z axis, which the points are known to lie on.
+data Part { pose: Pose, radius: F64 }
+
+fn Part.nearest(self, point: V3) -> V3 {
+  on_axis = @pose.at(0.0, 0.0, (point - @pose.origin).dot(@pose.z))
+  on_axis + (point - on_axis).normalize_or_zero() * @radius
+}
+
+// The slack is for the noise, which moves even the right fit a little away from the part.
+fn reaches(cylinder: Cylinder, part: Part, points: [V3]) -> Bool {
+  slack = 0.002
+  radius = cylinder.radius.even_if_flagged()
+  height = points.sum(point => (point - part.pose.origin).dot(part.pose.z)) / F64(points.size)
+  shift = (part.pose.at(0.0, 0.0, height) - cylinder.center.value).abs()
+  radius.value.is_near(part.radius, radius.uncertainty + slack * part.radius)
+    and angle_to(cylinder, part.pose.z) <= cylinder.axis.uncertainty + slack
+    and (shift - cylinder.center.uncertainty).max(Vec3.zero()).length() <= slack * part.radius
+}
+
+fn angle_to(cylinder: Cylinder, axis: V3) -> F64 {
+  cylinder.axis.value.cross(axis).length().atan2(cylinder.axis.value.dot(axis).abs())
+}
+
+// Returns a narrow cylinder, a wider one that crosses it, and points that are on both.
+fn crossing(count: Size, edit rng: Rng) -> (Part, Part, List<V3>) {
+  pose = Pose.random(edit rng)
+  narrow = Part { pose, radius: F64(10.0).pow(uniform(edit rng, -3.0, 3.0)) }
+  lean = heading(uniform(edit rng, 0.7, 1.5))
+  offset = narrow.radius * uniform(edit rng, 0.0, 0.1)
+  wide = Part {
+    pose: Pose {
+      origin: pose.at(0.0, offset, 0.0),
+      x: pose.x * lean.x - pose.z * lean.y,
+      y: pose.y,
+      z: pose.x * lean.y + pose.z * lean.x,
+    },
+    radius: narrow.radius * uniform(edit rng, 1.2, 2.0),
+  }
+
+  points = List.filled_by(count, i => {
+    around = heading(tau * (F64(i) + uniform(edit rng, 0.0, 0.5)) / F64(count)) * narrow.radius
+    side = (wide.radius.powi(2) - (around.y - offset).powi(2)).sqrt()
+    pose.at(
+      around.x,
+      around.y,
+      (around.x * lean.x + if i % 2 == 0 { side } else { -side }) / lean.y,
+    )
+  })
+
+  (narrow, wide, points)
+}
+
+test "if points suit two cylinders, both are reached, and a hint picks either" (seed: u32) {
+  set_time_limit(120s)
+  var rng = random.new(seed)
+  (narrow, wide, exact) = crossing(each(5..=8), edit rng)
+
+  // This is the worst luck: the noise leaves the points exactly on one of the two.
+  lucky = if rng.below(2) == 0 { narrow } else { wide }
+  points = shaken(exact, 1e-5 * narrow.radius, edit rng).map(point => lucky.nearest(point))
+  unhinted = fit_cylinder(points).shape
+  expect unhinted.radius is not :pinned(_)
+  for part in [narrow, wide] {
+    hinted = fit_cylinder(points, Options { axis_hint: part.pose.z }).shape
+    expect reaches(unhinted, part, points) and reaches(hinted, part, points)
+    expect angle_to(hinted, part.pose.z) < 0.25
+  }
+}
+
+// The axis of one of the other cylinders that two rings of four lie on.
+const diagonal = vec3(1.0, 1.0, 0.0)
+
+// Two rings in a bore of radius 12.5 about the z axis, with the second turned by `twist`.
+fn twisted_rings(per_ring: Size, length: F64, twist: F64) -> List<V3> {
+  List.filled_by(2 * per_ring, i => {
+    ring = F64(i / per_ring)
+    around = heading(tau * F64(i) / F64(per_ring) + ring * twist) * 12.5
+    vec3(around.x, around.y, ring * length)
+  })
+}
+
+// The points are exactly on the bore, and twisting takes them off the cylinders that lie across it.
+test "another cylinder counts just if it misses no point by over a thousandth of their span" (
+  seed: u32,
+) {
+  set_time_limit(120s)
+  var rng = random.new(seed)
+  points = twisted_rings(4, uniform(edit rng, 10.0, 50.0), uniform(edit rng, 0.0, 0.02))
+  span =
+    points.flat_map(a => points.map(b => (a - b).length())).max() else panic("there are points")
+
+  // With this much noise given, a hint can pick the other cylinder, so its miss can be measured.
+  other = fit_cylinder(points, Options { point_noise: 0.1, axis_hint: diagonal })
+  expect angle_to(other.shape, diagonal) < 0.1
+  hinted = fit_cylinder(points, Options { axis_hint: diagonal }).shape
+  unhinted = fit_cylinder(points).shape
+  if other.max_deviation() <= span / 1000.0 {
+    expect angle_to(hinted, diagonal) < 0.1 and unhinted.axis.uncertainty > 1.5
+  } else {
+    expect hinted == unhinted and unhinted.radius is :pinned(radius) and radius.uncertainty < 1e-6
+  }
+}
+
+test "a ninth point or a given noise is left to settle it" {
+  points = twisted_rings(4, 20.0, 0.002)
+  expect fit_cylinder(points).shape.radius is :too_uncertain(_)
+  for fit in [
+    fit_cylinder(points + [points[0]], Options { axis_hint: diagonal }),
+    fit_cylinder(points, Options { point_noise: 1e-4, axis_hint: diagonal }),
+  ] {
+    expect fit.shape.radius is :pinned(radius) and radius.value.is_near(12.5, 1e-6)
+  }
+}
+
+// Each ring is then so small that it's close to a cylinder whose diameter is the bore's length.
+test "staggered rings far apart suit a cylinder across the bore, and a hint rules it out" (
+  seed: u32,
+) {
+  set_time_limit(120s)
+  var rng = random.new(seed)
+  length = uniform(edit rng, 500.0, 3000.0)
+  points = shaken(twisted_rings(4, length, tau / 8.0), 0.001, edit rng)
+  expect fit_cylinder(points).shape.radius is :too_uncertain(radius)
+    and radius.uncertainty > 0.45 * length
+  expect fit_cylinder(points, Options { axis_hint: along_bore }).shape.radius is :pinned(radius)
+    and radius.value.is_near(12.5, 0.01)
+}
+
+// One start of the search runs out of steps 7% off this rod's radius, near enough to count.
+test "a cylinder that isn't the best fit near its own axis doesn't count" {
+  rod = [
+    vec3(9.14, 8.527, 730.659),
+    vec3(-12.467, 0.91, 1071.087),
+    vec3(10.802, 6.291, 873.367),
+    vec3(-4.341, 11.722, 487.622),
+    vec3(-12.083, 3.2, 1018.939),
+    vec3(1.787, 12.372, 70.722),
+    vec3(-12.5, 0.097, 996.184),
+    vec3(7.335, 10.122, 110.228),
+  ]
+  expect fit_cylinder(rod).shape.radius is :pinned(radius)
+    and radius.value.is_near(12.5, 0.002)
+    and radius.uncertainty < 0.01
 }
