@@ -134,6 +134,14 @@ pub fn Round.guess(kind: RoundKind, points: [V3], axis: V3) -> Round? {
 // Removes the part of `vector` that lies along `direction`, which has a length of 1 or 0.
 fn without(vector: V3, direction: V3) -> V3 { vector - direction * vector.dot(direction) }
 
+// Turns the shape about its anchor until `along` has the direction of `axis`. Returns none if
+// that's zero, or is the normal.
+pub fn Round.turned_to(self, axis: V3) -> Round? {
+  along = try axis.normalize()
+  normal = try without(@normal, along).normalize()
+  Round { ..self, normal, across: along.cross(normal), along }
+}
+
 pub fn Round.is_flat(self) -> Bool { @curvature.abs() < least_curvature }
 
 pub fn Round.radius(self) -> F64 { 1.0 / @curvature.abs() }
