@@ -13,12 +13,14 @@
 5. If I ask for an ellipse, I never get some other curve.
 6. The fit is the one with the least sum of squared perpendicular distances, wherever my part lies and whatever my units are. Only my own `axis_hint` can pick a cylinder that's slightly worse.
 7. The true dimension is within the stated uncertainty about 19 times in 20.
+8. When several cylinders fit my points about equally well, the stated uncertainties reach them all, unless my hint rules some out.
+9. A hint picks among those cylinders, and never overrules points that settle the matter.
 
 ## Other rules
 - With just the points that a shape needs (2 for a line, 3 for a circle or a plane, 4 for a sphere, 5 for an ellipse or a cylinder), uncertainties are infinite unless `point_noise` is given.
 - A radius is also `:too_uncertain` if the points stand off their best line or plane by less than 3 times their noise. That covers a single ring fitted as a sphere or a cylinder, and a thin shape that wraps around the noise of a straight edge.
 - A flagged shape can still be chosen, since it meets the tolerance. So a rough straight edge can come back as a thin, flagged ellipse, unless ellipses aren't allowed.
-- If several cylinders fit about equally well and no hint settles it, the best is returned, with uncertainties that reach the others.
+- With no noise given, two rings of four that are more than about 15 diameters apart also suit a cylinder that lies across the bore, even if they're staggered. So the radius is flagged unless there's a hint, and a hint across the bore picks that cylinder.
 - If a parabola fits about as well as the best ellipse, all the ellipse's uncertainties are infinite. Its semi-major axis stops at about 100,000 times the points' spread.
 - A circle, sphere or cylinder whose radius would be over about 67 million times the points' spread fails with `:no_curvature`.
 - Points count as `:coincident`, `:collinear` or `:coplanar` when they're so to within the rounding of their largest coordinate. They're also `:coincident` if they spread less than 1e-100.

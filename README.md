@@ -48,6 +48,8 @@ demo/main.stet is a longer example, which inspects a traced outline and a probed
 
 **Allow only the shapes that the part could be.** Two rings probed in a bore also lie exactly on a sphere, which is simpler than a cylinder. So pass `[:plane, :cylinder]`, or probe three rings.
 
+**With few points, give their noise if they're rough.** Several cylinders can fit about equally well, as three do for two rings of four points. You then get the best one, with uncertainties that reach the others, unless `axis_hint` rules them out. Eight points or fewer can't show their own noise. So if you give no `point_noise`, another cylinder also counts if it's the best fit near its own axis, and misses no point by more than a thousandth of the greatest distance between two points. That's 0.03 for two rings that are 20 apart in a bore of diameter 25. If your points are rougher than that, give `point_noise`, or the wrong cylinder may be pinned.
+
 ## What a Fit holds
 - `deviations` has one for each point, in input order. They're positive outside a round shape, left of a line's `direction`, and on the side of a plane's `normal`.
 - `highest` and `lowest` are the worst points, each an `index` and a `deviation`. `form_error()` is the distance between them, which is the straightness, roundness or flatness as measured from this fit.
@@ -76,7 +78,7 @@ To fit a circle to a ring that was probed in 3D, fit a plane, pass each point th
 | `min_arc` | 30° | A radius is `:arc_too_short` if the points span less |
 | `min_ellipse_arc` | 90° | The same, for an ellipse |
 | `max_relative_uncertainty` | 0.05 | A radius is `:too_uncertain` if its uncertainty is a larger share of it |
-| `axis_hint` | none | Roughly a cylinder's axis, for when several cylinders fit alike, as three do for two rings of four points |
+| `axis_hint` | none | Roughly a cylinder's axis, for when several cylinders fit about equally well. It only picks among those |
 
 ## Speed
 bench/main.stet fits a million points on one core. A line or a plane takes 0.05 s, a circle or a sphere 0.5 s, a cylinder 2 s and an ellipse 4 s. The slowest case is an ellipse on a straight edge, at about 25 s.
@@ -90,4 +92,4 @@ These are proved, for every call that doesn't fail:
 
 That an ellipse is closed, with a finite center and finite, positive semi-axes, is checked on every call.
 
-The arithmetic is only tested: that a deviation is the true perpendicular distance, that a fit is found and is the best one, that coverage is measured rightly, and that uncertainties hold 19 times in 20. The tests use published examples, known shapes with random noise, a brute-force search and degenerate points. A round shape comes from a search with several starts, which can miss the best fit, most likely when there are hardly more points than the shape needs.
+The arithmetic is only tested: that a deviation is the true perpendicular distance, that a fit is found and is the best one, that coverage is measured rightly, that uncertainties hold 19 times in 20, and that they reach every cylinder that fits about equally well and that a hint doesn't rule out. The tests use published examples, known shapes with random noise, a brute-force search and degenerate points. A round shape comes from a search with several starts, which can miss the best fit, most likely when there are hardly more points than the shape needs.

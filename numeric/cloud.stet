@@ -99,6 +99,16 @@ pub fn Cloud.extent(self, along: V3) -> F64 {
   (high - low) * @unit
 }
 
+// Returns the greatest distance between two points, in the cloud's units. It tries every pair.
+pub fn Cloud.diameter(self) -> F64 {
+  var greatest = 0.0
+  for a in @points {
+    for b in @points { greatest = max(greatest, (a - b).length()) }
+  }
+
+  greatest
+}
+
 // Returns how far one principal axis tilts toward another, in radians for each unit of the points'
 // error, given their spreads. It grows without limit as the two become too alike to tell apart.
 pub fn Cloud.tilt_gain(self, wide: F64, narrow: F64) -> F64 {

@@ -5,6 +5,7 @@ import ../numeric/noise { Noise }
 import ../numeric/round { Round, axis_gain }
 import ../numeric/search
 import ../numeric/solver { Solution }
+import ../numeric/valley
 import ../report/coverage { Coverage, of_circle }
 import ../report/estimate { Direction3, Position3, oriented }
 import ../report/form { Shape }
@@ -32,6 +33,12 @@ pub Cylinder is Shape {
 
 // A hint only rules out an axis that's this much farther from it than another, in radians.
 const hint_slack = 0.2
+
+// This few points can't show their own noise, since a cylinder can all but hit them by luck.
+const few_points = 8
+
+// So unless their noise is given, a miss of this share of their diameter may be just noise.
+const max_miss = 0.001
 
 pub fn fit(points: [V3], options: Options) -> Cylinder {
   claim if succeeds {
@@ -82,11 +89,26 @@ fn plausible(cloud: Cloud, options: Options) -> List<Solution<Round>> {
   if best.model.is_flat() { return [] }
 
   limit = Noise.of(cloud, best.cost, 5, options.point_noise).tying_cost(best.cost, cloud)
-  tied = minima.filter(each => each.cost <= limit and not each.model.is_flat())
+  var tied = minima.filter(each => each.cost <= limit)
+  if cloud.points.size <= few_points and options.point_noise == 0.0 {
+    tied += near_misses(minima.filter(each => each.cost > limit), cloud)
+  }
+
+  tied.retain(each => not each.model.is_flat())
   hint = options.axis_hint else return tied
   nearest = tied.map(each => angle_to_hint(each.model, hint, cloud)).min()
     else panic("the best is tied with itself")
   tied.filter(each => angle_to_hint(each.model, hint, cloud) <= nearest + hint_slack)
+}
+
+// Follows each fit until it's the best near its own axis, and returns those that are then close to
+// every point, with the best first.
+fn near_misses(fits: [Solution<Round>], cloud: Cloud) -> List<Solution<Round>> {
+  limit = max_miss * cloud.diameter()
+  fits
+    .map(each => valley.bottom(each.model, cloud.points))
+    .filter(each => cloud.points.all(point => each.model.distance(point).0.abs() <= limit))
+    .sorted_by(each => each.cost)
 }
 
 fn angle_to_hint(model: Round, hint: V3, cloud: Cloud) -> F64 {
