@@ -1,9 +1,7 @@
 # Notes
 
 ## Open questions about the spec
-- **What does it mean to meet the tolerance?** Here, no point is farther than the tolerance from the shape's least-squares fit, on either side. A drawing's form tolerance is instead the width of the narrowest zone that holds the points. That fit isn't made, so a shape can be passed over although some other placing of it would have passed.
-- **How short is too short an arc?** The spec gives no number. Here it's under 30°, or 90° for an ellipse, and a radius is also flagged if it's uncertain by more than 5%. The caller can change all three.
-- **Are lines, circles and ellipses wanted in space?** Here they're fitted to 2D points, since a distance from a curve in space has no sign. A ring that was probed in 3D is first flattened onto its plane.
+- **Should an uncertainty reach a little past the other cylinders?** It reaches exactly to the farthest one's fit, and leaves out that fit's own uncertainty. If that one is the part, the true dimension is just outside about half the time, which falls short of rule 7. For two rings of three in a 25 mm bore, with noise of 0.001, the true radius is outside the flagged ± 1.2 in about 4 fits of 10, by up to 0.002. Adding the other fit's uncertainty would mend that, but would also change fits with more points or a given noise.
 
 ## Rules that must always hold
 1. Every point that I give gets exactly one deviation, in my order, and it's the signed perpendicular distance from the shape that I'm told about.
@@ -17,6 +15,7 @@
 9. A hint picks among those cylinders, and never overrules points that settle the matter.
 
 ## Other rules
+- The tolerance applies to each side of the least-squares fit. So a shape can be passed over although some other placing of it would have passed.
 - With just the points that a shape needs (2 for a line, 3 for a circle or a plane, 4 for a sphere, 5 for an ellipse or a cylinder), uncertainties are infinite unless `point_noise` is given.
 - A radius is also `:too_uncertain` if the points stand off their best line or plane by less than 3 times their noise. That covers a single ring fitted as a sphere or a cylinder, and a thin shape that wraps around the noise of a straight edge.
 - A flagged shape can still be chosen, since it meets the tolerance. So a rough straight edge can come back as a thin, flagged ellipse, unless ellipses aren't allowed.
