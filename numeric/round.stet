@@ -171,13 +171,16 @@ pub fn center_gain(solution: Solution<Round>, direction: V3) -> F64 {
   radius = 1.0 / round.curvature
   normal = direction.dot(round.normal)
   across = direction.dot(round.across)
-  along = direction.dot(round.along) * round.kind.bend_along
+  along = direction.dot(round.along)
+
+  // As a cylinder's axis tilts, a different point of it comes nearest to the cloud's origin.
+  lever = if round.kind is :cylinder { round.anchor } else { Vec3<F64>.zero() }
   solution.gain([
     normal * radius * radius,
     normal,
     -across * radius,
-    -along * radius - normal * round.slide(),
-    -across * round.slide(),
+    along * (lever.dot(round.normal) - radius) - normal * round.slide(),
+    along * lever.dot(round.across) - across * round.slide(),
   ])
 }
 

@@ -110,3 +110,25 @@ test "a wrong hint doesn't overrule the points, and a zero hint is refused" {
     < 0.01
   expect fit_cylinder(points, Options { axis_hint: vec3(0.0, 0.0, 0.0) }) fails BadInput.axis_hint
 }
+
+// The center's height is that of the axis's point nearest the centroid, which moves as the axis
+// tilts. It used to be stated as all but exact.
+test "the height of an upright half bore's center holds 19 times in 20" {
+  set_time_limit(120s)
+  var rng = random.new(8), heights = 0
+  upright = Pose {
+    origin: vec3(0.0, 0.0, 0.0),
+    x: vec3(1.0, 0.0, 0.0),
+    y: vec3(0.0, 1.0, 0.0),
+    z: vec3(0.0, 0.0, 1.0),
+  }
+
+  exact = sleeve(upright, 5.0, 12.0, 180.0, 14, edit rng)
+  for _ in 0..400 {
+    points = shaken(exact, 0.001, edit rng)
+    height = fit_cylinder(points).shape.center.z()
+    heights += Int(height.value.is_near(points.sum(point => point.z) / 14.0, height.uncertainty))
+  }
+
+  expect is_about_95_percent(heights)
+}

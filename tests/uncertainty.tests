@@ -1,0 +1,159 @@
+// Every uncertainty of every shape, and what `point_noise` does to it.
+
+import formfit { CurveKind, Direction3, Estimate, Options, Radius, SurfaceKind }
+import formfit { fit_curve, fit_surface }
+import math { tau }
+import random { Rng }
+import vectors { Vec3, vec3 }
+import ./samples { Pose, V3, arc, cap, elliptic_arc, heading, shaken, sleeve, uniform }
+
+type Kind = curve(CurveKind) | surface(SurfaceKind)
+
+const kinds: List<Kind> =
+  CurveKind.all.map(kind => Kind.curve(kind)) + SurfaceKind.all.map(kind => Kind.surface(kind))
+
+fn Kind.needed(self) -> Int {
+  match self {
+    :curve(kind) => kind.parameters
+    :surface(kind) => kind.parameters
+  }
+}
+
+// Nine points that are exactly on a shape of this kind. A curve's have a z of 0.
+fn exact_points(kind: Kind, edit rng: Rng) -> List<V3> {
+  pose = Pose.random(edit rng)
+  angle = uniform(edit rng, 0.0, tau)
+  match kind {
+    :curve(:line) => List.filled_by(9, i => Vec3.of(heading(angle) * F64(i * i), 0.0))
+    :curve(:circle) => arc(pose.origin.xy(), 5.0, angle, 100.0, 9).map(flat => Vec3.of(flat, 0.0))
+    :curve(:ellipse) =>
+      elliptic_arc(10.0, 6.0, angle, 1.0, 280.0, 9).map(flat => Vec3.of(flat, 0.0))
+    :surface(:plane) => List.filled_by(9, i => pose.at(F64(i), F64(i * i % 7), 0.0))
+    :surface(:sphere) => cap(pose, 5.0, 100.0, 9, edit rng)
+    :surface(:cylinder) => List.filled_by(9, i => {
+      around = heading(0.35 * F64(i * 4 % 9)) * 5.0
+      pose.at(around.x, around.y, F64(i * i) / 5.0)
+    })
+  }
+}
+
+// A length is held as a vector too, so that one model serves lengths and directions.
+data Dimension { value: V3, uncertainty: F64 }
+
+fn length(estimate: Estimate) -> Dimension {
+  Dimension { value: vec3(estimate.value, 0.0, 0.0), uncertainty: estimate.uncertainty }
+}
+
+// Lists all that a fit gives an uncertainty for. A line's or a plane's offset is taken at `middle`,
+// and so is the place along a cylinder's axis.
+fn dimensions(kind: Kind, points: [V3], middle: V3, noise: F64) -> List<Dimension> {
+  options = Options { point_noise: noise }
+  match kind {
+    :curve(curve) => {
+      fit = fit_curve(points.map(point => point.xy()), curve, options)
+      match fit.shape {
+        :line(line) => [
+          length(Estimate {
+            value: fit.deviation_of(middle.xy()),
+            uncertainty: line.offset_uncertainty,
+          }),
+          Dimension {
+            value: Vec3.of(line.direction.value, 0.0),
+            uncertainty: line.direction.uncertainty,
+          },
+        ]
+        :circle(circle) =>
+          [circle.center.x(), circle.center.y(), circle.radius.even_if_flagged()].map(length)
+        :ellipse(ellipse) => [
+          length(ellipse.center.x()),
+          length(ellipse.center.y()),
+          length(ellipse.semi_major.even_if_flagged()),
+          length(ellipse.semi_minor.even_if_flagged()),
+          Dimension {
+            value: Vec3.of(ellipse.major_axis.value, 0.0),
+            uncertainty: ellipse.major_axis.uncertainty,
+          },
+        ]
+      }
+    }
+    :surface(surface) => {
+      fit = fit_surface(points, surface, options)
+      match fit.shape {
+        :plane(plane) => [
+          length(Estimate {
+            value: fit.deviation_of(middle),
+            uncertainty: plane.offset_uncertainty,
+          }),
+          Dimension { value: plane.normal.value, uncertainty: plane.normal.uncertainty },
+        ]
+        :sphere(sphere) => [
+          sphere.center.x(),
+          sphere.center.y(),
+          sphere.center.z(),
+          sphere.radius.even_if_flagged(),
+        ].map(length)
+        :cylinder(cylinder) => {
+          axis = cylinder.axis.value
+          var center = copy cylinder.center
+          center.value += axis * axis.dot(middle - center.value)
+          [center.x(), center.y(), center.z(), cylinder.radius.even_if_flagged()].map(length)
+            + [Dimension { value: axis, uncertainty: cylinder.axis.uncertainty }]
+        }
+      }
+    }
+  }
+}
+
+fn centroid(points: [V3]) -> V3 {
+  var total = Vec3<F64>.zero()
+  for point in points { total += point }
+  total / F64(points.size)
+}
+
+fn uncertainties(kind: Kind, points: [V3], noise: F64) -> List<F64> {
+  dimensions(kind, points, centroid(points), noise).map(dimension => dimension.uncertainty)
+}
+
+// The model nudges each coordinate in turn and fits again. Independent errors add in squares.
+test "an uncertainty is 1.96 times what the given noise moves its dimension by" (seed: u32) {
+  set_time_limit(120s)
+  var rng = random.new(seed)
+  kind = each(kinds)
+  points = exact_points(kind, edit rng)
+  (middle, noise, nudge) = (centroid(points), 1e-4, 1e-6)
+  stated = dimensions(kind, points, middle, noise)
+  var variances = List.filled(stated.size, 0.0)
+  for i in 0..points.size {
+    for step in [vec3(nudge, 0.0, 0.0), vec3(0.0, nudge, 0.0), vec3(0.0, 0.0, nudge)] {
+      var nudged = copy points
+      nudged[i] += step
+      for j, moved in dimensions(kind, nudged, middle, noise) {
+        variances[j] += ((moved.value - stated[j].value) * (noise / nudge)).length_squared()
+      }
+    }
+  }
+
+  for j, variance in variances {
+    expect (stated[j].uncertainty / variance.sqrt()).is_near(1.96, 0.002)
+  }
+}
+
+test "uncertainties come from the given noise or the scatter, whichever gives more" (seed: u32) {
+  var rng = random.new(seed)
+  kind = each(kinds)
+  exact = exact_points(kind, edit rng)
+  points = shaken(exact, 1e-6, edit rng)
+  expect uncertainties(kind, points, 1e-11) == uncertainties(kind, points, 0.0)
+  from_noise = uncertainties(kind, exact, 1e-4)
+  for j, uncertainty in uncertainties(kind, points, 1e-4) {
+    expect (uncertainty / from_noise[j]).is_near(1.0, 1e-3)
+  }
+}
+
+test "just the points that a shape needs have uncertainties only if their noise is given" {
+  var rng = random.new(1)
+  kind = each(kinds)
+  points = exact_points(kind, edit rng)[..kind.needed()]
+  expect uncertainties(kind, points, 0.0).all(uncertainty => uncertainty == F64.infinity())
+  expect uncertainties(kind, points, 1e-6).all(uncertainty => 0.0 < uncertainty < F64.infinity())
+}
