@@ -131,6 +131,16 @@ pub fn Round.guess(kind: RoundKind, points: [V3], axis: V3) -> Round? {
   Round { kind, anchor, normal, across: along.cross(normal), along, curvature: 2.0 * a }
 }
 
+// Returns the circle or the sphere about `center` that best fits the points, or none if that center
+// is the origin.
+pub fn Round.about(kind: RoundKind, center: V3, points: [V3]) -> Round? {
+  radius = points.sum(point => (point - center).length()) / F64(points.size)
+  normal = try (-center).normalize()
+  along = if kind is :sphere { try normal.unit_perpendicular() } else { vec3(0.0, 0.0, 1.0) }
+  anchor = center + normal * radius
+  Round { kind, anchor, normal, across: along.cross(normal), along, curvature: 1.0 / radius }
+}
+
 // Removes the part of `vector` that lies along `direction`, which has a length of 1 or 0.
 fn without(vector: V3, direction: V3) -> V3 { vector - direction * vector.dot(direction) }
 

@@ -33,6 +33,24 @@ pub fn best<M: Model>(starts: [M], cloud: Cloud) -> Solution<M> {
   minima(starts, cloud).first() else panic("every shape has a start")
 }
 
+// Returns `found`, unless one of the starts leads to a different and lower minimum. A start is only
+// followed on a sample at first, so many of them add little to the time for a large cloud.
+pub fn improve<M: Model>(found: Solution<M>, starts: [M], cloud: Cloud) -> Solution<M> {
+  few = sample(cloud.points)
+  known = solver.refine(found.model, few)
+  rivals = ranked(starts.map(start => solver.refine(start, few))).filter(
+    each => each.cost <= finalist_cost_ratio * known.cost and not are_alike(each.model, known.model)
+  )
+
+  var lowest = found
+  for rival in rivals.first_items(max_finalists) {
+    refined = solver.refine(rival.model, cloud.points)
+    if refined.cost < lowest.cost { lowest = refined }
+  }
+
+  lowest
+}
+
 // Like `minima`, but a large cloud's are only refined on a sample. Their costs are over all the
 // points, and typically 2% above the least.
 pub fn rough_minima<M: Model>(starts: [M], cloud: Cloud) -> List<Solution<M>> {

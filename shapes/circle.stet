@@ -1,9 +1,6 @@
-import vectors { vec3 }
+import ../numeric/center_search
 import ../numeric/cloud { Cloud, V2 }
 import ../numeric/noise { Noise }
-import ../numeric/round { Round }
-import ../numeric/search
-import ../numeric/solver { Solution }
 import ../report/coverage { Coverage, of_circle }
 import ../report/estimate { Position2 }
 import ../report/form { Shape }
@@ -31,7 +28,7 @@ pub fn fit(points: [V2], options: Options) -> Circle {
   cloud = Cloud.of_2d(points, 3)
   if cloud.is_collinear() { fail NoFit.collinear }
 
-  solution = solve(cloud)
+  solution = center_search.solve(:circle, cloud)
   if solution.model.is_flat() { fail NoFit.no_curvature }
 
   noise = Noise.of(cloud, solution.cost, 3, options.point_noise)
@@ -48,10 +45,4 @@ pub fn fit(points: [V2], options: Options) -> Circle {
     radius: judge(dimensions.radius(solution, cloud, noise), evidence, options),
     coverage,
   }
-}
-
-pub fn solve(cloud: Cloud) -> Solution<Round> {
-  var starts: List<Round> = [Round.flat(:circle)]
-  if Round.guess(:circle, cloud.points, vec3(0.0, 0.0, 1.0)) is some(guess) { starts.push(guess) }
-  search.best(starts, cloud)
 }

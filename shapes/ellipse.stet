@@ -1,4 +1,5 @@
 import vectors { Vec3, vec2 }
+import ../numeric/center_search
 import ../numeric/cloud { Cloud, V2 }
 import ../numeric/foot
 import ../numeric/noise { Noise }
@@ -11,7 +12,6 @@ import ../report/form { Shape }
 import ../report/options { Options }
 import ../report/problem { NoFit }
 import ../report/radius { Evidence, Radius, judge }
-import ./circle
 
 // A deviation is positive outside the ellipse.
 pub type Ellipse {
@@ -112,7 +112,7 @@ pub fn fit(points: [V2], options: Options) -> Ellipse {
 // The best parabola and circle keep the result from being worse than those. The ellipse that has
 // the points' own spread is there for when the others don't exist.
 fn starts(cloud: Cloud, parabola_start: Oval?) -> List<Oval> {
-  round = circle.solve(cloud).model
+  round = center_search.solve(:circle, cloud).model
   long = cloud.spread.x * F64(2.0).sqrt()
   short = min(cloud.spread.y * F64(2.0).sqrt(), long)
   [

@@ -1,8 +1,6 @@
-import vectors { vec3 }
+import ../numeric/center_search
 import ../numeric/cloud { Cloud, V3 }
 import ../numeric/noise { Noise }
-import ../numeric/round { Round }
-import ../numeric/search
 import ../report/coverage { Coverage, of_sphere }
 import ../report/estimate { Position3 }
 import ../report/form { Shape }
@@ -31,9 +29,7 @@ pub fn fit(points: [V3], options: Options) -> Sphere {
   if cloud.is_collinear() { fail NoFit.collinear }
   if cloud.is_coplanar() { fail NoFit.coplanar }
 
-  var starts: List<Round> = [Round.flat(:sphere)]
-  if Round.guess(:sphere, cloud.points, vec3(0.0, 0.0, 1.0)) is some(guess) { starts.push(guess) }
-  solution = search.best(starts, cloud)
+  solution = center_search.solve(:sphere, cloud)
   if solution.model.is_flat() { fail NoFit.no_curvature }
 
   noise = Noise.of(cloud, solution.cost, 4, options.point_noise)
