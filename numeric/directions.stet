@@ -2,9 +2,11 @@ import math { pi }
 import vectors { vec3 }
 import ./cloud { V3 }
 
+// Multiples of this are spread evenly around a turn, however many are taken.
+pub const golden_angle = pi * (3.0 - F64(5.0).sqrt())
+
 // Returns unit vectors that are spread evenly over the half of the sphere where z is positive.
 pub fn hemisphere(count: Size) -> List<V3> {
-  golden_angle = pi * (3.0 - F64(5.0).sqrt())
   List.filled_by(count, i => {
     z = (F64(i) + 0.5) / F64(count)
     ring = (1.0 - z * z).sqrt()

@@ -189,6 +189,22 @@ pub fn Oval.guess_parabola(cloud: Cloud, across: V2) -> Oval? {
   )
 }
 
+// Takes the ellipse whose center is `shift` along the unit vector `major`, and whose semi-axes are
+// `a` and `b`, and multiplies its coordinates by `scale`.
+pub fn Oval.stretched(scale: V2, major: V2, shift: F64, a: F64, b: F64) -> Oval? {
+  along = major / scale / a
+  across = vec2(-major.y, major.x) / scale / b
+  conic = Conic {
+    xx: along.x * along.x + across.x * across.x,
+    xy: 2.0 * (along.x * along.y + across.x * across.y),
+    yy: along.y * along.y + across.y * across.y,
+    linear: along * (-2.0 * shift / a),
+    constant: (shift / a).powi(2) - 1.0,
+  }
+
+  conic.to_oval(vec2(1.0, 0.0))
+}
+
 fn terms(p: V2) -> ([F64; 3], [F64; 3]) { ([p.x * p.x, p.x * p.y, p.y * p.y], [p.x, p.y, 1.0]) }
 
 // Returns the (xx, xy, yy) that has the largest 4 xx yy - xy² for its scatter, with xx positive.

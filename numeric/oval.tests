@@ -59,3 +59,13 @@ test "the solver slides along the limit to fit a parabola" {
   solution = solver.refine(start, cloud.points)
   expect solution.has_settled and solution.model.is_at_limit() and solution.cost < 1e-10
 }
+
+test "a stretched ellipse passes through the stretched points" (seed: u32) {
+  var rng = random.new(seed)
+  (angle, t) = (rng.normal(), 3.0 * rng.normal())
+  major = vec2(angle.cos(), angle.sin())
+  scale = vec2(0.9, 0.05 + rng.float())
+  oval = Oval.stretched(scale, major, 0.8, 2.0, 1.2) else panic("it's an ellipse")
+  point = vec2(0.8 + 2.0 * t.cos(), 1.2 * t.sin()).rotate(major) * scale
+  expect oval.distance(vec3(point.x, point.y, 0.0)).0.abs() < 1e-9
+}

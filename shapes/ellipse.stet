@@ -1,11 +1,9 @@
 import vectors { Vec3, vec2 }
-import ../numeric/center_search
 import ../numeric/cloud { Cloud, V2 }
 import ../numeric/foot
 import ../numeric/noise { Noise }
-import ../numeric/oval { Oval }
+import ../numeric/oval_search
 import ../numeric/parabola
-import ../numeric/search
 import ../report/coverage { Coverage, of_ellipse }
 import ../report/estimate { Direction2, Estimate, Position2, oriented }
 import ../report/form { Shape }
@@ -58,7 +56,7 @@ pub fn fit(points: [V2], options: Options) -> Ellipse {
   if cloud.is_collinear() { fail NoFit.collinear }
 
   open = parabola.solve(cloud)
-  solution = search.best(starts(cloud, open?.model.oval), cloud)
+  solution = oval_search.solve(cloud, open?.model.oval)
   model = solution.model
   scatter = Noise.of(cloud, solution.cost, 5, options.point_noise)
 
@@ -107,18 +105,4 @@ pub fn fit(points: [V2], options: Options) -> Ellipse {
     semi_minor: judge(b, evidence, options),
     coverage,
   }
-}
-
-// The best parabola and circle keep the result from being worse than those. The ellipse that has
-// the points' own spread is there for when the others don't exist.
-fn starts(cloud: Cloud, parabola_start: Oval?) -> List<Oval> {
-  round = center_search.solve(:circle, cloud).model
-  long = cloud.spread.x * F64(2.0).sqrt()
-  short = min(cloud.spread.y * F64(2.0).sqrt(), long)
-  [
-    Oval.guess(cloud),
-    parabola_start,
-    Oval.of(round.center().xy(), vec2(1.0, 0.0), round.radius(), round.radius()),
-    Oval.of(vec2(0.0, 0.0), vec2(1.0, 0.0), long, short),
-  ].filter_map(start => start)
 }
