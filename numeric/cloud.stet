@@ -10,16 +10,19 @@ pub type V3 = Vec3<F64>
 
 // Points whose centroid is the origin, and whose root mean square distance from it is 1. They
 // spread most along x and least along z. 2D points have a z of 0.
-pub data Cloud {
-  points: List<V3>,
-  spread: V3,  // The root mean square of each coordinate.
-  grain: F64,  // A length that's small enough to be just the rounding of the caller's coordinates.
+pub type Cloud {
+  pub readonly points: List<V3>,
+  pub readonly spread: V3,  // The root mean square of each coordinate.
+
+  // A length that's small enough to be just the rounding of the caller's coordinates.
+  pub readonly grain: F64,
 
   // Where this frame lies in the caller's.
-  origin: V3,
-  axes: [V3; 3],
-  unit: F64,
+  pub readonly origin: V3,
+  pub readonly axes: [V3; 3],
+  pub readonly unit: F64,
 }
+  claim @unit > min_spread
 
 pub fn Cloud.of_2d(points: [V2], needed: Int) -> Cloud {
   Cloud.of(points.map(point => Vec3.of(point, 0.0)), needed)
@@ -38,7 +41,7 @@ pub fn Cloud.of(points: [V3], needed: Int) -> Cloud {
   origin = centroid(points)
   unit = root_mean_squares(points.map(point => point - origin)).length()
   rounding = 4.0 * F64.epsilon() * magnitude
-  if unit <= max(rounding, min_spread) { fail NoFit.coincident }
+  if not (unit > max(rounding, min_spread)) { fail NoFit.coincident }
 
   var cloud = Cloud {
     points: points.map(point => (point - origin) / unit),

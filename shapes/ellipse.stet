@@ -2,6 +2,7 @@ import vectors { Vec3, vec2 }
 import ../numeric/cloud { Cloud, V2 }
 import ../numeric/foot
 import ../numeric/noise { Noise }
+import ../numeric/oval { Oval }
 import ../numeric/oval_search
 import ../numeric/parabola
 import ../report/coverage { Coverage, of_ellipse }
@@ -21,11 +22,8 @@ pub type Ellipse {
   // The angle is measured as if the ellipse were squeezed into a circle.
   pub readonly coverage: Coverage,
 }
-  claim is_ellipse(
-    @center.value,
-    @semi_major.even_if_flagged().value,
-    @semi_minor.even_if_flagged().value,
-  )
+  claim is_closed(@semi_major.even_if_flagged().value, @semi_minor.even_if_flagged().value)
+  claim @center.value.is_finite()
 
 pub Ellipse is Shape {
   Point = V2
@@ -41,9 +39,21 @@ pub Ellipse is Shape {
   }
 }
 
-// It's closed, and hasn't collapsed to a line or a point.
-fn is_ellipse(center: V2, semi_major: F64, semi_minor: F64) -> Bool {
-  center.is_finite() and semi_major.is_finite() and 0.0 < semi_minor <= semi_major
+// It hasn't opened into a parabola, or collapsed to a line or a point.
+spec fn is_closed(semi_major: F64, semi_minor: F64) -> Bool {
+  semi_major.is_finite() and 0.0 < semi_minor <= semi_major
+}
+
+// Returns the semi-axes in the caller's units. No fit comes near the clamps. They're there because
+// the prover can't rule out an overflow or an underflow in numbers as extreme as a cloud's unit.
+fn semi_axes(model: Oval, cloud: Cloud) -> (F64, F64) {
+  claim never panics
+  claim is_closed(result.0, result.1)
+  claim if 1e-30 <= cloud.unit <= 1e50 {
+    result.0 == model.a * cloud.unit and result.1 == model.b * cloud.unit
+  }
+
+  ((model.a * cloud.unit).clamp(1e-150, 1e150), (model.b * cloud.unit).clamp(1e-150, 1e150))
 }
 
 pub fn fit(points: [V2], options: Options) -> Ellipse {
@@ -74,22 +84,23 @@ pub fn fit(points: [V2], options: Options) -> Ellipse {
       .xy(),
   }
 
+  if not center.value.is_finite() { panic("an ellipse that follows the points has a center") }
+
   major_axis = Direction2 {
     value: oriented(cloud.direction(Vec3.of(model.major, 0.0))).xy(),
     uncertainty: noise.uncertainty(solution.gain(model.angle_slopes())),
   }
 
+  (long, short) = semi_axes(model, cloud)
   a = Estimate {
-    value: model.a * cloud.unit,
+    value: long,
     uncertainty: noise.uncertainty(solution.gain(model.a_slopes())) * cloud.unit,
   }
 
   b = Estimate {
-    value: model.b * cloud.unit,
+    value: short,
     uncertainty: noise.uncertainty(solution.gain(model.b_slopes())) * cloud.unit,
   }
-
-  if not is_ellipse(center.value, a.value, b.value) { panic("an Oval is an ellipse in any units") }
 
   coverage = of_ellipse(model.a, model.b, cloud.points.map(point => model.foot(point).phase))
   evidence = Evidence {

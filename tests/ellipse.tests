@@ -104,3 +104,15 @@ test "an ellipse's uncertainties hold 19 times in 20" {
 
   expect [majors, minors, xs, angles].all(is_about_95_percent)
 }
+
+// The proof that the semi-axes are scaled unchanged doesn't reach these sizes.
+test "the smallest and the largest ellipses keep their semi-axes" {
+  scale = each(1e-99, 1e98)
+  thin = fit_ellipse(elliptic_arc(10.0, 1e-6, 0.0, 0.0, 330.0, 12).map(point => point * scale))
+  expect (thin.shape.semi_minor.even_if_flagged().value / scale).is_near(1e-6, 1e-9)
+
+  parabola = List.filled_by(9, i => vec2(F64(i - 4), F64(i - 4).powi(2)) * scale)
+  long = fit_ellipse(parabola)
+  expect long.shape.semi_major.even_if_flagged().value / scale > 1e5
+  expect long.max_deviation() / scale < 1e-3
+}
