@@ -25,7 +25,7 @@
 - A circle, sphere or cylinder whose radius would be over about 67 million times the points' spread fails with `:no_curvature`.
 - Points count as `:coincident`, `:collinear` or `:coplanar` when they're so to within the rounding of their largest coordinate. They're also `:coincident` if they spread less than 1e-100.
 - A direction points so that its largest component is positive. That sets the sign of a line's or a plane's deviations, whatever the points' order.
-- A sphere's coverage comes from a search, so its cap holds every point but may be about 1% wider than the smallest.
+- A sphere's coverage is the smallest cap if the points fit in a hemisphere. Otherwise it comes from a search, so its cap holds every point but may be wider than the smallest, by up to about 15% for a few scattered points.
 - Of several worst points that tie, the first is named.
 - Deviations include rounding, so even perfect points may not meet a tolerance of 0.
 - With no shape allowed, nothing is chosen, and the points and options aren't looked at.

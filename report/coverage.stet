@@ -1,9 +1,9 @@
 // How much of a round shape the points span.
 
 import math { tau }
-import vectors { Vec3 }
+import ../numeric/cap
 import ../numeric/cloud { V2, V3 }
-import ../numeric/directions { angle_between, hemisphere }
+import ../numeric/directions { angle_between }
 
 // `angle` is the opening of the smallest arc or cap that holds every point, as seen from the center
 // or the axis. `fraction` is that part's share of the whole perimeter or area, from 0 to 1.
@@ -52,32 +52,11 @@ fn elliptic_length(a: F64, b: F64, arc: Arc) -> F64 {
   length
 }
 
-// Takes the unit vectors from the center to the points. The cap that's found holds them all, but
-// it comes from a search, so it may be a little wider than the smallest one.
+// Takes the unit vectors from the center to the points.
 pub fn of_sphere(rays: [V3]) -> Coverage {
   require not rays.is_empty()
 
-  var total = Vec3<F64>.zero()
-  for ray in rays { total += ray }
-  var poles = hemisphere(16).flat_map(pole => [pole, -pole].list())
-  if total.normalize() is some(mean) { poles.push(mean) }
-
-  // The pole walks toward whichever point is farthest from it, by ever smaller steps.
-  var pole =
-    poles.min_by(each => angle_between(each, farthest(each, rays))) else panic("there are poles")
-  var half_angle = tau, share = 0.2
-  for _ in 0..60 {
-    far = farthest(pole, rays)
-    half_angle = min(half_angle, angle_between(pole, far))
-    toward = (far - pole * far.dot(pole)).normalize_or_zero()
-    pole = (pole + toward * (share * min(half_angle, 1.0))).normalize()
-      else panic("the step is sideways")
-    share *= 0.92
-  }
-
+  pole = cap.pole(rays)
+  half_angle = angle_between(pole, cap.farthest(pole, rays))
   Coverage { angle: 2.0 * half_angle, fraction: (half_angle / 2.0).sin().powi(2) }
-}
-
-fn farthest(pole: V3, rays: [V3]) -> V3 {
-  rays.max_by(ray => (ray - pole).length_squared()) else panic("there are rays")
 }

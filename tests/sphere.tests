@@ -1,7 +1,8 @@
 import formfit { NoFit, fit_sphere }
+import math { pi }
 import random
 import vectors { vec2, vec3 }
-import ./samples { Pose, V3, arc, cap, is_about_95_percent, shaken, uniform }
+import ./samples { Pose, V3, arc, cap, heading, is_about_95_percent, shaken, uniform }
 
 fn cost(points: [V3], center: V3, radius: F64) -> F64 {
   points.sum(point => ((point - center).length() - radius).powi(2))
@@ -88,4 +89,27 @@ test "a crowd of points at a cap's rim doesn't widen its coverage" (seed: u32) {
   sphere = fit_sphere(points + List.filled(200, points[0])).shape
   expect sphere.coverage.angle.to_degrees().is_near(28.0, 0.28)
     and sphere.radius is :arc_too_short(_)
+}
+
+// A cap is fixed by two points on its rim or by three. The rest crowd to one side.
+test "a cap just under 30° is flagged, however its points lie" (seed: u32) {
+  var rng = random.new(seed)
+  pose = Pose.random(edit rng)
+  degrees = each(29.99, 30.01, 170.0)
+  half = (degrees / 2.0).to_radians()
+  rim: List<F64> = if each(true, false) {
+    [0.0, pi]
+  } else {
+    [0.0, 3.0, uniform(edit rng, 3.2, 6.0)]
+  }
+
+  inside = List.filled_by(6, _ => (half * uniform(edit rng, 0.5, 0.999), rng.float()))
+  points = (rim.map(turn => (half, turn)) + inside).map(((from_pole, turn)) => {
+    around = heading(turn) * from_pole.sin()
+    pose.at(12.0 * around.x, 12.0 * around.y, 12.0 * from_pole.cos())
+  })
+
+  sphere = fit_sphere(points).shape
+  expect sphere.coverage.angle.to_degrees().is_near(degrees, 1e-6)
+  expect (sphere.radius is :arc_too_short(_)) == (degrees < 30.0)
 }
