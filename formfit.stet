@@ -65,6 +65,7 @@ pub fn simplest_curve(
   claim if succeeds and result.chosen is some(fit) {
     allowed.has(fit.shape.kind())
       and fit.is_report_on(points)
+      and fit.shape.has_coverage_of(points)
       and fit.shape.flags_short_arcs(options)
       and every deviation in fit.deviations { deviation.abs() <= tolerance }
   }
@@ -93,6 +94,7 @@ pub fn simplest_surface(
   claim if succeeds and result.chosen is some(fit) {
     allowed.has(fit.shape.kind())
       and fit.is_report_on(points)
+      and fit.shape.has_coverage_of(points)
       and fit.shape.flags_short_arcs(options)
       and every deviation in fit.deviations { deviation.abs() <= tolerance }
   }
@@ -122,7 +124,10 @@ pub fn fit_line(points: [Point2], options: Options = Options {}) -> Fit<Line>
 // Needs 3 points that aren't along one line.
 pub fn fit_circle(points: [Point2], options: Options = Options {}) -> Fit<Circle>
     fails BadInput | NoFit {
-  claim if succeeds { result.is_report_on(points) }
+  claim if succeeds {
+    result.is_report_on(points) and result.shape.has_coverage_of(points)
+  }
+
   claim if succeeds {
     result.shape.radius.respects(result.shape.coverage, options.min_arc, options)
   }
@@ -135,7 +140,10 @@ pub fn fit_circle(points: [Point2], options: Options = Options {}) -> Fit<Circle
 // parabola, get a very long ellipse whose axes are flagged.
 pub fn fit_ellipse(points: [Point2], options: Options = Options {}) -> Fit<Ellipse>
     fails BadInput | NoFit {
-  claim if succeeds { result.is_report_on(points) }
+  claim if succeeds {
+    result.is_report_on(points) and result.shape.has_coverage_of(points)
+  }
+
   claim if succeeds {
     result.shape.semi_major.respects(result.shape.coverage, options.min_ellipse_arc, options)
       and result.shape.semi_minor.respects(result.shape.coverage, options.min_ellipse_arc, options)
@@ -157,7 +165,10 @@ pub fn fit_plane(points: [Point3], options: Options = Options {}) -> Fit<Plane>
 // Needs 4 points that aren't in one plane.
 pub fn fit_sphere(points: [Point3], options: Options = Options {}) -> Fit<Sphere>
     fails BadInput | NoFit {
-  claim if succeeds { result.is_report_on(points) }
+  claim if succeeds {
+    result.is_report_on(points) and result.shape.has_coverage_of(points)
+  }
+
   claim if succeeds {
     result.shape.radius.respects(result.shape.coverage, options.min_arc, options)
   }
@@ -169,7 +180,10 @@ pub fn fit_sphere(points: [Point3], options: Options = Options {}) -> Fit<Sphere
 // Needs 5 points that aren't along one line.
 pub fn fit_cylinder(points: [Point3], options: Options = Options {}) -> Fit<Cylinder>
     fails BadInput | NoFit {
-  claim if succeeds { result.is_report_on(points) }
+  claim if succeeds {
+    result.is_report_on(points) and result.shape.has_coverage_of(points)
+  }
+
   claim if succeeds {
     result.shape.radius.respects(result.shape.coverage, options.min_arc, options)
   }
@@ -181,7 +195,10 @@ pub fn fit_cylinder(points: [Point3], options: Options = Options {}) -> Fit<Cyli
 // Fits a kind of curve that's chosen as the program runs.
 pub fn fit_curve(points: [Point2], kind: CurveKind, options: Options = Options {}) -> Fit<Curve>
     fails BadInput | NoFit {
-  claim if succeeds { result.is_report_on(points) }
+  claim if succeeds {
+    result.is_report_on(points) and result.shape.has_coverage_of(points)
+  }
+
   claim if succeeds {
     result.shape.kind() == kind and result.shape.flags_short_arcs(options)
   }
@@ -196,7 +213,10 @@ pub fn fit_surface(
   kind: SurfaceKind,
   options: Options = Options {},
 ) -> Fit<Surface> fails BadInput | NoFit {
-  claim if succeeds { result.is_report_on(points) }
+  claim if succeeds {
+    result.is_report_on(points) and result.shape.has_coverage_of(points)
+  }
+
   claim if succeeds {
     result.shape.kind() == kind and result.shape.flags_short_arcs(options)
   }

@@ -71,6 +71,6 @@ fn searched_pole(rays: [V3]) -> V3 {
 // Returns the straight distance to the farthest ray.
 fn reach(middle: V3, rays: [V3]) -> F64 { (farthest(middle, rays) - middle).length() }
 
-pub fn farthest(middle: V3, rays: [V3]) -> V3 {
+fn farthest(middle: V3, rays: [V3]) -> V3 {
   rays.max_by(ray => (ray - middle).length_squared()) else panic("there are rays")
 }

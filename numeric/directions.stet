@@ -1,6 +1,6 @@
 import math { pi }
 import vectors { vec3 }
-import ./cloud { V3 }
+import ./cloud { V2, V3 }
 
 // Multiples of this are spread evenly around a turn, however many are taken.
 pub const golden_angle = pi * (3.0 - F64(5.0).sqrt())
@@ -13,6 +13,9 @@ pub fn hemisphere(count: Size) -> List<V3> {
     vec3(ring * (golden_angle * F64(i)).cos(), ring * (golden_angle * F64(i)).sin(), z)
   })
 }
+
+// The angle counterclockwise from the x axis, from -pi to pi.
+pub fn bearing(way: V2) -> F64 { way.y.atan2(way.x) }
 
 // Unlike the arccosine of their dot product, this is accurate for nearly parallel vectors.
 pub fn angle_between(a: V3, b: V3) -> F64 { a.cross(b).length().atan2(a.dot(b)) }

@@ -80,7 +80,7 @@ pub fn Oval.squash(self) -> F64 { (@b / @a).powi(2) }
 // The center's coordinates along the ellipse's own axes.
 fn Oval.own_center(self) -> V2 { vec2(@major.dot(@center), @major.cross(@center)) }
 
-pub fn Oval.foot(self, point: V3) -> Foot {
+fn Oval.foot(self, point: V3) -> Foot {
   offset = point.xy() - @center
   foot.nearest(@a, @b, vec2(@major.dot(offset), @major.cross(offset)))
 }

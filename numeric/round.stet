@@ -163,14 +163,6 @@ fn Round.slide(self) -> F64 {
   if @kind is :cylinder { -@anchor.dot(@along) } else { 0.0 }
 }
 
-// Returns each point's angle around the center or the axis.
-pub fn Round.bearings(self, points: [V3]) -> List<F64> {
-  points.map(point => {
-    offset = (point - @anchor) * @curvature
-    offset.dot(@across).atan2(1.0 + offset.dot(@normal))
-  })
-}
-
 pub fn radius_gain(solution: Solution<Round>) -> F64 {
   solution.gain([solution.model.radius().powi(2), 0.0, 0.0, 0.0, 0.0])
 }

@@ -1,6 +1,6 @@
 // A radius, which can't be read without seeing whether the points pin it down.
 
-import ./coverage { Coverage }
+import ./coverage { Coverage, is_span_of, turn }
 import ./estimate { Estimate }
 import ./options { Options }
 
@@ -55,6 +55,22 @@ pub spec fn Radius.respects(self, coverage: Coverage, min_arc: F64, options: Opt
     } else {
       true
     }
+}
+
+// Points that all lie within too short an arc never give a radius that isn't flagged for it.
+pub proof fn short_arc_is_flagged(
+  radius: Radius,
+  coverage: Coverage,
+  bearings: [F64],
+  min_arc: F64,
+  options: Options,
+) {
+  require is_span_of(coverage.angle, bearings), radius.respects(coverage, min_arc, options)
+  require any from in bearings {
+    every to in bearings { turn(from, to) < min_arc }
+  }
+
+  claim radius is :arc_too_short(_)
 }
 
 pub Radius is Shown {

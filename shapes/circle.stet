@@ -1,7 +1,8 @@
 import ../numeric/center_search
 import ../numeric/cloud { Cloud, V2 }
+import ../numeric/directions { bearing }
 import ../numeric/noise { Noise }
-import ../report/coverage { Coverage, of_circle }
+import ../report/coverage { Coverage, is_span_of, of_circle }
 import ../report/estimate { Position2 }
 import ../report/form { Shape }
 import ../report/options { Options }
@@ -20,10 +21,18 @@ pub Circle is Shape {
   }
 }
 
+// The coverage is the shortest arc that holds the points, as seen from the reported center.
+pub spec fn Circle.has_coverage_of(self, points: [V2]) -> Bool {
+  center = @center.value
+  is_span_of(@coverage.angle, points.map(point => (point.y - center.y).atan2(point.x - center.x)))
+}
+
 pub fn fit(points: [V2], options: Options) -> Circle {
   claim if succeeds {
     result.radius.respects(result.coverage, options.min_arc, options)
   }
+
+  claim if succeeds { result.has_coverage_of(points) }
 
   cloud = Cloud.of_2d(points, 3)
   if cloud.is_collinear() { fail NoFit.collinear }
@@ -32,16 +41,17 @@ pub fn fit(points: [V2], options: Options) -> Circle {
   if solution.model.is_flat() { fail NoFit.no_curvature }
 
   noise = Noise.of(cloud, solution.cost, 3, options.point_noise)
-  coverage = of_circle(solution.model.bearings(cloud.points))
+  place = dimensions.center(solution, cloud, noise)
+  center = Position2 { value: place.value.xy(), uncertainty: place.uncertainty.xy() }
+  coverage = of_circle(points.map(point => bearing(point - center.value)))
   evidence = Evidence {
     arc: coverage.angle,
     min_arc: options.min_arc,
     is_bend_hidden: noise.hides(cloud.spread.y),
   }
 
-  center = dimensions.center(solution, cloud, noise)
   Circle {
-    center: Position2 { value: center.value.xy(), uncertainty: center.uncertainty.xy() },
+    center,
     radius: judge(dimensions.radius(solution, cloud, noise), evidence, options),
     coverage,
   }

@@ -38,6 +38,7 @@ pub Curve is Shape {
 
 pub fn fit(points: [V2], kind: CurveKind, options: Options) -> Curve {
   claim if succeeds { result.kind() == kind and result.flags_short_arcs(options) }
+  claim if succeeds { result.has_coverage_of(points) }
 
   match kind {
     :line => :line(line.fit(points, options))
@@ -52,5 +53,13 @@ pub spec fn Curve.flags_short_arcs(self, options: Options) -> Bool {
     :circle(shape) => shape.radius.respects(shape.coverage, options.min_arc, options)
     :ellipse(shape) => shape.semi_major.respects(shape.coverage, options.min_ellipse_arc, options)
       and shape.semi_minor.respects(shape.coverage, options.min_ellipse_arc, options)
+  }
+}
+
+pub spec fn Curve.has_coverage_of(self, points: [V2]) -> Bool {
+  match self {
+    :line(_) => true
+    :circle(shape) => shape.has_coverage_of(points)
+    :ellipse(shape) => shape.has_coverage_of(points)
   }
 }

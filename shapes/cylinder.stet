@@ -6,7 +6,7 @@ import ../numeric/round { Round, axis_gain }
 import ../numeric/search
 import ../numeric/solver { Solution }
 import ../numeric/valley
-import ../report/coverage { Coverage, of_circle }
+import ../report/coverage { Coverage, is_span_of, of_circle }
 import ../report/estimate { Direction3, Position3, oriented }
 import ../report/form { Shape }
 import ../report/options { Options }
@@ -31,6 +31,14 @@ pub Cylinder is Shape {
   }
 }
 
+// The coverage is the shortest arc that holds the points, as seen along the reported axis.
+pub spec fn Cylinder.has_coverage_of(self, points: [V3]) -> Bool {
+  @axis.value.unit_perpendicular() is some(x) and is_span_of(@coverage.angle, points.map(point => {
+    offset = point - @center.value
+    offset.dot(@axis.value.cross(x)).atan2(offset.dot(x))
+  }))
+}
+
 // A hint only rules out an axis that's this much farther from it than another, in radians.
 const hint_slack = 0.2
 
@@ -44,6 +52,8 @@ pub fn fit(points: [V3], options: Options) -> Cylinder {
   claim if succeeds {
     result.radius.respects(result.coverage, options.min_arc, options)
   }
+
+  claim if succeeds { result.has_coverage_of(points) }
 
   cloud = Cloud.of(points, 5)
   if cloud.is_collinear() { fail NoFit.collinear }
@@ -65,7 +75,8 @@ pub fn fit(points: [V3], options: Options) -> Cylinder {
     tilt = max(tilt, angle_between_axes(rival.model.along, model.along))
   }
 
-  coverage = of_circle(model.bearings(cloud.points))
+  axis = Direction3 { value: oriented(cloud.direction(model.along)), uncertainty: tilt }
+  coverage = of_circle(bearings(points, center.value, axis.value))
   evidence = Evidence {
     arc: coverage.angle,
     min_arc: options.min_arc,
@@ -74,11 +85,18 @@ pub fn fit(points: [V3], options: Options) -> Cylinder {
 
   Cylinder {
     center,
-    axis: Direction3 { value: oriented(cloud.direction(model.along)), uncertainty: tilt },
+    axis,
     radius: judge(radius, evidence, options),
     coverage,
     length: cloud.extent(model.along),
   }
+}
+
+// Returns each point's angle around the axis.
+fn bearings(points: [V3], center: V3, axis: V3) -> List<F64> {
+  x = axis.unit_perpendicular() else panic("an axis has a direction")
+  y = axis.cross(x)
+  points.map(point => (point - center).dot(y).atan2((point - center).dot(x)))
 }
 
 // Returns the cylinders that fit about equally well, with the best first, or nothing if the best is

@@ -1,11 +1,12 @@
 import vectors { Vec3, vec2 }
 import ../numeric/cloud { Cloud, V2 }
-import ../numeric/foot
+import ../numeric/directions { bearing }
+import ../numeric/foot { Foot }
 import ../numeric/noise { Noise }
 import ../numeric/oval { Oval }
 import ../numeric/oval_search
 import ../numeric/parabola
-import ../report/coverage { Coverage, of_ellipse }
+import ../report/coverage { Coverage, is_span_of, of_ellipse }
 import ../report/estimate { Direction2, Estimate, Position2, oriented }
 import ../report/form { Shape }
 import ../report/options { Options }
@@ -28,15 +29,22 @@ pub type Ellipse {
 pub Ellipse is Shape {
   Point = V2
 
-  fn deviation(self, point: V2) -> F64 {
-    offset = point - @center.value
-    local = vec2(@major_axis.value.dot(offset), @major_axis.value.cross(offset))
-    foot.nearest(
-      @semi_major.even_if_flagged().value,
-      @semi_minor.even_if_flagged().value,
-      local,
-    ).distance
-  }
+  fn deviation(self, point: V2) -> F64 { @foot(point).distance }
+}
+
+fn Ellipse.foot(self, point: V2) -> Foot {
+  foot.nearest(
+    @semi_major.even_if_flagged().value,
+    @semi_minor.even_if_flagged().value,
+    along_axes(point - @center.value, @major_axis.value),
+  )
+}
+
+fn along_axes(offset: V2, major: V2) -> V2 { vec2(major.dot(offset), major.cross(offset)) }
+
+// The coverage is the shortest arc that holds the feet that the deviations are measured from.
+pub spec fn Ellipse.has_coverage_of(self, points: [V2]) -> Bool {
+  is_span_of(@coverage.angle, points.map(point => @foot(point).phase.y.atan2(@foot(point).phase.x)))
 }
 
 // It hasn't opened into a parabola, or collapsed to a line or a point.
@@ -61,6 +69,8 @@ pub fn fit(points: [V2], options: Options) -> Ellipse {
     result.semi_major.respects(result.coverage, options.min_ellipse_arc, options)
       and result.semi_minor.respects(result.coverage, options.min_ellipse_arc, options)
   }
+
+  claim if succeeds { result.has_coverage_of(points) }
 
   cloud = Cloud.of_2d(points, 5)
   if cloud.is_collinear() { fail NoFit.collinear }
@@ -102,7 +112,10 @@ pub fn fit(points: [V2], options: Options) -> Ellipse {
     uncertainty: noise.uncertainty(solution.gain(model.b_slopes())) * cloud.unit,
   }
 
-  coverage = of_ellipse(model.a, model.b, cloud.points.map(point => model.foot(point).phase))
+  coverage = of_ellipse(long, short, points.map(point => {
+    bearing(foot.nearest(long, short, along_axes(point - center.value, major_axis.value)).phase)
+  }))
+
   evidence = Evidence {
     arc: coverage.angle,
     min_arc: options.min_ellipse_arc,

@@ -1,7 +1,7 @@
 import ../numeric/center_search
 import ../numeric/cloud { Cloud, V3 }
 import ../numeric/noise { Noise }
-import ../report/coverage { Coverage, of_sphere }
+import ../report/coverage { Coverage, is_cap_of, of_sphere }
 import ../report/estimate { Position3 }
 import ../report/form { Shape }
 import ../report/options { Options }
@@ -20,10 +20,17 @@ pub Sphere is Shape {
   }
 }
 
+// The coverage is a cap that just holds the points, as seen from the reported center.
+pub spec fn Sphere.has_coverage_of(self, points: [V3]) -> Bool {
+  is_cap_of(@coverage.angle, points.map(point => point - @center.value))
+}
+
 pub fn fit(points: [V3], options: Options) -> Sphere {
   claim if succeeds {
     result.radius.respects(result.coverage, options.min_arc, options)
   }
+
+  claim if succeeds { result.has_coverage_of(points) }
 
   cloud = Cloud.of(points, 4)
   if cloud.is_collinear() { fail NoFit.collinear }
@@ -33,8 +40,8 @@ pub fn fit(points: [V3], options: Options) -> Sphere {
   if solution.model.is_flat() { fail NoFit.no_curvature }
 
   noise = Noise.of(cloud, solution.cost, 4, options.point_noise)
-  center = solution.model.center()
-  coverage = of_sphere(cloud.points.filter_map(point => (point - center).normalize()))
+  center = dimensions.center(solution, cloud, noise)
+  coverage = of_sphere(points.map(point => point - center.value))
   evidence = Evidence {
     arc: coverage.angle,
     min_arc: options.min_arc,
@@ -42,7 +49,7 @@ pub fn fit(points: [V3], options: Options) -> Sphere {
   }
 
   Sphere {
-    center: dimensions.center(solution, cloud, noise),
+    center,
     radius: judge(dimensions.radius(solution, cloud, noise), evidence, options),
     coverage,
   }

@@ -38,6 +38,7 @@ pub Surface is Shape {
 
 pub fn fit(points: [V3], kind: SurfaceKind, options: Options) -> Surface {
   claim if succeeds { result.kind() == kind and result.flags_short_arcs(options) }
+  claim if succeeds { result.has_coverage_of(points) }
 
   match kind {
     :plane => :plane(plane.fit(points, options))
@@ -51,5 +52,13 @@ pub spec fn Surface.flags_short_arcs(self, options: Options) -> Bool {
     :plane(_) => true
     :sphere(shape) => shape.radius.respects(shape.coverage, options.min_arc, options)
     :cylinder(shape) => shape.radius.respects(shape.coverage, options.min_arc, options)
+  }
+}
+
+pub spec fn Surface.has_coverage_of(self, points: [V3]) -> Bool {
+  match self {
+    :plane(_) => true
+    :sphere(shape) => shape.has_coverage_of(points)
+    :cylinder(shape) => shape.has_coverage_of(points)
   }
 }
