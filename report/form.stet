@@ -53,7 +53,14 @@ pub fn Fit.deviation_of(self, point: S.Point) -> F64 { @shape.deviation(point) }
 pub fn Fit.form_error(self) -> F64 { @highest.deviation - @lowest.deviation }
 
 // The distance from the shape to the point that's farthest from it.
-pub fn Fit.max_deviation(self) -> F64 { max(@highest.deviation, -@lowest.deviation) }
+pub fn Fit.max_deviation(self) -> F64 {
+  claim if are_extremes(@highest, @lowest, @deviations) {
+    (every deviation in @deviations { deviation.abs() <= result })
+      and any deviation in @deviations { deviation.abs() == result }
+  }
+
+  max(@highest.deviation, -@lowest.deviation)
+}
 
 // Whether every point is within `tolerance` of the shape, on either side.
 pub fn Fit.meets(self, tolerance: F64) -> Bool {
@@ -67,7 +74,7 @@ pub fn Fit.rms_deviation(self) -> F64 {
 }
 
 // Each point has its own deviation from the shape, in order, and the extremes are the worst of
-// them.
+// them, or the first of those that tie.
 pub spec fn Fit.is_report_on(self, points: [S.Point]) -> Bool {
   @deviations.size == points.size
     and (every i in 0..points.size { identical(@deviations[i], @shape.deviation(points[i])) })
@@ -77,7 +84,9 @@ pub spec fn Fit.is_report_on(self, points: [S.Point]) -> Bool {
 spec fn are_extremes(highest: Extreme, lowest: Extreme, deviations: [F64]) -> Bool {
   highest.is_among(deviations)
     and lowest.is_among(deviations)
-    and every deviation in deviations { lowest.deviation <= deviation <= highest.deviation }
+    and (every deviation in deviations { lowest.deviation <= deviation <= highest.deviation })
+    and (every i in 0..highest.index { deviations[i] < highest.deviation })
+    and every i in 0..lowest.index { deviations[i] > lowest.deviation }
 }
 
 spec fn Extreme.is_among(self, deviations: [F64]) -> Bool {

@@ -58,7 +58,8 @@ pub fn fit(points: [V3], options: Options) -> Cylinder {
   cloud = Cloud.of(points, 5)
   if cloud.is_collinear() { fail NoFit.collinear }
 
-  candidates = plausible(cloud, options)
+  tied = plausible(cloud, options.point_noise)
+  candidates = left_by_hint(tied, options.axis_hint, cloud)
   solution = candidates.first() else fail NoFit.no_curvature
   model = solution.model
   noise = Noise.of(cloud, solution.cost, 5, options.point_noise)
@@ -101,32 +102,51 @@ fn bearings(points: [V3], center: V3, axis: V3) -> List<F64> {
 
 // Returns the cylinders that fit about equally well, with the best first, or nothing if the best is
 // flat. Common probing patterns have several: two rings of four points lie on three cylinders.
-fn plausible(cloud: Cloud, options: Options) -> List<Solution<Round>> {
+fn plausible(cloud: Cloud, point_noise: F64) -> List<Solution<Round>> {
+  claim is_best_first(result)
+
   minima = search.minima(axis_search.guesses(cloud), cloud)
   best = minima.first() else panic("there's always the flat start")
   if best.model.is_flat() { return [] }
 
-  limit = Noise.of(cloud, best.cost, 5, options.point_noise).tying_cost(best.cost, cloud)
+  limit = Noise.of(cloud, best.cost, 5, point_noise).tying_cost(best.cost, cloud)
   var tied = minima.filter(each => each.cost <= limit)
-  if cloud.points.size <= few_points and options.point_noise == 0.0 {
+  if cloud.points.size <= few_points and point_noise == 0.0 {
     tied += near_misses(minima.filter(each => each.cost > limit), cloud)
   }
 
   tied.retain(each => not each.model.is_flat())
-  hint = options.axis_hint else return tied
-  nearest = tied.map(each => angle_to_hint(each.model, hint, cloud)).min()
-    else panic("the best is tied with itself")
+  tied.sorted_by(each => each.cost)
+}
+
+// Returns the cylinders whose axes are about as near to the hint as any.
+fn left_by_hint(tied: [Solution<Round>], axis_hint: V3?, cloud: Cloud) -> List<Solution<Round>> {
+  // A hint only picks among them, and the best of those that it leaves is still first.
+  claim every kept in result {
+    any each in tied { identical(kept, each) }
+  }
+
+  claim if is_best_first(tied) { is_best_first(result) }
+  claim if axis_hint is none { identical(result[..], tied) }
+
+  hint = axis_hint else return copy tied
+  nearest = tied.map(each => angle_to_hint(each.model, hint, cloud)).min() else return []
   tied.filter(each => angle_to_hint(each.model, hint, cloud) <= nearest + hint_slack)
 }
 
+spec fn is_best_first(fits: [Solution<Round>]) -> Bool {
+  every i in 0..fits.size {
+    every j in i..fits.size { not (fits[j].cost < fits[i].cost) }
+  }
+}
+
 // Follows each fit until it's the best near its own axis, and returns those that are then close to
-// every point, with the best first.
+// every point.
 fn near_misses(fits: [Solution<Round>], cloud: Cloud) -> List<Solution<Round>> {
   limit = max_miss * cloud.diameter()
   fits
     .map(each => valley.bottom(each.model, cloud.points))
     .filter(each => cloud.points.all(point => each.model.distance(point).0.abs() <= limit))
-    .sorted_by(each => each.cost)
 }
 
 fn angle_to_hint(model: Round, hint: V3, cloud: Cloud) -> F64 {
