@@ -37,3 +37,9 @@ test "points that leave a parameter free are still fitted, with an infinite gain
   expect solution.cost.is_near(2.0, 1e-12)
   expect solution.gain([1.0, 0.0, 0.0, 0.0, 0.0]) == F64.infinity()
 }
+
+test "a shape that hasn't settled has an infinite gain" {
+  points = [-1.0, 0.0, 1.0, 0.0].map(x => vec3(x, 1.0, 0.0))
+  unsettled = evaluate(Growth { scale: 2.0, rate: 0.3 }, points)
+  expect unsettled.gain([1.0, 0.0, 0.0, 0.0, 0.0]) == F64.infinity()
+}

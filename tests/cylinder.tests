@@ -132,3 +132,9 @@ test "the height of an upright half bore's center holds 19 times in 20" {
 
   expect is_about_95_percent(heights)
 }
+
+test "the axis points so that its largest component is positive" {
+  var rng = random.new(each(0..10))
+  axis = fit_cylinder(rings(Pose.random(edit rng), 4.0, [0.0, 5.0, 10.0], 7)).shape.axis.value
+  expect axis.component(axis.dominant_axis()) > 0.0
+}

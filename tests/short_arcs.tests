@@ -1,8 +1,10 @@
-import formfit { BadInput, Options, fit_circle, fit_ellipse }
+import formfit {
+  BadInput, Options, Radius, fit_circle, fit_cylinder, fit_ellipse, fit_line, fit_plane, fit_sphere,
+}
 import math { tau }
 import random
 import vectors { vec2 }
-import ./samples { arc, shaken_2d, uniform }
+import ./samples { Pose, arc, cap, elliptic_arc, shaken_2d, sleeve, uniform }
 
 const center = vec2(3.0, 4.0)
 
@@ -19,6 +21,48 @@ test "coverage is the arc that was probed, wherever it starts and in any order" 
 test "an arc under 30° is flagged, even if its points are exact" {
   expect fit_circle(arc(center, 5.0, 1.0, 29.9, 20)).shape.radius is :arc_too_short(_)
   expect fit_circle(arc(center, 5.0, 1.0, 30.1, 20)).shape.radius is :pinned(_)
+}
+
+test "an ellipse's arc has to reach 90°" {
+  degrees = each(89.9, 90.1)
+  ellipse = fit_ellipse(elliptic_arc(10.0, 6.0, 1.0, 0.3, degrees, 20)).shape
+  for radius in [ellipse.semi_major, ellipse.semi_minor] {
+    expect if degrees < 90.0 { radius is :arc_too_short(_) } else { radius is :pinned(_) }
+  }
+}
+
+type RoundShape = circle | ellipse | sphere | cylinder
+
+// Fits exact points, but gives a noise of their distance from flat divided by `bend`.
+fn radius_with_bend(shape: RoundShape, bend: F64) -> Radius {
+  var rng = random.new(1)
+  if shape is :circle | :ellipse {
+    points = elliptic_arc(5.0, if shape is :circle { 5.0 } else { 3.0 }, 0.0, 0.0, 350.0, 300)
+    options = with_noise(fit_line(points).rms_deviation() / bend)
+    if shape is :circle { return fit_circle(points, options).shape.radius }
+    return fit_ellipse(points, options).shape.semi_minor
+  }
+
+  pose = Pose.random(edit rng)
+  points = if shape is :sphere {
+    cap(pose, 5.0, 120.0, 300, edit rng)
+  } else {
+    sleeve(pose, 5.0, 20.0, 120.0, 300, edit rng)
+  }
+
+  options = with_noise(fit_plane(points).rms_deviation() / bend)
+  if shape is :sphere { return fit_sphere(points, options).shape.radius }
+  fit_cylinder(points, options).shape.radius
+}
+
+fn with_noise(point_noise: F64) -> Options {
+  Options { point_noise, max_relative_uncertainty: 1.0 }
+}
+
+test "a radius is flagged if the points bend by less than 3 times their noise" {
+  shape = each(RoundShape.all)
+  expect radius_with_bend(shape, 2.99) is :too_uncertain(_)
+  expect radius_with_bend(shape, 3.01) is :pinned(_)
 }
 
 test "the caller can change both limits" {
