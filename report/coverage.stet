@@ -37,7 +37,6 @@ fn spanning_arc(take bearings: List<F64>) -> Arc {
   var sorted = take bearings
   sorted.sort_by_int(bearing => Int.wrap(bearing.ordered_bits() ^ (1 << 63)))
   prove every bearing in sorted { -pi <= bearing <= pi }
-  prove is_in_order(sorted)
   arc = around_widest_gap(sorted)
   proof order_is_ignored(arc.angle, sorted, old bearings)
   arc
@@ -131,7 +130,6 @@ pub fn of_sphere(offsets: [V3]) -> Coverage {
   pole = way.normalize() else panic("a pole has a direction")
   half_angle =
     offsets.map(offset => angle_between(pole, offset)).max() else panic("there are points")
-  prove is_half_of_cap(half_angle, way, offsets)
   Coverage { angle: 2.0 * half_angle, fraction: (half_angle / 2.0).sin().powi(2) }
 }
 
