@@ -2,6 +2,7 @@
 
 ## Open questions about the spec
 - **Should an uncertainty reach a little past the other cylinders?** It reaches exactly to the farthest one's fit, and leaves out that fit's own uncertainty. If that one is the part, the true dimension is just outside about half the time, which falls short of rule 7. For two rings of three in a 25 mm bore, with noise of 0.001, the true radius is outside the flagged ± 1.2 in about 4 fits of 10, by up to 0.002. Adding the other fit's uncertainty would mend that, but would also change fits with more points or a given noise.
+- **How much time is rule 6 worth on very rough points?** The search can still end on a local minimum there, most often for an ellipse or a cylinder (README.md has the rates). More starts would make that rarer, but slow those fits several times over, and no number of them rules it out. For now an ellipse only gets its extra starts with 100 points or fewer.
 
 ## Rules that must always hold
 1. Every point that I give gets exactly one deviation, in my order, and it's the signed perpendicular distance from the shape that I'm told about.

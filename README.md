@@ -84,12 +84,28 @@ To fit a circle to a ring that was probed in 3D, fit a plane, pass each point th
 bench/main.stet fits a million points on one core. A line or a plane takes 0.05 s, a circle or a sphere 0.5 s, a cylinder 2 s and an ellipse 4 s. The slowest case is an ellipse on a straight edge, at about 25 s.
 
 ## What's proved, and what's tested
-These are proved, for every call that doesn't fail:
-- Each point has exactly one deviation, in input order, and it's measured against the shape that's returned.
-- `highest` and `lowest` are among the points, and no deviation is beyond them.
-- A chosen shape is an allowed one, and every deviation is within the tolerance. No simpler allowed shape has a fit from this package that meets the tolerance. If none is chosen, no allowed shape has.
-- A radius is `:arc_too_short` exactly when the reported coverage is under the limit. One that's `:pinned` has a reported uncertainty within the limit.
+These are proved of the fit that a `fit_` call returns, and of the one that a `simplest_` call chooses. The proofs are about calls that return a fit. That good points get one is only tested.
 
-That an ellipse is closed, with a finite center and finite, positive semi-axes, is checked on every call.
+| Proved | Where the proof stops |
+|-|-|
+| Each point has exactly one deviation, in input order, and it's measured against the shape that's returned. | That it's the true perpendicular distance is only tested. |
+| `highest` and `lowest` are the worst points, or the first of those that tie, and `max_deviation()` is the largest deviation on either side. | That every deviation is finite is checked on every call. |
+| A chosen shape is an allowed one, and every deviation is within the tolerance. No simpler allowed shape has a fit from this package that meets the tolerance. If none is chosen, no allowed shape has. | It doesn't say that this package's fit is the best one. |
+| A radius is `:arc_too_short` exactly when the coverage's `angle` is under the limit. One that's `:pinned` has a reported uncertainty within the limit. | The uncertainty itself is only tested. |
+| For a circle, an ellipse or a cylinder, that `angle` is the shortest arc that holds all your points, to within 1e-12, as seen from the reported center or axis. So points within too short an arc are always flagged. | Each point's own angle is taken as `atan2` gives it, and is checked on every call to be from -π to π. On an ellipse it's the angle of the nearest point, and finding that is only tested. So is `fraction`. |
+| For a sphere, that `angle` is a cap about the reported center that holds all your points, with one on its rim. | That it's the smallest such cap is only tested, so a sphere's flag rests on that test. |
+| An ellipse is closed: its semi-axes are finite and positive, and the major is at least the minor. | The last step clamps them to between 1e-150 and 1e150. That's proved to change nothing if the points spread from 1e-30 to 1e50, and tested beyond. That the center is finite is checked on every call. |
+| A hint only picks among the cylinders that were found to fit about equally well without it, and the best of those that it leaves comes first. | Finding them, which of them it leaves, and building the result from the first are only tested. |
 
-The arithmetic is only tested: that a deviation is the true perpendicular distance, that a fit is found and is the best one, that coverage is measured rightly, that uncertainties hold 19 times in 20, and that they reach every cylinder that fits about equally well and that a hint doesn't rule out. The tests use published examples, known shapes with random noise, a brute-force search and degenerate points. A round shape comes from a search with several starts, which can miss the best fit, most likely when there are hardly more points than the shape needs.
+The rest of the arithmetic is only tested: that the fit is the best one, that uncertainties follow `point_noise` and hold 19 times in 20, and that they reach every cylinder that fits about equally well and that a hint doesn't rule out. The tests use published examples, known shapes with random noise, brute-force searches and degenerate points.
+
+**A round shape comes from a search with several starts, which can miss the best fit** when the points are rough or hardly determine the shape. These are the misses in trials on such points, against a search with 100 or more random starts:
+
+| Shape | Up to 100 points | 1,000 points |
+|-|-|-|
+| Circle | None in 64,000 | 1 in 400, by 2% of the sum of squares |
+| Sphere | None in 32,000 | 1 in 200, by 3% |
+| Ellipse | 1 in 500, by up to 22% | 1 in 5, by up to 2% |
+| Cylinder | 1 in 200, by up to 33%, or up to 7 times on symmetric points that are nearly flat | None in 30 |
+
+Every ellipse and cylinder that missed had its radius flagged.
