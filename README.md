@@ -65,7 +65,7 @@ demo/main.stet is a longer example, which inspects a traced outline and a probed
 | `Sphere` | `center`, `radius` | `coverage` |
 | `Cylinder` | `center`, `axis`, `radius` | `coverage`, `length` |
 
-A center or a direction has a `value` and an `uncertainty`. An uncertainty is the half-width of a 95% confidence interval, supposing that the points' errors are independent and alike. It's infinite if the points put no bound on the dimension. One that's widened to reach another cylinder ends at that cylinder's fit, so the true dimension can lie just beyond it. `coverage` has the `angle` of the smallest arc or cap that holds the points, and that part's `fraction` of the whole. Angles are in radians.
+A center or a direction has a `value` and an `uncertainty`. An uncertainty is the half-width of a 95% confidence interval, supposing that the points' errors are independent and alike. It's infinite if the points put no bound on the dimension. One that's widened to reach another cylinder ends at that cylinder's fit, so the true dimension can lie just beyond it. `coverage` has the `angle` of the smallest arc or cap that holds the points, and that part's `fraction` of the whole. A cap of more than a hemisphere may be wider than the smallest. Angles are in radians.
 
 A radius or a semi-axis is `:pinned(estimate)`, or else it's flagged as `:arc_too_short(estimate)` or `:too_uncertain(estimate)`. `even_if_flagged()` returns the estimate in any case.
 
@@ -81,7 +81,7 @@ To fit a circle to a ring that was probed in 3D, fit a plane, pass each point th
 | `axis_hint` | none | Roughly a cylinder's axis, for when several cylinders fit about equally well. It only picks among those |
 
 ## Speed
-bench/main.stet fits a million points on one core. A line or a plane takes 0.05 s, a circle or a sphere 0.5 s, a cylinder 2 s and an ellipse 4 s. The slowest case is an ellipse on a straight edge, at about 25 s.
+bench/main.stet fits a million points on one core. A line or a plane takes 0.05 s, a circle or a sphere 0.5 s, a cylinder 2 s and an ellipse 4 s. The slowest case is an ellipse on a straight edge, at about 25 s. Points that are far off a circle, a sphere or an ellipse get more starts, which adds up to about 10 ms, or 0.1 s for an ellipse.
 
 ## What's proved, and what's tested
 These are proved of the fit that a `fit_` call returns, and of the one that a `simplest_` call chooses. The proofs are about calls that return a fit. That good points get one is only tested.
@@ -104,7 +104,7 @@ The rest of the arithmetic is only tested: that the fit is the best one, that un
 | Shape | Up to 100 points | 1,000 points |
 |-|-|-|
 | Circle | None in 64,000 | 1 in 400, by 2% of the sum of squares |
-| Sphere | None in 32,000 | 1 in 200, by 3% |
+| Sphere | 1 in 56,000, by 0.0002% | 1 in 200, by 3% |
 | Ellipse | 1 in 500, by up to 22% | 1 in 5, by up to 2% |
 | Cylinder | 1 in 200, by up to 33%, or up to 7 times on symmetric points that are nearly flat | None in 30 |
 
