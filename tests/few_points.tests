@@ -1,10 +1,11 @@
 // Cylinders through eight points or fewer, which can't show their own noise.
 
-import formfit { Cylinder, Options, fit_cylinder, simplest_surface }
+import formfit { Options, fit_cylinder, simplest_surface }
 import math { tau }
-import random { Rng }
-import vectors { Vec3, vec3 }
-import ./samples { Pose, V3, heading, rings, shaken, uniform }
+import random
+import vectors { vec3 }
+import ./parts { angle_to, crossing, reaches }
+import ./samples { V3, heading, shaken, uniform }
 
 // Three probings of a bore of radius 12.5 about the z axis.
 const rings_of_three: List<V3> = [
@@ -79,58 +80,6 @@ test "staggered rings pin the bore, even against a hint" {
     and radius.value.is_near(12.5002, 1e-4)
     and radius.uncertainty < 0.001
   expect cylinder.axis.value.cross(along_bore).length() < 0.001
-}
-
-// A cylinder of this radius about the pose's z axis, which the points are known to lie on.
-data Part { pose: Pose, radius: F64 }
-
-fn Part.nearest(self, point: V3) -> V3 {
-  on_axis = @pose.at(0.0, 0.0, (point - @pose.origin).dot(@pose.z))
-  on_axis + (point - on_axis).normalize_or_zero() * @radius
-}
-
-// The slack is for the noise, which moves even the right fit a little away from the part.
-fn reaches(cylinder: Cylinder, part: Part, points: [V3]) -> Bool {
-  slack = 0.002
-  radius = cylinder.radius.even_if_flagged()
-  height = points.sum(point => (point - part.pose.origin).dot(part.pose.z)) / F64(points.size)
-  shift = (part.pose.at(0.0, 0.0, height) - cylinder.center.value).abs()
-  radius.value.is_near(part.radius, radius.uncertainty + slack * part.radius)
-    and angle_to(cylinder, part.pose.z) <= cylinder.axis.uncertainty + slack
-    and (shift - cylinder.center.uncertainty).max(Vec3.zero()).length() <= slack * part.radius
-}
-
-fn angle_to(cylinder: Cylinder, axis: V3) -> F64 {
-  cylinder.axis.value.cross(axis).length().atan2(cylinder.axis.value.dot(axis).abs())
-}
-
-// Returns a narrow cylinder, a wider one that crosses it, and points that are on both.
-fn crossing(count: Size, edit rng: Rng) -> (Part, Part, List<V3>) {
-  pose = Pose.random(edit rng)
-  narrow = Part { pose, radius: F64(10.0).pow(uniform(edit rng, -3.0, 3.0)) }
-  lean = heading(uniform(edit rng, 0.7, 1.5))
-  offset = narrow.radius * uniform(edit rng, 0.0, 0.1)
-  wide = Part {
-    pose: Pose {
-      origin: pose.at(0.0, offset, 0.0),
-      x: pose.x * lean.x - pose.z * lean.y,
-      y: pose.y,
-      z: pose.x * lean.y + pose.z * lean.x,
-    },
-    radius: narrow.radius * uniform(edit rng, 1.2, 2.0),
-  }
-
-  points = List.filled_by(count, i => {
-    around = heading(tau * (F64(i) + uniform(edit rng, 0.0, 0.5)) / F64(count)) * narrow.radius
-    side = (wide.radius.powi(2) - (around.y - offset).powi(2)).sqrt()
-    pose.at(
-      around.x,
-      around.y,
-      (around.x * lean.x + if i % 2 == 0 { side } else { -side }) / lean.y,
-    )
-  })
-
-  (narrow, wide, points)
 }
 
 test "if points suit two cylinders, both are reached, and a hint picks either" (seed: u32) {

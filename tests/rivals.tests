@@ -1,0 +1,26 @@
+// However many points there are, every cylinder that fits them within their noise has to be found.
+
+import formfit { Options, fit_cylinder }
+import random
+import ./parts { Part, angle_to, crossing, reaches }
+import ./samples { V3, shaken }
+
+// The fit reaches the part, both with no hint and with the part's own axis as the hint.
+fn finds(part: Part, points: [V3], point_noise: F64) -> Bool {
+  unhinted = fit_cylinder(points, Options { point_noise }).shape
+  hinted = fit_cylinder(points, Options { point_noise, axis_hint: part.pose.z }).shape
+  reaches(unhinted, part, points)
+    and reaches(hinted, part, points)
+    and angle_to(hinted, part.pose.z) < 0.25
+}
+
+test "a cylinder that fits within the given noise is found, though another fits exactly" (
+  seed: u32,
+) {
+  set_time_limit(120s)
+  var rng = random.new(seed)
+  (narrow, wide, exact) = crossing(rng.between(9, 600), edit rng)
+  (lucky, other) = if rng.below(2) == 0 { (narrow, wide) } else { (wide, narrow) }
+  points = shaken(exact, 1e-5 * narrow.radius, edit rng).map(point => lucky.nearest(point))
+  expect finds(other, points, 1e-4 * narrow.radius)
+}
