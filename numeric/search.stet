@@ -18,19 +18,26 @@ pub fn sample(points: [V3]) -> List<V3> {
   List.filled_by(sample_size, _ => points[rng.below(points.size)])
 }
 
-// Returns the different minima that the starts lead to, with the lowest first.
-pub fn minima<M: Model>(starts: [M], cloud: Cloud) -> List<Solution<M>> {
+// Returns the different minima that the starts lead to, with the lowest first. Given the lowest
+// cost, `worth_keeping` returns how high another can be and still matter. A large cloud's are left
+// out if they're above that.
+pub fn minima<M: Model>(
+  starts: [M],
+  cloud: Cloud,
+  worth_keeping: fn(F64) -> F64,
+) -> List<Solution<M>> {
   explored = rough_minima(starts, cloud)
   if cloud.points.size <= sample_size { return explored }
 
   leader = explored.first() else return []
-  limit = finalist_cost_ratio * leader.cost + F64(cloud.points.size) * cloud.grain.powi(2)
-  finalists = explored.first_items(max_finalists).filter(each => each.cost <= limit)
+  limit = worth_keeping(leader.cost) + F64(cloud.points.size) * cloud.grain.powi(2)
+  finalists = explored.filter(each => each.cost <= limit)
   ranked(finalists.map(each => solver.refine(each.model, cloud.points)))
 }
 
 pub fn best<M: Model>(starts: [M], cloud: Cloud) -> Solution<M> {
-  minima(starts, cloud).first() else panic("every shape has a start")
+  minima(starts, cloud, cost => finalist_cost_ratio * cost).first()
+    else panic("every shape has a start")
 }
 
 // Returns `found`, unless one of the starts leads to a different and lower minimum. A start is only

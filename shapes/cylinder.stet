@@ -105,11 +105,12 @@ fn bearings(points: [V3], center: V3, axis: V3) -> List<F64> {
 fn plausible(cloud: Cloud, point_noise: F64) -> List<Solution<Round>> {
   claim is_best_first(result)
 
-  minima = search.minima(axis_search.guesses(cloud), cloud)
+  minima =
+    search.minima(axis_search.guesses(cloud), cloud, cost => tying_cost(cost, cloud, point_noise))
   best = minima.first() else panic("there's always the flat start")
   if best.model.is_flat() { return [] }
 
-  limit = Noise.of(cloud, best.cost, 5, point_noise).tying_cost(best.cost, cloud)
+  limit = tying_cost(best.cost, cloud, point_noise)
   var tied = minima.filter(each => each.cost <= limit)
   if cloud.points.size <= few_points and point_noise == 0.0 {
     tied += near_misses(minima.filter(each => each.cost > limit), cloud)
@@ -117,6 +118,10 @@ fn plausible(cloud: Cloud, point_noise: F64) -> List<Solution<Round>> {
 
   tied.retain(each => not each.model.is_flat())
   tied.sorted_by(each => each.cost)
+}
+
+fn tying_cost(best_cost: F64, cloud: Cloud, point_noise: F64) -> F64 {
+  Noise.of(cloud, best_cost, 5, point_noise).tying_cost(best_cost, cloud)
 }
 
 // Returns the cylinders whose axes are about as near to the hint as any.
