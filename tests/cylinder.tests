@@ -1,7 +1,7 @@
 import formfit { BadInput, NoFit, Options, fit_cylinder }
 import random
 import vectors { vec3 }
-import ./samples { Pose, is_about_95_percent, rings, shaken, sleeve, uniform }
+import ./samples { Pose, heading, is_about_95_percent, rings, shaken, sleeve, uniform }
 
 test "a washer, a bore and a rod are recovered exactly, whole or in part" {
   var rng = random.new(1)
@@ -137,4 +137,15 @@ test "the axis points so that its largest component is positive" {
   var rng = random.new(each(0..10))
   axis = fit_cylinder(rings(Pose.random(edit rng), 4.0, [0.0, 5.0, 10.0], 7)).shape.axis.value
   expect axis.component(axis.dominant_axis()) > 0.0
+}
+
+test "a shaft that's probed along half a turn of a spiral gets its own radius" {
+  count = each(9, 30, 400)
+  points = List.filled_by(count, i => {
+    share = F64(i) / F64(count)
+    around = heading(3.1 * share) * 5.0
+    vec3(around.x, around.y, 100.0 * share)
+  })
+
+  expect fit_cylinder(points).shape.radius is :pinned(radius) and radius.value.is_near(5.0, 1e-6)
 }
