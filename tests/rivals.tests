@@ -3,7 +3,7 @@
 import formfit { Options, fit_cylinder }
 import random
 import ./parts { Part, angle_to, crossing, reaches }
-import ./samples { V3, shaken }
+import ./samples { Pose, V3, shaken, sleeve }
 
 // The fit reaches the part, both with no hint and with the part's own axis as the hint.
 fn finds(part: Part, points: [V3], point_noise: F64) -> Bool {
@@ -23,4 +23,14 @@ test "a cylinder that fits within the given noise is found, though another fits 
   (lucky, other) = if rng.below(2) == 0 { (narrow, wide) } else { (wide, narrow) }
   points = shaken(exact, 1e-5 * narrow.radius, edit rng).map(point => lucky.nearest(point))
   expect finds(other, points, 1e-4 * narrow.radius)
+}
+
+// Five places lie on as many as six cylinders.
+test "the part is found however often five places on it are probed" (seed: u32) {
+  set_time_limit(120s)
+  var rng = random.new(seed)
+  part = Part { pose: Pose.random(edit rng), radius: 1.0 }
+  places = sleeve(part.pose, 1.0, 3.0, 360.0, 5, edit rng)
+  points = shaken(List.filled_by(rng.between(10, 600), i => places[i % 5]), 1e-8, edit rng)
+  expect finds(part, points, 1e-8)
 }
