@@ -1,5 +1,5 @@
 // First guesses for a cylinder. Seen along its axis a cylinder is a circle, so this looks from many
-// directions, fits a circle algebraically to each view, and keeps the best views.
+// directions, and fits a circle algebraically to each view.
 
 import vectors { vec3 }
 import ./cloud { Cloud, V3 }
@@ -12,25 +12,36 @@ const even_views = 100
 const stretched_views = 100
 const max_guesses = 16
 
-// With this few points, false minima are many and the true one is narrow, so every view is
-// followed.
-const few_points = 8
+// Five places can lie on six cylinders, so this has room for them all.
+const max_scouted = 8
 
 // The sine of the angle within which two views would most likely lead to the same cylinder.
 const same_view = 0.25
 
+// The true minimum can be so narrow that no view near it looks good, as on a spiral. So every view
+// is followed, though only on the landmarks.
 pub fn guesses(cloud: Cloud) -> List<Round> {
-  sample = search.sample(cloud.points)
-  views = axes_to_try(cloud).filter_map(axis => Round.guess(:cylinder, sample, axis))
+  landmarks = search.landmarks(cloud)
+  var chosen = views(landmarks, cloud)
+  if landmarks.size < cloud.points.size {
+    chosen = search.scout(chosen, landmarks)
+    chosen.truncate(max_scouted)
+    chosen += most_promising(cloud)
+  }
 
   // The flat start keeps the result from being worse than the best plane.
-  var chosen = if sample.size <= few_points { views } else { most_promising(views, sample, cloud) }
   chosen.push(Round.flat(:cylinder))
   chosen
 }
 
-fn most_promising(views: [Round], sample: [V3], cloud: Cloud) -> List<Round> {
-  scored = views.map(view => solver.evaluate(view, sample))
+fn views(points: [V3], cloud: Cloud) -> List<Round> {
+  axes_to_try(cloud).filter_map(axis => Round.guess(:cylinder, points, axis))
+}
+
+// The best views of a fair sample, since the landmarks of rough points are mostly strays.
+fn most_promising(cloud: Cloud) -> List<Round> {
+  sample = search.sample(cloud.points)
+  scored = views(sample, cloud).map(view => solver.evaluate(view, sample))
   var chosen = List<Round>()
   for view in scored.sorted_by(each => each.cost) {
     if chosen.size == max_guesses { break }

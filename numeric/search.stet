@@ -10,12 +10,39 @@ const sample_size = 300
 const max_finalists = 4
 const finalist_cost_ratio = 1.5
 
+// This is enough points to fix any shape, and few enough to follow hundreds of starts on.
+const landmark_count = 12
+
 // The draw is random because a fixed stride could fall in step with the probing pattern.
 pub fn sample(points: [V3]) -> List<V3> {
   if points.size <= sample_size { return copy points }
 
   var rng = random.new(0)
   List.filled_by(sample_size, _ => points[rng.below(points.size)])
+}
+
+// Returns a few points that are as far apart as can be, once the cloud is scaled to spread equally
+// every way. A random sample would miss a point that stands alone, though it may settle the shape.
+pub fn landmarks(cloud: Cloud) -> List<V3> {
+  if cloud.points.size <= landmark_count { return copy cloud.points }
+
+  scale = cloud.spread.map(spread => 1.0 / max(spread, cloud.grain))
+  var gaps = cloud.points.map(point => (point * scale).length_squared()), chosen = List<V3>()
+  for _ in 0..landmark_count {
+    far = cloud.points[gaps.find_max_by(gap => gap) else panic("there are points")]
+    chosen.push(far)
+    for i, point in cloud.points {
+      gaps[i] = min(gaps[i], ((point - far) * scale).length_squared())
+    }
+  }
+
+  chosen
+}
+
+// Follows every start on just these points, and returns the different shapes that they lead to,
+// with the best first.
+pub fn scout<M: Model>(starts: [M], points: [V3]) -> List<M> {
+  ranked(starts.map(start => solver.refine(start, points))).map(each => each.model)
 }
 
 // Returns the different minima that the starts lead to, with the lowest first. Given the lowest
@@ -31,7 +58,7 @@ pub fn minima<M: Model>(
 
   leader = explored.first() else return []
   limit = worth_keeping(leader.cost) + F64(cloud.points.size) * cloud.grain.powi(2)
-  finalists = explored.filter(each => each.cost <= limit)
+  finalists = explored.filter(each => each.promised_cost() <= limit)
   ranked(finalists.map(each => solver.refine(each.model, cloud.points)))
 }
 

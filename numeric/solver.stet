@@ -31,6 +31,7 @@ pub data Solution<M: Model> {
 }
 
 const max_steps = 300
+const first_damping = 1e-6
 
 // The search ends when a step would take less than this share off the cost.
 const least_gain = 1e-14
@@ -40,7 +41,7 @@ const least_gain = 1e-14
 const least_pivot = 1e-14
 
 pub fn refine<M: Model>(start: M, points: [V3]) -> Solution<M> {
-  var best = evaluate(start, points), damping = 1e-6, growth = 4.0
+  var best = evaluate(start, points), damping = first_damping, growth = 4.0
   for _ in 0..max_steps {
     step = best.step(damping)
     if step is some(found) and best.predicted_gain(found) <= least_gain * best.cost {
@@ -87,6 +88,12 @@ pub fn Solution.gain(self, slopes: Row) -> F64 {
   factor = @factor(0.0) else return F64.infinity()
   scaled = factor.forward(slopes)
   scaled.sum(x => x * x).sqrt()
+}
+
+// Returns about what the cost would come down to, if the shape were refined.
+pub fn Solution.promised_cost(self) -> F64 {
+  step = @step(first_damping) else return @cost
+  @cost - @predicted_gain(step)
 }
 
 fn Solution.step(self, damping: F64) -> Row? {

@@ -43,3 +43,9 @@ test "a shape that hasn't settled has an infinite gain" {
   unsettled = evaluate(Growth { scale: 2.0, rate: 0.3 }, points)
   expect unsettled.gain([1.0, 0.0, 0.0, 0.0, 0.0]) == F64.infinity()
 }
+
+test "a shape that's near a minimum promises that minimum's cost" {
+  points = [(-1.0, 1.0), (0.0, 2.1), (0.0, 1.9), (1.0, 4.0)].map(((x, y)) => vec3(x, y, 0.0))
+  near = evaluate(Growth { scale: 2.1, rate: 0.7 }, points)
+  expect near.cost > 0.08 and near.promised_cost().is_near(0.02, 1e-4)
+}

@@ -2,7 +2,7 @@
 
 import formfit { Options, fit_cylinder, fit_ellipse, fit_sphere }
 import random
-import ./samples { Pose, elliptic_arc, heading, rings, shaken, shaken_2d }
+import ./samples { Pose, elliptic_arc, heading, rings, shaken, shaken_2d, sleeve }
 
 test "a dense ring and a few points off it fix a sphere" {
   var rng = random.new(each(1..=4))
@@ -44,4 +44,12 @@ test "a 301st point doesn't pin a bore that its noise leaves open" {
 
   expect fit_cylinder(points, Options { point_noise: 0.05 }).shape.radius is :too_uncertain(radius)
     and radius.uncertainty > 0.8
+}
+
+test "a dense patch and a few points off it fix a cylinder" {
+  var rng = random.new(each(0..40))
+  pose = Pose.random(edit rng)
+  patch = sleeve(pose, 4.0, 0.08, 1.0, 2000, edit rng)
+  points = shaken(patch + sleeve(pose, 4.0, 20.0, 360.0, 6, edit rng), 0.002, edit rng)
+  expect fit_cylinder(points).shape.radius.even_if_flagged().value.is_near(4.0, 0.05)
 }
