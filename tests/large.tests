@@ -53,3 +53,10 @@ test "a dense patch and a few points off it fix a cylinder" {
   points = shaken(patch + sleeve(pose, 4.0, 20.0, 360.0, 6, edit rng), 0.002, edit rng)
   expect fit_cylinder(points).shape.radius.even_if_flagged().value.is_near(4.0, 0.05)
 }
+
+test "a dense patch and a few points off it fix a thin ellipse" {
+  var rng = random.new(each(0..20))
+  patch = elliptic_arc(10.0, 1.0, 1.0, 1.3, 2.0, 1000)
+  points = shaken_2d(patch + elliptic_arc(10.0, 1.0, 1.0, 2.5, 220.0, 4), 0.05, edit rng)
+  expect fit_ellipse(points).shape.semi_major.even_if_flagged().value.is_near(10.0, 2.0)
+}
