@@ -1,10 +1,10 @@
 // However a part is probed, the fit is at least as near to the points as the part itself is.
 
-import formfit { fit_cylinder }
+import formfit { fit_cylinder, fit_ellipse }
 import math { tau }
 import random { Rng }
 import vectors { vec2 }
-import ./samples { Pose, V2, heading, shaken, uniform }
+import ./samples { Pose, V2, elliptic_arc, heading, shaken, shaken_2d, uniform }
 
 // The last four are crowded into one place, with a few points elsewhere that settle the shape.
 type Pattern = spiral | rings | lines | patch | ring | line | two_lines
@@ -47,4 +47,16 @@ test "no pattern of probing gets a worse cylinder than the true one" {
   points = shaken(exact, log_uniform(edit rng, 1e-5, 1e-3), edit rng)
   true_cost = points.sum(point => ((point - pose.origin).cross(pose.z).length() - 1.0).powi(2))
   expect fit_cylinder(points).deviations.sum(deviation => deviation * deviation) <= true_cost
+}
+
+test "no crowd of points gets a worse ellipse than the true one" {
+  set_time_limit(120s)
+  var rng = random.new(each(0..100))
+  (b, from) = (log_uniform(edit rng, 0.5, 5.0), uniform(edit rng, 0.0, tau))
+  crowd = elliptic_arc(10.0, b, 1.0, from, log_uniform(edit rng, 1.0, 30.0), each(150, 1000))
+  rest = elliptic_arc(10.0, b, 1.0, from + uniform(edit rng, 0.7, 1.7), 220.0, rng.between(4, 7))
+  points = shaken_2d(crowd + rest, uniform(edit rng, 0.0, 0.06) * b, edit rng)
+  truth = fit_ellipse(elliptic_arc(10.0, b, 1.0, 0.0, 330.0, 12))
+  true_cost = points.sum(point => truth.deviation_of(point).powi(2))
+  expect fit_ellipse(points).deviations.sum(deviation => deviation * deviation) <= true_cost
 }
