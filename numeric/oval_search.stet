@@ -1,4 +1,4 @@
-// Finds the best ellipse. Rough points have many local minima, so a few of those get more starts.
+// Finds the best ellipse. Rough points have many local minima, so those get more starts.
 
 import vectors { vec2 }
 import ./center_search
@@ -11,8 +11,9 @@ import ./solver { Solution }
 // In trials, no false minimum was nearer to the points than this share of their narrower spread.
 const max_smooth_scatter = 0.03
 
-// With more points the minima differ by only a few percent, and each start takes longer.
+// With more points each start takes too long, so they're first followed on the landmarks.
 const few_points = 100
+const max_scouted = 4
 
 // How far each start lies from the centroid, and its semi-axes, in units of the points' spread.
 const sizes = [(0.0, 2.0, 0.7), (0.8, 2.0, 1.2), (2.0, 4.0, 1.0), (20.0, 21.0, 3.0)]
@@ -20,9 +21,12 @@ const sizes = [(0.0, 2.0, 0.7), (0.8, 2.0, 1.2), (2.0, 4.0, 1.0), (20.0, 21.0, 3
 pub fn solve(cloud: Cloud, parabola_start: Oval?) -> Solution<Oval> {
   found = search.best(starts(cloud, parabola_start), cloud)
   is_smooth = (found.cost / F64(cloud.points.size)).sqrt() <= max_smooth_scatter * cloud.spread.y
-  if is_smooth or cloud.points.size > few_points { return found }
+  if is_smooth { return found }
+  if cloud.points.size <= few_points { return search.improve(found, more_starts(cloud), cloud) }
 
-  search.improve(found, more_starts(cloud), cloud)
+  scouted = search.scout(more_starts(cloud), search.landmarks(cloud))
+  lower = search.minima(scouted.first_items(max_scouted), cloud, _ => found.cost).first()
+  if lower is some(rival) and rival.cost < found.cost { rival } else { found }
 }
 
 // The best parabola and circle keep the result from being worse than those. The ellipse that has
