@@ -174,3 +174,16 @@ test "a cylinder that isn't the best fit near its own axis doesn't count" {
     and radius.value.is_near(12.5, 0.002)
     and radius.uncertainty < 0.01
 }
+
+// They're on a wire of radius 0.1, and also on one of radius 0.062 whose axis is all but the same.
+test "five points on a long wire don't pin the wrong radius" {
+  wire = [
+    vec3(-0.04145, -0.09101, 489.0),
+    vec3(0.0902, -0.04318, 2582.0),
+    vec3(0.06198, -0.07847, 2894.0),
+    vec3(0.09984, -0.00566, 2714.0),
+    vec3(-0.04747, -0.08801, 1707.0),
+  ]
+  expect fit_cylinder(wire, Options { point_noise: 1e-5 }).shape.radius is :too_uncertain(radius)
+    and radius.value.is_near(0.1, radius.uncertainty + 0.001)
+}
