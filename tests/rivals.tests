@@ -34,3 +34,11 @@ test "the part is found however often five places on it are probed" (seed: u32) 
   points = shaken(List.filled_by(rng.between(10, 600), i => places[i % 5]), 1e-8, edit rng)
   expect finds(part, points, 1e-8)
 }
+
+test "the part is told from its rivals, however slender it is" (seed: u32) {
+  set_time_limit(120s)
+  var rng = random.new(seed)
+  part = Part { pose: Pose.random(edit rng), radius: 1.0 }
+  points = sleeve(part.pose, 1.0, F64(10.0).powi(rng.between(1, 6)), 360.0, 5, edit rng)
+  expect finds(part, points, 1e-8)
+}
