@@ -24,7 +24,7 @@ pub fn guesses(cloud: Cloud) -> List<Round> {
   landmarks = search.landmarks(cloud)
   var chosen = views(landmarks, cloud)
   if landmarks.size < cloud.points.size {
-    chosen = search.scout(chosen, landmarks)
+    chosen = search.scout(chosen, landmarks, cloud)
     chosen.truncate(max_scouted)
     chosen += most_promising(cloud)
   }

@@ -24,7 +24,7 @@ pub fn solve(cloud: Cloud, parabola_start: Oval?) -> Solution<Oval> {
   if is_smooth { return found }
   if cloud.points.size <= few_points { return search.improve(found, more_starts(cloud), cloud) }
 
-  scouted = search.scout(more_starts(cloud), search.landmarks(cloud))
+  scouted = search.scout(more_starts(cloud), search.landmarks(cloud), cloud)
   lower = search.minima(scouted.first_items(max_scouted), cloud, _ => found.cost).first()
   if lower is some(rival) and rival.cost < found.cost { rival } else { found }
 }

@@ -41,8 +41,8 @@ pub fn landmarks(cloud: Cloud) -> List<V3> {
 
 // Follows every start on just these points, and returns the different shapes that they lead to,
 // with the best first.
-pub fn scout<M: Model>(starts: [M], points: [V3]) -> List<M> {
-  ranked(starts.map(start => solver.refine(start, points))).map(each => each.model)
+pub fn scout<M: Model>(starts: [M], points: [V3], cloud: Cloud) -> List<M> {
+  ranked(starts.map(start => solver.refine(start, points)), cloud).map(each => each.model)
 }
 
 // Returns the different minima that the starts lead to, with the lowest first. Given the lowest
@@ -59,7 +59,7 @@ pub fn minima<M: Model>(
   leader = explored.first() else return []
   limit = worth_keeping(leader.cost) + F64(cloud.points.size) * cloud.grain.powi(2)
   finalists = explored.filter(each => each.promised_cost() <= limit)
-  ranked(finalists.map(each => solver.refine(each.model, cloud.points)))
+  ranked(finalists.map(each => solver.refine(each.model, cloud.points)), cloud)
 }
 
 pub fn best<M: Model>(starts: [M], cloud: Cloud) -> Solution<M> {
@@ -72,9 +72,9 @@ pub fn best<M: Model>(starts: [M], cloud: Cloud) -> Solution<M> {
 pub fn improve<M: Model>(found: Solution<M>, starts: [M], cloud: Cloud) -> Solution<M> {
   few = sample(cloud.points)
   known = solver.refine(found.model, few)
-  rivals = ranked(starts.map(start => solver.refine(start, few))).filter(
-    each => each.cost <= finalist_cost_ratio * known.cost and not are_alike(each.model, known.model)
-  )
+  rivals = ranked(starts.map(start => solver.refine(start, few)), cloud).filter(each => {
+    each.cost <= finalist_cost_ratio * known.cost and not are_alike(each.model, known.model, cloud)
+  })
 
   var lowest = found
   for rival in rivals.first_items(max_finalists) {
@@ -89,7 +89,7 @@ pub fn improve<M: Model>(found: Solution<M>, starts: [M], cloud: Cloud) -> Solut
 // points, and typically 2% above the least.
 pub fn rough_minima<M: Model>(starts: [M], cloud: Cloud) -> List<Solution<M>> {
   few = sample(cloud.points)
-  ranked(starts.map(start => {
+  explored = starts.map(start => {
     refined = solver.refine(start, few)
     if few.size == cloud.points.size { return refined }
 
@@ -97,26 +97,30 @@ pub fn rough_minima<M: Model>(starts: [M], cloud: Cloud) -> List<Solution<M>> {
     before = solver.evaluate(start, cloud.points)
     after = solver.evaluate(refined.model, cloud.points)
     if after.cost < before.cost { after } else { before }
-  }))
+  })
+
+  ranked(explored, cloud)
 }
 
-fn ranked<M: Model>(solutions: [Solution<M>]) -> List<Solution<M>> {
+fn ranked<M: Model>(solutions: [Solution<M>], cloud: Cloud) -> List<Solution<M>> {
   var kept = List<Solution<M>>()
   for solution in solutions.sorted_by(each => each.cost) {
-    if not kept.any(other => are_alike(other.model, solution.model)) { kept.push(solution) }
+    if not kept.any(other => are_alike(other.model, solution.model, cloud)) { kept.push(solution) }
   }
 
   kept
 }
 
 // One shape can have many sets of parameters, so two are compared by their distances from a few
-// arbitrary places.
-fn are_alike<M: Model>(a: M, b: M) -> Bool {
+// arbitrary places. What counts as a difference depends on the cloud's width and not its length,
+// since two thin wires of quite different radii are both close to one line.
+fn are_alike<M: Model>(a: M, b: M, cloud: Cloud) -> Bool {
+  slack = 1e-4 * cloud.spread.y
   places = [
     vec3(0.9, 0.3, -0.4),
     vec3(-0.7, 0.8, 0.2),
     vec3(0.1, -0.6, 1.0),
     vec3(-0.5, -0.2, -0.9),
   ]
-  places.all(place => a.distance(place).0.abs().is_near(b.distance(place).0.abs(), 1e-4))
+  places.all(place => a.distance(place).0.abs().is_near(b.distance(place).0.abs(), slack))
 }
