@@ -187,3 +187,16 @@ test "five points on a long wire don't pin the wrong radius" {
   expect fit_cylinder(wire, Options { point_noise: 1e-5 }).shape.radius is :too_uncertain(radius)
     and radius.value.is_near(0.1, radius.uncertainty + 0.001)
 }
+
+// They're on a rod of radius 1, and also on one of radius 1.57.
+test "five points that are nearly in one plane along a rod don't pin the wrong radius" {
+  rod = [
+    vec3(-0.991539, 0.12981, 270.0),
+    vec3(0.53065, -0.847591, 76.0),
+    vec3(-0.995391, 0.0959, 252.0),
+    vec3(-0.066181, -0.997808, 4.0),
+    vec3(-0.821545, -0.570144, 29.0),
+  ]
+  expect fit_cylinder(rod, Options { point_noise: 1e-6 }).shape.radius is :too_uncertain(radius)
+    and radius.value.is_near(1.0, radius.uncertainty + 0.001)
+}
