@@ -19,10 +19,11 @@ fn main() {
     List.filled_by(41, i => vec2(F64(2 * i), (F64(200 * 200 - (2 * i - 40).pow(2)).sqrt()).round()))
   inspect_outline("A glimpse of a corner", corner, 1.0)
 
-  // Three rings of seven points, in a bore that the chuck has left with three lobes.
+  // Three rings of seven points, in a slightly tapered bore that the chuck has left with three
+  // lobes.
   bore = List.filled_by(21, i => {
     angle = tau * F64(i % 7) / 7.0
-    radius = 12.5 + 0.004 * (3.0 * angle).cos()
+    radius = 12.5 + 0.004 * (3.0 * angle + 0.1).cos() + 0.00002 * F64(i / 7)
     vec3(40.0 + radius * angle.cos(), 25.0 + radius * angle.sin(), -5.0 * F64(i / 7))
   })
 

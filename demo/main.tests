@@ -25,8 +25,8 @@ test "the demo prints its reports" {
       a cylinder of radius 12.5000 ± 0.0015
       whose axis passes through x = 40.0000 ± 0.0021, y = 25.0000 ± 0.0021
       the points span 86% of it
-      point 0 is highest, at 0.0040
-      point 15 is lowest, at -0.0036
+      point 14 is highest, at 0.0040
+      point 1 is lowest, at -0.0038
     The same bore, to within 0.002 mm
       the best plane misses by 5.000
       the best sphere misses by 0.646

@@ -10,6 +10,7 @@ import ./solver
 
 const even_views = 100
 const stretched_views = 100
+const rod_views = 50
 const max_guesses = 16
 
 // Five places can lie on six cylinders, so this has room for them all.
@@ -54,11 +55,19 @@ fn most_promising(cloud: Cloud) -> List<Round> {
 }
 
 // An even spread of views is too coarse for a long rod or a shallow patch, whose axis is very near
-// the cloud's long direction or its plane. So a second set is stretched as the cloud is.
+// the cloud's long direction or its plane. So a second set is stretched as the cloud is. A few
+// points on a rod can lie nearly in a plane that its axis isn't in, so a third is only lengthened.
 fn axes_to_try(cloud: Cloud) -> List<V3> {
   principal: List<V3> = [vec3(1.0, 0.0, 0.0), vec3(0.0, 1.0, 0.0), vec3(0.0, 0.0, 1.0)]
-  stretched = hemisphere(stretched_views).filter_map(axis => (axis * cloud.spread).normalize())
-  principal + hemisphere(even_views) + stretched
+  rod = vec3(cloud.spread.x, cloud.spread.y, cloud.spread.y)
+  principal
+    + hemisphere(even_views)
+    + stretched(stretched_views, cloud.spread)
+    + stretched(rod_views, rod)
+}
+
+fn stretched(count: Size, scale: V3) -> List<V3> {
+  hemisphere(count).filter_map(axis => (axis * scale).normalize())
 }
 
 // Two views only count as one if they're close both as they are and with the stretch undone.
