@@ -200,3 +200,15 @@ test "five points that are nearly in one plane along a rod don't pin the wrong r
   expect fit_cylinder(rod, Options { point_noise: 1e-6 }).shape.radius is :too_uncertain(radius)
     and radius.value.is_near(1.0, radius.uncertainty + 0.001)
 }
+
+test "the bore is within the radius that two rings of three give, 19 times in 20" {
+  set_time_limit(120s)
+  var rng = random.new(1), hits = 0
+  for _ in 0..100 {
+    points = shaken(twisted_rings(3, 20.0, 0.0), 0.001, edit rng)
+    radius = fit_cylinder(points, Options { point_noise: 0.001 }).shape.radius.even_if_flagged()
+    hits += Int(radius.value.is_near(12.5, radius.uncertainty))
+  }
+
+  expect hits >= 90
+}
