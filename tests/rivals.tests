@@ -1,6 +1,6 @@
 // However many points there are, every cylinder that fits them within their noise has to be found.
 
-import formfit { Options, fit_cylinder }
+import formfit { Estimate, Options, fit_cylinder }
 import random
 import ./parts { Part, angle_to, crossing, reaches }
 import ./samples { Pose, V3, shaken, sleeve }
@@ -41,4 +41,29 @@ test "the part is told from its rivals, however slender it is" (seed: u32) {
   part = Part { pose: Pose.random(edit rng), radius: 1.0 }
   points = sleeve(part.pose, 1.0, F64(10.0).powi(rng.between(1, 6)), 360.0, 5, edit rng)
   expect finds(part, points, 1e-8)
+}
+
+// A hint gives the intervals that would hold if that cylinder were known to be the part.
+test "with no hint, each interval holds the one that a hint would give" (seed: u32) {
+  set_time_limit(120s)
+  var rng = random.new(seed)
+  (narrow, wide, exact) = crossing(rng.between(5, 20), edit rng)
+  point_noise = 1e-4 * narrow.radius
+  points = shaken(exact, point_noise, edit rng)
+  outer = fit_cylinder(points, Options { point_noise }).shape
+  for part in [narrow, wide] {
+    inner = fit_cylinder(points, Options { point_noise, axis_hint: part.pose.z }).shape
+    expect holds(outer.radius.even_if_flagged(), inner.radius.even_if_flagged())
+    expect holds(outer.center.x(), inner.center.x())
+      and holds(outer.center.y(), inner.center.y())
+      and holds(outer.center.z(), inner.center.z())
+    expect holds(
+      Estimate { value: 0.0, uncertainty: outer.axis.uncertainty },
+      Estimate { value: angle_to(outer, inner.axis.value), uncertainty: inner.axis.uncertainty },
+    )
+  }
+}
+
+fn holds(outer: Estimate, inner: Estimate) -> Bool {
+  (inner.value - outer.value).abs() + inner.uncertainty <= outer.uncertainty * (1.0 + 1e-9)
 }
