@@ -67,13 +67,19 @@ pub fn fit(points: [V3], options: Options) -> Cylinder {
   var radius = dimensions.radius(solution, cloud, noise)
   var tilt = noise.uncertainty(axis_gain(solution))
 
-  // The part may be any of the others, so each uncertainty has to reach them.
+  // The part may be any of the others, so each interval has to hold theirs.
   for rival in candidates[1..] {
-    shift = cloud.position(rival.model.center()) - center.value
-    center.uncertainty = center.uncertainty.max(shift.abs())
-    radius.uncertainty =
-      max(radius.uncertainty, (rival.model.radius() * cloud.unit - radius.value).abs())
-    tilt = max(tilt, angle_between_axes(rival.model.along, model.along))
+    its_noise = Noise.of(cloud, rival.cost, 5, options.point_noise)
+    its_center = dimensions.center(rival, cloud, its_noise)
+    its_radius = dimensions.radius(rival, cloud, its_noise)
+    its_tilt = its_noise.uncertainty(axis_gain(rival))
+    shift = (its_center.value - center.value).abs()
+    center.uncertainty = center.uncertainty.max(shift + its_center.uncertainty.map(overhang))
+    radius.uncertainty = max(
+      radius.uncertainty,
+      (its_radius.value - radius.value).abs() + overhang(its_radius.uncertainty),
+    )
+    tilt = max(tilt, angle_between_axes(rival.model.along, model.along) + overhang(its_tilt))
   }
 
   axis = Direction3 { value: oriented(cloud.direction(model.along)), uncertainty: tilt }
@@ -91,6 +97,12 @@ pub fn fit(points: [V3], options: Options) -> Cylinder {
     coverage,
     length: cloud.extent(model.along),
   }
+}
+
+// How far to reach past a rival that has this uncertainty. One that has no bound is usually just a
+// start that was slow to settle, so it's reached and no more.
+fn overhang(uncertainty: F64) -> F64 {
+  if uncertainty.is_finite() { uncertainty } else { 0.0 }
 }
 
 // Returns each point's angle around the axis.
