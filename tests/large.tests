@@ -1,8 +1,9 @@
 // Clouds that are large enough to be explored through a sample.
 
-import formfit { Options, fit_cylinder, fit_ellipse, fit_sphere }
+import formfit { Options, fit_circle, fit_cylinder, fit_ellipse, fit_sphere }
 import random
-import ./samples { Pose, elliptic_arc, heading, rings, shaken, shaken_2d, sleeve }
+import vectors { vec2 }
+import ./samples { Pose, arc, elliptic_arc, heading, rings, shaken, shaken_2d, sleeve }
 
 test "a dense ring and a few points off it fix a sphere" {
   var rng = random.new(each(1..=4))
@@ -59,4 +60,16 @@ test "a dense patch and a few points off it fix a thin ellipse" {
   patch = elliptic_arc(10.0, 1.0, 1.0, 1.3, 2.0, 1000)
   points = shaken_2d(patch + elliptic_arc(10.0, 1.0, 1.0, 2.5, 220.0, 4), 0.05, edit rng)
   expect fit_ellipse(points).shape.semi_major.even_if_flagged().value.is_near(10.0, 2.0)
+}
+
+test "a dense, noisy scan's radius holds 19 times in 20" {
+  set_time_limit(120s)
+  var rng = random.new(1), hits = 0
+  exact = arc(vec2(3.0, 4.0), 10.0, 0.0, 360.0, 10_000)
+  for _ in 0..60 {
+    radius = fit_circle(shaken_2d(exact, 0.4, edit rng)).shape.radius
+    hits += Int(radius is :pinned(estimate) and estimate.value.is_near(10.0, estimate.uncertainty))
+  }
+
+  expect hits >= 54
 }
