@@ -157,3 +157,32 @@ test "just the points that a shape needs have uncertainties only if their noise 
   expect uncertainties(kind, points, 0.0).all(uncertainty => uncertainty == F64.infinity())
   expect uncertainties(kind, points, 1e-6).all(uncertainty => 0.0 < uncertainty < F64.infinity())
 }
+
+// Errors of this standard deviation that cancel exactly, so that luck has no part in the fit.
+fn evenly_shaken(exact: [V3], noise: F64, kind: Kind) -> List<V3> {
+  ways: List<V3> = [vec3(1.0, 0.0, 0.0), vec3(0.0, 1.0, 0.0), vec3(0.0, 0.0, 1.0)]
+  axes = ways.first_items(if kind is :curve(_) { 2 } else { 3 })
+  steps = axes.flat_map(axis => [axis, -axis].list()).map(way => way * F64(axes.size).sqrt())
+  exact.flat_map(point => steps.map(step => point + step * noise))
+}
+
+// More points make the chance error as small as one likes, but don't shrink any other. Four times
+// as many halve it, which tells the two apart.
+test "an uncertainty allows for whatever error more points wouldn't remove" {
+  set_time_limit(120s)
+  var rng = random.new(each(0..10))
+  kind = each(kinds)
+  exact = exact_points(kind, edit rng)
+  middle = centroid(exact)
+  truth = dimensions(kind, exact, middle, 0.0)
+
+  // The noise that's given is a little over the scatter, so that it's the one that counts.
+  points = evenly_shaken(exact, 0.0099, kind)
+  fewer = dimensions(kind, List.filled(25, points).flat_map(each => each), middle, 0.01)
+  more = dimensions(kind, List.filled(100, points).flat_map(each => each), middle, 0.01)
+  for j, fitted in more {
+    error = (fitted.value - truth[j].value).length()
+    lasting = 2.0 * fitted.uncertainty - fewer[j].uncertainty
+    expect lasting.is_near(error, 0.05 * error + 1e-7)
+  }
+}
