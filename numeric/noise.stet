@@ -35,6 +35,13 @@ pub fn Noise.uncertainty(self, gain: F64) -> F64 {
   if @margin.is_finite() and gain.is_finite() { @margin * gain } else { F64.infinity() }
 }
 
+// Returns how far outside a shape its points lie on average, since an error along a bend leaves it.
+// More points don't shrink this. `curvature` is the sum over the ways that the shape bends.
+pub fn Noise.bulge(self, curvature: F64) -> F64 {
+  // A tip that's sharper than the noise is like a corner.
+  min(0.5 * curvature * @deviation * @deviation, @deviation)
+}
+
 // For a shape whose dimensions the points put no bound on.
 pub fn Noise.unbounded(self) -> Noise { Noise { ..self, margin: F64.infinity() } }
 

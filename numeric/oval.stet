@@ -85,6 +85,11 @@ fn Oval.foot(self, point: V3) -> Foot {
   foot.nearest(@a, @b, vec2(@major.dot(offset), @major.cross(offset)))
 }
 
+// Returns the curvature where the ellipse is nearest to a point.
+pub fn Oval.curvature_near(self, point: V3) -> F64 {
+  @a * @b / (vec2(@b, @a) * @foot(point).phase).length().powi(3)
+}
+
 pub fn Oval.is_at_limit(self) -> Bool { @a > max_semi_major / 2.0 }
 
 pub Oval is Model {

@@ -156,6 +156,9 @@ pub fn Round.is_flat(self) -> Bool { @curvature.abs() < least_curvature }
 
 pub fn Round.radius(self) -> F64 { 1.0 / @curvature.abs() }
 
+// A sphere bends two ways.
+pub fn Round.total_curvature(self) -> F64 { @curvature.abs() * (1.0 + @kind.bend_along) }
+
 // For a cylinder, this is the point of the axis that's nearest to the cloud's origin.
 pub fn Round.center(self) -> V3 { @anchor - @normal / @curvature + @along * @slide() }
 

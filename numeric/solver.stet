@@ -90,6 +90,19 @@ pub fn Solution.gain(self, slopes: Row) -> F64 {
   scaled.sum(x => x * x).sqrt()
 }
 
+// Returns the step that the fit would take if each point moved out by `offset`, or none if the
+// points don't determine the shape.
+pub fn Solution.drift(self, points: [V3], offset: fn(V3) -> F64) -> Row? {
+  factor = try @factor(0.0)
+  var push = [0.0; 5]
+  for point in points {
+    (slopes, out) = (@model.distance(point).1, offset(point))
+    for i in 0..5 { push[i] -= slopes[i] * out }
+  }
+
+  factor.backward(factor.forward(push))
+}
+
 // Returns about what the cost would come down to, if the shape were refined.
 pub fn Solution.promised_cost(self) -> F64 {
   step = @step(first_damping) else return @cost

@@ -15,9 +15,11 @@ pub fn center(solution: Solution<Round>, cloud: Cloud, noise: Noise) -> Position
   }
 }
 
+// The points bulge equally all round, which swells the radius and leaves the center alone.
 pub fn radius(solution: Solution<Round>, cloud: Cloud, noise: Noise) -> Estimate {
+  bulge = noise.bulge(solution.model.total_curvature())
   Estimate {
     value: solution.model.radius() * cloud.unit,
-    uncertainty: noise.uncertainty(radius_gain(solution)) * cloud.unit,
+    uncertainty: (noise.uncertainty(radius_gain(solution)) + bulge) * cloud.unit,
   }
 }

@@ -1,3 +1,4 @@
+import math
 import vectors { Vec3, vec2 }
 import ../numeric/cloud { Cloud, V2 }
 import ../numeric/directions { bearing }
@@ -6,6 +7,7 @@ import ../numeric/noise { Noise }
 import ../numeric/oval { Oval }
 import ../numeric/oval_search
 import ../numeric/parabola
+import ../numeric/solver { Row, Solution }
 import ../report/coverage { Coverage, is_span_of, of_ellipse }
 import ../report/estimate { Direction2, Estimate, Position2, oriented }
 import ../report/form { Shape }
@@ -64,6 +66,19 @@ fn semi_axes(model: Oval, cloud: Cloud) -> (F64, F64) {
   ((model.a * cloud.unit).clamp(1e-150, 1e150), (model.b * cloud.unit).clamp(1e-150, 1e150))
 }
 
+// How far a fit may be off. `drift` is what the points' bulge adds, which is most at the tips.
+type Errors { solution: Solution<Oval>, noise: Noise, drift: Row? }
+
+// Returns the uncertainty of the dimension that has these slopes, in the cloud's units.
+fn Errors.uncertainty(self, slopes: Row) -> F64 {
+  by_chance = @noise.uncertainty(@solution.gain(slopes))
+  if by_chance.is_finite() and @drift is some(step) {
+    by_chance + math.dot(slopes, step).abs()
+  } else {
+    F64.infinity()
+  }
+}
+
 pub fn fit(points: [V2], options: Options) -> Ellipse {
   claim if succeeds {
     result.semi_major.respects(result.coverage, options.min_ellipse_arc, options)
@@ -85,12 +100,14 @@ pub fn fit(points: [V2], options: Options) -> Ellipse {
   may_be_open = model.is_at_limit()
     or (open is some(rival) and rival.cost <= scatter.tying_cost(solution.cost, cloud))
   noise = if may_be_open { scatter.unbounded() } else { scatter }
+  drift = solution.drift(cloud.points, point => noise.bulge(model.curvature_near(point)))
+  errors = Errors { solution, noise, drift }
   center = Position2 {
     value: cloud.position(Vec3.of(model.center, 0.0)).xy(),
     uncertainty: cloud
-      .by_coordinate(direction => {
-        noise.uncertainty(solution.gain(model.center_slopes(direction.xy()))) * cloud.unit
-      })
+      .by_coordinate(
+        direction => errors.uncertainty(model.center_slopes(direction.xy())) * cloud.unit
+      )
       .xy(),
   }
 
@@ -98,19 +115,13 @@ pub fn fit(points: [V2], options: Options) -> Ellipse {
 
   major_axis = Direction2 {
     value: oriented(cloud.direction(Vec3.of(model.major, 0.0))).xy(),
-    uncertainty: noise.uncertainty(solution.gain(model.angle_slopes())),
+    uncertainty: errors.uncertainty(model.angle_slopes()),
   }
 
   (long, short) = semi_axes(model, cloud)
-  a = Estimate {
-    value: long,
-    uncertainty: noise.uncertainty(solution.gain(model.a_slopes())) * cloud.unit,
-  }
+  a = Estimate { value: long, uncertainty: errors.uncertainty(model.a_slopes()) * cloud.unit }
 
-  b = Estimate {
-    value: short,
-    uncertainty: noise.uncertainty(solution.gain(model.b_slopes())) * cloud.unit,
-  }
+  b = Estimate { value: short, uncertainty: errors.uncertainty(model.b_slopes()) * cloud.unit }
 
   coverage = of_ellipse(long, short, points.map(point => {
     bearing(foot.nearest(long, short, along_axes(point - center.value, major_axis.value)).phase)
