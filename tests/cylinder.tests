@@ -149,3 +149,11 @@ test "a shaft that's probed along half a turn of a spiral gets its own radius" {
 
   expect fit_cylinder(points).shape.radius is :pinned(radius) and radius.value.is_near(5.0, 1e-6)
 }
+
+test "an exact ring that lies level gets its flagged cylinder" {
+  ring = [(5, 0), (3, 4), (0, 5), (-4, 3), (-5, 0), (-3, -4), (4, -3)].map(
+    ((x, y)) => vec3(F64(x), F64(y), 2.0)
+  )
+  expect fit_cylinder(ring).shape.radius is :too_uncertain(radius)
+    and radius.value.is_near(5.0, 1e-6)
+}
