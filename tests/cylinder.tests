@@ -1,7 +1,7 @@
 import formfit { BadInput, NoFit, Options, fit_cylinder }
 import random
-import vectors { vec3 }
-import ./samples { Pose, heading, is_about_95_percent, rings, shaken, sleeve, uniform }
+import vectors { vec2, vec3 }
+import ./samples { Pose, arc, heading, is_about_95_percent, rings, shaken, sleeve, uniform }
 
 test "a washer, a bore and a rod are recovered exactly, whole or in part" {
   var rng = random.new(1)
@@ -116,14 +116,7 @@ test "a wrong hint doesn't overrule the points, and a zero hint is refused" {
 test "the height of an upright half bore's center holds 19 times in 20" {
   set_time_limit(120s)
   var rng = random.new(8), heights = 0
-  upright = Pose {
-    origin: vec3(0.0, 0.0, 0.0),
-    x: vec3(1.0, 0.0, 0.0),
-    y: vec3(0.0, 1.0, 0.0),
-    z: vec3(0.0, 0.0, 1.0),
-  }
-
-  exact = sleeve(upright, 5.0, 12.0, 180.0, 14, edit rng)
+  exact = sleeve(Pose.upright(), 5.0, 12.0, 180.0, 14, edit rng)
   for _ in 0..400 {
     points = shaken(exact, 0.001, edit rng)
     height = fit_cylinder(points).shape.center.z()
@@ -156,4 +149,23 @@ test "an exact ring that lies level gets its flagged cylinder" {
   )
   expect fit_cylinder(ring).shape.radius is :too_uncertain(radius)
     and radius.value.is_near(5.0, 1e-6)
+}
+
+test "an exact section through a bore gets a cylinder, however it lies" (seed: u32) {
+  set_time_limit(120s)
+  var rng = random.new(seed)
+  pose = if each(true, false) { Pose.random(edit rng) } else { Pose.upright() }
+  stretch = if rng.below(2) == 0 { 1.0 } else { uniform(edit rng, 1.0, 3.0) }
+  section = arc(vec2(0.0, 0.0), 4.0, rng.normal(), 300.0, rng.between(5, 20))
+  fit = fit_cylinder(section.map(flat => pose.at(stretch * flat.x, flat.y, 0.0)))
+  expect fit.max_deviation() < 1e-9
+  expect fit.shape.radius is :too_uncertain(radius) and radius.value.is_near(4.0, 1e-6)
+}
+
+test "points that fill a plane have no cylinder, however they lie" (seed: u32) {
+  set_time_limit(120s)
+  var rng = random.new(seed)
+  pose = if each(true, false) { Pose.random(edit rng) } else { Pose.upright() }
+  plate = List.filled_by(rng.between(9, 20), _ => pose.at(rng.normal(), rng.normal(), 0.0))
+  expect fit_cylinder(plate) fails NoFit.no_curvature
 }

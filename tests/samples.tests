@@ -45,6 +45,15 @@ pub fn Pose.random(edit rng: Rng) -> Pose {
   Pose { origin: gaussian(edit rng) * 100.0, x, y: z.cross(x), z }
 }
 
+pub fn Pose.upright() -> Pose {
+  Pose {
+    origin: vec3(0.0, 0.0, 0.0),
+    x: vec3(1.0, 0.0, 0.0),
+    y: vec3(0.0, 1.0, 0.0),
+    z: vec3(0.0, 0.0, 1.0),
+  }
+}
+
 pub fn Pose.at(self, x: F64, y: F64, z: F64) -> V3 { @origin + @x * x + @y * y + @z * z }
 
 // Points on a cap of a sphere about the pose's origin. The first three are spaced around its rim.
