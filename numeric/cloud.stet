@@ -78,6 +78,9 @@ pub fn Cloud.is_collinear(self) -> Bool { @spread.y <= @grain }
 
 pub fn Cloud.is_coplanar(self) -> Bool { @spread.z <= @grain }
 
+// A sum of squared distances that's small enough to be just rounding.
+pub fn Cloud.rounding_cost(self) -> F64 { F64(@points.size) * @grain * @grain }
+
 // These two convert from the cloud's frame to the caller's.
 pub fn Cloud.direction(self, local: V3) -> V3 {
   @axes[0] * local.x + @axes[1] * local.y + @axes[2] * local.z

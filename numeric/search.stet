@@ -57,7 +57,7 @@ pub fn minima<M: Model>(
   if cloud.points.size <= sample_size { return explored }
 
   leader = explored.first() else return []
-  limit = worth_keeping(leader.cost) + F64(cloud.points.size) * cloud.grain.powi(2)
+  limit = worth_keeping(leader.cost) + cloud.rounding_cost()
   finalists = explored.filter(each => each.promised_cost() <= limit)
   ranked(finalists.map(each => solver.refine(each.model, cloud.points)), cloud)
 }

@@ -120,7 +120,10 @@ fn plausible(cloud: Cloud, point_noise: F64) -> List<Solution<Round>> {
   minima =
     search.minima(axis_search.guesses(cloud), cloud, cost => tying_cost(cost, cloud, point_noise))
   best = minima.first() else panic("there's always the flat start")
-  if best.model.is_flat() { return [] }
+
+  // An exact ring lies on its plane as well as on its cylinder, and rounding mustn't choose.
+  best_round = minima.first_where(each => not each.model.is_flat()) else return []
+  if best_round.cost > best.cost + cloud.rounding_cost() { return [] }
 
   limit = tying_cost(best.cost, cloud, point_noise)
   var tied = minima.filter(each => each.cost <= limit)
