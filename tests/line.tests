@@ -60,3 +60,9 @@ test "an estimate prints two digits of its uncertainty" {
   expect "{Estimate { value: 12.500349, uncertainty: 0.001234 }}" == "12.5003 ± 0.0012"
   expect "{Estimate { value: 2.5, uncertainty: F64.infinity() }}" == "2.5 ± Infinity"
 }
+
+test "a diagonal edge has the same high side, whichever way it was traced" {
+  pixels =
+    [(2, 39), (5, 35), (5, 36), (39, 2), (35, 5), (36, 5)].map(((x, y)) => vec2(F64(x), F64(y)))
+  expect fit_line(each(pixels, pixels.reversed())).shape.direction.value.x > 0.0
+}
