@@ -1,6 +1,7 @@
 // What has to hold for every kind of shape.
 
 import formfit { BadInput, CurveKind, Fit, NoFit, Shape, SurfaceKind, fit_curve, fit_surface }
+import formfit { fit_line, fit_plane }
 import random
 import vectors { vec2, vec3 }
 import ./samples { Pose, V2, V3, cap, elliptic_arc, heading, shaken, shaken_2d, sleeve }
@@ -109,4 +110,30 @@ test "a point that isn't a number is named, whatever the shape" {
   expect fit_surface([vec3(0.0, 0.0, F64.infinity())], each(SurfaceKind.all)) fails BadInput.point(
     0
   )
+}
+
+// Pixels and probing grids are often symmetric, and then a direction's components tie.
+test "symmetric points get the same deviations in any order" (seed: u32) {
+  var rng = random.new(seed)
+  flip = each(1.0, -1.0)
+  half = List.filled_by(4, _ => {
+    x = F64(rng.between(0, 30))
+    vec3(x, flip * (x + F64(rng.between(0, 1))), F64(rng.between(0, 30)))
+  })
+
+  points = half + half.map(point => vec3(flip * point.y, flip * point.x, point.z))
+  var shuffled = copy points
+  rng.shuffle(edit shuffled)
+  plane = fit_plane(points) catch NoFit(_) { return }
+  line = fit_line(points.map(point => point.xy()))
+
+  // If the points spread exactly alike in two ways, any direction between those is as good.
+  if max(plane.shape.normal.uncertainty, line.shape.direction.uncertainty) > 1e9 { return }
+
+  other_plane = fit_plane(shuffled)
+  other_line = fit_line(shuffled.map(point => point.xy()))
+  for i, point in shuffled {
+    expect other_plane.deviations[i].is_near(plane.deviation_of(point), 1e-9)
+    expect other_line.deviations[i].is_near(line.deviation_of(point.xy()), 1e-9)
+  }
 }
