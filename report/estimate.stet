@@ -24,9 +24,15 @@ pub fn Position3.z(self) -> Estimate { Estimate { value: @value.z, uncertainty: 
 pub data Direction2 { value: V2, uncertainty: F64 }
 pub data Direction3 { value: V3, uncertainty: F64 }
 
+// A fitted direction is only sure to about seven digits.
+const tying_components = 1e-6
+
 // Of a direction and its opposite, returns the one that's reported.
 pub fn oriented(direction: V3) -> V3 {
-  if direction.component(direction.dominant_axis()) < 0.0 { -direction } else { direction }
+  // On a diagonal, rounding mustn't choose among the components, so the first of them counts.
+  least = direction.max_abs_component() - tying_components
+  largest = [direction.x, direction.y].first_where(part => part.abs() >= least) else direction.z
+  if largest < 0.0 { -direction } else { direction }
 }
 
 // Prints as "12.5003 ± 0.0012", with two digits of the uncertainty.
