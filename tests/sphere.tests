@@ -1,4 +1,4 @@
-import formfit { NoFit, fit_sphere }
+import formfit { NoFit, Options, fit_sphere }
 import math { pi }
 import random
 import vectors { vec2, vec3 }
@@ -112,4 +112,13 @@ test "a cap just under 30° is flagged, however its points lie" (seed: u32) {
   sphere = fit_sphere(points).shape
   expect sphere.coverage.angle.to_degrees().is_near(degrees, 1e-6)
   expect (sphere.radius is :arc_too_short(_)) == (degrees < 30.0)
+}
+
+test "six points that hardly pass a hemisphere don't meet a limit of 200°" {
+  points = [(-3, 6, 6), (-4, 4, -7), (-4, 7, 4), (4, -7, -4), (-8, 1, 4), (-1, 4, 8)].map(
+    ((x, y, z)) => vec3(F64(x), F64(y), F64(z))
+  )
+  sphere = fit_sphere(points, Options { min_arc: F64(200.0).to_radians() }).shape
+  expect sphere.radius is :arc_too_short(_)
+  expect sphere.coverage.angle.to_degrees().is_near(180.95, 0.2)
 }
