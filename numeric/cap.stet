@@ -1,14 +1,16 @@
 // The smallest cap of the unit sphere that holds some rays, which are unit vectors.
 
-import vectors { Vec3 }
+import arrays
+import vectors { vec3 }
 import ./cloud { V3 }
-import ./directions { angle_between, hemisphere }
 
 // About five rounds are usual.
 const max_rounds = 40
 
-// Returns the middle of the cap. If that's more than a hemisphere it comes from a search, so the
-// cap may be a little wider than the smallest one.
+// This keeps a searched cap's opening within 0.2° of the smallest.
+const gap_tolerance = 0.001
+
+// Returns the middle of the cap. It's exact within a hemisphere, and comes from a search beyond.
 pub fn pole(rays: [V3]) -> V3 {
   require not rays.is_empty()
 
@@ -46,26 +48,48 @@ fn poles_through(ray: V3, others: [V3]) -> List<V3> {
   ways.filter_map(way => way.normalize())
 }
 
-// The pole walks toward whichever ray is farthest from it, by ever smaller steps.
-fn searched_pole(rays: [V3]) -> V3 {
-  var total = Vec3<F64>.zero()
-  for ray in rays { total += ray }
-  var poles = hemisphere(16).flat_map(each => [each, -each].list())
-  if total.normalize() is some(mean) { poles.push(mean) }
+// A triangle on the sphere. No part of it is farther than `size` from its middle, and the ray
+// that's nearest to that is `gap` away. Both are straight distances.
+type Patch { corners: [V3; 3], middle: V3, size: F64, gap: F64 }
 
-  var best = poles.min_by(each => reach(each, rays)) else panic("there are poles")
-  var walker = best, half_angle = F64.infinity(), share = 0.2
-  for _ in 0..60 {
-    far = farthest(walker, rays)
-    angle = angle_between(walker, far)
-    if angle < half_angle { (best, half_angle) = (walker, angle) }
-    toward = (far - walker * far.dot(walker)).normalize_or_zero()
-    walker = (walker + toward * (share * min(half_angle, 1.0))).normalize()
-      else panic("the step is sideways")
-    share *= 0.92
+fn Patch.of(corners: [V3; 3], rays: [V3]) -> Patch {
+  middle = (corners[0] + corners[1] + corners[2]).normalize_or_zero()
+  nearest = rays.min_by(ray => (ray - middle).length_squared()) else panic("there are rays")
+  Patch { corners, middle, size: reach(middle, corners), gap: (nearest - middle).length() }
+}
+
+// The pole is opposite the place that's farthest from every ray.
+fn searched_pole(rays: [V3]) -> V3 {
+  var octants = List<Patch>()
+  for x in [-1.0, 1.0] {
+    for y in [-1.0, 1.0] {
+      for z in [-1.0, 1.0] {
+        octants.push(Patch.of([vec3(x, 0.0, 0.0), vec3(0.0, y, 0.0), vec3(0.0, 0.0, z)], rays))
+      }
+    }
   }
 
-  best
+  var emptiest = copy octants[0]
+  find_emptiest(edit emptiest, octants, rays)
+  -emptiest.middle
+}
+
+// Quarters each patch that could hold a wider gap than the widest so far. `rays` has to include
+// the nearest ray to every part of the patches.
+fn find_emptiest(edit emptiest: Patch, patches: [Patch], rays: [V3]) {
+  for patch in patches.sorted_by(patch => -patch.gap) {
+    if patch.gap > emptiest.gap { emptiest = patch }
+    if patch.gap + patch.size <= emptiest.gap + gap_tolerance { continue }
+
+    range = patch.gap + 2.0 * patch.size
+    near = rays.filter(ray => (ray - patch.middle).length_squared() <= range * range)
+    [a, b, c] = patch.corners
+    [ab, bc, ca] = arrays.map([a + b, b + c, c + a], way => way.normalize_or_zero())
+    quarters = [[a, ab, ca], [b, bc, ab], [c, ca, bc], [ab, bc, ca]]
+
+    // allow(may-not-terminate): sizes about halve, and a patch under the tolerance is skipped.
+    find_emptiest(edit emptiest, quarters.map(corners => Patch.of(corners, near)), near)
+  }
 }
 
 // Returns the straight distance to the farthest ray.
