@@ -53,10 +53,12 @@ fn poles_through(ray: V3, others: [V3]) -> List<V3> {
 type Patch { corners: [V3; 3], middle: V3, size: F64, gap: F64 }
 
 fn Patch.of(corners: [V3; 3], rays: [V3]) -> Patch {
-  middle = (corners[0] + corners[1] + corners[2]).normalize_or_zero()
+  middle = toward(corners[0] + corners[1] + corners[2])
   nearest = rays.min_by(ray => (ray - middle).length_squared()) else panic("there are rays")
   Patch { corners, middle, size: reach(middle, corners), gap: (nearest - middle).length() }
 }
+
+fn toward(way: V3) -> V3 { way.normalize() else panic("a patch is at most an octant") }
 
 // The pole is opposite the place that's farthest from every ray.
 fn searched_pole(rays: [V3]) -> V3 {
@@ -84,7 +86,7 @@ fn find_emptiest(edit emptiest: Patch, patches: [Patch], rays: [V3]) {
     range = patch.gap + 2.0 * patch.size
     near = rays.filter(ray => (ray - patch.middle).length_squared() <= range * range)
     [a, b, c] = patch.corners
-    [ab, bc, ca] = arrays.map([a + b, b + c, c + a], way => way.normalize_or_zero())
+    [ab, bc, ca] = arrays.map([a + b, b + c, c + a], toward)
     quarters = [[a, ab, ca], [b, bc, ab], [c, ca, bc], [ab, bc, ca]]
 
     // allow(may-not-terminate): sizes about halve, and a patch under the tolerance is skipped.

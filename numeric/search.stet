@@ -21,8 +21,8 @@ pub fn sample(points: [V3]) -> List<V3> {
   List.filled_by(sample_size, _ => points[rng.below(points.size)])
 }
 
-// Returns a few points that are as far apart as can be, once the cloud is scaled to spread equally
-// every way. A random sample would miss a point that stands alone, though it may settle the shape.
+// Returns a few points that are far apart, once the cloud is scaled to spread equally every way.
+// A random sample would miss a point that stands alone, though it may settle the shape.
 pub fn landmarks(cloud: Cloud) -> List<V3> {
   if cloud.points.size <= landmark_count { return copy cloud.points }
 

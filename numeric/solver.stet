@@ -103,10 +103,12 @@ pub fn Solution.drift(self, points: [V3], offset: fn(V3) -> F64) -> Row? {
   factor.backward(factor.forward(push))
 }
 
-// Returns about what the cost would come down to, if the shape were refined.
+// Returns about what the cost would come down to, if the shape were refined. It's never more than
+// the cost now, so a search can't lose its best shape by it.
 pub fn Solution.promised_cost(self) -> F64 {
   step = @step(first_damping) else return @cost
-  @cost - @predicted_gain(step)
+  gain = @predicted_gain(step)
+  if gain > 0.0 { @cost - gain } else { @cost }
 }
 
 fn Solution.step(self, damping: F64) -> Row? {

@@ -69,6 +69,11 @@ fn semi_axes(model: Oval, cloud: Cloud) -> (F64, F64) {
 // How far a fit may be off. `drift` is what the points' bulge adds, which is most at the tips.
 type Errors { solution: Solution<Oval>, noise: Noise, drift: Row? }
 
+fn Errors.of(solution: Solution<Oval>, noise: Noise, cloud: Cloud) -> Errors {
+  drift = solution.drift(cloud.points, point => noise.bulge(solution.model.curvature_near(point)))
+  Errors { solution, noise, drift }
+}
+
 // Returns the uncertainty of the dimension that has these slopes, in the cloud's units.
 fn Errors.uncertainty(self, slopes: Row) -> F64 {
   by_chance = @noise.uncertainty(@solution.gain(slopes))
@@ -100,8 +105,7 @@ pub fn fit(points: [V2], options: Options) -> Ellipse {
   may_be_open = model.is_at_limit()
     or (open is some(rival) and rival.cost <= scatter.tying_cost(solution.cost, cloud))
   noise = if may_be_open { scatter.unbounded() } else { scatter }
-  drift = solution.drift(cloud.points, point => noise.bulge(model.curvature_near(point)))
-  errors = Errors { solution, noise, drift }
+  errors = Errors.of(solution, noise, cloud)
   center = Position2 {
     value: cloud.position(Vec3.of(model.center, 0.0)).xy(),
     uncertainty: cloud
@@ -120,7 +124,6 @@ pub fn fit(points: [V2], options: Options) -> Ellipse {
 
   (long, short) = semi_axes(model, cloud)
   a = Estimate { value: long, uncertainty: errors.uncertainty(model.a_slopes()) * cloud.unit }
-
   b = Estimate { value: short, uncertainty: errors.uncertainty(model.b_slopes()) * cloud.unit }
 
   coverage = of_ellipse(long, short, points.map(point => {
