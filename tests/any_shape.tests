@@ -1,7 +1,7 @@
 // What has to hold for every kind of shape.
 
 import formfit { BadInput, CurveKind, Fit, NoFit, Shape, SurfaceKind, fit_curve, fit_surface }
-import formfit { fit_line, fit_plane }
+import formfit { fit_circle, fit_cylinder, fit_ellipse, fit_line, fit_plane, fit_sphere }
 import random
 import vectors { vec2, vec3 }
 import ./samples { Pose, V2, V3, cap, elliptic_arc, heading, shaken, shaken_2d, sleeve }
@@ -45,6 +45,18 @@ test "a surface's deviations follow its points when they're reversed, moved and 
   for i, deviation in before.deviations.reversed() {
     expect (after.deviations[i] / scale).is_near(deviation, 1e-6)
   }
+}
+
+// The claims measure by the same dispatch as the code does, so they'd miss a slip in it.
+test "a kind that's chosen at run time has the deviations that its own call gives" {
+  var rng = random.new(1)
+  (flat, solid) = (sample_2d(edit rng), sample_3d(:cylinder, edit rng))
+  expect fit_curve(flat, :line).deviations == fit_line(flat).deviations
+  expect fit_curve(flat, :circle).deviations == fit_circle(flat).deviations
+  expect fit_curve(flat, :ellipse).deviations == fit_ellipse(flat).deviations
+  expect fit_surface(solid, :plane).deviations == fit_plane(solid).deviations
+  expect fit_surface(solid, :sphere).deviations == fit_sphere(solid).deviations
+  expect fit_surface(solid, :cylinder).deviations == fit_cylinder(solid).deviations
 }
 
 // A point of the curve is that far away in some direction, and no point of it is any nearer.
