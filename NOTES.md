@@ -1,8 +1,9 @@
 # Notes
 
 ## Open questions about the spec
-- **Should an uncertainty reach a little past the other cylinders?** It reaches exactly to the farthest one's fit, and leaves out that fit's own uncertainty. If that one is the part, the true dimension is just outside about half the time, which falls short of rule 7. For two rings of three in a 25 mm bore, with noise of 0.001, the true radius is outside the flagged ± 1.2 in about 4 fits of 10, by up to 0.002. Adding the other fit's uncertainty would mend that, but would also change fits with more points or a given noise.
-- **How much time is rule 6 worth on very rough points?** The search can still end on a local minimum there, most often for an ellipse or a cylinder (README.md has the rates). More starts would make that rarer, but slow those fits several times over, and no number of them rules it out. For now an ellipse only gets its extra starts with 100 points or fewer.
+- **Should a point that's given twice count as a second measurement?** It does today. So three points on a circle are flagged, but with the first repeated to close the outline, the radius is pinned to ± 5e-15. Repeats also take a cylinder past the rule for eight points or fewer. Counting only different points would mend both, but would ignore true repeats from an instrument that reads coarsely.
+- **Should an ellipse's uncertainties be wider where the points barely fix it?** They suppose that small errors move it in proportion. The semi-major axis then holds about 88 times in 100 on a true circle, whose noise always picks a longer axis, and 87 on a few clusters of points. That falls short of rule 7. Flagging those fits would be safe, but would flag every round part that's fitted as an ellipse.
+- **How much time is rule 6 worth on very rough points?** The search can still end on a local minimum there, most often for an ellipse (README.md has the rates). More starts would make that rarer, but no number of them rules it out. For an ellipse on 1,000 points, the search that found the misses took over 20 times as long.
 
 ## Rules that must always hold
 1. Every point that I give gets exactly one deviation, in my order, and it's the signed perpendicular distance from the shape that I'm told about.
@@ -21,12 +22,13 @@
 - A radius is also `:too_uncertain` if the points stand off their best line or plane by less than 3 times their noise. That covers a single ring fitted as a sphere or a cylinder, and a thin shape that wraps around the noise of a straight edge.
 - A flagged shape can still be chosen, since it meets the tolerance. So a rough straight edge can come back as a thin, flagged ellipse, unless ellipses aren't allowed.
 - With no noise given, two rings of four that are more than about 15 diameters apart also suit a cylinder that lies across the bore, even if they're staggered. So the radius is flagged unless there's a hint, and a hint across the bore picks that cylinder.
+- Another cylinder fits about equally well if its sum of squares is at most 1.5 times the best one's, plus the square of 5 times a point's 95% error. If its own uncertainty has no bound, it's reached and no more.
+- Points that lie exactly on both a plane and a cylinder, as a perfect ring does, get the cylinder, flagged. If the plane is better by more than rounding, the fit fails with `:no_curvature`.
 - A hint only rules out a cylinder whose axis is over 0.2 radians farther from it than another's. You get the best fit of those that it leaves.
 - If a parabola fits about as well as the best ellipse, all the ellipse's uncertainties are infinite. Its semi-major axis stops at about 100,000 times the points' spread.
 - A circle, sphere or cylinder whose radius would be over about 67 million times the points' spread fails with `:no_curvature`.
 - Points count as `:coincident`, `:collinear` or `:coplanar` when they're so to within the rounding of their largest coordinate. They're also `:coincident` if they spread less than 1e-100.
-- A direction points so that its largest component is positive. That sets the sign of a line's or a plane's deviations, whatever the points' order.
-- A sphere's coverage is the smallest cap if the points fit in a hemisphere. Otherwise it comes from a search, so its cap holds every point but may be wider than the smallest, by up to about 15% for a few scattered points.
+- A direction points so that its largest component is positive, or the first of those that are within a millionth of the largest. That sets the sign of a line's or a plane's deviations, whatever the points' order.
 - Of several worst points that tie, the first is named.
 - Deviations include rounding, so even perfect points may not meet a tolerance of 0.
 - With no shape allowed, nothing is chosen, and the points and options aren't looked at.

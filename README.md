@@ -44,7 +44,7 @@ demo/main.stet is a longer example, which inspects a traced outline and a probed
 | `fit_line`, `fit_circle`, `fit_ellipse`, `fit_plane`, `fit_sphere`, `fit_cylinder`, each of `(points, options)` | The `Fit` of that shape, however well or badly it fits |
 | `fit_curve(points, kind, options)`, `fit_surface(points, kind, options)` | The same, for a kind that's chosen as the program runs |
 
-`allowed` and `options` can be left out. Every call fails with `BadInput` for a coordinate that's NaN or beyond ±1e100, or for a negative tolerance or option. A `fit_` call fails with `NoFit` if the points are too few, or don't determine the shape, as points along a line don't determine a circle.
+`allowed` and `options` can be left out. Every call that tries a shape fails with `BadInput` for a coordinate that's NaN or beyond ±1e100, or for a negative tolerance or option. A `fit_` call fails with `NoFit` if the points are too few, or don't determine the shape, as points along a line don't determine a circle.
 
 **Allow only the shapes that the part could be.** Two rings probed in a bore also lie exactly on a sphere, which is simpler than a cylinder. So pass `[:plane, :cylinder]`, or probe three rings.
 
@@ -65,7 +65,7 @@ demo/main.stet is a longer example, which inspects a traced outline and a probed
 | `Sphere` | `center`, `radius` | `coverage` |
 | `Cylinder` | `center`, `axis`, `radius` | `coverage`, `length` |
 
-A center or a direction has a `value` and an `uncertainty`. An uncertainty is the half-width of a 95% confidence interval, supposing that the points' errors are independent and alike. It's infinite if the points put no bound on the dimension. One that's widened to reach another cylinder ends at that cylinder's fit, so the true dimension can lie just beyond it. `coverage` has the `angle` of the smallest arc or cap that holds the points, and that part's `fraction` of the whole. A cap of more than a hemisphere may be wider than the smallest. Angles are in radians.
+A center or a direction has a `value` and an `uncertainty`. An uncertainty is the half-width of a 95% confidence interval, supposing that the points' errors are independent and alike. It's infinite if the points put no bound on the dimension. So don't give one reading twice, as in closing an outline. It includes the amount by which noise swells a round shape, which more points don't shrink. One that's widened to reach another cylinder also holds that cylinder's own interval. An ellipse's hold only about 87 times in 100 if it's nearly a circle, or is probed in a few clusters. `coverage` has the `angle` of the smallest arc or cap that holds the points, and that part's `fraction` of the whole. A cap of a hemisphere or more may be up to 0.2° wider than the smallest. Angles are in radians.
 
 A radius or a semi-axis is `:pinned(estimate)`, or else it's flagged as `:arc_too_short(estimate)` or `:too_uncertain(estimate)`. `even_if_flagged()` returns the estimate in any case.
 
@@ -81,7 +81,7 @@ To fit a circle to a ring that was probed in 3D, fit a plane, pass each point th
 | `axis_hint` | none | Roughly a cylinder's axis, for when several cylinders fit about equally well. It only picks among those |
 
 ## Speed
-bench/main.stet fits a million points on one core. A line or a plane takes 0.05 s, a circle or a sphere 0.5 s, a cylinder 2 s and an ellipse 4 s. The slowest case is an ellipse on a straight edge, at about 25 s. Points that are far off a circle, a sphere or an ellipse get more starts, which adds up to about 10 ms, or 0.1 s for an ellipse.
+bench/main.stet fits a million points on one core. A line or a plane takes 0.05 s, a circle 0.5 s, a sphere 1 to 2 s, a cylinder 2 s and an ellipse 5 s. Points that don't determine the shape are slower: a cylinder on a plane takes 10 s, and an ellipse on a straight edge 25 s. A cylinder on a few dozen points takes about 10 ms. Points that are far off a circle, a sphere or an ellipse get more starts, which adds up to about 10 ms, or 0.1 s for an ellipse.
 
 ## What's proved, and what's tested
 These are proved of the fit that a `fit_` call returns, and of the one that a `simplest_` call chooses. The proofs are about calls that return a fit. That good points get one is only tested.
@@ -99,13 +99,13 @@ These are proved of the fit that a `fit_` call returns, and of the one that a `s
 
 The rest of the arithmetic is only tested: that the fit is the best one, that uncertainties follow `point_noise` and hold 19 times in 20, and that they reach every cylinder that fits about equally well and that a hint doesn't rule out. The tests use published examples, known shapes with random noise, brute-force searches and degenerate points.
 
-**A round shape comes from a search with several starts, which can miss the best fit** when the points are rough or hardly determine the shape. These are the misses in trials on such points, against a search with 100 or more random starts:
+**A round shape comes from a search with several starts, which can miss the best fit** when the points are rough or hardly determine the shape. These are the misses in trials on such points, against a search with many more starts:
 
 | Shape | Up to 100 points | 1,000 points |
 |-|-|-|
 | Circle | None in 64,000 | 1 in 400, by 2% of the sum of squares |
 | Sphere | 1 in 56,000, by 0.0002% | 1 in 200, by 3% |
-| Ellipse | 1 in 500, by up to 22% | 1 in 5, by up to 2% |
-| Cylinder | 1 in 200, by up to 33%, or up to 7 times on symmetric points that are nearly flat | None in 30 |
+| Ellipse | 1 in 500, by up to 22% | Over half of shapeless clouds, by up to 6% |
+| Cylinder | None in 2,000 | 1 in 25, by up to 3% |
 
-Every ellipse and cylinder that missed had its radius flagged.
+Every ellipse and cylinder that missed in those trials had its radius flagged, but nothing guarantees that. With a ring of thousands of points and just two points off it, about 3 cylinders in 1,000 were pinned with an axis about 0.01 radians off. So probe more than a few points away from a dense scan.
