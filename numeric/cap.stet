@@ -1,6 +1,5 @@
 // The smallest cap of the unit sphere that holds some rays, which are unit vectors.
 
-import arrays
 import vectors { vec3 }
 import ./cloud { V3 }
 
@@ -86,7 +85,7 @@ fn find_emptiest(edit emptiest: Patch, patches: [Patch], rays: [V3]) {
     range = patch.gap + 2.0 * patch.size
     near = rays.filter(ray => (ray - patch.middle).length_squared() <= range * range)
     [a, b, c] = patch.corners
-    [ab, bc, ca] = arrays.map([a + b, b + c, c + a], toward)
+    (ab, bc, ca) = (toward(a + b), toward(b + c), toward(c + a))
     quarters = [[a, ab, ca], [b, bc, ab], [c, ca, bc], [ab, bc, ca]]
 
     // allow(may-not-terminate): sizes about halve, and a patch under the tolerance is skipped.
