@@ -1,9 +1,11 @@
 // A point that's given again isn't a second measurement, but still gets its own deviation.
 
 import formfit { BadInput, NoFit, Options, fit_circle, fit_cylinder, fit_ellipse, fit_line }
-import formfit { simplest_curve }
+import formfit { CurveKind, Fit, Shape, SurfaceKind, fit_curve, fit_plane, fit_surface }
+import formfit { simplest_curve, simplest_surface }
+import random { Rng }
 import vectors { vec2, vec3 }
-import ./samples { V2 }
+import ./samples { Pose, V2, V3, each_once, rings, shaken, sleeve }
 
 test "closing an outline of three points doesn't pin its radius" {
   closed = [vec2(10.01, 0.0), vec2(-5.0, 8.67), vec2(-4.99, -8.65), vec2(10.01, 0.0)]
@@ -81,4 +83,94 @@ test "too few different points are refused as too few, unless they're all in one
 
 test "a bad point is numbered as it was given, after repeats" {
   expect fit_line([vec2(0.0, 0.0), vec2(0.0, 0.0), vec2(F64.nan(), 1.0)]) fails BadInput.point(2)
+}
+
+// Gives some of the points again, each anywhere after its first place and with its zeros negated.
+fn with_repeats(points: [V3], edit rng: Rng) -> List<V3> {
+  var given = copy points
+  for _ in 0..rng.between(1, 2 * points.size) {
+    at = rng.below(given.size)
+    again = given[at].map(x => if x == 0.0 { -x } else { x })
+    given.insert(rng.between(at + 1, given.size), again)
+  }
+
+  given
+}
+
+// The fit has just this shape, and measures each of the given points against it.
+fn is_fit_of<S: Shape + Equal>(fit: Fit<S>, shape: S, given: [S.Point]) -> Bool {
+  fit.shape == shape and fit.deviations == given.map(point => shape.deviation(point))
+}
+
+fn expect_surfaces_ignore_repeats(given: [V3], options: Options) {
+  once = each_once(given)
+  for kind in SurfaceKind.all {
+    expected = fit_surface(once, kind, options) catch NoFit(why) {
+      expect fit_surface(given, kind, options) fails NoFit(also)
+        and also == if once.size == 1 and given.size >= kind.parameters { :coincident } else { why }
+      continue
+    }
+
+    expect is_fit_of(fit_surface(given, kind, options), expected.shape, given)
+  }
+
+  expect simplest_surface(given, 0.05, [:plane, :sphere], options).chosen?.shape
+    == simplest_surface(once, 0.05, [:plane, :sphere], options).chosen?.shape
+}
+
+fn expect_curves_ignore_repeats(given: [V2], options: Options) {
+  once = each_once(given)
+  for kind in CurveKind.all {
+    expected = fit_curve(once, kind, options) catch NoFit(why) {
+      expect fit_curve(given, kind, options) fails NoFit(also)
+        and also == if once.size == 1 and given.size >= kind.parameters { :coincident } else { why }
+      continue
+    }
+
+    expect is_fit_of(fit_curve(given, kind, options), expected.shape, given)
+  }
+
+  expect simplest_curve(given, 0.05, [:line, :circle], options).chosen?.shape
+    == simplest_curve(once, 0.05, [:line, :circle], options).chosen?.shape
+}
+
+type Probing = few | two_rings | scan | grid | mirrored
+
+fn probed(probing: Probing, edit rng: Rng) -> List<V3> {
+  pose = Pose.random(edit rng)
+  cells = List.filled_by(rng.between(1, 12), _ => {
+    vec3(F64(rng.between(-3, 3)), F64(rng.between(-3, 3)), F64(rng.between(-1, 1)))
+  })
+
+  match probing {
+    :few => shaken(sleeve(pose, 5.0, 9.0, 300.0, rng.between(2, 10), edit rng), 0.01, edit rng)
+    :two_rings => shaken(rings(pose, 12.5, [0.0, 20.0], 4), 0.001, edit rng)
+    :scan => shaken(sleeve(pose, 5.0, 1.0, 300.0, rng.between(280, 320), edit rng), 0.01, edit rng)
+    :grid => cells
+
+    // These put the center exactly on an axis, where the sign of a zero can matter.
+    :mirrored => cells.first_items(4).flat_map(cell => [cell, cell * vec3(1.0, -1.0, 1.0)].list())
+  }
+}
+
+test "giving points again changes nothing about any shape, and each gets its deviation" (
+  seed: u32,
+) {
+  set_time_limit(120s)
+  var rng = random.new(seed)
+  given = with_repeats(probed(Probing.all[rng.below(Probing.all.size)], edit rng), edit rng)
+  options = Options {
+    point_noise: if rng.below(2) == 0 { 0.0 } else { 0.01 },
+    axis_hint: if rng.below(2) == 0 { none } else { vec3(0.0, 0.0, 1.0) },
+  }
+
+  expect_surfaces_ignore_repeats(given, options)
+  expect_curves_ignore_repeats(given.map(point => point.xy()), options)
+}
+
+test "points that differ at all, in any one coordinate, are different" {
+  corners: List<V3> = [vec3(0.0, 0.0, 0.0), vec3(4.0, 0.0, 1.0), vec3(1.0, 3.0, 2.0)]
+  way = each(vec3(1.0, 0.0, 0.0), vec3(0.0, 1.0, 0.0), vec3(0.0, 0.0, 1.0))
+  beside = each(way * F64(0.0).nextafter(1.0), corners[2] + way * corners[2] * F64.epsilon())
+  expect fit_plane(corners + [beside]).shape.offset_uncertainty.is_finite()
 }

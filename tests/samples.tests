@@ -34,6 +34,13 @@ pub fn shaken(points: [V3], noise: F64, edit rng: Rng) -> List<V3> {
   points.map(point => point + gaussian(edit rng) * noise)
 }
 
+// Keeps the first of each set of equal points.
+pub fn each_once<Point: Equal + Copy>(points: [Point]) -> List<Point> {
+  var different = List<Point>()
+  for point in points { different.push_unique(point) }
+  different
+}
+
 fn gaussian(edit rng: Rng) -> V3 { vec3(rng.normal(), rng.normal(), rng.normal()) }
 
 // Where a part lies in space, and which way its own axes point.
