@@ -1,24 +1,25 @@
 # Notes
 
 ## Open questions about the spec
-- **Should a point that's given twice count as a second measurement?** It does today. So three points on a circle are flagged, but with the first repeated to close the outline, the radius is pinned to ± 5e-15. Repeats also take a cylinder past the rule for eight points or fewer. Counting only different points would mend both, but would ignore true repeats from an instrument that reads coarsely.
 - **Should an ellipse's uncertainties be wider where the points barely fix it?** They suppose that small errors move it in proportion. The semi-major axis then holds about 88 times in 100 on a true circle, whose noise always picks a longer axis, and 87 on a few clusters of points. That falls short of rule 7. Flagging those fits would be safe, but would flag every round part that's fitted as an ellipse.
 - **How much time is rule 6 worth on very rough points?** The search can still end on a local minimum there, most often for an ellipse (README.md has the rates). More starts would make that rarer, but no number of them rules it out. For an ellipse on 1,000 points, the search that found the misses took over 20 times as long.
 
 ## Rules that must always hold
-1. Every point that I give gets exactly one deviation, in my order, and it's the signed perpendicular distance from the shape that I'm told about.
+1. Every point that I give, repeated or not, gets exactly one deviation, in my order, and it's the signed perpendicular distance from the shape that I'm told about.
 2. The worst points that I'm shown really are the worst on each side.
 3. The shape that's chosen is one that I allowed, it meets my tolerance, and no simpler one that I allowed does. If none does, none is chosen.
 4. A radius from an arc that's too short to pin it down never reaches me unflagged.
 5. If I ask for an ellipse, I never get some other curve.
-6. The fit is the one with the least sum of squared perpendicular distances, wherever my part lies and whatever my units are. Only my own `axis_hint` can pick a cylinder that's slightly worse.
+6. The fit is the one with the least sum of squared perpendicular distances from my different points, wherever my part lies and whatever my units are. Only my own `axis_hint` can pick a cylinder that's slightly worse.
 7. The true dimension is within the stated uncertainty about 19 times in 20.
 8. When several cylinders fit my points about equally well, the stated uncertainties reach them all, unless my hint rules some out.
 9. A hint picks among those cylinders, and never overrules points that settle the matter.
+10. Giving a reading again never changes the shape that I'm told about, or how sure it is.
 
 ## Other rules
 - The tolerance applies to each side of the least-squares fit. So a shape can be passed over although some other placing of it would have passed.
-- With just the points that a shape needs (2 for a line, 3 for a circle or a plane, 4 for a sphere, 5 for an ellipse or a cylinder), uncertainties are infinite unless `point_noise` is given.
+- Too few different points fail with `:too_few_points`. But if they're all in one place, and the list with its repeats is long enough for the shape, they fail with `:coincident`.
+- With just the different points that a shape needs (2 for a line, 3 for a circle or a plane, 4 for a sphere, 5 for an ellipse or a cylinder), uncertainties are infinite unless `point_noise` is given.
 - A radius is also `:too_uncertain` if the points stand off their best line or plane by less than 3 times their noise. That covers a single ring fitted as a sphere or a cylinder, and a thin shape that wraps around the noise of a straight edge.
 - A flagged shape can still be chosen, since it meets the tolerance. So a rough straight edge can come back as a thin, flagged ellipse, unless ellipses aren't allowed.
 - With no noise given, two rings of four that are more than about 15 diameters apart also suit a cylinder that lies across the bore, even if they're staggered. So the radius is flagged unless there's a hint, and a hint across the bore picks that cylinder.

@@ -44,11 +44,13 @@ demo/main.stet is a longer example, which inspects a traced outline and a probed
 | `fit_line`, `fit_circle`, `fit_ellipse`, `fit_plane`, `fit_sphere`, `fit_cylinder`, each of `(points, options)` | The `Fit` of that shape, however well or badly it fits |
 | `fit_curve(points, kind, options)`, `fit_surface(points, kind, options)` | The same, for a kind that's chosen as the program runs |
 
-`allowed` and `options` can be left out. Every call that tries a shape fails with `BadInput` for a coordinate that's NaN or beyond ±1e100, or for a negative tolerance or option. A `fit_` call fails with `NoFit` if the points are too few, or don't determine the shape, as points along a line don't determine a circle.
+`allowed` and `options` can be left out. Every call that tries a shape fails with `BadInput` for a coordinate that's NaN or beyond ±1e100, or for a negative tolerance or option. A `fit_` call fails with `NoFit` if the different points are too few, or don't determine the shape, as points along a line don't determine a circle.
 
 **Allow only the shapes that the part could be.** Two rings probed in a bore also lie exactly on a sphere, which is simpler than a cylinder. So pass `[:plane, :cylinder]`, or probe three rings.
 
-**With few points, give their noise if they're rough.** Several cylinders can fit about equally well, as three do for two rings of four points. You then get the best one, with uncertainties that reach the others, unless `axis_hint` rules them out. Eight points or fewer can't show their own noise. So if you give no `point_noise`, another cylinder also counts if it's the best fit near its own axis, and misses no point by more than a thousandth of the greatest distance between two points. That's 0.03 for two rings that are 20 apart in a bore of diameter 25. If your points are rougher than that, give `point_noise`, or the wrong cylinder may be pinned.
+**A repeated point counts once,** so you can pass a closed outline as it is. A point that equals an earlier one in every coordinate (0 equals -0) has no part in the dimensions, uncertainties, flags, coverage or choice. It still gets its own deviation and counts in `rms_deviation()`, and every index is into the list as you gave it. Points that differ at all are different, even by a rounding error. So if an outline's last point was computed afresh, as at 360°, leave it out, or it will pass for a second measurement.
+
+**With few points, give their noise if they're rough.** Several cylinders can fit about equally well, as three do for two rings of four points. You then get the best one, with uncertainties that reach the others, unless `axis_hint` rules them out. Eight different points or fewer can't show their own noise. So if you give no `point_noise`, another cylinder also counts if it's the best fit near its own axis, and misses no point by more than a thousandth of the greatest distance between two points. That's 0.03 for two rings that are 20 apart in a bore of diameter 25. If your points are rougher than that, give `point_noise`, or the wrong cylinder may be pinned.
 
 ## What a Fit holds
 - `deviations` has one for each point, in input order. They're positive outside a round shape, left of a line's `direction`, and on the side of a plane's `normal`.
@@ -65,7 +67,7 @@ demo/main.stet is a longer example, which inspects a traced outline and a probed
 | `Sphere` | `center`, `radius` | `coverage` |
 | `Cylinder` | `center`, `axis`, `radius` | `coverage`, `length` |
 
-A center or a direction has a `value` and an `uncertainty`. An uncertainty is the half-width of a 95% confidence interval, supposing that the points' errors are independent and alike. It's infinite if the points put no bound on the dimension. So don't give one reading twice, as in closing an outline. It includes the amount by which noise swells a round shape, which more points don't shrink. One that's widened to reach another cylinder also holds that cylinder's own interval. An ellipse's hold only about 87 times in 100 if it's nearly a circle, or is probed in a few clusters. `coverage` has the `angle` of the smallest arc or cap that holds the points, and that part's `fraction` of the whole. A cap of a hemisphere or more may be up to 0.2° wider than the smallest. Angles are in radians.
+A center or a direction has a `value` and an `uncertainty`. An uncertainty is the half-width of a 95% confidence interval, supposing that the points' errors are independent and alike. It's infinite if the points put no bound on the dimension. It includes the amount by which noise swells a round shape, which more points don't shrink. One that's widened to reach another cylinder also holds that cylinder's own interval. An ellipse's hold only about 87 times in 100 if it's nearly a circle, or is probed in a few clusters. `coverage` has the `angle` of the smallest arc or cap that holds the points, and that part's `fraction` of the whole. A cap of a hemisphere or more may be up to 0.2° wider than the smallest. Angles are in radians.
 
 A radius or a semi-axis is `:pinned(estimate)`, or else it's flagged as `:arc_too_short(estimate)` or `:too_uncertain(estimate)`. `even_if_flagged()` returns the estimate in any case.
 

@@ -1,7 +1,8 @@
 // Fits shapes to measured points, by the least sum of squared perpendicular distances.
 //
 // Angles are in radians, and lengths are in the points' own units. Every uncertainty is the
-// half-width of a 95% confidence interval.
+// half-width of a 95% confidence interval. A point that's given again counts once toward a shape
+// and the points that it needs, but gets its own deviation.
 
 pub module
 

@@ -9,7 +9,8 @@ pub type V2 = Vec2<F64>
 pub type V3 = Vec3<F64>
 
 // Points whose centroid is the origin, and whose root mean square distance from it is 1. They
-// spread most along x and least along z. 2D points have a z of 0.
+// spread most along x and least along z. 2D points have a z of 0. A point that the caller gave
+// several times is here once, so count these and not the caller's.
 pub type Cloud {
   pub readonly points: List<V3>,
   pub readonly spread: V3,  // The root mean square of each coordinate.
@@ -28,20 +29,24 @@ pub fn Cloud.of_2d(points: [V2], needed: Int) -> Cloud {
   Cloud.of(points.map(point => Vec3.of(point, 0.0)), needed)
 }
 
-pub fn Cloud.of(points: [V3], needed: Int) -> Cloud {
+pub fn Cloud.of(given: [V3], needed: Int) -> Cloud {
   var magnitude = 0.0
-  for index, point in points {
+  for index, point in given {
     largest = point.max_abs_component()
     if not point.is_finite() or largest > max_coordinate { fail BadInput.point(index) }
     magnitude = max(magnitude, largest)
   }
 
-  if points.is_empty() or points.size < needed { fail NoFit.too_few_points(needed) }
+  if given.is_empty() or given.size < needed { fail NoFit.too_few_points(needed) }
 
+  points = without_repeats(given)
   origin = centroid(points)
   unit = root_mean_squares(points.map(point => point - origin)).length()
   rounding = 4.0 * F64.epsilon() * magnitude
   if not (unit > max(rounding, min_spread)) { fail NoFit.coincident }
+
+  // This comes second, so that enough readings of one place are refused as that.
+  if points.size < needed { fail NoFit.too_few_points(needed) }
 
   var cloud = Cloud {
     points: points.map(point => (point - origin) / unit),
@@ -56,6 +61,19 @@ pub fn Cloud.of(points: [V3], needed: Int) -> Cloud {
   for _ in 0..2 { cloud.turn_to_principal_axes() }
   cloud.spread = root_mean_squares(cloud.points)
   cloud
+}
+
+// Keeps the first of each set of equal points, in order.
+fn without_repeats(points: [V3]) -> List<V3> {
+  var seen = Set<(u64, u64, u64)>(), different = List<V3>()
+  seen.reserve(points.size)
+  for point in points {
+    // Adding 0 turns -0 into 0, so that equal coordinates have equal bits.
+    plain = point.map(coordinate => coordinate + 0.0)
+    if seen.add((plain.x.bits(), plain.y.bits(), plain.z.bits())) { different.push(point) }
+  }
+
+  different
 }
 
 fn Cloud.turn_to_principal_axes(edit self) {

@@ -1,6 +1,6 @@
 import vectors { vec2 }
 
-test "a cloud's points map back to the caller's" (grid: List<(i8, i8, i8)>) {
+test "a cloud's points map back to the caller's, each once" (grid: List<(i8, i8, i8)>) {
   points = grid.map(((x, y, z)) => vec3(F64(x) + 1000.0, F64(y), F64(z)))
   cloud = Cloud.of(points, 1) catch _ {
     expect points.all(point => point == points[0])
@@ -9,7 +9,10 @@ test "a cloud's points map back to the caller's" (grid: List<(i8, i8, i8)>) {
 
   expect cloud.spread.length().is_near(1.0, 1e-12)
   expect cloud.spread.x + 1e-12 >= cloud.spread.y and cloud.spread.y + 1e-12 >= cloud.spread.z
-  for i, point in points {
+  var different = List<V3>()
+  for point in points { different.push_unique(point) }
+  expect cloud.points.size == different.size
+  for i, point in different {
     expect (cloud.position(cloud.points[i]) - point).length() < 1e-11
   }
 }

@@ -22,7 +22,7 @@ pub Line is Shape {
 // The first principal axis is exactly the line of least squared distances, so it needs no refining.
 pub fn fit(points: [V2], options: Options) -> Line {
   cloud = Cloud.of_2d(points, 2)
-  count = F64(points.size)
+  count = F64(cloud.points.size)
   noise = Noise.of(cloud, count * cloud.spread.y.powi(2), 2, options.point_noise)
   Line {
     point: cloud.origin.xy(),

@@ -40,7 +40,7 @@ pub fn fit(points: [V3], options: Options) -> Plane {
   cloud = Cloud.of(points, 3)
   if cloud.is_collinear() { fail NoFit.collinear }
 
-  count = F64(points.size)
+  count = F64(cloud.points.size)
   spread = cloud.spread
   noise = Noise.of(cloud, count * spread.z.powi(2), 3, options.point_noise)
   tilt_gain = cloud.tilt_gain(spread.x, spread.z).hypot(cloud.tilt_gain(spread.y, spread.z))

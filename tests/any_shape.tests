@@ -4,7 +4,7 @@ import formfit { BadInput, CurveKind, Fit, NoFit, Shape, SurfaceKind, fit_curve,
 import formfit { fit_circle, fit_cylinder, fit_ellipse, fit_line, fit_plane, fit_sphere }
 import random
 import vectors { vec2, vec3 }
-import ./samples { Pose, V2, V3, cap, elliptic_arc, heading, shaken, shaken_2d, sleeve }
+import ./samples { Pose, V2, V3, cap, each_once, elliptic_arc, heading, shaken, shaken_2d, sleeve }
 
 fn sample_2d(edit rng: random.Rng) -> List<V2> {
   shaken_2d(elliptic_arc(10.0, 8.0, 0.5, 0.0, 150.0, 12), 0.05, edit rng)
@@ -74,6 +74,11 @@ fn is_sound<S: Shape>(fit: Fit<S>, count: Int) -> Bool {
   fit.deviations.size == count and fit.deviations.all(deviation => deviation.is_finite())
 }
 
+// The root mean square of the deviations that a fit minimizes, which leave out repeats.
+fn scatter<S: Shape>(fit: Fit<S>, different: [S.Point]) -> F64 {
+  (different.sum(point => fit.deviation_of(point).powi(2)) / F64(different.size)).sqrt()
+}
+
 // On so small a grid, points are often repeated, in line or symmetric.
 type Cell = Int where -2 <= it <= 2
 type Cells = List<(Cell, Cell, Cell)> where it.size <= 12
@@ -82,17 +87,19 @@ test "points on a small grid are fitted or refused, and never fitted worse than 
   cells: Cells,
 ) {
   points = cells.map(((x, y, z)) => vec3(F64(x), F64(y), F64(z)))
+  different = each_once(points)
   for kind in SurfaceKind.all {
     fit = fit_surface(points, kind) catch NoFit(_) { continue }
-    expect is_sound(fit, points.size) and points.size >= kind.parameters
-    expect fit.rms_deviation() <= fit_surface(points, :plane).rms_deviation() + 1e-7
+    expect is_sound(fit, points.size) and different.size >= kind.parameters
+    expect scatter(fit, different) <= scatter(fit_surface(points, :plane), different) + 1e-7
   }
 
   flat = points.map(point => point.xy())
+  different_flat = each_once(flat)
   for kind in CurveKind.all {
     fit = fit_curve(flat, kind) catch NoFit(_) { continue }
-    expect is_sound(fit, flat.size) and flat.size >= kind.parameters
-    expect fit.rms_deviation() <= fit_curve(flat, :line).rms_deviation() + 1e-7
+    expect is_sound(fit, flat.size) and different_flat.size >= kind.parameters
+    expect scatter(fit, different_flat) <= scatter(fit_curve(flat, :line), different_flat) + 1e-7
   }
 }
 

@@ -98,7 +98,7 @@ test "a hint chooses among them" (seed: u32) {
 test "probing the same eight places many times doesn't settle it" {
   var rng = random.new(6)
   once = rings(Pose.random(edit rng), 4.0, [0.0, 12.0], 4)
-  points = shaken(List.filled_by(800, i => once[i % 8]), each(0.0, 0.001), edit rng)
+  points = shaken(List.filled_by(800, i => once[i % 8]), each(0.0, 1e-12, 0.001), edit rng)
   expect fit_cylinder(points).shape.radius is :too_uncertain(_)
 }
 

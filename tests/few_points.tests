@@ -137,7 +137,7 @@ test "a ninth point or a given noise is left to settle it" {
   points = twisted_rings(4, 20.0, 0.002)
   expect fit_cylinder(points).shape.radius is :too_uncertain(_)
   for fit in [
-    fit_cylinder(points + [points[0]], Options { axis_hint: diagonal }),
+    fit_cylinder(points + [points[0] + along_bore * 1e-9], Options { axis_hint: diagonal }),
     fit_cylinder(points, Options { point_noise: 1e-4, axis_hint: diagonal }),
   ] {
     expect fit.shape.radius is :pinned(radius) and radius.value.is_near(12.5, 1e-6)

@@ -40,7 +40,7 @@ test "a 301st point doesn't pin a bore that its noise leaves open" {
   points = List.filled_by(each(300, 301), i => {
     ring = F64(i / 4 % 2)
     around = heading(F64(90 * (i % 4)).to_radians() + 0.0005 * ring) * 12.5
-    pose.at(around.x, around.y, 20.0 * ring)
+    pose.at(around.x, around.y, 20.0 * ring + 1e-12 * F64(i))
   })
 
   expect fit_cylinder(points, Options { point_noise: 0.05 }).shape.radius is :too_uncertain(radius)

@@ -7,9 +7,9 @@ test "deviations are signed and in input order, with the worst on each side" {
   fit = fit_line([
     vec2(2.0, 1.5),
     vec2(-9.0, 1.0),
-    vec2(2.0, 0.75),
+    vec2(1.0, 0.75),
     vec2(13.0, 1.0),
-    vec2(2.0, 0.75),
+    vec2(3.0, 0.75),
   ])
   expect fit.shape.point == vec2(2.0, 1.0) and fit.shape.direction.value == vec2(1.0, 0.0)
   expect fit.shape.length.is_near(22.0, 1e-12)

@@ -3,7 +3,7 @@
 import formfit { fit_circle, fit_line, fit_plane, fit_sphere }
 import random { Rng }
 import vectors { Vec3, vec2, vec3 }
-import ./samples { V2, V3 }
+import ./samples { V2, V3, each_once, reread }
 
 fn sum_of_squares(deviations: [F64]) -> F64 { deviations.sum(each => each * each) }
 
@@ -58,20 +58,21 @@ test "of two circles that are each the best nearby, the better is found" {
 
 test "the better circle is also found among more points than the search samples" {
   var rng = random.new(each(0..1000))
-  few = rough_points(5, edit rng).map(point => point.xy())
-  many = List.filled_by(400, i => few[i % 5])
-  expect circle_cost(many).is_near(80.0 * circle_cost(few), 1e-6)
+  few = each_once(rough_points(5, edit rng).map(point => point.xy()))
+  times = 400 / few.size
+  many = reread(few.map(point => Vec3.of(point, 0.0)), times).map(point => point.xy())
+  expect circle_cost(many).is_near(F64(times) * circle_cost(few), 1e-6)
 }
 
 test "a brute-force search finds no better circle" {
   var rng = random.new(each(0..600))
-  points = rough_points(each(4, 7), edit rng).map(point => point.xy())
+  points = each_once(rough_points(each(4, 7), edit rng).map(point => point.xy()))
   rival = brute_force_cost(points.map(point => Vec3.of(point, 0.0)), vec3(1.0, 1.0, 0.0), edit rng)
   expect circle_cost(points) <= rival + 1e-9
 }
 
 test "a brute-force search finds no better sphere" {
   var rng = random.new(each(0..600))
-  points = rough_points(each(6, 9), edit rng)
+  points = each_once(rough_points(each(6, 9), edit rng))
   expect sphere_cost(points) <= brute_force_cost(points, vec3(1.0, 1.0, 1.0), edit rng) + 1e-9
 }

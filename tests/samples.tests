@@ -41,6 +41,13 @@ pub fn each_once<Point: Equal + Copy>(points: [Point]) -> List<Point> {
   different
 }
 
+// Gives the whole list many times, moved by just enough that no point is a repeat.
+pub fn reread(points: [V3], times: Size) -> List<V3> {
+  List
+    .filled_by(times, i => vec3(1e-12 * F64(i), 0.0, 0.0))
+    .flat_map(shift => points.map(point => point + shift))
+}
+
 fn gaussian(edit rng: Rng) -> V3 { vec3(rng.normal(), rng.normal(), rng.normal()) }
 
 // Where a part lies in space, and which way its own axes point.

@@ -2,7 +2,7 @@ import formfit { NoFit, Options, fit_sphere }
 import math { pi }
 import random
 import vectors { vec2, vec3 }
-import ./samples { Pose, V3, arc, cap, heading, is_about_95_percent, shaken, uniform }
+import ./samples { Pose, V3, arc, cap, heading, is_about_95_percent, reread, shaken, uniform }
 
 fn cost(points: [V3], center: V3, radius: F64) -> F64 {
   points.sum(point => ((point - center).length() - radius).powi(2))
@@ -86,7 +86,7 @@ test "a sphere's uncertainties hold 19 times in 20" {
 test "a crowd of points at a cap's rim doesn't widen its coverage" (seed: u32) {
   var rng = random.new(seed)
   points = cap(Pose.random(edit rng), 12.0, 28.0, 10, edit rng)
-  sphere = fit_sphere(points + List.filled(200, points[0])).shape
+  sphere = fit_sphere(points + reread(points[..1], 200)).shape
   expect sphere.coverage.angle.to_degrees().is_near(28.0, 0.28)
     and sphere.radius is :arc_too_short(_)
 }

@@ -5,7 +5,7 @@ import formfit { fit_curve, fit_surface }
 import math { tau }
 import random { Rng }
 import vectors { Vec3, vec3 }
-import ./samples { Pose, V3, arc, cap, elliptic_arc, heading, shaken, sleeve, uniform }
+import ./samples { Pose, V3, arc, cap, elliptic_arc, heading, reread, shaken, sleeve, uniform }
 
 type Kind = curve(CurveKind) | surface(SurfaceKind)
 
@@ -178,8 +178,8 @@ test "an uncertainty allows for whatever error more points wouldn't remove" {
 
   // The noise that's given is a little over the scatter, so that it's the one that counts.
   points = evenly_shaken(exact, 0.0099, kind)
-  fewer = dimensions(kind, List.filled(25, points).flat_map(each => each), middle, 0.01)
-  more = dimensions(kind, List.filled(100, points).flat_map(each => each), middle, 0.01)
+  fewer = dimensions(kind, reread(points, 25), middle, 0.01)
+  more = dimensions(kind, reread(points, 100), middle, 0.01)
   for j, fitted in more {
     error = (fitted.value - truth[j].value).length()
     lasting = 2.0 * fitted.uncertainty - fewer[j].uncertainty
