@@ -174,3 +174,14 @@ test "points that differ at all, in any one coordinate, are different" {
   beside = each(way * F64(0.0).nextafter(1.0), corners[2] + way * corners[2] * F64.epsilon())
   expect fit_plane(corners + [beside]).shape.offset_uncertainty.is_finite()
 }
+
+// Seen from a center whose y is 0, a point on its left is at pi, but at -pi if its own y is -0.
+test "a repeat with -0 for 0 doesn't change the coverage at all" {
+  points = [(5, 3), (5, -3), (3, 3), (3, -3), (4, 1), (4, -1), (-3, 0)].map(
+    ((x, y)) => vec2(F64(x), F64(y))
+  )
+  expect fit_circle(points + [vec2(-3.0, -0.0)]).shape == fit_circle(points).shape
+
+  oval = [(0, 3), (0, -3), (-1, 1), (-1, -1), (1, 1), (1, -1)].map(((x, y)) => vec2(F64(x), F64(y)))
+  expect fit_ellipse(oval + [vec2(-0.0, 3.0), vec2(-0.0, -3.0)]).shape == fit_ellipse(oval).shape
+}
