@@ -68,13 +68,15 @@ fn without_repeats(points: [V3]) -> List<V3> {
   var seen = Set<(u64, u64, u64)>(), different = List<V3>()
   seen.reserve(points.size)
   for point in points {
-    // Adding 0 turns -0 into 0, so that equal coordinates have equal bits.
-    plain = point.map(coordinate => coordinate + 0.0)
+    plain = point.map(plain_zero)
     if seen.add((plain.x.bits(), plain.y.bits(), plain.z.bits())) { different.push(point) }
   }
 
   different
 }
+
+// Turns -0 into 0, so that equal coordinates have the same bits and give the same angles.
+pub fn plain_zero(coordinate: F64) -> F64 { coordinate + 0.0 }
 
 fn Cloud.turn_to_principal_axes(edit self) {
   var scatter = [[0.0; 3]; 3]

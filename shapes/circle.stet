@@ -1,5 +1,5 @@
 import ../numeric/center_search
-import ../numeric/cloud { Cloud, V2 }
+import ../numeric/cloud { Cloud, V2, plain_zero }
 import ../numeric/directions { bearing }
 import ../numeric/noise { Noise }
 import ../report/coverage { Coverage, is_span_of, of_circle }
@@ -23,8 +23,10 @@ pub Circle is Shape {
 
 // The coverage is the shortest arc that holds the points, as seen from the reported center.
 pub spec fn Circle.has_coverage_of(self, points: [V2]) -> Bool {
-  center = @center.value
-  is_span_of(@coverage.angle, points.map(point => (point.y - center.y).atan2(point.x - center.x)))
+  is_span_of(@coverage.angle, points.map(point => {
+    offset = point.map(plain_zero) - @center.value
+    offset.y.atan2(offset.x)
+  }))
 }
 
 pub fn fit(points: [V2], options: Options) -> Circle {
@@ -43,7 +45,7 @@ pub fn fit(points: [V2], options: Options) -> Circle {
   noise = Noise.of(cloud, solution.cost, 3, options.point_noise)
   place = dimensions.center(solution, cloud, noise)
   center = Position2 { value: place.value.xy(), uncertainty: place.uncertainty.xy() }
-  coverage = of_circle(points.map(point => bearing(point - center.value)))
+  coverage = of_circle(points.map(point => bearing(point.map(plain_zero) - center.value)))
   evidence = Evidence {
     arc: coverage.angle,
     min_arc: options.min_arc,

@@ -1,5 +1,5 @@
 import ../numeric/axis_search
-import ../numeric/cloud { Cloud, V3 }
+import ../numeric/cloud { Cloud, V3, plain_zero }
 import ../numeric/directions { angle_between_axes }
 import ../numeric/noise { Noise }
 import ../numeric/round { Round, axis_gain }
@@ -34,7 +34,7 @@ pub Cylinder is Shape {
 // The coverage is the shortest arc that holds the points, as seen along the reported axis.
 pub spec fn Cylinder.has_coverage_of(self, points: [V3]) -> Bool {
   @axis.value.unit_perpendicular() is some(x) and is_span_of(@coverage.angle, points.map(point => {
-    offset = point - @center.value
+    offset = point.map(plain_zero) - @center.value
     offset.dot(@axis.value.cross(x)).atan2(offset.dot(x))
   }))
 }
@@ -109,7 +109,10 @@ fn overhang(uncertainty: F64) -> F64 {
 fn bearings(points: [V3], center: V3, axis: V3) -> List<F64> {
   x = axis.unit_perpendicular() else panic("an axis has a direction")
   y = axis.cross(x)
-  points.map(point => (point - center).dot(y).atan2((point - center).dot(x)))
+  points.map(point => {
+    offset = point.map(plain_zero) - center
+    offset.dot(y).atan2(offset.dot(x))
+  })
 }
 
 // Returns the cylinders that fit about equally well, with the best first, or nothing if the best is

@@ -1,6 +1,6 @@
 import math
 import vectors { Vec3, vec2 }
-import ../numeric/cloud { Cloud, V2 }
+import ../numeric/cloud { Cloud, V2, plain_zero }
 import ../numeric/directions { bearing }
 import ../numeric/foot { Foot }
 import ../numeric/noise { Noise }
@@ -38,11 +38,14 @@ fn Ellipse.foot(self, point: V2) -> Foot {
   foot.nearest(
     @semi_major.even_if_flagged().value,
     @semi_minor.even_if_flagged().value,
-    along_axes(point - @center.value, @major_axis.value),
+    along_axes(point, @center.value, @major_axis.value),
   )
 }
 
-fn along_axes(offset: V2, major: V2) -> V2 { vec2(major.dot(offset), major.cross(offset)) }
+fn along_axes(point: V2, center: V2, major: V2) -> V2 {
+  offset = point.map(plain_zero) - center
+  vec2(major.dot(offset), major.cross(offset))
+}
 
 // The coverage is the shortest arc that holds the feet that the deviations are measured from.
 pub spec fn Ellipse.has_coverage_of(self, points: [V2]) -> Bool {
@@ -127,7 +130,7 @@ pub fn fit(points: [V2], options: Options) -> Ellipse {
   b = Estimate { value: short, uncertainty: errors.uncertainty(model.b_slopes()) * cloud.unit }
 
   coverage = of_ellipse(long, short, points.map(point => {
-    bearing(foot.nearest(long, short, along_axes(point - center.value, major_axis.value)).phase)
+    bearing(foot.nearest(long, short, along_axes(point, center.value, major_axis.value)).phase)
   }))
 
   evidence = Evidence {
