@@ -116,3 +116,39 @@ test "the smallest and the largest ellipses keep their semi-axes" {
   expect long.shape.semi_major.even_if_flagged().value / scale > 1e5
   expect long.max_deviation() / scale < 1e-3
 }
+
+test "a part that's round to within its noise isn't said to be oval in any direction" {
+  ellipse = fit_ellipse([
+    vec2(9.99, 0.0),
+    vec2(7.08, 7.07),
+    vec2(0.0, 10.01),
+    vec2(-7.09, 7.08),
+    vec2(-10.0, 0.0),
+    vec2(-7.06, -7.06),
+    vec2(-0.01, -10.01),
+    vec2(7.06, -7.08),
+  ]).shape
+  expect ellipse.semi_major is :pinned(major)
+    and major.value.is_near(10.0126, 1e-4)
+    and major.uncertainty.is_near(0.0179, 1e-4)
+  expect ellipse.semi_minor is :pinned(minor)
+    and minor.value.is_near(9.992, 1e-4)
+    and minor.uncertainty.is_near(0.0178, 1e-4)
+  expect ellipse.major_axis.uncertainty == F64.infinity()
+}
+
+test "a part that's plainly oval keeps its direction" {
+  ellipse = fit_ellipse([
+    vec2(10.01, 0.0),
+    vec2(7.07, 6.94),
+    vec2(0.0, 9.79),
+    vec2(-7.08, 6.93),
+    vec2(-10.0, 0.0),
+    vec2(-7.06, -6.93),
+    vec2(0.0, -9.81),
+    vec2(7.07, -6.92),
+  ]).shape
+  expect ellipse.semi_major.even_if_flagged().value.is_near(10.0035, 1e-4)
+  expect ellipse.semi_minor.even_if_flagged().value.is_near(9.7985, 1e-4)
+  expect ellipse.major_axis.uncertainty.is_near(0.094, 1e-3)
+}
