@@ -28,6 +28,10 @@ pub type Ellipse {
   claim is_closed(@semi_major.even_if_flagged().value, @semi_minor.even_if_flagged().value)
   claim @center.value.is_finite()
 
+  // It only says which way a part is oval if the semi-axes can be told apart.
+  claim @major_axis.uncertainty == F64.infinity()
+    or are_told_apart(@semi_major.even_if_flagged(), @semi_minor.even_if_flagged())
+
 pub Ellipse is Shape {
   Point = V2
 
@@ -55,6 +59,10 @@ pub spec fn Ellipse.has_coverage_of(self, points: [V2]) -> Bool {
 // It hasn't opened into a parabola, or collapsed to a line or a point.
 spec fn is_closed(semi_major: F64, semi_minor: F64) -> Bool {
   semi_major.is_finite() and 0.0 < semi_minor <= semi_major
+}
+
+spec fn are_told_apart(semi_major: Estimate, semi_minor: Estimate) -> Bool {
+  semi_major.value - semi_minor.value > semi_major.uncertainty + semi_minor.uncertainty
 }
 
 // Returns the semi-axes in the caller's units. No fit comes near the clamps. They're there because

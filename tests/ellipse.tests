@@ -152,3 +152,13 @@ test "a part that's plainly oval keeps its direction" {
   expect ellipse.semi_minor.even_if_flagged().value.is_near(9.7985, 1e-4)
   expect ellipse.major_axis.uncertainty.is_near(0.094, 1e-3)
 }
+
+test "the major axis has a bound just if the semi-axes' intervals are apart" (seed: u32) {
+  var rng = random.new(seed)
+  exact = elliptic_arc(10.0, uniform(edit rng, 9.96, 10.0), 0.5, 0.0, 350.0, rng.between(6, 40))
+  unit = each(0.001, 1000.0)
+  ellipse = fit_ellipse(shaken_2d(exact, 0.01, edit rng).map(point => point * unit)).shape
+  (major, minor) = (ellipse.semi_major.even_if_flagged(), ellipse.semi_minor.even_if_flagged())
+  expect ellipse.major_axis.uncertainty.is_finite()
+    == (major.value - major.uncertainty > minor.value + minor.uncertainty)
+}
