@@ -1,7 +1,6 @@
 # Notes
 
 ## Open questions about the spec
-- **Should an ellipse's uncertainties be wider where the points barely fix it?** They suppose that small errors move it in proportion. The semi-major axis then holds about 88 times in 100 on a true circle, whose noise always picks a longer axis, and 87 on a few clusters of points. That falls short of rule 7. Flagging those fits would be safe, but would flag every round part that's fitted as an ellipse.
 - **How much time is rule 6 worth on very rough points?** The search can still end on a local minimum there, most often for an ellipse (README.md has the rates). More starts would make that rarer, but no number of them rules it out. For an ellipse on 1,000 points, the search that found the misses took over 20 times as long.
 
 ## Rules that must always hold
@@ -11,10 +10,11 @@
 4. A radius from an arc that's too short to pin it down never reaches me unflagged.
 5. If I ask for an ellipse, I never get some other curve.
 6. The fit is the one with the least sum of squared perpendicular distances from my different points, wherever my part lies and whatever my units are. Only my own `axis_hint` can pick a cylinder that's slightly worse.
-7. The true dimension is within the stated uncertainty about 19 times in 20.
+7. The true dimension is within the stated uncertainty about 19 times in 20. The exception is the semi-axes of an ellipse that's nearly round, or probed in a few clusters. They hold less often, and aren't flagged or widened for that.
 8. When several cylinders fit my points about equally well, the stated uncertainties reach them all, unless my hint rules some out.
 9. A hint picks among those cylinders, and never overrules points that settle the matter.
 10. Giving a reading again never changes the shape that I'm told about, or how sure it is.
+11. I'm never told which way a part is oval unless its semi-axes can be told apart.
 
 ## Other rules
 - The tolerance applies to each side of the least-squares fit. So a shape can be passed over although some other placing of it would have passed.

@@ -67,7 +67,7 @@ demo/main.stet is a longer example, which inspects a traced outline and a probed
 | `Sphere` | `center`, `radius` | `coverage` |
 | `Cylinder` | `center`, `axis`, `radius` | `coverage`, `length` |
 
-A center or a direction has a `value` and an `uncertainty`. An uncertainty is the half-width of a 95% confidence interval, supposing that the points' errors are independent and alike. It's infinite if the points put no bound on the dimension. It includes the amount by which noise swells a round shape, which more points don't shrink. One that's widened to reach another cylinder also holds that cylinder's own interval. An ellipse's hold only about 87 times in 100 if it's nearly a circle, or is probed in a few clusters. `coverage` has the `angle` of the smallest arc or cap that holds the points, and that part's `fraction` of the whole. A cap of a hemisphere or more may be up to 0.2° wider than the smallest. Angles are in radians.
+A center or a direction has a `value` and an `uncertainty`. An uncertainty is the half-width of a 95% confidence interval, supposing that the points' errors are independent and alike. It's infinite if the points put no bound on the dimension. It includes the amount by which noise swells a round shape, which more points don't shrink. One that's widened to reach another cylinder also holds that cylinder's own interval. An ellipse's semi-axes hold only about 87 times in 100 if it's nearly a circle, or is probed in a few clusters. If they differ by no more than the sum of their uncertainties, the points can't show which way the part is oval, and `major_axis` has an infinite uncertainty. `coverage` has the `angle` of the smallest arc or cap that holds the points, and that part's `fraction` of the whole. A cap of a hemisphere or more may be up to 0.2° wider than the smallest. Angles are in radians.
 
 A radius or a semi-axis is `:pinned(estimate)`, or else it's flagged as `:arc_too_short(estimate)` or `:too_uncertain(estimate)`. `even_if_flagged()` returns the estimate in any case.
 
@@ -97,6 +97,7 @@ These are proved of the fit that a `fit_` call returns, and of the one that a `s
 | For a circle, an ellipse or a cylinder, that `angle` is the shortest arc that holds all your points, to within 1e-12, as seen from the reported center or axis. So points within too short an arc are always flagged. | Each point's own angle is taken as `atan2` gives it, and is checked on every call to be from -π to π. On an ellipse it's the angle of the nearest point, and finding that is only tested. So is `fraction`. |
 | For a sphere, that `angle` is a cap about the reported center that holds all your points, with one on its rim. | That it's the smallest such cap is only tested, so a sphere's flag rests on that test. |
 | An ellipse is closed: its semi-axes are finite and positive, and the major is at least the minor. | The last step clamps them to between 1e-150 and 1e150. That's proved to change nothing if the points spread from 1e-30 to 1e50, and tested beyond. That the center is finite is checked on every call. |
+| An ellipse's `major_axis` has an infinite uncertainty unless its semi-axes differ by more than the sum of theirs. | That it has a bound when they do is only tested, and so are their uncertainties. |
 | A hint only picks among the cylinders that were found to fit about equally well without it, and the best of those that it leaves comes first. | Finding them, which of them it leaves, and building the result from the first are only tested. |
 
 The rest of the arithmetic is only tested: that the fit is the best one, that uncertainties follow `point_noise` and hold 19 times in 20, and that they reach every cylinder that fits about equally well and that a hint doesn't rule out. The tests use published examples, known shapes with random noise, brute-force searches and degenerate points.

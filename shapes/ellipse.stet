@@ -128,30 +128,40 @@ pub fn fit(points: [V2], options: Options) -> Ellipse {
 
   if not center.value.is_finite() { panic("an ellipse that follows the points has a center") }
 
-  major_axis = Direction2 {
-    value: oriented(cloud.direction(Vec3.of(model.major, 0.0))).xy(),
-    uncertainty: errors.uncertainty(model.angle_slopes()),
-  }
-
   (long, short) = semi_axes(model, cloud)
   a = Estimate { value: long, uncertainty: errors.uncertainty(model.a_slopes()) * cloud.unit }
   b = Estimate { value: short, uncertainty: errors.uncertainty(model.b_slopes()) * cloud.unit }
 
-  coverage = of_ellipse(long, short, points.map(point => {
-    bearing(foot.nearest(long, short, along_axes(point, center.value, major_axis.value)).phase)
-  }))
+  // Noise makes one axis of a round part the longer, and which it picks means nothing.
+  is_oval = long - short > a.uncertainty + b.uncertainty
+  major_axis = Direction2 {
+    value: oriented(cloud.direction(Vec3.of(model.major, 0.0))).xy(),
+    uncertainty: if is_oval { errors.uncertainty(model.angle_slopes()) } else { F64.infinity() },
+  }
 
+  bearings = points.map(point => {
+    bearing(foot.nearest(long, short, along_axes(point, center.value, major_axis.value)).phase)
+  })
+
+  spec measured = bearings
+  coverage = of_ellipse(long, short, bearings)
   evidence = Evidence {
     arc: coverage.angle,
     min_arc: options.min_ellipse_arc,
     is_bend_hidden: noise.hides(cloud.spread.y),
   }
 
-  Ellipse {
+  ellipse = Ellipse {
     center,
     major_axis,
     semi_major: judge(a, evidence, options),
     semi_minor: judge(b, evidence, options),
     coverage,
   }
+
+  prove identical(
+    measured,
+    points.map(point => ellipse.foot(point).phase.y.atan2(ellipse.foot(point).phase.x)),
+  )
+  ellipse
 }
