@@ -1,7 +1,7 @@
 # Notes
 
 ## Open questions about the spec
-- **How much time is rule 6 worth on very rough points?** The search can still end on a local minimum there, most often for an ellipse (README.md has the rates). More starts would make that rarer, but no number of them rules it out. For an ellipse on 1,000 points, the search that found the misses took over 20 times as long.
+None.
 
 ## Rules that must always hold
 1. Every point that I give, repeated or not, gets exactly one deviation, in my order, and it's the signed perpendicular distance from the shape that I'm told about.
@@ -9,7 +9,7 @@
 3. The shape that's chosen is one that I allowed, it meets my tolerance, and no simpler one that I allowed does. If none does, none is chosen.
 4. A radius from an arc that's too short to pin it down never reaches me unflagged.
 5. If I ask for an ellipse, I never get some other curve.
-6. The fit is the one with the least sum of squared perpendicular distances from my different points, wherever my part lies and whatever my units are. Only my own `axis_hint` can pick a cylinder that's slightly worse.
+6. The fit is the one with the least sum of squared perpendicular distances from my different points, wherever my part lies and whatever my units are. Only my own `axis_hint` can pick a cylinder that's slightly worse. On very rough points the search can miss it, at the rates in README.md.
 7. The true dimension is within the stated uncertainty about 19 times in 20. The exception is the semi-axes of an ellipse that's nearly round, or probed in a few clusters. They hold less often, and aren't flagged or widened for that.
 8. When several cylinders fit my points about equally well, the stated uncertainties reach them all, unless my hint rules some out.
 9. A hint picks among those cylinders, and never overrules points that settle the matter.

@@ -52,6 +52,8 @@ demo/main.stet is a longer example, which inspects a traced outline and a probed
 
 **With few points, give their noise if they're rough.** Several cylinders can fit about equally well, as three do for two rings of four points. You then get the best one, with uncertainties that reach the others, unless `axis_hint` rules them out. Eight different points or fewer can't show their own noise. So if you give no `point_noise`, another cylinder also counts if it's the best fit near its own axis, and misses no point by more than a thousandth of the greatest distance between two points. That's 0.03 for two rings that are 20 apart in a bore of diameter 25. If your points are rougher than that, give `point_noise`, or the wrong cylinder may be pinned.
 
+**With few points in a bore, `point_noise` has to cover the part's own form error too,** and not just the probe's. Take two rings of four that are 20 apart, in a bore whose radius tapers from 12.5 to 12.515. With a `point_noise` of 0.002, the bore is ruled out, and a cylinder across it is pinned at the wrong radius of 13.35, even with a hint along the bore. With 0.0075, which is half the taper, the hint gets the bore.
+
 ## What a Fit holds
 - `deviations` has one for each point, in input order. They're positive outside a round shape, left of a line's `direction`, and on the side of a plane's `normal`.
 - `highest` and `lowest` are the worst points, each an `index` and a `deviation`. `form_error()` is the distance between them, which is the straightness, roundness or flatness as measured from this fit.
@@ -67,7 +69,7 @@ demo/main.stet is a longer example, which inspects a traced outline and a probed
 | `Sphere` | `center`, `radius` | `coverage` |
 | `Cylinder` | `center`, `axis`, `radius` | `coverage`, `length` |
 
-A center or a direction has a `value` and an `uncertainty`. An uncertainty is the half-width of a 95% confidence interval, supposing that the points' errors are independent and alike. It's infinite if the points put no bound on the dimension. It includes the amount by which noise swells a round shape, which more points don't shrink. One that's widened to reach another cylinder also holds that cylinder's own interval. An ellipse's semi-axes hold only about 87 times in 100 if it's nearly a circle, or is probed in a few clusters. If they differ by no more than the sum of their uncertainties, the points can't show which way the part is oval, and `major_axis` has an infinite uncertainty. `coverage` has the `angle` of the smallest arc or cap that holds the points, and that part's `fraction` of the whole. A cap of a hemisphere or more may be up to 0.2° wider than the smallest. Angles are in radians.
+A center or a direction has a `value` and an `uncertainty`. An uncertainty is the half-width of a 95% confidence interval, supposing that the points' errors are independent and alike. It's infinite if the points put no bound on the dimension. It includes the amount by which noise swells a round shape, which more points don't shrink. One that's widened to reach another cylinder also holds that cylinder's own interval. An ellipse's hold only about 87 times in 100 if it's nearly a circle, or is probed in a few clusters. If its semi-axes differ by no more than the sum of their uncertainties, the points can't show which way the part is oval, and `major_axis` has an infinite uncertainty. `coverage` has the `angle` of the smallest arc or cap that holds the points, and that part's `fraction` of the whole. A cap of a hemisphere or more may be up to 0.2° wider than the smallest. Angles are in radians.
 
 A radius or a semi-axis is `:pinned(estimate)`, or else it's flagged as `:arc_too_short(estimate)` or `:too_uncertain(estimate)`. `even_if_flagged()` returns the estimate in any case.
 
@@ -83,24 +85,24 @@ To fit a circle to a ring that was probed in 3D, fit a plane, pass each point th
 | `axis_hint` | none | Roughly a cylinder's axis, for when several cylinders fit about equally well. It only picks among those |
 
 ## Speed
-bench/main.stet fits a million points on one core. A line or a plane takes 0.05 s, a circle 0.5 s, a sphere 1 to 2 s, a cylinder 2 s and an ellipse 5 s. Points that don't determine the shape are slower: a cylinder on a plane takes 10 s, and an ellipse on a straight edge 25 s. A cylinder on a few dozen points takes about 10 ms. Points that are far off a circle, a sphere or an ellipse get more starts, which adds up to about 10 ms, or 0.1 s for an ellipse.
+bench/main.stet fits a million points on one core. A line or a plane takes 0.05 s, a circle 0.5 s, a sphere 1 to 2 s, a cylinder 2 s and an ellipse 5 s. Finding repeats adds about 0.05 to 0.2 s for each shape that's tried. Points that don't determine the shape are slower: a cylinder on a plane takes 10 s, and an ellipse on a straight edge 25 s. A cylinder on a few dozen points takes about 10 ms. Points that are far off a circle, a sphere or an ellipse get more starts, which adds up to about 10 ms, or 0.1 s for an ellipse.
 
 ## What's proved, and what's tested
 These are proved of the fit that a `fit_` call returns, and of the one that a `simplest_` call chooses. The proofs are about calls that return a fit. That good points get one is only tested.
 
 | Proved | Where the proof stops |
 |-|-|
-| Each point has exactly one deviation, in input order, and it's measured against the shape that's returned. | That it's the true perpendicular distance is only tested. |
+| Each point, repeated or not, has exactly one deviation, in input order, and it's measured against the shape that's returned. | That it's the true perpendicular distance is only tested. |
 | `highest` and `lowest` are the worst points, or the first of those that tie, and `max_deviation()` is the largest deviation on either side. | That every deviation is finite is checked on every call. |
 | A chosen shape is an allowed one, and every deviation is within the tolerance. No simpler allowed shape has a fit from this package that meets the tolerance. If none is chosen, no allowed shape has. | It doesn't say that this package's fit is the best one. |
 | A radius is `:arc_too_short` exactly when the coverage's `angle` is under the limit. One that's `:pinned` has a reported uncertainty within the limit. | The uncertainty itself is only tested. |
-| For a circle, an ellipse or a cylinder, that `angle` is the shortest arc that holds all your points, to within 1e-12, as seen from the reported center or axis. So points within too short an arc are always flagged. | Each point's own angle is taken as `atan2` gives it, and is checked on every call to be from -π to π. On an ellipse it's the angle of the nearest point, and finding that is only tested. So is `fraction`. |
+| For a circle, an ellipse or a cylinder, that `angle` is the shortest arc that holds all your points, to within 1e-12, as seen from the reported center or axis. So points within too short an arc are always flagged. | Each point's own angle is taken as `atan2` gives it, with a coordinate of -0 read as 0, and is checked on every call to be from -π to π. On an ellipse it's the angle of the nearest point, and finding that is only tested. So is `fraction`. |
 | For a sphere, that `angle` is a cap about the reported center that holds all your points, with one on its rim. | That it's the smallest such cap is only tested, so a sphere's flag rests on that test. |
 | An ellipse is closed: its semi-axes are finite and positive, and the major is at least the minor. | The last step clamps them to between 1e-150 and 1e150. That's proved to change nothing if the points spread from 1e-30 to 1e50, and tested beyond. That the center is finite is checked on every call. |
 | An ellipse's `major_axis` has an infinite uncertainty unless its semi-axes differ by more than the sum of theirs. | That it has a bound when they do is only tested, and so are their uncertainties. |
 | A hint only picks among the cylinders that were found to fit about equally well without it, and the best of those that it leaves comes first. | Finding them, which of them it leaves, and building the result from the first are only tested. |
 
-The rest of the arithmetic is only tested: that the fit is the best one, that uncertainties follow `point_noise` and hold 19 times in 20, and that they reach every cylinder that fits about equally well and that a hint doesn't rule out. The tests use published examples, known shapes with random noise, brute-force searches and degenerate points.
+The rest of the arithmetic is only tested: that the fit is the best one, that a repeated point changes nothing about it, that uncertainties follow `point_noise` and hold 19 times in 20, and that they reach every cylinder that fits about equally well and that a hint doesn't rule out. The tests use published examples, known shapes with random noise, brute-force searches and degenerate points.
 
 **A round shape comes from a search with several starts, which can miss the best fit** when the points are rough or hardly determine the shape. These are the misses in trials on such points, against a search with many more starts:
 

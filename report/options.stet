@@ -4,7 +4,8 @@ import ./problem { BadInput }
 
 pub data Options {
   // The standard deviation of one measurement, if you know it. Uncertainties come from this or from
-  // the points' own scatter, whichever gives more.
+  // the points' own scatter, whichever gives more. With few points in a bore, it has to cover the
+  // part's own form error too.
   point_noise: F64 = 0.0,
 
   // A radius is flagged if the points span a smaller angle than this. At 30°, an error of form
