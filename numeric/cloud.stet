@@ -76,7 +76,12 @@ fn without_repeats(points: [V3]) -> List<V3> {
 }
 
 // Turns -0 into 0, so that equal coordinates have the same bits and give the same angles.
-pub fn plain_zero(coordinate: F64) -> F64 { coordinate + 0.0 }
+pub fn plain_zero(coordinate: F64) -> F64 {
+  claim if coordinate.is_finite() { result == coordinate }
+  claim if coordinate == 0.0 { identical(result, 0.0) }
+
+  coordinate + 0.0
+}
 
 fn Cloud.turn_to_principal_axes(edit self) {
   var scatter = [[0.0; 3]; 3]
