@@ -9,15 +9,22 @@ None.
 3. The shape that's chosen is one that I allowed, it meets my tolerance, and no simpler one that I allowed does. If none does, none is chosen.
 4. A radius from an arc that's too short to pin it down never reaches me unflagged.
 5. If I ask for an ellipse, I never get some other curve.
-6. The fit is the one with the least sum of squared perpendicular distances from my different points, wherever my part lies and whatever my units are. Only my own `axis_hint` can pick a cylinder that's slightly worse. On very rough points the search can miss it, at the rates in README.md.
+6. A least-squares fit is the one with the least sum of squared perpendicular distances from my different points, wherever my part lies and whatever my units are. Only my own `axis_hint` can pick a cylinder that's slightly worse. On very rough points the search can miss it, at the rates in README.md.
 7. The true dimension is within the stated uncertainty about 19 times in 20. The exception is the semi-axes of an ellipse that's nearly round, or probed in a few clusters. They hold less often, and aren't flagged or widened for that.
 8. When several cylinders fit my points about equally well, the stated uncertainties reach them all, unless my hint rules some out.
 9. A hint picks among those cylinders, and never overrules points that settle the matter.
 10. Giving a reading again never changes the shape that I'm told about, or how sure it is.
 11. I'm never told which way a part is oval unless its semi-axes can be told apart.
+12. Every point lies within the zone that I'm told, and that's never wider than the least-squares form error, beyond rounding.
+13. No point lies inside the plug or outside the ring.
+14. Choosing by zone gives the simplest allowed shape that meets my tolerance, or none if none does.
+15. Points get a zone whenever they get a least-squares fit, and otherwise the same refusal. They only get a gauge if they also hem that fit in.
+16. A zone or a gauge states no uncertainty. Its radius is flagged whenever the least-squares radius is, and also if the points span too short an arc about its own center or axis.
+17. No small shift or tilt improves a zone or a gauge, beyond rounding, and the same points always get the same one.
+18. A cylinder's zone or gauge is sought about the least-squares axis, and never jumps to one that lies across the bore.
 
 ## Other rules
-- The tolerance applies to each side of the least-squares fit. So a shape can be passed over although some other placing of it would have passed.
+- Unless I choose by zone, the tolerance applies to each side of the least-squares fit. So a shape can be passed over although some other placing of it would have passed.
 - Too few different points fail with `:too_few_points`. But if they're all in one place, and the list with its repeats is long enough for the shape, they fail with `:coincident`.
 - With just the different points that a shape needs (2 for a line, 3 for a circle or a plane, 4 for a sphere, 5 for an ellipse or a cylinder), uncertainties are infinite unless `point_noise` is given.
 - A radius is also `:too_uncertain` if the points stand off their best line or plane by less than 3 times their noise. That covers a single ring fitted as a sphere or a cylinder, and a thin shape that wraps around the noise of a straight edge.
