@@ -14,6 +14,7 @@ import ./report/form
 import ./report/options as settings
 import ./report/problem
 import ./report/radius
+import ./report/zone
 import ./shapes/circle
 import ./shapes/curve
 import ./shapes/cylinder
@@ -36,6 +37,10 @@ pub type Plane = plane.Plane
 pub type Sphere = sphere.Sphere
 pub type Cylinder = cylinder.Cylinder
 
+// The shape of a zone or a gauge rests on a few extreme points, so it has no uncertainties.
+pub type BareLine = line.BareLine
+pub type BarePlane = plane.BarePlane
+
 pub type Curve = curve.Curve
 pub type CurveKind = curve.CurveKind
 pub type Surface = surface.Surface
@@ -44,6 +49,7 @@ pub type SurfaceKind = surface.SurfaceKind
 pub trait Shape = form.Shape
 
 pub type Fit<S: Shape> = form.Fit<S>
+pub type Zone<S: Shape, Fitted: Shape> = zone.Zone<S, Fitted>
 pub type Choice<Kind: Plain, S: Shape> = choice.Choice<Kind, S>
 pub type Rejection<Kind: Plain, S: Shape> = choice.Rejection<Kind, S>
 pub type Extreme = form.Extreme
@@ -224,6 +230,30 @@ pub fn fit_surface(
 
   settings.validate(options)
   form.measure(surface.fit(points, kind, options), points)
+}
+
+// The closest pair of parallel lines that holds the points. Its width is their straightness.
+pub fn line_zone(points: [Point2], options: Options = Options {}) -> Zone<BareLine, Line>
+    fails BadInput | NoFit {
+  claim if succeeds {
+    result.holds(points)
+      and line.is_narrow(result)
+      and identical(result.least_squares, fit_line(points, options))
+  }
+
+  line.zone(points, fit_line(points, options))
+}
+
+// The closest pair of parallel planes that holds the points. Its width is their flatness.
+pub fn plane_zone(points: [Point3], options: Options = Options {}) -> Zone<BarePlane, Plane>
+    fails BadInput | NoFit {
+  claim if succeeds {
+    result.holds(points)
+      and plane.is_narrow(result)
+      and identical(result.least_squares, fit_plane(points, options))
+  }
+
+  plane.zone(points, fit_plane(points, options))
 }
 
 // Only claims call this.

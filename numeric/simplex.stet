@@ -11,6 +11,12 @@ pub fn Piece.at(self, step: Row) -> F64 {
   value
 }
 
+pub fn Piece.negated(self) -> Piece {
+  var slopes = [0.0; 5]
+  for i in 0..5 { slopes[i] = -@slopes[i] }
+  Piece { value: -@value, slopes }
+}
+
 pub fn highest(pieces: [Piece], step: Row) -> F64 { top(pieces, step).at(step) }
 
 fn top(pieces: [Piece], step: Row) -> Piece {

@@ -76,12 +76,15 @@ pub fn Fit.rms_deviation(self) -> F64 {
 // Each point has its own deviation from the shape, in order, and the extremes are the worst of
 // them, or the first of those that tie.
 pub spec fn Fit.is_report_on(self, points: [S.Point]) -> Bool {
-  @deviations.size == points.size
-    and (every i in 0..points.size { identical(@deviations[i], @shape.deviation(points[i])) })
-    and are_extremes(@highest, @lowest, @deviations)
+  are_measured(@deviations, @shape, points) and are_extremes(@highest, @lowest, @deviations)
 }
 
-spec fn are_extremes(highest: Extreme, lowest: Extreme, deviations: [F64]) -> Bool {
+pub spec fn are_measured<S: Shape>(deviations: [F64], shape: S, points: [S.Point]) -> Bool {
+  deviations.size == points.size
+    and every i in 0..points.size { identical(deviations[i], shape.deviation(points[i])) }
+}
+
+pub spec fn are_extremes(highest: Extreme, lowest: Extreme, deviations: [F64]) -> Bool {
   highest.is_among(deviations)
     and lowest.is_among(deviations)
     and (every deviation in deviations { lowest.deviation <= deviation <= highest.deviation })

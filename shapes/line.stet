@@ -1,9 +1,12 @@
 import vectors { vec3 }
 import ../numeric/cloud { Cloud, V2 }
+import ../numeric/flat_search
+import ../numeric/minimax { Goal }
 import ../numeric/noise { Noise }
 import ../report/estimate { Direction2, oriented }
-import ../report/form { Shape }
+import ../report/form { Fit, Shape }
 import ../report/options { Options }
+import ../report/zone { Zone, narrower }
 
 // A deviation is positive to the left of `direction`.
 pub data Line {
@@ -33,4 +36,39 @@ pub fn fit(points: [V2], options: Options) -> Line {
     },
     length: cloud.extent(vec3(1.0, 0.0, 0.0)),
   }
+}
+
+// A line that has no uncertainties. A deviation is positive to the left of `direction`.
+pub data BareLine {
+  point: V2,  // The point of the line that's nearest to the points' centroid.
+  direction: V2,
+}
+
+pub BareLine is Shape {
+  Point = V2
+
+  fn deviation(self, point: V2) -> F64 { @direction.cross(point - @point) }
+}
+
+// The zone is no wider than the form error, or else it's parallel to the fit, and so has that width
+// but for rounding.
+pub spec fn is_narrow(zone: Zone<BareLine, Line>) -> Bool {
+  zone.width <= zone.least_squares.form_error()
+    or identical(zone.shape.direction, zone.least_squares.shape.direction.value)
+}
+
+pub fn zone(points: [V2], take fit: Fit<Line>) -> Zone<BareLine, Line> {
+  claim if succeeds {
+    result.holds(points) and is_narrow(result) and identical(result.least_squares, old fit)
+  }
+
+  normal = flat_search.narrowest_line(Cloud.of_2d(points, 2))
+  found = oriented(vec3(normal.y, -normal.x, 0.0)).xy()
+  (centroid, start) = (fit.shape.point, fit.shape.direction.value)
+  narrower(found, start, fit, points, direction => midway(direction, centroid, points))
+}
+
+fn midway(direction: V2, centroid: V2, points: [V2]) -> BareLine {
+  shift = Goal.zone.level(points.map(point => direction.cross(point - centroid)))
+  BareLine { point: centroid + direction.perpendicular() * shift, direction }
 }

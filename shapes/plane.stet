@@ -1,10 +1,13 @@
 import vectors { vec2, vec3 }
 import ../numeric/cloud { Cloud, V2, V3 }
+import ../numeric/flat_search
+import ../numeric/minimax { Goal }
 import ../numeric/noise { Noise }
 import ../report/estimate { Direction3, oriented }
-import ../report/form { Shape }
+import ../report/form { Fit, Shape }
 import ../report/options { Options }
 import ../report/problem { NoFit }
+import ../report/zone { Zone, narrower }
 
 // A deviation is positive on the side that `normal` points to.
 pub data Plane {
@@ -55,4 +58,38 @@ pub fn fit(points: [V3], options: Options) -> Plane {
     length: cloud.extent(vec3(1.0, 0.0, 0.0)),
     width: cloud.extent(vec3(0.0, 1.0, 0.0)),
   }
+}
+
+// A plane that has no uncertainties. A deviation is positive on the side that `normal` points to.
+pub data BarePlane {
+  point: V3,  // The point of the plane that's nearest to the points' centroid.
+  normal: V3,
+}
+
+pub BarePlane is Shape {
+  Point = V3
+
+  fn deviation(self, point: V3) -> F64 { @normal.dot(point - @point) }
+}
+
+// The zone is no wider than the form error, or else it's parallel to the fit, and so has that width
+// but for rounding.
+pub spec fn is_narrow(zone: Zone<BarePlane, Plane>) -> Bool {
+  zone.width <= zone.least_squares.form_error()
+    or identical(zone.shape.normal, zone.least_squares.shape.normal.value)
+}
+
+pub fn zone(points: [V3], take fit: Fit<Plane>) -> Zone<BarePlane, Plane> {
+  claim if succeeds {
+    result.holds(points) and is_narrow(result) and identical(result.least_squares, old fit)
+  }
+
+  found = oriented(flat_search.narrowest_plane(Cloud.of(points, 3)))
+  (centroid, start) = (fit.shape.point, fit.shape.normal.value)
+  narrower(found, start, fit, points, normal => midway(normal, centroid, points))
+}
+
+fn midway(normal: V3, centroid: V3, points: [V3]) -> BarePlane {
+  shift = Goal.zone.level(points.map(point => normal.dot(point - centroid)))
+  BarePlane { point: centroid + normal * shift, normal }
 }

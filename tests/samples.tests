@@ -105,3 +105,20 @@ pub fn rings(pose: Pose, radius: F64, heights: [F64], per_ring: Size) -> List<V3
 
 // Whether `hits` of 400 trials is about 19 in 20. This allows three standard deviations.
 pub fn is_about_95_percent(hits: Int) -> Bool { 367 <= hits <= 393 }
+
+// Whether each value is right to within 0.0001, as the owner's cases are.
+pub fn are_near(values: [F64], expected: [F64]) -> Bool {
+  values.size == expected.size
+    and List.filled_by(values.size, i => values[i] - expected[i]).all(miss => miss.abs() <= 1e-4)
+}
+
+// The distance from the least value to the greatest.
+pub fn range_of(values: [F64]) -> F64 {
+  (values.max() else panic("there are values")) - (values.min() else panic("there are values"))
+}
+
+// Whether it's a unit vector whose largest component is positive, or one that ties with that.
+pub fn points_as_reported(way: V3) -> Bool {
+  way.length().is_near(1.0, 1e-12)
+    and max(way.x, max(way.y, way.z)) >= way.max_abs_component() - 1e-6
+}
