@@ -7,6 +7,7 @@
 pub module
 
 import vectors { Vec2, Vec3 }
+import ./report/bare_radius
 import ./report/choice
 import ./report/coverage
 import ./report/estimate
@@ -39,7 +40,11 @@ pub type Cylinder = cylinder.Cylinder
 
 // The shape of a zone or a gauge rests on a few extreme points, so it has no uncertainties.
 pub type BareLine = line.BareLine
+pub type BareCircle = circle.BareCircle
 pub type BarePlane = plane.BarePlane
+pub type BareSphere = sphere.BareSphere
+pub type BareCylinder = cylinder.BareCylinder
+pub type BareRadius = bare_radius.BareRadius
 
 pub type Curve = curve.Curve
 pub type CurveKind = curve.CurveKind
@@ -244,6 +249,19 @@ pub fn line_zone(points: [Point2], options: Options = Options {}) -> Zone<BareLi
   line.zone(points, fit_line(points, options))
 }
 
+// The closest pair of concentric circles that holds the points. Its width is their roundness.
+pub fn circle_zone(points: [Point2], options: Options = Options {}) -> Zone<BareCircle, Circle>
+    fails BadInput | NoFit {
+  claim if succeeds {
+    result.holds(points)
+      and circle.is_narrow(result)
+      and identical(result.least_squares, fit_circle(points, options))
+      and result.shape.is_flagged_right(points, result.least_squares.shape, options)
+  }
+
+  circle.zone(points, fit_circle(points, options), options)
+}
+
 // The closest pair of parallel planes that holds the points. Its width is their flatness.
 pub fn plane_zone(points: [Point3], options: Options = Options {}) -> Zone<BarePlane, Plane>
     fails BadInput | NoFit {
@@ -254,6 +272,35 @@ pub fn plane_zone(points: [Point3], options: Options = Options {}) -> Zone<BareP
   }
 
   plane.zone(points, fit_plane(points, options))
+}
+
+// The closest pair of concentric spheres that holds the points.
+pub fn sphere_zone(points: [Point3], options: Options = Options {}) -> Zone<BareSphere, Sphere>
+    fails BadInput | NoFit {
+  claim if succeeds {
+    result.holds(points)
+      and sphere.is_narrow(result)
+      and identical(result.least_squares, fit_sphere(points, options))
+      and result.shape.is_flagged_right(points, result.least_squares.shape, options)
+  }
+
+  sphere.zone(points, fit_sphere(points, options), options)
+}
+
+// The closest pair of coaxial cylinders that holds the points, of those about the least-squares
+// axis. Its width is their cylindricity.
+pub fn cylinder_zone(
+  points: [Point3],
+  options: Options = Options {},
+) -> Zone<BareCylinder, Cylinder> fails BadInput | NoFit {
+  claim if succeeds {
+    result.holds(points)
+      and cylinder.is_narrow(result)
+      and identical(result.least_squares, fit_cylinder(points, options))
+      and result.shape.is_flagged_right(points, result.least_squares.shape, options)
+  }
+
+  cylinder.zone(points, fit_cylinder(points, options), options)
 }
 
 // Only claims call this.

@@ -113,6 +113,11 @@ pub fn Cloud.direction(self, local: V3) -> V3 {
 
 pub fn Cloud.position(self, local: V3) -> V3 { @origin + @direction(local) * @unit }
 
+// Converts a direction from the caller's frame to the cloud's.
+pub fn Cloud.local(self, direction: V3) -> V3 {
+  vec3(direction.dot(@axes[0]), direction.dot(@axes[1]), direction.dot(@axes[2]))
+}
+
 // Gives `f` each of the caller's x, y and z axes, as a direction in the cloud's frame.
 pub fn Cloud.by_coordinate(self, f: fn(V3) -> F64) -> V3 {
   [a, b, c] = @axes

@@ -141,6 +141,18 @@ pub fn Round.about(kind: RoundKind, center: V3, points: [V3]) -> Round? {
   Round { kind, anchor, normal, across: along.cross(normal), along, curvature: 1.0 / radius }
 }
 
+// Returns the shape that has this center and radius, anchored on the side that faces the origin. A
+// circle or a cylinder is about the unit vector `axis`.
+pub fn Round.around(kind: RoundKind, center: V3, axis: V3, radius: F64) -> Round {
+  inward = without(-center, axis * (1.0 - kind.bend_along))
+  normal = if inward.length() > dead_center { inward / inward.length() } else { side_of(axis) }
+  along = if kind is :sphere { side_of(normal) } else { axis }
+  anchor = center + normal * radius
+  Round { kind, anchor, normal, across: along.cross(normal), along, curvature: 1.0 / radius }
+}
+
+pub fn side_of(way: V3) -> V3 { way.unit_perpendicular() else panic("it's a unit vector") }
+
 // Removes the part of `vector` that lies along `direction`, which has a length of 1 or 0.
 fn without(vector: V3, direction: V3) -> V3 { vector - direction * vector.dot(direction) }
 
@@ -153,6 +165,25 @@ pub fn Round.turned_to(self, axis: V3) -> Round? {
 }
 
 pub fn Round.is_flat(self) -> Bool { @curvature.abs() < least_curvature }
+
+// Returns the shape, or if it's flat, the nearest one that still has a center.
+pub fn Round.with_a_bend(self) -> Round {
+  if @is_flat() {
+    Round { ..self, curvature: least_curvature.copysign(@curvature) }
+  } else {
+    self
+  }
+}
+
+// Returns about how large each part of a step can be, before distances stop changing in proportion.
+pub fn Round.strides(self) -> Row {
+  size = min(@radius(), 1.0)
+  match @kind {
+    :circle => [1.0 / size, size, 1.0, 0.0, 0.0]
+    :sphere => [1.0 / size, size, 1.0, 1.0, 0.0]
+    :cylinder => [1.0 / size, size, 1.0, size, size]
+  }
+}
 
 pub fn Round.radius(self) -> F64 { 1.0 / @curvature.abs() }
 

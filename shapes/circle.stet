@@ -1,13 +1,18 @@
 import ../numeric/center_search
 import ../numeric/cloud { Cloud, V2, plain_zero }
 import ../numeric/directions { bearing }
+import ../numeric/hub { Hub }
+import ../numeric/minimax { Goal }
 import ../numeric/noise { Noise }
+import ../numeric/zone_search
+import ../report/bare_radius { BareRadius }
 import ../report/coverage { Coverage, is_span_of, of_circle }
 import ../report/estimate { Position2 }
-import ../report/form { Shape }
+import ../report/form { Fit, Shape }
 import ../report/options { Options }
 import ../report/problem { NoFit }
 import ../report/radius { Evidence, Radius, judge }
+import ../report/zone { Zone, narrower }
 import ./dimensions
 
 // A deviation is positive outside the circle.
@@ -23,8 +28,12 @@ pub Circle is Shape {
 
 // The coverage is the shortest arc that holds the points, as seen from the reported center.
 pub spec fn Circle.has_coverage_of(self, points: [V2]) -> Bool {
-  is_span_of(@coverage.angle, points.map(point => {
-    offset = point.map(plain_zero) - @center.value
+  is_arc_about(@center.value, @coverage, points)
+}
+
+spec fn is_arc_about(center: V2, coverage: Coverage, points: [V2]) -> Bool {
+  is_span_of(coverage.angle, points.map(point => {
+    offset = point.map(plain_zero) - center
     offset.y.atan2(offset.x)
   }))
 }
@@ -57,4 +66,53 @@ pub fn fit(points: [V2], options: Options) -> Circle {
     radius: judge(dimensions.radius(solution, cloud, noise), evidence, options),
     coverage,
   }
+}
+
+// A circle that has no uncertainties. A deviation is positive outside it.
+pub data BareCircle { center: V2, radius: BareRadius, coverage: Coverage }
+
+pub BareCircle is Shape {
+  Point = V2
+
+  fn deviation(self, point: V2) -> F64 { (point - @center).length() - @radius.even_if_flagged() }
+}
+
+// Its coverage is about its own center, and its flag follows from that and the least-squares one.
+pub spec fn BareCircle.is_flagged_right(
+  self,
+  points: [V2],
+  fitted: Circle,
+  options: Options,
+) -> Bool {
+  is_arc_about(@center, @coverage, points) and @radius.respects(@coverage, fitted.radius, options)
+}
+
+// The zone is no wider than the form error, or else it's about the fit's center, and so has that
+// width but for rounding.
+pub spec fn is_narrow(zone: Zone<BareCircle, Circle>) -> Bool {
+  zone.width <= zone.least_squares.form_error()
+    or identical(zone.shape.center, zone.least_squares.shape.center.value)
+}
+
+pub fn zone(points: [V2], take fit: Fit<Circle>, options: Options) -> Zone<BareCircle, Circle> {
+  claim if succeeds {
+    result.holds(points) and is_narrow(result) and identical(result.least_squares, old fit)
+  }
+
+  claim if succeeds {
+    result.shape.is_flagged_right(points, result.least_squares.shape, options)
+  }
+
+  fitted = fit.shape
+  start = fitted.center.value
+  found = zone_search.narrowest(Hub.of_circle(start), Cloud.of_2d(points, 3)).center.xy()
+  narrower(found, start, fit, points, center => about(center, :zone, points, fitted, options))
+}
+
+fn about(center: V2, goal: Goal, points: [V2], fitted: Circle, options: Options) -> BareCircle {
+  claim identical(result.center, center) and result.is_flagged_right(points, fitted, options)
+
+  size = goal.level(points.map(point => (point - center).length()))
+  coverage = of_circle(points.map(point => bearing(point.map(plain_zero) - center)))
+  BareCircle { center, radius: BareRadius.of(size, coverage, fitted.radius, options), coverage }
 }

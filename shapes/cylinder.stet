@@ -1,17 +1,22 @@
 import ../numeric/axis_search
 import ../numeric/cloud { Cloud, V3, plain_zero }
 import ../numeric/directions { angle_between_axes }
+import ../numeric/hub { Hub }
+import ../numeric/minimax { Goal }
 import ../numeric/noise { Noise }
 import ../numeric/round { Round, axis_gain }
 import ../numeric/search
 import ../numeric/solver { Solution }
 import ../numeric/valley
+import ../numeric/zone_search
+import ../report/bare_radius { BareRadius }
 import ../report/coverage { Coverage, is_span_of, of_circle }
 import ../report/estimate { Direction3, Position3, oriented }
-import ../report/form { Shape }
+import ../report/form { Fit, Shape }
 import ../report/options { Options }
 import ../report/problem { NoFit }
 import ../report/radius { Evidence, Radius, judge }
+import ../report/zone { Zone, narrower }
 import ./dimensions
 
 // A deviation is positive outside the cylinder, which has no ends.
@@ -33,9 +38,13 @@ pub Cylinder is Shape {
 
 // The coverage is the shortest arc that holds the points, as seen along the reported axis.
 pub spec fn Cylinder.has_coverage_of(self, points: [V3]) -> Bool {
-  @axis.value.unit_perpendicular() is some(x) and is_span_of(@coverage.angle, points.map(point => {
-    offset = point.map(plain_zero) - @center.value
-    offset.dot(@axis.value.cross(x)).atan2(offset.dot(x))
+  is_arc_about(@center.value, @axis.value, @coverage, points)
+}
+
+spec fn is_arc_about(center: V3, axis: V3, coverage: Coverage, points: [V3]) -> Bool {
+  axis.unit_perpendicular() is some(x) and is_span_of(coverage.angle, points.map(point => {
+    offset = point.map(plain_zero) - center
+    offset.dot(axis.cross(x)).atan2(offset.dot(x))
   }))
 }
 
@@ -175,3 +184,78 @@ fn near_misses(fits: [Solution<Round>], cloud: Cloud) -> List<Solution<Round>> {
 fn angle_to_hint(model: Round, hint: V3, cloud: Cloud) -> F64 {
   angle_between_axes(cloud.direction(model.along), hint / hint.max_abs_component())
 }
+
+// A cylinder that has no uncertainties. A deviation is positive outside it.
+pub data BareCylinder {
+  center: V3,  // The point of the axis that's nearest to the points' centroid.
+  axis: V3,
+  radius: BareRadius,
+  coverage: Coverage,  // Around the axis.
+}
+
+pub BareCylinder is Shape {
+  Point = V3
+
+  fn deviation(self, point: V3) -> F64 {
+    (point - @center).cross(@axis).length() - @radius.even_if_flagged()
+  }
+}
+
+// Its coverage is about its own axis, and its flag follows from that and the least-squares one.
+pub spec fn BareCylinder.is_flagged_right(
+  self,
+  points: [V3],
+  fitted: Cylinder,
+  options: Options,
+) -> Bool {
+  is_arc_about(@center, @axis, @coverage, points)
+    and @radius.respects(@coverage, fitted.radius, options)
+}
+
+// The zone is no wider than the form error, or else it's about the fit's axis, and so has that
+// width but for rounding.
+pub spec fn is_narrow(zone: Zone<BareCylinder, Cylinder>) -> Bool {
+  zone.width <= zone.least_squares.form_error()
+    or (identical(zone.shape.center, zone.least_squares.shape.center.value)
+      and identical(zone.shape.axis, zone.least_squares.shape.axis.value))
+}
+
+pub fn zone(
+  points: [V3],
+  take fit: Fit<Cylinder>,
+  options: Options,
+) -> Zone<BareCylinder, Cylinder> {
+  claim if succeeds {
+    result.holds(points) and is_narrow(result) and identical(result.least_squares, old fit)
+  }
+
+  claim if succeeds {
+    result.shape.is_flagged_right(points, result.least_squares.shape, options)
+  }
+
+  fitted = fit.shape
+  found = as_reported(zone_search.narrowest(fitted.hub(), Cloud.of(points, 5)))
+  narrower(found, fitted.hub(), fit, points, hub => about(hub, :zone, points, fitted, options))
+}
+
+fn about(hub: Hub, goal: Goal, points: [V3], fitted: Cylinder, options: Options) -> BareCylinder {
+  claim identical(result.center, hub.center)
+    and identical(result.axis, hub.axis)
+    and result.is_flagged_right(points, fitted, options)
+
+  (center, axis) = (hub.center, hub.axis)
+  size = goal.level(points.map(point => (point - center).cross(axis).length()))
+  coverage = of_circle(bearings(points, center, axis))
+  BareCylinder {
+    center,
+    axis,
+    radius: BareRadius.of(size, coverage, fitted.radius, options),
+    coverage,
+  }
+}
+
+fn Cylinder.hub(self) -> Hub {
+  Hub { kind: :cylinder, center: @center.value, axis: @axis.value }
+}
+
+fn as_reported(hub: Hub) -> Hub { Hub { ..hub, axis: oriented(hub.axis) } }

@@ -1,12 +1,17 @@
 import ../numeric/center_search
 import ../numeric/cloud { Cloud, V3 }
+import ../numeric/hub { Hub }
+import ../numeric/minimax { Goal }
 import ../numeric/noise { Noise }
+import ../numeric/zone_search
+import ../report/bare_radius { BareRadius }
 import ../report/coverage { Coverage, is_cap_of, of_sphere }
 import ../report/estimate { Position3 }
-import ../report/form { Shape }
+import ../report/form { Fit, Shape }
 import ../report/options { Options }
 import ../report/problem { NoFit }
 import ../report/radius { Evidence, Radius, judge }
+import ../report/zone { Zone, narrower }
 import ./dimensions
 
 // A deviation is positive outside the sphere.
@@ -53,4 +58,54 @@ pub fn fit(points: [V3], options: Options) -> Sphere {
     radius: judge(dimensions.radius(solution, cloud, noise), evidence, options),
     coverage,
   }
+}
+
+// A sphere that has no uncertainties. A deviation is positive outside it.
+pub data BareSphere { center: V3, radius: BareRadius, coverage: Coverage }
+
+pub BareSphere is Shape {
+  Point = V3
+
+  fn deviation(self, point: V3) -> F64 { (point - @center).length() - @radius.even_if_flagged() }
+}
+
+// Its coverage is about its own center, and its flag follows from that and the least-squares one.
+pub spec fn BareSphere.is_flagged_right(
+  self,
+  points: [V3],
+  fitted: Sphere,
+  options: Options,
+) -> Bool {
+  is_cap_of(@coverage.angle, points.map(point => point - @center))
+    and @radius.respects(@coverage, fitted.radius, options)
+}
+
+// The zone is no wider than the form error, or else it's about the fit's center, and so has that
+// width but for rounding.
+pub spec fn is_narrow(zone: Zone<BareSphere, Sphere>) -> Bool {
+  zone.width <= zone.least_squares.form_error()
+    or identical(zone.shape.center, zone.least_squares.shape.center.value)
+}
+
+pub fn zone(points: [V3], take fit: Fit<Sphere>, options: Options) -> Zone<BareSphere, Sphere> {
+  claim if succeeds {
+    result.holds(points) and is_narrow(result) and identical(result.least_squares, old fit)
+  }
+
+  claim if succeeds {
+    result.shape.is_flagged_right(points, result.least_squares.shape, options)
+  }
+
+  fitted = fit.shape
+  start = fitted.center.value
+  found = zone_search.narrowest(Hub.of_sphere(start), Cloud.of(points, 4)).center
+  narrower(found, start, fit, points, center => about(center, :zone, points, fitted, options))
+}
+
+fn about(center: V3, goal: Goal, points: [V3], fitted: Sphere, options: Options) -> BareSphere {
+  claim identical(result.center, center) and result.is_flagged_right(points, fitted, options)
+
+  size = goal.level(points.map(point => (point - center).length()))
+  coverage = of_sphere(points.map(point => point - center))
+  BareSphere { center, radius: BareRadius.of(size, coverage, fitted.radius, options), coverage }
 }

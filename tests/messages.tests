@@ -1,4 +1,4 @@
-import formfit { BadInput, Estimate, NoFit, Position3, Radius }
+import formfit { BadInput, BareRadius, Estimate, NoFit, Position3, Radius }
 import vectors { vec3 }
 
 test "a failure says what's wrong" {
@@ -13,6 +13,12 @@ test "a flag is printed with its radius" {
   expect "{Radius.pinned(estimate)}" == "5.0 ± 1.5"
   expect "{Radius.arc_too_short(estimate)}" == "5.0 ± 1.5 (the arc is too short to trust this)"
   expect "{Radius.too_uncertain(estimate)}" == "5.0 ± 1.5 (the points don't pin this down)"
+}
+
+test "a radius that has no uncertainty is printed with its flag too" {
+  expect "{BareRadius.pinned(5.5)}" == "5.5"
+  expect "{BareRadius.arc_too_short(5.5)}" == "5.5 (the arc is too short to trust this)"
+  expect "{BareRadius.too_uncertain(5.5)}" == "5.5 (the points don't pin this down)"
 }
 
 test "each coordinate is printed with its own uncertainty" {

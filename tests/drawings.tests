@@ -1,0 +1,67 @@
+// The parts that the owner worked out zones and gauges for.
+
+import formfit { BareRadius }
+import vectors { vec2, vec3 }
+import ./samples { V2, V3, heading }
+
+pub fn is_pinned_at(radius: BareRadius, expected: F64) -> Bool {
+  radius is :pinned(value) and value.is_near(expected, 1e-4)
+}
+
+pub fn dented_circle() -> List<V2> {
+  [
+    vec2(10.0, 0.0),
+    vec2(0.0, 10.0),
+    vec2(-10.0, 0.0),
+    vec2(0.0, -10.0),
+    vec2(5.97, 7.96),
+    vec2(-8.0, 6.0),
+    vec2(8.0, -6.02),
+  ]
+}
+
+pub fn squashed_ball() -> List<V3> {
+  [
+    vec3(5.01, 0.0, 0.0),
+    vec3(-5.01, 0.0, 0.0),
+    vec3(0.0, 4.99, 0.0),
+    vec3(0.0, -4.99, 0.0),
+    vec3(0.0, 0.0, 5.0),
+    vec3(0.0, 0.0, -5.0),
+    vec3(3.0054, 0.0, 4.0072),
+    vec3(0.0, 3.0054, 4.0072),
+  ]
+}
+
+// A point that's this far from the z axis.
+pub fn probed(radius: F64, degrees: F64, height: F64) -> V3 {
+  around = heading(degrees.to_radians()) * radius
+  vec3(around.x, around.y, height)
+}
+
+pub fn lobed_bore() -> List<V3> {
+  rings = List.filled_by(36, i => {
+    degrees = F64(i % 12 * 30)
+    probed(12.5 + 0.004 * (3.0 * degrees).to_radians().cos(), degrees, F64(i / 12 * 10))
+  })
+
+  rings + [45.0, 50.0, 55.0].map(degrees => probed(12.496, degrees, 20.0))
+}
+
+pub fn tapered_bore() -> List<V3> {
+  [(12.5, 0.0), (12.51, 20.0)].flat_map(((r, z)) => {
+    [vec3(r, 0.0, z), vec3(-r, 0.0, z), vec3(0.0, r, z), vec3(0.0, -r, z)].list()
+  })
+}
+
+pub fn short_arc() -> List<V2> {
+  distances = [50.002, 49.998, 50.002, 49.998, 50.001]
+  List.filled_by(5, i => heading(F64(3 * i).to_radians()) * distances[i])
+}
+
+// One side is probed at the bottom, and the other at the top.
+pub fn staggered_bore() -> List<V3> {
+  [(-60, 0.0), (-60, 2.0), (120, 18.0), (120, 20.0)].flat_map(((from, height)) => {
+    List.filled_by(5, i => probed(12.5, F64(from + 30 * i), height))
+  })
+}
