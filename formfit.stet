@@ -12,6 +12,7 @@ import ./report/choice
 import ./report/coverage
 import ./report/estimate
 import ./report/form
+import ./report/gauge
 import ./report/options as settings
 import ./report/problem
 import ./report/radius
@@ -30,6 +31,7 @@ pub type Point3 = Vec3<F64>
 pub type Options = settings.Options
 pub type BadInput = problem.BadInput
 pub type NoFit = problem.NoFit
+pub type NoGauge = problem.NoGauge
 
 pub type Line = line.Line
 pub type Circle = circle.Circle
@@ -55,6 +57,7 @@ pub trait Shape = form.Shape
 
 pub type Fit<S: Shape> = form.Fit<S>
 pub type Zone<S: Shape, Fitted: Shape> = zone.Zone<S, Fitted>
+pub type Gauge<S: Shape, Fitted: Shape> = gauge.Gauge<S, Fitted>
 pub type Choice<Kind: Plain, S: Shape> = choice.Choice<Kind, S>
 pub type Rejection<Kind: Plain, S: Shape> = choice.Rejection<Kind, S>
 pub type Extreme = form.Extreme
@@ -301,6 +304,88 @@ pub fn cylinder_zone(
   }
 
   cylinder.zone(points, fit_cylinder(points, options), options)
+}
+
+// The largest circle that fits among the points, with none inside it.
+pub fn circle_plug(points: [Point2], options: Options = Options {}) -> Gauge<BareCircle, Circle>
+    fails BadInput | NoFit | NoGauge {
+  claim if succeeds {
+    result.is_report_on(points)
+      and result.is_plug()
+      and identical(result.least_squares, fit_circle(points, options))
+      and result.shape.is_flagged_right(points, result.least_squares.shape, options)
+  }
+
+  circle.gauge(points, :plug, fit_circle(points, options), options)
+}
+
+// The smallest circle that holds the points.
+pub fn circle_ring(points: [Point2], options: Options = Options {}) -> Gauge<BareCircle, Circle>
+    fails BadInput | NoFit | NoGauge {
+  claim if succeeds {
+    result.is_report_on(points)
+      and result.is_ring()
+      and identical(result.least_squares, fit_circle(points, options))
+      and result.shape.is_flagged_right(points, result.least_squares.shape, options)
+  }
+
+  circle.gauge(points, :ring, fit_circle(points, options), options)
+}
+
+// The largest sphere that fits among the points, with none inside it.
+pub fn sphere_plug(points: [Point3], options: Options = Options {}) -> Gauge<BareSphere, Sphere>
+    fails BadInput | NoFit | NoGauge {
+  claim if succeeds {
+    result.is_report_on(points)
+      and result.is_plug()
+      and identical(result.least_squares, fit_sphere(points, options))
+      and result.shape.is_flagged_right(points, result.least_squares.shape, options)
+  }
+
+  sphere.gauge(points, :plug, fit_sphere(points, options), options)
+}
+
+// The smallest sphere that holds the points.
+pub fn sphere_ring(points: [Point3], options: Options = Options {}) -> Gauge<BareSphere, Sphere>
+    fails BadInput | NoFit | NoGauge {
+  claim if succeeds {
+    result.is_report_on(points)
+      and result.is_ring()
+      and identical(result.least_squares, fit_sphere(points, options))
+      and result.shape.is_flagged_right(points, result.least_squares.shape, options)
+  }
+
+  sphere.gauge(points, :ring, fit_sphere(points, options), options)
+}
+
+// The largest cylinder that fits among the points, of those about the least-squares axis.
+pub fn cylinder_plug(
+  points: [Point3],
+  options: Options = Options {},
+) -> Gauge<BareCylinder, Cylinder> fails BadInput | NoFit | NoGauge {
+  claim if succeeds {
+    result.is_report_on(points)
+      and result.is_plug()
+      and identical(result.least_squares, fit_cylinder(points, options))
+      and result.shape.is_flagged_right(points, result.least_squares.shape, options)
+  }
+
+  cylinder.gauge(points, :plug, fit_cylinder(points, options), options)
+}
+
+// The smallest cylinder that holds the points, of those about the least-squares axis.
+pub fn cylinder_ring(
+  points: [Point3],
+  options: Options = Options {},
+) -> Gauge<BareCylinder, Cylinder> fails BadInput | NoFit | NoGauge {
+  claim if succeeds {
+    result.is_report_on(points)
+      and result.is_ring()
+      and identical(result.least_squares, fit_cylinder(points, options))
+      and result.shape.is_flagged_right(points, result.least_squares.shape, options)
+  }
+
+  cylinder.gauge(points, :ring, fit_cylinder(points, options), options)
 }
 
 // Only claims call this.

@@ -14,6 +14,16 @@ pub type Goal = zone | plug | ring
 
 // Returns the distance at which the goal's shape lies, given those of all the points.
 pub fn Goal.level(self, distances: [F64]) -> F64 {
+  claim if self is :plug {
+    (every distance in distances { not (distance - result < 0.0) })
+      and is_reached(result, distances)
+  }
+
+  claim if self is :ring {
+    (every distance in distances { not (distance - result > 0.0) })
+      and is_reached(result, distances)
+  }
+
   least = distances.min() else panic("a shape needs points")
   most = distances.max() else panic("a shape needs points")
   match self {
@@ -21,6 +31,10 @@ pub fn Goal.level(self, distances: [F64]) -> F64 {
     :plug => least
     :ring => most
   }
+}
+
+spec fn is_reached(level: F64, distances: [F64]) -> Bool {
+  any distance in distances { not ((distance - level).abs() > 0.0) }
 }
 
 fn Goal.badness(self, distance: F64) -> F64 {
@@ -42,13 +56,14 @@ const max_leash = 0.125
 const max_rounds = 1000
 const max_steps = 200
 
-// A nudge is in strides. Its square has to be well above rounding.
-const nudge_size = 1e-4
+// A nudge is in strides. A larger one could lift a plug over the lip of a gap that just holds it.
+const nudge_size = 1e-6
 const nudge_pairs = 4
 
 // `strides` has, for each part of a step, about how large it can be before distances bend much.
-// It's 0 for a part that isn't used.
-pub fn settle<M: Model>(start: M, goal: Goal, strides: Row, points: [V3]) -> M {
+// It's 0 for a part that isn't used. It stops early if the worst point's badness falls below
+// `floor`.
+pub fn settle<M: Model>(start: M, goal: Goal, strides: Row, points: [V3], floor: F64 = 0.0) -> M {
   farthest = points.map(point => point.length()).max() else panic("a shape needs points")
   var search = Search { goal, strides, rounding: 4.0 * F64.epsilon() * farthest, few: [] }
   search.few = search.worst_of_runs(start, points)
@@ -61,6 +76,7 @@ pub fn settle<M: Model>(start: M, goal: Goal, strides: Row, points: [V3]) -> M {
     if missed.is_empty() { leash = min(2.0 * leash, max_leash) }
     search.few += missed
     if search.worst(trial) < search.worst(best) { best = trial }
+    if search.worst(best) < floor { break }
   }
 
   best

@@ -32,3 +32,15 @@ NoFit is Shown {
     }
   }
 }
+
+// The points have a least-squares fit, but can't hold a gauge.
+pub type NoGauge = not_hemmed_in | slips_out
+
+NoGauge is Shown {
+  fn text(self) -> Text {
+    match self {
+      :not_hemmed_in => "the points don't hem the shape in"
+      :slips_out => "the gauge would slip out through a gap between the points"
+    }
+  }
+}

@@ -1,6 +1,7 @@
 import ../numeric/center_search
 import ../numeric/cloud { Cloud, V2, plain_zero }
 import ../numeric/directions { bearing }
+import ../numeric/gauge_search
 import ../numeric/hub { Hub }
 import ../numeric/minimax { Goal }
 import ../numeric/noise { Noise }
@@ -9,6 +10,7 @@ import ../report/bare_radius { BareRadius }
 import ../report/coverage { Coverage, is_span_of, of_circle }
 import ../report/estimate { Position2 }
 import ../report/form { Fit, Shape }
+import ../report/gauge { Gauge, is_sized_for }
 import ../report/options { Options }
 import ../report/problem { NoFit }
 import ../report/radius { Evidence, Radius, judge }
@@ -109,8 +111,29 @@ pub fn zone(points: [V2], take fit: Fit<Circle>, options: Options) -> Zone<BareC
   narrower(found, start, fit, points, center => about(center, :zone, points, fitted, options))
 }
 
+pub fn gauge(
+  points: [V2],
+  goal: Goal,
+  take fit: Fit<Circle>,
+  options: Options,
+) -> Gauge<BareCircle, Circle> {
+  claim if succeeds {
+    result.is_report_on(points) and identical(result.least_squares, old fit)
+  }
+
+  claim if succeeds and goal is :plug { result.is_plug() }
+  claim if succeeds and goal is :ring { result.is_ring() }
+  claim if succeeds {
+    result.shape.is_flagged_right(points, result.least_squares.shape, options)
+  }
+
+  hub = gauge_search.tightest(Hub.of_circle(fit.shape.center.value), goal, Cloud.of_2d(points, 3))
+  Gauge.of(about(hub.center.xy(), goal, points, fit.shape, options), points, fit)
+}
+
 fn about(center: V2, goal: Goal, points: [V2], fitted: Circle, options: Options) -> BareCircle {
   claim identical(result.center, center) and result.is_flagged_right(points, fitted, options)
+  claim is_sized_for(goal, result, points)
 
   size = goal.level(points.map(point => (point - center).length()))
   coverage = of_circle(points.map(point => bearing(point.map(plain_zero) - center)))

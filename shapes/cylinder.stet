@@ -1,6 +1,7 @@
 import ../numeric/axis_search
 import ../numeric/cloud { Cloud, V3, plain_zero }
 import ../numeric/directions { angle_between_axes }
+import ../numeric/gauge_search
 import ../numeric/hub { Hub }
 import ../numeric/minimax { Goal }
 import ../numeric/noise { Noise }
@@ -13,6 +14,7 @@ import ../report/bare_radius { BareRadius }
 import ../report/coverage { Coverage, is_span_of, of_circle }
 import ../report/estimate { Direction3, Position3, oriented }
 import ../report/form { Fit, Shape }
+import ../report/gauge { Gauge, is_sized_for }
 import ../report/options { Options }
 import ../report/problem { NoFit }
 import ../report/radius { Evidence, Radius, judge }
@@ -238,10 +240,31 @@ pub fn zone(
   narrower(found, fitted.hub(), fit, points, hub => about(hub, :zone, points, fitted, options))
 }
 
+pub fn gauge(
+  points: [V3],
+  goal: Goal,
+  take fit: Fit<Cylinder>,
+  options: Options,
+) -> Gauge<BareCylinder, Cylinder> {
+  claim if succeeds {
+    result.is_report_on(points) and identical(result.least_squares, old fit)
+  }
+
+  claim if succeeds and goal is :plug { result.is_plug() }
+  claim if succeeds and goal is :ring { result.is_ring() }
+  claim if succeeds {
+    result.shape.is_flagged_right(points, result.least_squares.shape, options)
+  }
+
+  hub = gauge_search.tightest(fit.shape.hub(), goal, Cloud.of(points, 5))
+  Gauge.of(about(as_reported(hub), goal, points, fit.shape, options), points, fit)
+}
+
 fn about(hub: Hub, goal: Goal, points: [V3], fitted: Cylinder, options: Options) -> BareCylinder {
   claim identical(result.center, hub.center)
     and identical(result.axis, hub.axis)
     and result.is_flagged_right(points, fitted, options)
+  claim is_sized_for(goal, result, points)
 
   (center, axis) = (hub.center, hub.axis)
   size = goal.level(points.map(point => (point - center).cross(axis).length()))

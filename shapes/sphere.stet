@@ -1,5 +1,6 @@
 import ../numeric/center_search
 import ../numeric/cloud { Cloud, V3 }
+import ../numeric/gauge_search
 import ../numeric/hub { Hub }
 import ../numeric/minimax { Goal }
 import ../numeric/noise { Noise }
@@ -8,6 +9,7 @@ import ../report/bare_radius { BareRadius }
 import ../report/coverage { Coverage, is_cap_of, of_sphere }
 import ../report/estimate { Position3 }
 import ../report/form { Fit, Shape }
+import ../report/gauge { Gauge, is_sized_for }
 import ../report/options { Options }
 import ../report/problem { NoFit }
 import ../report/radius { Evidence, Radius, judge }
@@ -102,8 +104,29 @@ pub fn zone(points: [V3], take fit: Fit<Sphere>, options: Options) -> Zone<BareS
   narrower(found, start, fit, points, center => about(center, :zone, points, fitted, options))
 }
 
+pub fn gauge(
+  points: [V3],
+  goal: Goal,
+  take fit: Fit<Sphere>,
+  options: Options,
+) -> Gauge<BareSphere, Sphere> {
+  claim if succeeds {
+    result.is_report_on(points) and identical(result.least_squares, old fit)
+  }
+
+  claim if succeeds and goal is :plug { result.is_plug() }
+  claim if succeeds and goal is :ring { result.is_ring() }
+  claim if succeeds {
+    result.shape.is_flagged_right(points, result.least_squares.shape, options)
+  }
+
+  hub = gauge_search.tightest(Hub.of_sphere(fit.shape.center.value), goal, Cloud.of(points, 4))
+  Gauge.of(about(hub.center, goal, points, fit.shape, options), points, fit)
+}
+
 fn about(center: V3, goal: Goal, points: [V3], fitted: Sphere, options: Options) -> BareSphere {
   claim identical(result.center, center) and result.is_flagged_right(points, fitted, options)
+  claim is_sized_for(goal, result, points)
 
   size = goal.level(points.map(point => (point - center).length()))
   coverage = of_sphere(points.map(point => point - center))

@@ -1,4 +1,4 @@
-import formfit { BadInput, BareRadius, Estimate, NoFit, Position3, Radius }
+import formfit { BadInput, BareRadius, Estimate, NoFit, NoGauge, Position3, Radius }
 import vectors { vec3 }
 
 test "a failure says what's wrong" {
@@ -6,6 +6,7 @@ test "a failure says what's wrong" {
     == "point 3 has a coordinate that isn't a number from -1e100 to 1e100"
   expect "{BadInput.option("tolerance")}" == "tolerance has to be a number that isn't negative"
   expect "{NoFit.too_few_points(5)}" == "it takes at least 5 points"
+  expect "{NoGauge.not_hemmed_in}" == "the points don't hem the shape in"
 }
 
 test "a flag is printed with its radius" {

@@ -1,0 +1,123 @@
+import formfit { NoFit, NoGauge, Options, circle_plug, circle_ring, cylinder_plug, cylinder_ring }
+import formfit { fit_circle, fit_sphere, sphere_plug, sphere_ring }
+import math { pi }
+import random
+import vectors { vec2, vec3 }
+import ./drawings { dented_circle, is_pinned_at, lobed_bore, probed, short_arc, squashed_ball }
+import ./drawings { staggered_bore, tapered_bore }
+import ./samples { Pose, arc, are_near, cap, heading, rings, shaken, shaken_2d, uniform }
+
+const z = vec3(0.0, 0.0, 1.0)
+
+test "a dented circle's plug and ring each have their own center, however often it's given" {
+  points = List.filled(each(1, 2), dented_circle()).flat_map(once => once)
+  (plug, ring) = (circle_plug(points), circle_ring(points))
+  expect is_pinned_at(plug.shape.radius, 9.9792) and is_pinned_at(ring.shape.radius, 10.006)
+  expect are_near([plug.shape.center.x, plug.shape.center.y], [-0.0208, -0.0208])
+  expect are_near([ring.shape.center.x, ring.shape.center.y], [0.003, -0.006])
+  expect ring.lowest.index == 4 and ring.lowest.deviation.is_near(-0.053, 1e-4)
+  expect plug.deviations.size == points.size and ring.deviations.size == points.size
+  expect plug.deviation_of(plug.shape.center).is_near(-9.9792, 1e-4)
+}
+
+test "a squashed ball's gauges" {
+  expect is_pinned_at(sphere_plug(squashed_ball()).shape.radius, 4.99)
+  expect is_pinned_at(sphere_ring(squashed_ball()).shape.radius, 5.01)
+}
+
+test "a lobed bore's gauges are about its true axis" {
+  (plug, ring) = (cylinder_plug(lobed_bore()).shape, cylinder_ring(lobed_bore()).shape)
+  expect is_pinned_at(plug.radius, 12.496) and is_pinned_at(ring.radius, 12.504)
+  for gauge in [plug, ring] {
+    expect (gauge.axis - z).length() < 1e-4 and gauge.center.xy().length() < 1e-4
+  }
+}
+
+test "a tapered bore's gauges follow the hint, though a larger plug lies across the bore" {
+  options = Options { point_noise: 0.002, axis_hint: z }
+  plug = cylinder_plug(tapered_bore(), options).shape
+  ring = cylinder_ring(tapered_bore(), options).shape
+  expect is_pinned_at(plug.radius, 12.5) and is_pinned_at(ring.radius, 12.51)
+  expect (plug.axis - z).length() < 0.001 and (ring.axis - z).length() < 0.001
+
+  // The ring is balanced on the z axis, and shrinks as it tilts either way.
+  expect ring.radius.even_if_flagged() < 12.51 - 1e-6
+  expect cylinder_plug(tapered_bore(), Options { point_noise: 0.002 }).shape.radius
+    is :too_uncertain(_)
+}
+
+test "a short arc has no gauges, and points that have no fit are refused for that" {
+  expect circle_plug(short_arc()) fails NoGauge.not_hemmed_in
+  expect circle_ring(short_arc()) fails NoGauge.not_hemmed_in
+  straight = [vec2(0.0, 0.0), vec2(1.0, 1.0), vec2(2.0, 2.0)]
+  expect circle_plug(straight) fails NoFit.collinear
+  expect circle_ring(straight) fails NoFit.collinear
+}
+
+test "a bore whose axis could tilt away from all the points has no gauges" {
+  expect cylinder_plug(staggered_bore()) fails NoGauge.not_hemmed_in
+  expect cylinder_ring(staggered_bore()) fails NoGauge.not_hemmed_in
+}
+
+test "just half a shape has no gauges, and a little more has" (seed: u32) {
+  var rng = random.new(seed)
+  (pose, from) = (Pose.random(edit rng), rng.normal())
+  degrees = each(180.0, 180.001)
+  half = arc(pose.origin.xy(), 5.0, from, degrees, 7)
+  dome = cap(pose, 5.0, degrees, 12, edit rng)
+  trough = List
+    .filled_by(15, i => probed(5.0, degrees * F64(i % 5) / 4.0, F64(i / 5 * 4)))
+    .map(point => pose.at(point.x, point.y, point.z))
+  if degrees == 180.0 {
+    expect circle_plug(half) fails NoGauge.not_hemmed_in
+    expect sphere_plug(dome) fails NoGauge.not_hemmed_in
+    expect cylinder_plug(trough) fails NoGauge.not_hemmed_in
+  } else {
+    expect is_pinned_at(circle_plug(half).shape.radius, 5.0)
+    expect is_pinned_at(sphere_plug(dome).shape.radius, 5.0)
+    expect is_pinned_at(cylinder_plug(trough).shape.radius, 5.0)
+  }
+}
+
+test "a circle or a sphere has a ring just when its coverage is over 180°" (seed: u32) {
+  var rng = random.new(seed)
+  (degrees, count) = (uniform(edit rng, 160.0, 200.0), rng.between(5, 400))
+  flat = shaken_2d(arc(vec2(3.0, 4.0), 5.0, rng.normal(), degrees, count), 0.05, edit rng)
+  if fit_circle(flat).shape.coverage.angle > pi {
+    expect circle_ring(flat).highest.deviation == 0.0
+  } else {
+    expect circle_ring(flat) fails NoGauge.not_hemmed_in
+  }
+
+  dome = shaken(cap(Pose.random(edit rng), 5.0, degrees, count, edit rng), 0.05, edit rng)
+  if fit_sphere(dome).shape.coverage.angle > pi {
+    expect sphere_ring(dome).highest.deviation == 0.0
+  } else {
+    expect sphere_ring(dome) fails NoGauge.not_hemmed_in
+  }
+}
+
+test "one point opposite a dense arc hems it in" {
+  points = arc(vec2(0.0, 0.0), 5.0, 0.0, 170.0, 5000) + [heading(4.6) * 5.0]
+  expect is_pinned_at(circle_plug(points).shape.radius, 5.0)
+}
+
+test "a single ring doesn't hem a cylinder in" {
+  expect cylinder_ring(rings(Pose.upright(), 4.0, [0.0], 12)) fails NoGauge.not_hemmed_in
+}
+
+// The dent pushes the plug toward the opening, whose sides are too far apart to stop it.
+test "a plug that would slip out through a gap is refused, and the ring isn't" {
+  count = each(9, 901)
+  var points = arc(vec2(0.0, 0.0), 10.0, 0.0, 190.0, count)
+  points[count / 2] *= 0.9
+  expect circle_plug(points) fails NoGauge.slips_out
+  expect circle_ring(points).shape.radius.even_if_flagged().is_near(10.0, 1e-9)
+
+  var trough =
+    [0.0, 10.0, 20.0].flat_map(height => points.map(point => vec3(point.x, point.y, height)))
+  expect cylinder_plug(trough) fails NoGauge.slips_out
+
+  points[count / 2] *= 1.1
+  expect circle_plug(points).shape.radius.even_if_flagged().is_near(9.99, 0.02)
+}
