@@ -5,7 +5,7 @@
 
 import random
 import ./cloud { V3 }
-import ./simplex { Piece }
+import ./simplex { Piece, scaled }
 import ./solver { Model, Row }
 
 // A zone's worst point is the farthest on either side, a plug's the nearest, and a ring's the
@@ -52,9 +52,12 @@ const runs = 32
 const first_leash = 1e-3
 const max_leash = 0.125
 
-// No trial has come near these. They only stop a search that rounding keeps alive.
+// A few dozen is usual. Only a valley that's level to within about 1e-8 has taken them all.
 const max_rounds = 1000
-const max_steps = 200
+
+// Steps that haven't arrived after this many are zigzagging down a narrow valley.
+const max_steps = 20
+const max_leaps = 40
 
 // A nudge is in strides. A larger one could lift a plug over the lip of a gap that just holds it.
 const nudge_size = 1e-6
@@ -65,15 +68,15 @@ const nudge_pairs = 4
 // `floor`.
 pub fn settle<M: Model>(start: M, goal: Goal, strides: Row, points: [V3], floor: F64 = 0.0) -> M {
   farthest = points.map(point => point.length()).max() else panic("a shape needs points")
-  var search = Search { goal, strides, rounding: 4.0 * F64.epsilon() * farthest, few: [] }
+  rounding = 4.0 * F64.epsilon() * farthest
+  var search = Search { goal, strides, rounding, few: [], leash: first_leash }, best = start
   search.few = search.worst_of_runs(start, points)
-  var best = start, leash = first_leash
   for _ in 0..max_rounds {
-    trial = search.improved(best, leash) else break
+    trial = search.improved(best) else break
     promised = search.worst(trial)
     missed = search.worst_of_runs(trial, points)
       .filter(point => goal.badness(trial.distance(point).0) > promised)
-    if missed.is_empty() { leash = min(2.0 * leash, max_leash) }
+    if missed.is_empty() { search.leash = min(2.0 * search.leash, max_leash) }
     search.few += missed
     if search.worst(trial) < search.worst(best) { best = trial }
     if search.worst(best) < floor { break }
@@ -84,7 +87,7 @@ pub fn settle<M: Model>(start: M, goal: Goal, strides: Row, points: [V3], floor:
 
 // `few` always holds the worst point of the best shape so far. So if no small move is better for
 // those, none is for all the points.
-type Search { goal: Goal, strides: Row, rounding: F64, few: List<V3> }
+type Search { goal: Goal, strides: Row, rounding: F64, few: List<V3>, leash: F64 }
 
 fn Search.worst_of_runs<M: Model>(self, model: M, points: [V3]) -> List<V3> {
   points.chunks(points.size.ceil_div(runs)).map(run => {
@@ -99,19 +102,18 @@ fn Search.worst<M: Model>(self, model: M) -> F64 {
 }
 
 // Returns a nearby shape that's better by more than rounding, if there is one.
-fn Search.improved<M: Model>(self, model: M, leash: F64) -> M? {
+fn Search.improved<M: Model>(self, model: M) -> M? {
   to_beat = @worst(model) - @rounding
-  lower = @descend(model, leash)
+  lower = @slide(model, to_beat)
   if @worst(lower) < to_beat { return lower }
 
   // Symmetric points can balance a shape where it has no slope to follow, but would fall if pushed.
   var rng = random.new(0)
   for _ in 0..nudge_pairs {
-    way = @strides.map(stride => stride * rng.normal())
+    var way = [0.0; 5]
+    for i in 0..5 { way[i] = @strides[i] * rng.normal() }
     for size in [nudge_size, -nudge_size] {
-      var nudge = [0.0; 5]
-      for i in 0..5 { nudge[i] = size * way[i] }
-      fallen = @descend(model.moved(nudge) else continue, leash)
+      fallen = @slide(model.moved(scaled(way, size)) else continue, to_beat)
       if @worst(fallen) < to_beat { return fallen }
     }
   }
@@ -119,21 +121,46 @@ fn Search.improved<M: Model>(self, model: M, leash: F64) -> M? {
   none
 }
 
-// Takes steps until none helps, or they add up to `leash`.
-fn Search.descend<M: Model>(self, start: M, leash: F64) -> M {
-  var best = start, size = leash, traveled = 0.0
+// Steps that are still going, with their size now and their sum so far.
+data Zigzag { size: F64, way: Row }
+
+// Descends, and leaps ever farther along a valley that's slow to descend. (Hooke and Jeeves, 1961.)
+fn Search.slide<M: Model>(self, start: M, to_beat: F64) -> M {
+  var (best, going) = @descend(start, @leash, to_beat), leap = [0.0; 5]
+  for _ in 0..max_leaps {
+    size = going?.size else break
+    (landed, onward) = @descend(best.moved(leap) else break, size, to_beat)
+    if not (@worst(landed) < @worst(best)) {
+      leap = scaled(leap, 0.25)
+      continue
+    }
+
+    (best, going) = (landed, onward)
+    way = onward?.way else break
+    for i in 0..5 { leap[i] = 2.0 * (leap[i] + way[i]) }
+    if @length(leap) > @leash { break }
+  }
+
+  best
+}
+
+// Takes steps until none helps, or they've used up the leash and have something to show for it. If
+// it runs out of steps first, it returns their zigzag too.
+fn Search.descend<M: Model>(self, start: M, first_size: F64, to_beat: F64) -> (M, Zigzag?) {
+  var best = start, size = first_size, traveled = 0.0, way = [0.0; 5]
   for _ in 0..max_steps {
-    var bounds = [0.0; 5]
-    for i in 0..5 { bounds[i] = size * @strides[i] }
+    bounds = scaled(@strides, size)
     (pieces, now) = (@pieces(best), @worst(best))
-    step = simplex.best_step(pieces, bounds)
+    var step = simplex.best_step(pieces, bounds)
     promised = now - simplex.highest(pieces, step)
-    if promised <= @rounding { break }
+    if promised <= @rounding { return (best, none) }
 
     var trial = best.moved(step) else best
     if now - @worst(trial) < 0.75 * promised {
-      second = best.moved(simplex.best_step(@corrected(pieces, step, trial), bounds)) else best
-      if @worst(second) < @worst(trial) { trial = second }
+      bent = simplex.best_step(@corrected(pieces, step, trial), bounds)
+      if best.moved(bent) is some(other) and @worst(other) < @worst(trial) {
+        (step, trial) = (copy bent, other)
+      }
     }
 
     gain = now - @worst(trial)
@@ -143,12 +170,13 @@ fn Search.descend<M: Model>(self, start: M, leash: F64) -> M {
     }
 
     best = trial
+    for i in 0..5 { way[i] += step[i] }
     traveled += @length(step)
-    if traveled >= leash { break }
-    if gain >= 0.75 * promised { size = min(2.0 * size, leash) }
+    if traveled >= @leash and @worst(best) < to_beat { return (best, none) }
+    if gain >= 0.75 * promised { size = min(2.0 * size, @leash) }
   }
 
-  best
+  (best, Zigzag { size, way })
 }
 
 // Returns how bad each point is, and how that changes with a step. A zone has two sides.

@@ -5,22 +5,27 @@ import ./solver { Row }
 // A function of a step.
 pub data Piece { value: F64, slopes: Row }
 
-pub fn Piece.at(self, step: Row) -> F64 {
-  var value = @value
-  for i in 0..5 { value += @slopes[i] * step[i] }
-  value
+pub fn Piece.at(self, step: Row) -> F64 { @above(0.0, step) }
+
+// Taking `base` off first keeps a tiny step from being lost in the rounding of a large value.
+fn Piece.above(self, base: F64, step: Row) -> F64 {
+  var height = @value - base
+  for i in 0..5 { height += @slopes[i] * step[i] }
+  height
 }
 
-pub fn Piece.negated(self) -> Piece {
-  var slopes = [0.0; 5]
-  for i in 0..5 { slopes[i] = -@slopes[i] }
-  Piece { value: -@value, slopes }
+pub fn Piece.negated(self) -> Piece { Piece { value: -@value, slopes: scaled(@slopes, -1.0) } }
+
+pub fn scaled(row: Row, factor: F64) -> Row {
+  var out = [0.0; 5]
+  for i in 0..5 { out[i] = row[i] * factor }
+  out
 }
 
-pub fn highest(pieces: [Piece], step: Row) -> F64 { top(pieces, step).at(step) }
+pub fn highest(pieces: [Piece], step: Row) -> F64 { top(pieces, 0.0, step).at(step) }
 
-fn top(pieces: [Piece], step: Row) -> Piece {
-  pieces.max_by(piece => piece.at(step)) else panic("there are pieces")
+fn top(pieces: [Piece], base: F64, step: Row) -> Piece {
+  pieces.max_by(piece => piece.above(base, step)) else panic("there are pieces")
 }
 
 // The unknowns are the five parts of a step, and then a level that no piece may be above.
@@ -50,8 +55,8 @@ pub fn best_step(pieces: [Piece], bounds: Row) -> Row {
   for i in 0..5 { room[i] = bounds[i] * scales[i] }
 
   var best = [0.0; 5]
-  first = top(pieces, best)
-  var basis = [Limit.under(first, first.value, scales, room); 6], lowest = first.value
+  first = top(pieces, 0.0, best)
+  var basis = [Limit.under(first, first.value, scales, room); 6], lowest = 0.0
   for i in 0..5 { basis[i] = Limit.side(i, -first.slopes[i], room) }
 
   slack = 4.0 * F64.epsilon() * room.sum()
@@ -69,9 +74,10 @@ pub fn best_step(pieces: [Piece], bounds: Row) -> Row {
     broken = if corner[outside].abs() - room[outside] > slack {
       Limit.side(outside, corner[outside], room)
     } else {
-      piece = top(pieces, step)
-      if piece.at(step) < lowest { (best, lowest) = (step, piece.at(step)) }
-      if piece.at(step) - first.value <= corner[5] + 4.0 * slack { break }
+      piece = top(pieces, first.value, step)
+      height = piece.above(first.value, step)
+      if height < lowest { (best, lowest) = (step, height) }
+      if height <= corner[5] + 4.0 * slack { break }
       Limit.under(piece, first.value, scales, room)
     }
 
