@@ -1,7 +1,8 @@
 # Notes
 
 ## Open questions about the spec
-None.
+1. What should a short shaft's ring be? If a part is short beside its form error, every small tilt shrinks the ring, until it lies across the part. So "no small tilt improves it" and "it never lies across the bore" can't both hold. Today such a ring is refused with `:tips_over` once it's 45° from the least-squares axis, which the ticket doesn't list as a refusal. If the least-squares radius is flagged, you get the tipped ring instead, flagged too. A zone is never refused, so it can end up that far round as well. In trials all of those were flagged.
+2. Does a single ring of points hem a cylinder in? Tilting the axis about it brings that nearer to its points, but only by the square of the tilt, and the least noise can undo that. Today it doesn't count, so an exact single ring has no gauges. Nor has one with only an arc of under 180° above it.
 
 ## Rules that must always hold
 1. Every point that I give, repeated or not, gets exactly one deviation, in my order, and it's the signed perpendicular distance from the shape that I'm told about.
@@ -21,7 +22,7 @@ None.
 15. Points get a zone whenever they get a least-squares fit, and otherwise the same refusal. They only get a gauge if they also hem that fit in.
 16. A zone or a gauge states no uncertainty. Its radius is flagged whenever the least-squares radius is, and also if the points span too short an arc about its own center or axis.
 17. No small shift or tilt improves a zone or a gauge, beyond rounding, and the same points always get the same one.
-18. A cylinder's zone or gauge is sought about the least-squares axis, and never jumps to one that lies across the bore.
+18. A cylinder's zone or gauge is sought about the least-squares axis, and never jumps to one that lies across the bore. It only ever slides there, as in question 1.
 
 ## Other rules
 - Unless I choose by zone, the tolerance applies to each side of the least-squares fit. So a shape can be passed over although some other placing of it would have passed.
@@ -40,3 +41,9 @@ None.
 - Of several worst points that tie, the first is named.
 - Deviations include rounding, so even perfect points may not meet a tolerance of 0.
 - With no shape allowed, nothing is chosen, and the points and options aren't looked at.
+- A zone's or a gauge's direction gets its sign by the same rule, from its own components. So near a diagonal it can point the opposite way from the least-squares one.
+- A zone's width is twice its largest deviation, so that every point is within it even after rounding.
+- A round zone that would be narrowest when flat gets a radius of about 67 million times the points' spread. Its width is then only right to about 1e-7 of that spread.
+- A zone's or a gauge's radius is `:arc_too_short` if its own arc or the least-squares one is too short, even if the least-squares radius is just `:too_uncertain`.
+- Points only hem a shape in if they do so by more than rounding, or 1e-9 radians. So exactly half a circle has no gauges.
+- A plug has slipped out if it grows to twice the distance of the farthest point from the least-squares center or axis, or swings over 45° from that axis.

@@ -1,9 +1,7 @@
 // Finds the hub of a plug or a ring, starting from that of the least-squares shape.
 
-import math { pi }
 import ../report/problem { NoGauge }
 import ./cloud { Cloud, V3 }
-import ./directions { angle_between_axes }
 import ./hub { Hub }
 import ./minimax { Goal }
 import ./round { side_of }
@@ -52,9 +50,6 @@ fn Pose.parts(self, size: F64) -> Row {
 // A plug that the points hold is no larger than a ring about them. This leaves room for a tilt.
 const max_growth = 2.0
 
-// Beyond this an axis is nearer to lying across the bore than along it.
-const max_swing = pi / 4.0
-
 // Both hubs are in the caller's frame.
 pub fn tightest(fitted: Hub, goal: Goal, cloud: Cloud) -> Hub {
   start = Pose.of(fitted.into(cloud))
@@ -70,10 +65,6 @@ pub fn tightest(fitted: Hub, goal: Goal, cloud: Cloud) -> Hub {
   strides = start.parts(min(radius, 1.0))
   found = minimax.settle(start, goal, strides, cloud.points, -max_growth * radius)
   if goal is :plug and cloud.points.all(point => found.distance(point).0 > max_growth * radius) {
-    fail NoGauge.slips_out
-  }
-
-  if goal is :plug and angle_between_axes(found.hub.axis, start.hub.axis) > max_swing {
     fail NoGauge.slips_out
   }
 

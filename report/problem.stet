@@ -34,13 +34,17 @@ NoFit is Shown {
 }
 
 // The points have a least-squares fit, but can't hold a gauge.
-pub type NoGauge = not_hemmed_in | slips_out
+pub type NoGauge =
+  | not_hemmed_in  // The center or the axis could move without coming nearer to any point.
+  | slips_out      // Only for a plug.
+  | tips_over      // Only for a cylinder's ring.
 
 NoGauge is Shown {
   fn text(self) -> Text {
     match self {
       :not_hemmed_in => "the points don't hem the shape in"
-      :slips_out => "the gauge would slip out through a gap between the points"
+      :slips_out => "the plug would slip out through a gap as it grows"
+      :tips_over => "the ring would tip over as it shrinks, until it lay across the part"
     }
   }
 }

@@ -1,3 +1,4 @@
+import math { pi }
 import ../numeric/axis_search
 import ../numeric/cloud { Cloud, V3, plain_zero }
 import ../numeric/directions { angle_between_axes }
@@ -16,7 +17,7 @@ import ../report/estimate { Direction3, Position3, oriented }
 import ../report/form { Fit, Shape }
 import ../report/gauge { Gauge, is_sized_for }
 import ../report/options { Options }
-import ../report/problem { NoFit }
+import ../report/problem { NoFit, NoGauge }
 import ../report/radius { Evidence, Radius, judge }
 import ../report/zone { Zone, narrower }
 import ./dimensions
@@ -240,6 +241,9 @@ pub fn zone(
   narrower(found, fitted.hub(), fit, points, hub => about(hub, :zone, points, fitted, options))
 }
 
+// Beyond this, an axis is nearer to lying across the part than along it.
+const max_swing = pi / 4.0
+
 pub fn gauge(
   points: [V3],
   goal: Goal,
@@ -257,6 +261,14 @@ pub fn gauge(
   }
 
   hub = gauge_search.tightest(fit.shape.hub(), goal, Cloud.of(points, 5))
+  if angle_between_axes(hub.axis, fit.shape.axis.value) > max_swing {
+    if goal is :plug { fail NoGauge.slips_out }
+
+    // A ring keeps shrinking as it tilts about a short part, which then goes through it like a coin
+    // through a slot. Its radius would be too small, with nothing to say so.
+    if fit.shape.radius is :pinned(_) { fail NoGauge.tips_over }
+  }
+
   Gauge.of(about(as_reported(hub), goal, points, fit.shape, options), points, fit)
 }
 

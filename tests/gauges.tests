@@ -5,7 +5,7 @@ import random
 import vectors { vec2, vec3 }
 import ./drawings { dented_circle, is_pinned_at, lobed_bore, probed, short_arc, squashed_ball }
 import ./drawings { staggered_bore, tapered_bore }
-import ./samples { Pose, arc, are_near, cap, heading, rings, shaken, shaken_2d, uniform }
+import ./samples { Pose, V3, arc, are_near, cap, heading, rings, shaken, shaken_2d, uniform }
 
 const z = vec3(0.0, 0.0, 1.0)
 
@@ -120,4 +120,38 @@ test "a plug that would slip out through a gap is refused, and the ring isn't" {
 
   points[count / 2] *= 1.1
   expect circle_plug(points).shape.radius.even_if_flagged().is_near(9.99, 0.02)
+}
+
+// Three rings of six, on a shaft that widens by 0.02.
+fn tapered_shaft(length: F64) -> List<V3> {
+  List.filled_by(18, i => {
+    share = F64(i / 6) / 2.0
+    probed(12.5 + 0.01 * share, F64(i % 6 * 60), length * share)
+  })
+}
+
+// Seen from the side, six points would pass through a ring of 10.8.
+test "a ring that would tip over and lie across a short shaft is refused, unless it's flagged" {
+  expect cylinder_ring(tapered_shaft(10.0)).shape.axis.z > 0.9999
+  expect cylinder_ring(tapered_shaft(0.2)) fails NoGauge.tips_over
+  expect cylinder_plug(tapered_shaft(0.2)).shape.axis.z > 0.9999
+
+  doubtful = Options { max_relative_uncertainty: 0.0 }
+  expect cylinder_ring(tapered_shaft(0.2), doubtful).shape.radius is :too_uncertain(_)
+}
+
+test "a plug that would swing across as it grows has slipped out" {
+  cells = [
+    (0, 3, -2),
+    (-2, 2, 1),
+    (2, 3, -3),
+    (-1, -1, 1),
+    (-2, -1, 0),
+    (3, -2, 1),
+    (3, -2, -3),
+    (1, -2, -2),
+  ]
+  expect cylinder_plug(
+    cells.map(((x, y, up)) => vec3(F64(x), F64(y), F64(up)))
+  ) fails NoGauge.slips_out
 }

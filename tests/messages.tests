@@ -7,6 +7,9 @@ test "a failure says what's wrong" {
   expect "{BadInput.option("tolerance")}" == "tolerance has to be a number that isn't negative"
   expect "{NoFit.too_few_points(5)}" == "it takes at least 5 points"
   expect "{NoGauge.not_hemmed_in}" == "the points don't hem the shape in"
+  expect "{NoGauge.slips_out}" == "the plug would slip out through a gap as it grows"
+  expect "{NoGauge.tips_over}"
+    == "the ring would tip over as it shrinks, until it lay across the part"
 }
 
 test "a flag is printed with its radius" {
