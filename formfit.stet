@@ -50,16 +50,20 @@ pub type BareRadius = bare_radius.BareRadius
 
 pub type Curve = curve.Curve
 pub type CurveKind = curve.CurveKind
+pub type CurveZone = curve.CurveZone
 pub type Surface = surface.Surface
 pub type SurfaceKind = surface.SurfaceKind
+pub type SurfaceZone = surface.SurfaceZone
 
 pub trait Shape = form.Shape
 
 pub type Fit<S: Shape> = form.Fit<S>
 pub type Zone<S: Shape, Fitted: Shape> = zone.Zone<S, Fitted>
 pub type Gauge<S: Shape, Fitted: Shape> = gauge.Gauge<S, Fitted>
-pub type Choice<Kind: Plain, S: Shape> = choice.Choice<Kind, S>
-pub type Rejection<Kind: Plain, S: Shape> = choice.Rejection<Kind, S>
+pub type Choice<Kind: Plain, S: Shape> = choice.Choice<Kind, Fit<S>>
+pub type Rejection<Kind: Plain, S: Shape> = choice.Rejection<Kind, Fit<S>>
+pub type ZoneChoice<Kind: Plain, Judged: Owned + Copy> = choice.Choice<Kind, Judged>
+pub type ZoneRejection<Kind: Plain, Judged: Owned + Copy> = choice.Rejection<Kind, Judged>
 pub type Extreme = form.Extreme
 pub type Coverage = coverage.Coverage
 pub type Radius = radius.Radius
@@ -95,7 +99,11 @@ pub fn simplest_curve(
 
   settings.refuse_negative("tolerance", tolerance)
   kinds = CurveKind.all.filter(kind => allowed.has(kind))
-  choice.first_adequate(kinds, tolerance, kind => fit_curve(points, kind, options))
+  choice.first_adequate(
+    kinds,
+    kind => fit_curve(points, kind, options),
+    fit => fit.meets(tolerance),
+  )
 }
 
 // Tries a plane, a sphere and a cylinder, in that order, leaving out any that isn't allowed. It
@@ -124,7 +132,69 @@ pub fn simplest_surface(
 
   settings.refuse_negative("tolerance", tolerance)
   kinds = SurfaceKind.all.filter(kind => allowed.has(kind))
-  choice.first_adequate(kinds, tolerance, kind => fit_surface(points, kind, options))
+  choice.first_adequate(
+    kinds,
+    kind => fit_surface(points, kind, options),
+    fit => fit.meets(tolerance),
+  )
+}
+
+// Like `simplest_curve`, but judges a line and a circle by their minimum zones. `tolerance` is
+// still for each side, so it's half of what a drawing gives. An ellipse is judged by least squares.
+pub fn simplest_curve_by_zone(
+  points: [Point2],
+  tolerance: F64,
+  allowed: [CurveKind] = CurveKind.all,
+  options: Options = Options {},
+) -> ZoneChoice<CurveKind, CurveZone> fails BadInput {
+  claim if succeeds and result.chosen is some(chosen) {
+    allowed.has(chosen.kind()) and chosen.is_sound(points, options) and chosen.is_within(tolerance)
+  }
+
+  // Nothing simpler would have done, and if none is chosen, nothing at all.
+  claim if succeeds {
+    every kind in allowed {
+      (result.chosen is some(chosen) and chosen.kind().parameters <= kind.parameters)
+        or not is_adequate_curve_zone(points, kind, tolerance, options)
+    }
+  }
+
+  settings.refuse_negative("tolerance", tolerance)
+  kinds = CurveKind.all.filter(kind => allowed.has(kind))
+  choice.first_adequate(
+    kinds,
+    kind => curve_zone(points, kind, options),
+    each => each.meets(tolerance),
+  )
+}
+
+// Like `simplest_surface`, but judges each shape by its minimum zone. `tolerance` is still for each
+// side, so it's half of what a drawing gives.
+pub fn simplest_surface_by_zone(
+  points: [Point3],
+  tolerance: F64,
+  allowed: [SurfaceKind] = SurfaceKind.all,
+  options: Options = Options {},
+) -> ZoneChoice<SurfaceKind, SurfaceZone> fails BadInput {
+  claim if succeeds and result.chosen is some(chosen) {
+    allowed.has(chosen.kind()) and chosen.is_sound(points, options) and chosen.is_within(tolerance)
+  }
+
+  // Nothing simpler would have done, and if none is chosen, nothing at all.
+  claim if succeeds {
+    every kind in allowed {
+      (result.chosen is some(chosen) and chosen.kind().parameters <= kind.parameters)
+        or not is_adequate_surface_zone(points, kind, tolerance, options)
+    }
+  }
+
+  settings.refuse_negative("tolerance", tolerance)
+  kinds = SurfaceKind.all.filter(kind => allowed.has(kind))
+  choice.first_adequate(
+    kinds,
+    kind => surface_zone(points, kind, options),
+    each => each.meets(tolerance),
+  )
 }
 
 // Needs 2 points.
@@ -388,6 +458,26 @@ pub fn cylinder_ring(
   cylinder.gauge(points, :ring, fit_cylinder(points, options), options)
 }
 
+fn curve_zone(points: [Point2], kind: CurveKind, options: Options) -> CurveZone {
+  claim if succeeds { result.kind() == kind and result.is_sound(points, options) }
+
+  match kind {
+    :line => :line(line_zone(points, options))
+    :circle => :circle(circle_zone(points, options))
+    :ellipse => :least_squares_ellipse(fit_ellipse(points, options))
+  }
+}
+
+fn surface_zone(points: [Point3], kind: SurfaceKind, options: Options) -> SurfaceZone {
+  claim if succeeds { result.kind() == kind and result.is_sound(points, options) }
+
+  match kind {
+    :plane => :plane(plane_zone(points, options))
+    :sphere => :sphere(sphere_zone(points, options))
+    :cylinder => :cylinder(cylinder_zone(points, options))
+  }
+}
+
 // Only claims call this.
 fn is_adequate_curve(points: [Point2], kind: CurveKind, tolerance: F64, options: Options) -> Bool {
   fit = fit_curve(points, kind, options) catch _ { return false }
@@ -403,4 +493,26 @@ fn is_adequate_surface(
 ) -> Bool {
   fit = fit_surface(points, kind, options) catch _ { return false }
   fit.deviations.all(deviation => deviation.abs() <= tolerance)
+}
+
+// Only claims call this.
+fn is_adequate_curve_zone(
+  points: [Point2],
+  kind: CurveKind,
+  tolerance: F64,
+  options: Options,
+) -> Bool {
+  judged = curve_zone(points, kind, options) catch _ { return false }
+  judged.meets(tolerance)
+}
+
+// Only claims call this.
+fn is_adequate_surface_zone(
+  points: [Point3],
+  kind: SurfaceKind,
+  tolerance: F64,
+  options: Options,
+) -> Bool {
+  judged = surface_zone(points, kind, options) catch _ { return false }
+  judged.meets(tolerance)
 }

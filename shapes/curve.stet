@@ -1,11 +1,12 @@
 // Any of the shapes that are fitted to 2D points.
 
 import ../numeric/cloud { V2 }
-import ../report/form { Shape }
+import ../report/form { Fit, Shape }
 import ../report/options { Options }
-import ./circle { Circle }
+import ../report/zone { Zone }
+import ./circle { BareCircle, Circle }
 import ./ellipse { Ellipse }
-import ./line { Line }
+import ./line { BareLine, Line }
 
 // A shape is simpler if it takes fewer numbers to fix it. The simplest comes first.
 pub table CurveKind | parameters: Int {
@@ -61,5 +62,61 @@ pub spec fn Curve.has_coverage_of(self, points: [V2]) -> Bool {
     :line(_) => true
     :circle(shape) => shape.has_coverage_of(points)
     :ellipse(shape) => shape.has_coverage_of(points)
+  }
+}
+
+// What a curve is judged by, when it's chosen by zone. An ellipse has no zone.
+pub type CurveZone =
+  | line(Zone<BareLine, Line>)
+  | circle(Zone<BareCircle, Circle>)
+  | least_squares_ellipse(Fit<Ellipse>)
+
+pub fn CurveZone.kind(self) -> CurveKind {
+  match self {
+    :line(_) => :line
+    :circle(_) => :circle
+    :least_squares_ellipse(_) => :ellipse
+  }
+}
+
+pub fn CurveZone.width(self) -> F64? {
+  match self {
+    :line(zone) => zone.width
+    :circle(zone) => zone.width
+    :least_squares_ellipse(_) => none
+  }
+}
+
+// Whether every point is within `tolerance` of the shape, on either side.
+pub fn CurveZone.meets(self, tolerance: F64) -> Bool {
+  claim result == @is_within(tolerance)
+
+  match self {
+    :line(zone) => zone.meets(tolerance)
+    :circle(zone) => zone.meets(tolerance)
+    :least_squares_ellipse(fit) => fit.meets(tolerance)
+  }
+}
+
+pub spec fn CurveZone.is_within(self, tolerance: F64) -> Bool {
+  match self {
+    :line(zone) => every deviation in zone.deviations { deviation.abs() <= tolerance }
+    :circle(zone) => every deviation in zone.deviations { deviation.abs() <= tolerance }
+    :least_squares_ellipse(fit) => every deviation in fit.deviations {
+      deviation.abs() <= tolerance
+    }
+  }
+}
+
+// It reports on these points, and its radius is flagged as it should be.
+pub spec fn CurveZone.is_sound(self, points: [V2], options: Options) -> Bool {
+  match self {
+    :line(zone) => zone.holds(points) and line.is_narrow(zone)
+    :circle(zone) => zone.holds(points)
+      and circle.is_narrow(zone)
+      and zone.shape.is_flagged_right(points, zone.least_squares.shape, options)
+    :least_squares_ellipse(fit) => fit.is_report_on(points)
+      and fit.shape.has_coverage_of(points)
+      and Curve.ellipse(fit.shape).flags_short_arcs(options)
   }
 }

@@ -68,7 +68,13 @@ pub fn zone(points: [V2], take fit: Fit<Line>) -> Zone<BareLine, Line> {
   narrower(found, start, fit, points, direction => midway(direction, centroid, points))
 }
 
+// The second pass corrects the first one's rounding, which could fail a part that's at its limit.
 fn midway(direction: V2, centroid: V2, points: [V2]) -> BareLine {
-  shift = Goal.zone.level(points.map(point => direction.cross(point - centroid)))
-  BareLine { point: centroid + direction.perpendicular() * shift, direction }
+  var line = BareLine { point: centroid, direction }
+  for _ in 0..2 {
+    shift = Goal.zone.level(points.map(point => line.deviation(point)))
+    line.point += direction.perpendicular() * shift
+  }
+
+  line
 }

@@ -89,7 +89,13 @@ pub fn zone(points: [V3], take fit: Fit<Plane>) -> Zone<BarePlane, Plane> {
   narrower(found, start, fit, points, normal => midway(normal, centroid, points))
 }
 
+// The second pass corrects the first one's rounding, which could fail a part that's at its limit.
 fn midway(normal: V3, centroid: V3, points: [V3]) -> BarePlane {
-  shift = Goal.zone.level(points.map(point => normal.dot(point - centroid)))
-  BarePlane { point: centroid + normal * shift, normal }
+  var plane = BarePlane { point: centroid, normal }
+  for _ in 0..2 {
+    shift = Goal.zone.level(points.map(point => plane.deviation(point)))
+    plane.point += normal * shift
+  }
+
+  plane
 }

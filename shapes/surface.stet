@@ -3,9 +3,10 @@
 import ../numeric/cloud { V3 }
 import ../report/form { Shape }
 import ../report/options { Options }
-import ./cylinder { Cylinder }
-import ./plane { Plane }
-import ./sphere { Sphere }
+import ../report/zone { Zone }
+import ./cylinder { BareCylinder, Cylinder }
+import ./plane { BarePlane, Plane }
+import ./sphere { BareSphere, Sphere }
 
 // A shape is simpler if it takes fewer numbers to fix it. The simplest comes first.
 pub table SurfaceKind | parameters: Int {
@@ -60,5 +61,59 @@ pub spec fn Surface.has_coverage_of(self, points: [V3]) -> Bool {
     :plane(_) => true
     :sphere(shape) => shape.has_coverage_of(points)
     :cylinder(shape) => shape.has_coverage_of(points)
+  }
+}
+
+// What a surface is judged by, when it's chosen by zone.
+pub type SurfaceZone =
+  | plane(Zone<BarePlane, Plane>)
+  | sphere(Zone<BareSphere, Sphere>)
+  | cylinder(Zone<BareCylinder, Cylinder>)
+
+pub fn SurfaceZone.kind(self) -> SurfaceKind {
+  match self {
+    :plane(_) => :plane
+    :sphere(_) => :sphere
+    :cylinder(_) => :cylinder
+  }
+}
+
+pub fn SurfaceZone.width(self) -> F64 {
+  match self {
+    :plane(zone) => zone.width
+    :sphere(zone) => zone.width
+    :cylinder(zone) => zone.width
+  }
+}
+
+// Whether every point is within `tolerance` of the shape, on either side.
+pub fn SurfaceZone.meets(self, tolerance: F64) -> Bool {
+  claim result == @is_within(tolerance)
+
+  match self {
+    :plane(zone) => zone.meets(tolerance)
+    :sphere(zone) => zone.meets(tolerance)
+    :cylinder(zone) => zone.meets(tolerance)
+  }
+}
+
+pub spec fn SurfaceZone.is_within(self, tolerance: F64) -> Bool {
+  match self {
+    :plane(zone) => every deviation in zone.deviations { deviation.abs() <= tolerance }
+    :sphere(zone) => every deviation in zone.deviations { deviation.abs() <= tolerance }
+    :cylinder(zone) => every deviation in zone.deviations { deviation.abs() <= tolerance }
+  }
+}
+
+// It reports on these points, and its radius is flagged as it should be.
+pub spec fn SurfaceZone.is_sound(self, points: [V3], options: Options) -> Bool {
+  match self {
+    :plane(zone) => zone.holds(points) and plane.is_narrow(zone)
+    :sphere(zone) => zone.holds(points)
+      and sphere.is_narrow(zone)
+      and zone.shape.is_flagged_right(points, zone.least_squares.shape, options)
+    :cylinder(zone) => zone.holds(points)
+      and cylinder.is_narrow(zone)
+      and zone.shape.is_flagged_right(points, zone.least_squares.shape, options)
   }
 }
