@@ -1,5 +1,5 @@
 # formfit
-Turns measured points into a radius, a center and an axis. It fits lines, circles and ellipses to 2D points, and planes, spheres and cylinders to 3D points, by the least sum of squared perpendicular distances. It picks the simplest shape that meets your tolerance, and reports its dimensions with uncertainties, each point's signed deviation, and the worst point on either side.
+Turns measured points into a radius, a center and an axis. It fits lines, circles and ellipses to 2D points, and planes, spheres and cylinders to 3D points, by the least sum of squared perpendicular distances. It picks the simplest shape that meets your tolerance, and reports its dimensions with uncertainties, each point's signed deviation, and the worst point on either side. To judge a part as its drawing does, it also finds minimum zones, and the sizes of plug and ring gauges.
 
 Add it to a program with `stet add PATH/TO/THIS/FOLDER shop/formfit`.
 
@@ -43,6 +43,10 @@ demo/main.stet is a longer example, which inspects a traced outline and a probed
 | `simplest_surface(points, tolerance, allowed, options)` | The same for plane, sphere and cylinder |
 | `fit_line`, `fit_circle`, `fit_ellipse`, `fit_plane`, `fit_sphere`, `fit_cylinder`, each of `(points, options)` | The `Fit` of that shape, however well or badly it fits |
 | `fit_curve(points, kind, options)`, `fit_surface(points, kind, options)` | The same, for a kind that's chosen as the program runs |
+| `line_zone`, `circle_zone`, `plane_zone`, `sphere_zone`, `cylinder_zone`, each of `(points, options)` | The narrowest `Zone` that holds the points. An ellipse has none |
+| `circle_plug`, `sphere_plug`, `cylinder_plug`, each of `(points, options)` | The largest `Gauge` that fits among the points, with none inside it |
+| `circle_ring`, `sphere_ring`, `cylinder_ring`, each of `(points, options)` | The smallest `Gauge` that holds them all |
+| `simplest_curve_by_zone`, `simplest_surface_by_zone`, each of `(points, tolerance, allowed, options)` | The same choice as above, with each shape judged by its zone |
 
 `allowed` and `options` can be left out. Every call that tries a shape fails with `BadInput` for a coordinate that's NaN or beyond ±1e100, or for a negative tolerance or option. A `fit_` call fails with `NoFit` if the different points are too few, or don't determine the shape, as points along a line don't determine a circle.
 
@@ -56,7 +60,7 @@ demo/main.stet is a longer example, which inspects a traced outline and a probed
 
 ## What a Fit holds
 - `deviations` has one for each point, in input order. They're positive outside a round shape, left of a line's `direction`, and on the side of a plane's `normal`.
-- `highest` and `lowest` are the worst points, each an `index` and a `deviation`. `form_error()` is the distance between them, which is the straightness, roundness or flatness as measured from this fit.
+- `highest` and `lowest` are the worst points, each an `index` and a `deviation`. `form_error()` is the distance between them, which is the straightness, roundness or flatness as measured from this fit. A drawing means the minimum zone, which is usually narrower.
 - There are also `max_deviation()`, `rms_deviation()`, `meets(tolerance)` and `deviation_of(another_point)`.
 - `shape` is one of these:
 
@@ -75,6 +79,79 @@ A radius or a semi-axis is `:pinned(estimate)`, or else it's flagged as `:arc_to
 
 To fit a circle to a ring that was probed in 3D, fit a plane, pass each point through its `flatten`, and bring the center back with its `lift`.
 
+## Zones and gauges
+A drawing's straightness, flatness, roundness or cylindricity is the `width` of the minimum zone. A plug says whether a shaft will enter a bore, and a ring whether a shaft will go through one.
+
+```stet
+import shop/formfit
+import vectors { vec3 }
+
+fn main() {
+  // Three rings of twelve, in a bore that has three lobes.
+  points = List.filled_by(36, i => {
+    angle = F64(i % 12 * 30).to_radians()
+    radius = 12.5 + 0.004 * (3.0 * angle).cos()
+    vec3(radius * angle.cos(), radius * angle.sin(), F64(i / 12 * 10))
+  })
+
+  // The drawing allows a cylindricity of 0.01, and a shaft of diameter 24.99 has to enter.
+  zone = formfit.cylinder_zone(points)
+  Console.print("cylindricity {zone.width.to_fixed(4)}, passes: {zone.width <= 0.01}")
+
+  match formfit.cylinder_plug(points).shape.radius {
+    :pinned(radius) => Console.print("plug {radius.to_fixed(4)}, enters: {2.0 * radius >= 24.99}")
+    :arc_too_short(_) | :too_uncertain(_) => Console.print("probe more of the bore")
+  }
+}
+```
+This prints:
+```text
+cylindricity 0.0080, passes: true
+plug 12.4960, enters: true
+```
+
+A `Zone` and a `Gauge` both have:
+- `shape`, which for a zone is midway between its two sides. It's a `BareLine` (`point`, `direction`), a `BarePlane` (`point`, `normal`), a `BareCircle` or a `BareSphere` (`center`, `radius`, `coverage`), or a `BareCylinder` (those and `axis`).
+- `deviations`, `highest`, `lowest` and `deviation_of(another_point)`, measured from that shape, with the same signs and ties as a `Fit`. A repeated point changes nothing, and gets its own deviation.
+- `least_squares`, which is the `Fit` of the same points.
+
+A zone also has `width` and `meets(tolerance)`. One that would be narrowest when flat gets a very large radius.
+
+**These shapes rest on a few extreme points, so they state no uncertainty,** and that of `least_squares` isn't theirs. One stray point can move them. A `radius` is still `:pinned(value)`, `:arc_too_short(value)` or `:too_uncertain(value)`, and has `even_if_flagged()`. It's flagged whenever the least-squares radius is, and also if the points span less than `min_arc` about its own center or axis.
+
+A cylinder is sought about the least-squares axis, so it follows `axis_hint`. On a part that's short beside its form error, a gauge can tilt a long way from that axis, so look at its `axis`, or use a circle.
+
+A zone is refused just when the fit is, and for the same reason. So is a gauge, which can then also fail with `NoGauge`:
+
+| `NoGauge` | When |
+|-|-|
+| `:not_hemmed_in` | The least-squares center or axis could shift or tilt without coming nearer to any point. A circle or a sphere needs a coverage over 180°. A cylinder can have more than that and still be free to tilt, so probe all round at both ends |
+| `:slips_out` | The plug would slip out through a gap as it grows |
+| `:tips_over` | A short cylinder's ring would tip over as it shrinks, to more than 45° from the least-squares axis, and so pass for too small. If the least-squares radius is flagged, you get that ring instead, flagged too |
+
+### Choosing by zone
+**The tolerance applies to each side, but a drawing gives the whole width.** A zone of 0.018 meets a tolerance of 0.009. So halve the drawing's figure, or you'll pass parts that are twice as far out as it allows. The same goes for `meets`.
+
+`chosen`, and each `:out_of_tolerance` in `rejected`, is `:line(zone)`, `:circle(zone)` or `:least_squares_ellipse(fit)` for a curve, and `:plane(zone)`, `:sphere(zone)` or `:cylinder(zone)` for a surface. Each has `kind()`, `meets(tolerance)` and `width()`, which is none for an ellipse.
+
+### A better one may lie farther off
+The search slides from the least-squares shape until no small shift or tilt helps. A miss makes a zone too wide, a plug too small or a ring too large, and never leaves a point outside what you're told. These are the misses in about 1,000 trials each, with 8 to 100 points at random places (up to 30 for a plane), against a search with 60 more starts, or of every direction for a line or a plane:
+
+| | Good parts, with noise up to 0.1% of the radius | Arcs of 5° to 30°, with that noise | Rough points, with noise of 3% to 30% |
+|-|-|-|-|
+| Line's zone | None | | 3%, by up to 5% of the width |
+| Plane's zone | None | | 4%, by up to 7% |
+| Circle's zone | None | None | 3%, by up to 12% |
+| Sphere's zone | None | None | 8%, by up to 10% |
+| Cylinder's zone | None | 0.4%, by up to 0.1% | 13%, by up to 14% |
+| Circle's plug | None | | 13%, by up to 23% of the radius |
+| Sphere's plug | None | | 36%, by up to 23% |
+| Cylinder's plug | 0.6%, by up to 5% | | 20%, by up to 28% |
+| Circle's or sphere's ring | None | | None |
+| Cylinder's ring | 0.7%, by up to 4% | | 12%, by up to 17% |
+
+For a line or a plane, the noise is a share of half its length. The good cylinders that missed all had 14 points or fewer. A miss isn't flagged as one.
+
 ## Options
 | Field of `Options` | Default | Meaning |
 |-|-|-|
@@ -86,6 +163,8 @@ To fit a circle to a ring that was probed in 3D, fit a plane, pass each point th
 
 ## Speed
 bench/main.stet fits a million points on one core. A line or a plane takes 0.05 s, a circle 0.5 s, a sphere 1 to 2 s, a cylinder 2 s and an ellipse 5 s. Finding repeats adds about 0.05 to 0.2 s for each shape that's tried. Points that don't determine the shape are slower: a cylinder on a plane takes 10 s, and an ellipse on a straight edge 25 s. A cylinder on a few dozen points takes about 10 ms. Points that are far off a circle, a sphere or an ellipse get more starts, which adds up to about 10 ms, or 0.1 s for an ellipse.
+
+bench/zones.stet times zones and gauges. On a million points of a good part, each takes 0.1 to 0.3 s more than least squares, or up to 1.5 s more for a sphere. Choosing a surface by zone takes about 0.5 s more than choosing it by least squares.
 
 ## What's proved, and what's tested
 These are proved of the fit that a `fit_` call returns, and of the one that a `simplest_` call chooses. The proofs are about calls that return a fit. That good points get one is only tested.
@@ -104,7 +183,21 @@ These are proved of the fit that a `fit_` call returns, and of the one that a `s
 
 The rest of the arithmetic is only tested: that the fit is the best one, that a repeated point changes nothing about it, that uncertainties follow `point_noise` and hold 19 times in 20, and that they reach every cylinder that fits about equally well and that a hint doesn't rule out. The tests use published examples, known shapes with random noise, brute-force searches and degenerate points.
 
-**A round shape comes from a search with several starts, which can miss the best fit** when the points are rough or hardly determine the shape. These are the misses in trials on such points, against a search with many more starts:
+These are proved of the zones and gauges that are returned, and of the zone that's chosen.
+
+| Proved | Where the proof stops |
+|-|-|
+| Each point has exactly one deviation from the shape, in input order, and `highest` and `lowest` are as for a fit. | As above, that it's the true perpendicular distance is only tested. |
+| A zone's `width` is twice its largest deviation, so every point lies within it. | That the shape is midway, to within rounding, is only tested. |
+| A zone is no wider than the least-squares form error, or else it has the least-squares center, axis or direction. | That it's then no wider beyond rounding is only tested. |
+| No point has a negative deviation from a plug, or a positive one from a ring, and one point touches each. | That the points hem it in, and that it isn't across the bore, are only tested. |
+| From a `_zone`, `_plug` or `_ring` call, `least_squares` is just what the `fit_` call returns. | That the refusals are the same is only tested. |
+| A radius is `:pinned` exactly when the least-squares radius is and its own coverage isn't under `min_arc`. That coverage is about its own center or axis. | The coverage is proved as far as a fit's is, above. |
+| A shape that's chosen by zone is an allowed one, and every deviation is within the tolerance. No simpler allowed shape has a zone from this package, or for an ellipse a fit, that meets the tolerance. If none is chosen, no allowed shape has. | That it tries the same zone as the shape's own call gives is only tested. It doesn't say that this is the narrowest. |
+
+That no small shift or tilt improves a zone or a gauge is only tested, against brute-force searches and random moves. So is that a repeated point changes nothing.
+
+**A round shape's fit comes from a search with several starts, which can miss the best fit** when the points are rough or hardly determine the shape. These are the misses in trials on such points, against a search with many more starts:
 
 | Shape | Up to 100 points | 1,000 points |
 |-|-|-|

@@ -106,6 +106,11 @@ test "a single ring doesn't hem a cylinder in" {
   expect cylinder_ring(rings(Pose.upright(), 4.0, [0.0], 12)) fails NoGauge.not_hemmed_in
 }
 
+test "nor does a ring with only an arc above it" {
+  above = [0.0, 40.0, 80.0, 120.0].map(degrees => probed(4.0, degrees, 9.0))
+  expect cylinder_plug(rings(Pose.upright(), 4.0, [0.0], 12) + above) fails NoGauge.not_hemmed_in
+}
+
 // The dent pushes the plug toward the opening, whose sides are too far apart to stop it.
 test "a plug that would slip out through a gap is refused, and the ring isn't" {
   count = each(9, 901)
