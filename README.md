@@ -80,7 +80,7 @@ A radius or a semi-axis is `:pinned(estimate)`, or else it's flagged as `:arc_to
 To fit a circle to a ring that was probed in 3D, fit a plane, pass each point through its `flatten`, and bring the center back with its `lift`.
 
 ## Zones and gauges
-A drawing's straightness, flatness, roundness or cylindricity is the `width` of the minimum zone. A plug says whether a shaft will enter a bore, and a ring whether a shaft will go through one.
+A drawing's straightness, flatness, roundness or cylindricity is the `width` of the minimum zone. A bore's plug is the largest shaft that will enter it, and a shaft's ring is the smallest bore that it will enter. Sizes are radii.
 
 ```stet
 import shop/formfit
