@@ -1,8 +1,7 @@
 # Notes
 
 ## Open questions about the spec
-1. What should a short shaft's ring be? If a part is short beside its form error, every small tilt shrinks the ring, until it lies across the part. So "no small tilt improves it" and "it never lies across the bore" can't both hold. Today such a ring is refused with `:tips_over` once it's 45° from the least-squares axis, which the ticket doesn't list as a refusal. If the least-squares radius is flagged, you get the tipped ring instead, flagged too. A zone is never refused, so it can end up that far round as well. In trials all of those were flagged.
-2. Does a single ring of points hem a cylinder in? Tilting the axis about it brings that nearer to its points, but only by the square of the tilt, and the least noise can undo that. Today it doesn't count, so an exact single ring has no gauges. Nor has one with only an arc of under 180° above it.
+1. Should a flagged radius have a diameter? The ticket doesn't mention flags, and a plain number can't carry one. So today it's refused, with the flag as the reason. Rule 4 demands that for `:arc_too_short`. For `:too_uncertain` it's a choice, and it means that a circle on just three points has no diameter unless `point_noise` is given.
 
 ## Rules that must always hold
 1. Every point that I give, repeated or not, gets exactly one deviation, in my order, and it's the signed perpendicular distance from the shape that I'm told about.
@@ -22,7 +21,13 @@
 15. Points get a zone whenever they get a least-squares fit, and otherwise the same refusal. They only get a gauge if they also hem that fit in.
 16. A zone or a gauge states no uncertainty. Its radius is flagged whenever the least-squares radius is, and also if the points span too short an arc about its own center or axis.
 17. No small shift or tilt improves a zone or a gauge, beyond rounding, and the same points always get the same one.
-18. A cylinder's zone or gauge is sought about the least-squares axis, and never jumps to one that lies across the bore. It only ever slides there, as in question 1.
+18. A cylinder's zone or gauge is sought about the least-squares axis, and never jumps to one that lies across the bore. It only ever slides there, as a zone or a flagged ring can on a part that's short beside its form error.
+19. A ring that would tip more than 45° from the least-squares axis is refused with `:tips_over`. But if the least-squares radius is flagged, I get the tipped ring, flagged too.
+20. A single ring of points doesn't hem a cylinder in, and nor does one with only an arc of under 180° above it.
+21. A diameter is twice the radius, plus the ball's diameter if I probed inside, or minus it if I probed outside. The side has no default.
+22. Every diameter that I'm given is finite and greater than zero, and comes from a radius that isn't flagged. Otherwise I get a refusal that says why.
+23. A larger ball never makes a bore smaller, or a shaft larger.
+24. A ball that's negative, infinite or not a number is bad input, and that's reported before any other reason for having no diameter.
 
 ## Other rules
 - Unless I choose by zone, the tolerance applies to each side of the least-squares fit. So a shape can be passed over although some other placing of it would have passed.
@@ -47,3 +52,5 @@
 - A zone's or a gauge's radius is `:arc_too_short` if its own arc or the least-squares one is too short, even if the least-squares radius is just `:too_uncertain`.
 - Points only hem a shape in if they do so by more than rounding, or 1e-9 radians. So exactly half a circle has no gauges.
 - A plug has slipped out if it grows to twice the distance of the farthest point from the least-squares center or axis, or swings over 45° from that axis.
+- If a radius is flagged and the ball also leaves no part, the diameter is refused for the flag.
+- A ball of -0 is a ball of 0.
