@@ -14,6 +14,7 @@ import ./report/estimate
 import ./report/form
 import ./report/gauge
 import ./report/options as settings
+import ./report/probe
 import ./report/problem
 import ./report/radius
 import ./report/zone
@@ -32,6 +33,8 @@ pub type Options = settings.Options
 pub type BadInput = problem.BadInput
 pub type NoFit = problem.NoFit
 pub type NoGauge = problem.NoGauge
+pub type NoDiameter = problem.NoDiameter
+pub type Side = probe.Side
 
 pub type Line = line.Line
 pub type Circle = circle.Circle

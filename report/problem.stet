@@ -1,4 +1,4 @@
-// The reasons why a shape can't be fitted.
+// The reasons why a shape can't be fitted or sized.
 
 // Fitting squares distances, so these leave room in an F64 for doing that.
 pub const max_coordinate = 1e100
@@ -6,7 +6,7 @@ pub const min_spread = 1e-100
 
 // The input is wrong, whatever the shape. `point` holds the index of the first point that has a
 // coordinate that's NaN or beyond ±1e100, and `option` the name of one that's negative or NaN.
-pub type BadInput = point(Int) | option(Text) | axis_hint
+pub type BadInput = point(Int) | option(Text) | axis_hint | ball
 
 BadInput is Shown {
   fn text(self) -> Text {
@@ -14,6 +14,7 @@ BadInput is Shown {
       :point(index) => "point {index} has a coordinate that isn't a number from -1e100 to 1e100"
       :option(name) => "{name} has to be a number that isn't negative"
       :axis_hint => "axis_hint has to be a finite vector that isn't zero"
+      :ball => "the ball's diameter has to be a finite number that isn't negative"
     }
   }
 }
@@ -45,6 +46,26 @@ NoGauge is Shown {
       :not_hemmed_in => "the points don't hem the shape in"
       :slips_out => "the plug would slip out through a gap as it grows"
       :tips_over => "the ring would tip over as it shrinks, until it lay across the part"
+    }
+  }
+}
+
+// The ball is valid, but the part's diameter can't be given.
+pub type NoDiameter =
+  | not_round      // It's a line, a plane or an ellipse.
+  | arc_too_short  // The radius has this flag, which a plain number would lose.
+  | too_uncertain  // The same.
+  | no_part_left   // It would be zero or less.
+  | not_finite     // Only for a shape that was built by hand.
+
+NoDiameter is Shown {
+  fn text(self) -> Text {
+    match self {
+      :not_round => "only a circle, a sphere or a cylinder has a diameter"
+      :arc_too_short => "the arc is too short to give a diameter"
+      :too_uncertain => "the points don't pin the diameter down"
+      :no_part_left => "the ball leaves no part, since the diameter would be zero or less"
+      :not_finite => "the diameter wouldn't be a finite number"
     }
   }
 }

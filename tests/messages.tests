@@ -1,4 +1,4 @@
-import formfit { BadInput, BareRadius, Estimate, NoFit, NoGauge, Position3, Radius }
+import formfit { BadInput, BareRadius, Estimate, NoDiameter, NoFit, NoGauge, Position3, Radius }
 import vectors { vec3 }
 
 test "a failure says what's wrong" {
@@ -10,6 +10,16 @@ test "a failure says what's wrong" {
   expect "{NoGauge.slips_out}" == "the plug would slip out through a gap as it grows"
   expect "{NoGauge.tips_over}"
     == "the ring would tip over as it shrinks, until it lay across the part"
+}
+
+test "a diameter's refusal says why" {
+  expect "{BadInput.ball}" == "the ball's diameter has to be a finite number that isn't negative"
+  expect "{NoDiameter.not_round}" == "only a circle, a sphere or a cylinder has a diameter"
+  expect "{NoDiameter.arc_too_short}" == "the arc is too short to give a diameter"
+  expect "{NoDiameter.too_uncertain}" == "the points don't pin the diameter down"
+  expect "{NoDiameter.no_part_left}"
+    == "the ball leaves no part, since the diameter would be zero or less"
+  expect "{NoDiameter.not_finite}" == "the diameter wouldn't be a finite number"
 }
 
 test "a flag is printed with its radius" {
