@@ -24,6 +24,7 @@ import ./shapes/cylinder
 import ./shapes/ellipse
 import ./shapes/line
 import ./shapes/plane
+import ./shapes/sizable
 import ./shapes/sphere
 import ./shapes/surface
 
@@ -59,6 +60,7 @@ pub type SurfaceKind = surface.SurfaceKind
 pub type SurfaceZone = surface.SurfaceZone
 
 pub trait Shape = form.Shape
+pub trait Sizable = sizable.Sizable
 
 pub type Fit<S: Shape> = form.Fit<S>
 pub type Zone<S: Shape, Fitted: Shape> = zone.Zone<S, Fitted>
@@ -459,6 +461,25 @@ pub fn cylinder_ring(
   }
 
   cylinder.gauge(points, :ring, fit_cylinder(points, options), options)
+}
+
+// The diameter of a part whose points are the centers of a probe's ball. `measured` is a circle, a
+// sphere or a cylinder, or its fit, zone or gauge. A flagged radius is refused, since a plain
+// number would lose the flag.
+pub fn diameter<S: Sizable>(measured: S, ball_diameter: F64, side: Side) -> F64
+    fails BadInput | NoDiameter {
+  claim if succeeds {
+    result.is_finite() and result > 0.0 and measured.bare_radius() is some(:pinned(_))
+  }
+
+  // So what's proved of that function, such as how it follows the ball, holds here too.
+  claim if probe.diameter(measured.bare_radius(), ball_diameter, side) returns size {
+    succeeds and result == size
+  } else {
+    fails
+  }
+
+  probe.diameter(measured.bare_radius(), ball_diameter, side)
 }
 
 fn curve_zone(points: [Point2], kind: CurveKind, options: Options) -> CurveZone {
