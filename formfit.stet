@@ -464,8 +464,8 @@ pub fn cylinder_ring(
 }
 
 // The diameter of a part whose points are the centers of a probe's ball. `measured` is a circle, a
-// sphere or a cylinder, or its fit, zone or gauge. A flagged radius is refused, since a plain
-// number would lose the flag.
+// sphere or a cylinder, or its fit, zone or gauge, or whatever was chosen. A flagged radius is
+// refused, since a plain number would lose the flag.
 pub fn diameter<S: Sizable>(measured: S, ball_diameter: F64, side: Side) -> F64
     fails BadInput | NoDiameter {
   claim if succeeds {

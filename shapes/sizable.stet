@@ -6,8 +6,10 @@ import ../report/gauge { Gauge }
 import ../report/radius { Radius }
 import ../report/zone { Zone }
 import ./circle { BareCircle, Circle }
+import ./curve { Curve, CurveZone }
 import ./cylinder { BareCylinder, Cylinder }
 import ./sphere { BareSphere, Sphere }
+import ./surface { Surface, SurfaceZone }
 
 // Something that is, or may turn out to be, a circle, a sphere or a cylinder.
 pub trait Sizable {
@@ -49,6 +51,44 @@ pub Zone<S: Shape + Sizable, Fitted: Shape> is Sizable {
 
 pub Gauge<S: Shape + Sizable, Fitted: Shape> is Sizable {
   fn bare_radius(self) -> BareRadius? { @shape.bare_radius() }
+}
+
+pub Curve is Sizable {
+  fn bare_radius(self) -> BareRadius? {
+    match self {
+      :circle(shape) => shape.bare_radius()
+      :line(_) | :ellipse(_) => none
+    }
+  }
+}
+
+pub Surface is Sizable {
+  fn bare_radius(self) -> BareRadius? {
+    match self {
+      :sphere(shape) => shape.bare_radius()
+      :cylinder(shape) => shape.bare_radius()
+      :plane(_) => none
+    }
+  }
+}
+
+pub CurveZone is Sizable {
+  fn bare_radius(self) -> BareRadius? {
+    match self {
+      :circle(zone) => zone.bare_radius()
+      :line(_) | :least_squares_ellipse(_) => none
+    }
+  }
+}
+
+pub SurfaceZone is Sizable {
+  fn bare_radius(self) -> BareRadius? {
+    match self {
+      :sphere(zone) => zone.bare_radius()
+      :cylinder(zone) => zone.bare_radius()
+      :plane(_) => none
+    }
+  }
 }
 
 fn without_uncertainty(radius: Radius) -> BareRadius {

@@ -1,7 +1,10 @@
-import formfit { BadInput, NoDiameter, Options, Side, Sizable, diameter }
+import formfit { BadInput, CurveKind, NoDiameter, Options, Side, Sizable, diameter }
 import formfit { circle_plug, circle_ring, circle_zone, fit_circle }
 import formfit { cylinder_plug, cylinder_ring, cylinder_zone, fit_cylinder }
 import formfit { fit_sphere, sphere_plug, sphere_ring, sphere_zone }
+import formfit {
+  simplest_curve, simplest_curve_by_zone, simplest_surface, simplest_surface_by_zone,
+}
 import random
 import vectors { vec2, vec3 }
 import ./drawings { dented_circle, lobed_bore, short_arc, squashed_ball }
@@ -128,4 +131,52 @@ test "a part of a known size gets that size back, whatever ball touched it" (
   expect diameter(sphere_plug(dome), ball, side).is_near(size, slack)
   expect diameter(sphere_ring(dome), ball, side).is_near(size, slack)
   expect diameter(fit_cylinder(tube), ball, side).is_near(size, slack)
+}
+
+fn the<Chosen: Owned>(take chosen: Chosen?) -> Chosen { chosen else panic("a shape is chosen") }
+
+test "a chosen circle has the diameter of its fit or its zone" {
+  fit = the(simplest_curve(circle_of_five(), 0.001).chosen)
+  expect are_near(both_sides(fit, 2.0), [12.0, 8.0])
+  expect are_near(both_sides(fit, 0.0), [10.0, 10.0])
+
+  dented = the(simplest_curve(dented_circle(), 0.1).chosen)
+  zone = the(simplest_curve_by_zone(dented_circle(), 0.1).chosen)
+  expect diameter(dented, 3.0, :inside).is_near(22.9936, 1e-4)
+  expect diameter(zone, 3.0, :inside).is_near(23.0, 1e-4)
+}
+
+test "so has a chosen sphere or cylinder" {
+  (bore, globe) = (lobed_bore(), squashed_ball())
+  expect diameter(the(simplest_surface(bore, 0.01).chosen), 4.0, :inside).is_near(28.9996, 1e-4)
+  expect diameter(the(simplest_surface_by_zone(bore, 0.005).chosen), 4.0, :inside)
+    .is_near(29.0, 1e-4)
+
+  (by_fit, by_zone) = (both_sides(fit_sphere(globe), 3.0), both_sides(sphere_zone(globe), 3.0))
+  expect by_fit != by_zone
+  expect both_sides(the(simplest_surface(globe, 0.1).chosen), 3.0) == by_fit
+  expect both_sides(the(simplest_surface_by_zone(globe, 0.1).chosen), 3.0) == by_zone
+}
+
+test "a chosen line, ellipse or plane has no diameter, but a bad ball is reported first" {
+  (kind, side) = (each(CurveKind.line, CurveKind.ellipse), each(Side.all))
+  curve = the(simplest_curve(dented_circle(), 100.0, [kind]).chosen)
+  curve_zone = the(simplest_curve_by_zone(dented_circle(), 100.0, [kind]).chosen)
+  plane = the(simplest_surface(lobed_bore(), 100.0).chosen)
+  plane_zone = the(simplest_surface_by_zone(lobed_bore(), 100.0).chosen)
+  expect diameter(curve, 2.0, side) fails NoDiameter.not_round
+  expect diameter(curve_zone, 2.0, side) fails NoDiameter.not_round
+  expect diameter(plane, 2.0, side) fails NoDiameter.not_round
+  expect diameter(plane_zone, 2.0, side) fails NoDiameter.not_round
+  expect diameter(curve, -1.0, side) fails BadInput.ball
+  expect diameter(plane_zone, -1.0, side) fails BadInput.ball
+}
+
+test "a flagged shape can be chosen, but has no diameter" {
+  (options, why) = each(doubts)
+  (flat, solid, side) = (dented_circle(), each(squashed_ball(), lobed_bore()), each(Side.all))
+  expect refusal(the(simplest_curve(flat, 0.1, options: options).chosen), side) == why
+  expect refusal(the(simplest_curve_by_zone(flat, 0.1, options: options).chosen), side) == why
+  expect refusal(the(simplest_surface(solid, 0.1, options: options).chosen), side) == why
+  expect refusal(the(simplest_surface_by_zone(solid, 0.1, options: options).chosen), side) == why
 }
