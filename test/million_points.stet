@@ -1,4 +1,5 @@
-// Checks a bore's zone and gauges on a scan of a million points. bench/zones.stet times them.
+// Checks a bore's zone, gauges and diameters on a scan of a million points. bench/zones.stet times
+// the searches.
 
 import formfit { BareCylinder }
 import math { tau }
@@ -8,6 +9,9 @@ fn check(name: Str, shape: BareCylinder, expected: F64) {
   if not (shape.radius is :pinned(radius) and radius.is_near(expected, 1e-8)) {
     panic("the {name} is {shape.radius}, and not {expected}")
   }
+
+  size = formfit.diameter(shape, 4.0, :inside)
+  if not size.is_near(2.0 * expected + 4.0, 2e-8) { panic("the {name}'s diameter is {size}") }
 }
 
 fn main() {
