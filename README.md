@@ -1,5 +1,5 @@
 # formfit
-Turns measured points into a radius, a center and an axis. It fits lines, circles and ellipses to 2D points, and planes, spheres and cylinders to 3D points, by the least sum of squared perpendicular distances. It picks the simplest shape that meets your tolerance, and reports its dimensions with uncertainties, each point's signed deviation, and the worst point on either side. To judge a part as its drawing does, it also finds minimum zones, and the sizes of plug and ring gauges.
+Turns measured points into a radius, a center and an axis. It fits lines, circles and ellipses to 2D points, and planes, spheres and cylinders to 3D points, by the least sum of squared perpendicular distances. It picks the simplest shape that meets your tolerance, and reports its dimensions with uncertainties, each point's signed deviation, and the worst point on either side. To judge a part as its drawing does, it also finds minimum zones, the sizes of plug and ring gauges, and the part's diameter, allowing for the probe's ball.
 
 Add it to a program with `stet add PATH/TO/THIS/FOLDER shop/formfit`.
 
@@ -47,6 +47,7 @@ demo/main.stet is a longer example, which inspects a traced outline and a probed
 | `circle_plug`, `sphere_plug`, `cylinder_plug`, each of `(points, options)` | The largest `Gauge` that fits among the points, with none inside it |
 | `circle_ring`, `sphere_ring`, `cylinder_ring`, each of `(points, options)` | The smallest `Gauge` that holds them all |
 | `simplest_curve_by_zone`, `simplest_surface_by_zone`, each of `(points, tolerance, allowed, options)` | The same choice as above, with each shape judged by its zone |
+| `diameter(measured, ball_diameter, side)` | The part's diameter as a plain number, from a round fit, zone or gauge, or from what was chosen |
 
 `allowed` and `options` can be left out. Every call that tries a shape fails with `BadInput` for a coordinate that's NaN or beyond ±1e100, or for a negative tolerance or option. A `fit_` call fails with `NoFit` if the different points are too few, or don't determine the shape, as points along a line don't determine a circle.
 
@@ -80,34 +81,37 @@ A radius or a semi-axis is `:pinned(estimate)`, or else it's flagged as `:arc_to
 To fit a circle to a ring that was probed in 3D, fit a plane, pass each point through its `flatten`, and bring the center back with its `lift`.
 
 ## Zones and gauges
-A drawing's straightness, flatness, roundness or cylindricity is the `width` of the minimum zone. A bore's plug is the largest shaft that will enter it, and a shaft's ring is the smallest bore that it will enter. Sizes are radii.
+A drawing's straightness, flatness, roundness or cylindricity is the `width` of the minimum zone. A bore's plug is the largest shaft that will enter it, and a shaft's ring is the smallest bore that it will enter. Their radii don't allow for the probe's ball, so use `diameter` for a size to compare with the drawing.
 
 ```stet
 import shop/formfit
 import vectors { vec3 }
 
 fn main() {
-  // Three rings of twelve, in a bore that has three lobes.
+  // The centers of a ball of diameter 4, in three rings of twelve. The bore has three lobes.
+  ball = 4.0
   points = List.filled_by(36, i => {
     angle = F64(i % 12 * 30).to_radians()
     radius = 12.5 + 0.004 * (3.0 * angle).cos()
     vec3(radius * angle.cos(), radius * angle.sin(), F64(i / 12 * 10))
   })
 
-  // The drawing allows a cylindricity of 0.01, and a shaft of diameter 24.99 has to enter.
+  // The drawing allows a cylindricity of 0.01, and a shaft of diameter 28.99 has to enter.
   zone = formfit.cylinder_zone(points)
   Console.print("cylindricity {zone.width.to_fixed(4)}, passes: {zone.width <= 0.01}")
 
-  match formfit.cylinder_plug(points).shape.radius {
-    :pinned(radius) => Console.print("plug {radius.to_fixed(4)}, enters: {2.0 * radius >= 24.99}")
-    :arc_too_short(_) | :too_uncertain(_) => Console.print("probe more of the bore")
+  plug = formfit.diameter(formfit.cylinder_plug(points), ball, :inside) catch why {
+    Console.print("no diameter: {why}")
+    return
   }
+
+  Console.print("plug diameter {plug.to_fixed(4)}, enters: {plug >= 28.99}")
 }
 ```
 This prints:
 ```text
 cylindricity 0.0080, passes: true
-plug 12.4960, enters: true
+plug diameter 28.9920, enters: true
 ```
 
 A `Zone` and a `Gauge` both have:
@@ -151,6 +155,24 @@ The search slides from the least-squares shape until no small shift or tilt help
 | Cylinder's ring | 0.7%, by up to 4% | | 12%, by up to 17% |
 
 For a line or a plane, the noise is a share of half its length. The good cylinders that missed all had 14 points or fewer. A miss isn't flagged as one.
+
+## Diameters
+A machine records the center of its probe's ball, so a bore's points are too small by one ball, and a shaft's too large. `diameter(measured, ball_diameter, side)` allows for that, as in the bore's check above.
+
+- `measured` is the fit, zone, plug or ring of a circle, a sphere or a cylinder, or its `shape`, or whatever a `simplest_` call chose. A zone gives the diameter of its middle.
+- `ball_diameter` is **the ball's diameter, and not its radius.** Give 0 for a traced picture.
+- `side` has no default. `:inside`, as in a bore, gives twice the radius plus the ball. `:outside`, as on a shaft, gives twice the radius minus the ball.
+
+A ball that's negative, infinite or NaN fails with `BadInput.ball`, before anything else. The call can then fail with `NoDiameter`:
+
+| `NoDiameter` | When |
+|-|-|
+| `:not_round` | The shape turned out to be a line, a plane or an ellipse. Passing what can only be one of those, such as the result of `fit_line`, doesn't compile |
+| `:arc_too_short`, `:too_uncertain` | The radius has that flag, which a plain number would lose. Probe more of the part. With just the points that a shape needs, such as three for a circle, give `point_noise` |
+| `:no_part_left` | The diameter would be zero or less |
+| `:not_finite` | It would be infinite or NaN, which takes a shape that you built yourself |
+
+A least-squares diameter is twice as uncertain as its radius, if the ball's size is exact. Flags go by the radius of the ball's centers, so a shaft that's much thinner than the ball can be uncertain by more than `max_relative_uncertainty` of its own size.
 
 ## Options
 | Field of `Options` | Default | Meaning |
@@ -196,6 +218,15 @@ These are proved of the zones and gauges that are returned, and of the zone that
 | A shape that's chosen by zone is an allowed one, and every deviation is within the tolerance. No simpler allowed shape has a zone from this package, or for an ellipse a fit, that meets the tolerance. If none is chosen, no allowed shape has. | That it tries the same zone as the shape's own call gives is only tested. It doesn't say that this is the narrowest. |
 
 That no small shift or tilt improves a zone or a gauge is only tested, against brute-force searches and random moves. So is that a repeated point changes nothing.
+
+These are proved of `diameter`, rounding included.
+
+| Proved | Where the proof stops |
+|-|-|
+| Every diameter is finite and greater than zero. | That's checked on every call, and any other is refused. |
+| A larger ball never makes a bore smaller, or a shaft larger. | It compares two balls that both give a diameter. |
+| A pinned radius and a valid ball give twice the radius, plus the ball inside or minus it outside, whenever that's finite and greater than zero. A flagged radius never gives a diameter. | That it takes the radius and the flag from the right part of what you pass, and finds none in a line, a plane or an ellipse, is only tested. |
+| A ball that's negative, infinite or NaN is always refused. | That this is reported first, and that each refusal has the right reason, is proved of the arithmetic. That the reason reaches you unchanged is only tested. |
 
 **A round shape's fit comes from a search with several starts, which can miss the best fit** when the points are rough or hardly determine the shape. These are the misses in trials on such points, against a search with many more starts:
 
