@@ -189,44 +189,53 @@ bench/main.stet fits a million points on one core. A line or a plane takes 0.05 
 bench/zones.stet times zones and gauges. On a million points of a good part, each takes 0.1 to 0.3 s more than least squares, or up to 1.5 s more for a sphere. Choosing a surface by zone takes about 0.5 s more than choosing it by least squares.
 
 ## What's proved, and what's tested
-These are proved of the fit that a `fit_` call returns, and of the one that a `simplest_` call chooses. The proofs are about calls that return a fit. That good points get one is only tested.
+The proofs say that a result agrees with your points and with the shape that it reports. **They don't say that this shape is your part's.** For every fit, zone and gauge, these are only tested:
+- Good points get a result, and not a refusal.
+- The shape is the best one. The search can miss that, at the rates that this page gives.
+- A deviation is the true perpendicular distance.
+- A repeated point changes nothing about the shape.
+
+The tests use published examples, known shapes with random noise, brute-force searches and degenerate points.
+
+These are proved of the fit that a `fit_` call returns, and of the one that a `simplest_` call chooses.
 
 | Proved | Where the proof stops |
 |-|-|
-| Each point, repeated or not, has exactly one deviation, in input order, and it's measured against the shape that's returned. | That it's the true perpendicular distance is only tested. |
-| `highest` and `lowest` are the worst points, or the first of those that tie, and `max_deviation()` is the largest deviation on either side. | That every deviation is finite is checked on every call. |
-| A chosen shape is an allowed one, and every deviation is within the tolerance. No simpler allowed shape has a fit from this package that meets the tolerance. If none is chosen, no allowed shape has. | It doesn't say that this package's fit is the best one. |
+| Each point, repeated or not, has exactly one deviation, in input order, and it's measured against the shape that's returned. | That it's finite is checked on every call. |
+| `highest` and `lowest` are the worst points, or the first of those that tie, and `max_deviation()` is the largest deviation on either side. | |
+| A chosen shape is an allowed one, and every deviation is within the tolerance. No simpler allowed shape has a fit from this package that meets the tolerance. If none is chosen, no allowed shape has. | A simpler shape might meet the tolerance if it were placed some other way. |
 | A radius is `:arc_too_short` exactly when the coverage's `angle` is under the limit. One that's `:pinned` has a reported uncertainty within the limit. | The uncertainty itself is only tested. |
-| For a circle, an ellipse or a cylinder, that `angle` is the shortest arc that holds all your points, to within 1e-12, as seen from the reported center or axis. So points within too short an arc are always flagged. | Each point's own angle is taken as `atan2` gives it, with a coordinate of -0 read as 0, and is checked on every call to be from -π to π. On an ellipse it's the angle of the nearest point, and finding that is only tested. So is `fraction`. |
+| For a circle or a cylinder, that `angle` is the shortest arc that holds all your points, to within 1e-12, as seen from the reported center or axis. | **A short arc of your part can go unflagged if the wrong shape fits it better.** Two arcs of 20° in a bore can be pinned as half of a cylinder that lies across it. A point's own angle, and `fraction`, are only tested. |
+| For an ellipse it's the same, but measured as if the ellipse were squeezed into a circle. | Finding each point's place on the ellipse is only tested. |
 | For a sphere, that `angle` is a cap about the reported center that holds all your points, with one on its rim. | That it's the smallest such cap is only tested, so a sphere's flag rests on that test. |
-| An ellipse is closed: its semi-axes are finite and positive, and the major is at least the minor. | The last step clamps them to between 1e-150 and 1e150. That's proved to change nothing if the points spread from 1e-30 to 1e50, and tested beyond. That the center is finite is checked on every call. |
+| An ellipse is closed: its semi-axes are finite and positive, and the major is at least the minor. | They're clamped to between 1e-150 and 1e150, which is proved to change nothing if the points spread from 1e-30 to 1e50. That the center is finite is checked on every call. |
 | An ellipse's `major_axis` has an infinite uncertainty unless its semi-axes differ by more than the sum of theirs. | That it has a bound when they do is only tested, and so are their uncertainties. |
-| A hint only picks among the cylinders that were found to fit about equally well without it, and the best of those that it leaves comes first. | Finding them, which of them it leaves, and building the result from the first are only tested. |
+| A hint only picks among the cylinders that were found to fit about equally well. | Only the picking is proved. Finding those cylinders, which of them the hint rules out, and that you get the best of the rest are only tested. |
 
-The rest of the arithmetic is only tested: that the fit is the best one, that a repeated point changes nothing about it, that uncertainties follow `point_noise` and hold 19 times in 20, and that they reach every cylinder that fits about equally well and that a hint doesn't rule out. The tests use published examples, known shapes with random noise, brute-force searches and degenerate points.
+Uncertainties are only tested: that they follow `point_noise`, that they hold 19 times in 20, and that they reach every cylinder that fits about equally well and that a hint doesn't rule out.
 
 These are proved of the zones and gauges that are returned, and of the zone that's chosen.
 
 | Proved | Where the proof stops |
 |-|-|
-| Each point has exactly one deviation from the shape, in input order, and `highest` and `lowest` are as for a fit. | As above, that it's the true perpendicular distance is only tested. |
+| Each point has exactly one deviation from the shape, in input order, and `highest` and `lowest` are as for a fit. | |
 | A zone's `width` is twice its largest deviation, so every point lies within it. | That the shape is midway, to within rounding, is only tested. |
 | A zone is no wider than the least-squares form error, or else it has the least-squares center, axis or direction. | That it's then no wider beyond rounding is only tested. |
-| No point has a negative deviation from a plug, or a positive one from a ring, and one point touches each. | That the points hem it in, and that it isn't across the bore, are only tested. |
+| No point has a negative deviation from a plug, or a positive one from a ring, and one point touches each. | **That's about your points, and not the surface between them.** With few points, a cylinder's gauge can tilt by up to 45° unflagged, even on a good, long part. Its ring is then too small, or its plug too large. That the points hem a gauge in, and the limit on its tilt, are only tested. |
 | From a `_zone`, `_plug` or `_ring` call, `least_squares` is just what the `fit_` call returns. | That the refusals are the same is only tested. |
 | A radius is `:pinned` exactly when the least-squares radius is and its own coverage isn't under `min_arc`. That coverage is about its own center or axis. | The coverage is proved as far as a fit's is, above. |
-| A shape that's chosen by zone is an allowed one, and every deviation is within the tolerance. No simpler allowed shape has a zone from this package, or for an ellipse a fit, that meets the tolerance. If none is chosen, no allowed shape has. | That it tries the same zone as the shape's own call gives is only tested. It doesn't say that this is the narrowest. |
+| A shape that's chosen by zone is an allowed one, and every deviation is within the tolerance. No simpler allowed shape has a zone from this package, or for an ellipse a fit, that meets the tolerance. If none is chosen, no allowed shape has. | That it tries the same zone as the shape's own call gives is only tested. |
 
-That no small shift or tilt improves a zone or a gauge is only tested, against brute-force searches and random moves. So is that a repeated point changes nothing.
+That no small shift or tilt gives a narrower zone, a larger plug or a smaller ring is only tested.
 
-These are proved of `diameter`, rounding included.
+These are proved of `diameter`, rounding included. A diameter is only as right as the radius that it comes from, and by default a pinned radius can be uncertain by 5%.
 
 | Proved | Where the proof stops |
 |-|-|
 | Every diameter is finite and greater than zero. | That's checked on every call, and any other is refused. |
 | A larger ball never makes a bore smaller, or a shaft larger. | It compares two balls that both give a diameter. |
 | A pinned radius and a valid ball give twice the radius, plus the ball inside or minus it outside, whenever that's finite and greater than zero. A flagged radius never gives a diameter. | That it takes the radius and the flag from the right part of what you pass, and finds none in a line, a plane or an ellipse, is only tested. |
-| A ball that's negative, infinite or NaN is always refused. | That this is reported first, and that each refusal has the right reason, is proved of the arithmetic. That the reason reaches you unchanged is only tested. |
+| A ball that's negative, infinite or NaN is always refused. | That you're told the right reason for a refusal, with a bad ball before any other, is only proved of an inner function. Passing the reason on to you is tested. |
 
 **A round shape's fit comes from a search with several starts, which can miss the best fit** when the points are rough or hardly determine the shape. These are the misses in trials on such points, against a search with many more starts:
 
