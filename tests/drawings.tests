@@ -1,11 +1,15 @@
 // The parts that the owner worked out zones and gauges for.
 
-import formfit { BareRadius }
+import formfit { BareRadius, Radius }
 import vectors { vec2, vec3 }
-import ./samples { V2, V3, heading }
+import ./samples { V2, V3, are_near, heading }
 
 pub fn is_pinned_at(radius: BareRadius, expected: F64) -> Bool {
   radius is :pinned(value) and value.is_near(expected, 1e-4)
+}
+
+pub fn is_pinned_within(radius: Radius, value: F64, uncertainty: F64) -> Bool {
+  radius is :pinned(found) and are_near([found.value, found.uncertainty], [value, uncertainty])
 }
 
 pub fn dented_circle() -> List<V2> {

@@ -1,0 +1,140 @@
+// Points that are too flat to settle a radius, however well some shape passes through them.
+
+import formfit { Circle, Cylinder, NoDiameter, Options, Radius, Sphere, diameter }
+import formfit { cylinder_plug, cylinder_ring, cylinder_zone }
+import formfit { fit_circle, fit_cylinder, fit_sphere }
+import vectors { vec2, vec3 }
+import ./drawings { is_pinned_within, probed }
+import ./samples { V2, V3, heading }
+
+const along_bore = vec3(0.0, 0.0, 1.0)
+const anywhere = vec3(F64.infinity(), F64.infinity(), F64.infinity())
+const known_noise = Options { point_noise: 0.001 }
+
+fn is_unbounded(radius: Radius) -> Bool {
+  radius is :too_uncertain(estimate) and estimate.uncertainty == F64.infinity()
+}
+
+fn is_unbounded_circle(circle: Circle) -> Bool {
+  is_unbounded(circle.radius) and circle.center.uncertainty == anywhere.xy()
+}
+
+fn is_unbounded_sphere(sphere: Sphere) -> Bool {
+  is_unbounded(sphere.radius) and sphere.center.uncertainty == anywhere
+}
+
+fn is_unbounded_cylinder(cylinder: Cylinder) -> Bool {
+  is_unbounded(cylinder.radius)
+    and cylinder.center.uncertainty == anywhere
+    and cylinder.axis.uncertainty == F64.infinity()
+}
+
+// This is 12.5, give or take an error that changes sides from one point to the next.
+fn wavy_radius(i: Int) -> F64 {
+  if i % 2 == 0 { 12.502 } else { 12.498 }
+}
+
+fn to_four_places(point: V3) -> V3 { point.map(part => (part * 1e4).round() / 1e4) }
+
+fn arcs_in_a_bore(degrees: F64, per_arc: Size, heights: [F64]) -> List<V3> {
+  heights.flat_map(height => List.filled_by(per_arc, i => {
+    probed(wavy_radius(i), degrees * F64(i) / F64(per_arc - 1), height)
+  }))
+}
+
+test "two short arcs in a bore don't pin the cylinder that lies across it" {
+  points = arcs_in_a_bore(20.0, 5, [0.0, 50.0])
+  fit = fit_cylinder(points)
+  expect fit.shape.radius.even_if_flagged().value.is_near(25.0001, 1e-4)
+  expect is_unbounded_cylinder(fit.shape)
+  expect diameter(fit, 4.0, :inside) fails NoDiameter.too_uncertain
+  for shape in [
+    cylinder_zone(points).shape,
+    cylinder_plug(points).shape,
+    cylinder_ring(points).shape,
+  ] {
+    expect shape.radius is :too_uncertain(_)
+    expect diameter(shape, 4.0, :inside) fails NoDiameter.too_uncertain
+  }
+}
+
+test "nor do two dense arcs of 40° with their noise and a hint, but a third arc pins the bore" {
+  options = Options { point_noise: 0.002, axis_hint: along_bore }
+  expect is_unbounded_cylinder(fit_cylinder(arcs_in_a_bore(40.0, 101, [0.0, 50.0]), options).shape)
+
+  three = fit_cylinder(arcs_in_a_bore(40.0, 101, [0.0, 50.0, 25.0])).shape
+  expect is_pinned_within(three.radius, 12.5024, 0.0122)
+}
+
+test "one ring doesn't pin a ball, until its pole is probed too" {
+  latitude = heading(F64(60.0).to_radians())
+  ring = List.filled_by(12, i => {
+    section = latitude * wavy_radius(i + 1)
+    to_four_places(probed(section.x, F64(30 * i), section.y))
+  })
+
+  expect ring[..2] == [vec3(6.249, 0.0, 10.8236), vec3(5.4135, 3.1255, 10.827)]
+  fit = fit_sphere(ring)
+  expect fit.shape.radius.even_if_flagged().value.is_near(7.234, 1e-4)
+  expect is_unbounded_sphere(fit.shape)
+  expect diameter(fit, 0.0, :outside) fails NoDiameter.too_uncertain
+  expect is_pinned_within(fit_sphere(ring + [vec3(0.0, 0.0, 12.5)]).shape.radius, 12.4999, 0.035)
+}
+
+test "two places don't pin a circle" {
+  circle = fit_circle([
+    vec2(12.498, 0.0),
+    vec2(12.5, 0.0),
+    vec2(12.502, 0.0),
+    vec2(11.7443, 4.2746),
+    vec2(11.7462, 4.2753),
+    vec2(11.748, 4.2759),
+  ]).shape
+  expect circle.radius.even_if_flagged().value.is_near(2.202, 1e-4) and is_unbounded_circle(circle)
+}
+
+test "two lines don't pin a shaft" {
+  points = [0.0, 20.0].flat_map(degrees => {
+    List.filled_by(5, i => to_four_places(probed(wavy_radius(i + 1), degrees, F64(10 * i))))
+  })
+
+  cylinder = fit_cylinder(points).shape
+  expect cylinder.radius.even_if_flagged().value.is_near(2.202, 1e-4)
+  expect is_unbounded_cylinder(cylinder)
+}
+
+fn on_circle_of_ten(degrees: [F64]) -> List<V2> {
+  degrees.map(angle => heading(angle.to_radians()) * 10.0)
+}
+
+test "the limit on depth is a tenth of the shortest arc" {
+  shallow = on_circle_of_ten([-45.0, -39.0, 39.0, 45.0])
+  circle = fit_circle(shallow, known_noise).shape
+  expect circle.radius.even_if_flagged().value.is_near(10.0, 1e-4) and is_unbounded_circle(circle)
+
+  lenient = Options { ..known_noise, min_arc: F64(20.0).to_radians() }
+  expect is_pinned_within(fit_circle(shallow, lenient).shape.radius, 10.0, 0.0208)
+
+  deeper = on_circle_of_ten([-45.0, -38.0, 38.0, 45.0])
+  expect is_pinned_within(fit_circle(deeper, known_noise).shape.radius, 10.0, 0.0181)
+}
+
+test "flat points are flagged even if any uncertainty would do" {
+  options = Options { ..known_noise, max_relative_uncertainty: F64.infinity() }
+  expect is_unbounded_circle(
+    fit_circle(on_circle_of_ten([-45.0, -39.0, 39.0, 45.0]), options).shape
+  )
+}
+
+test "an arc that's too short keeps that flag, and its uncertainties" {
+  circle = fit_circle(on_circle_of_ten([0.0, 5.0, 10.0]), known_noise).shape
+  expect circle.radius is :arc_too_short(radius)
+    and radius.value.is_near(10.0, 1e-4)
+    and radius.uncertainty.is_near(0.6292, 1e-4)
+  expect circle.center.uncertainty.is_finite()
+}
+
+test "a washer isn't flat as seen along its axis" {
+  washer = List.filled_by(24, i => probed(100.0, F64(i % 12 * 30), F64(i / 12)))
+  expect is_pinned_within(fit_cylinder(washer, known_noise).shape.radius, 100.0, 0.0004)
+}
