@@ -1,0 +1,113 @@
+// A good part that's probed in too few places never gets a confident, wrong radius. Its errors are
+// along the normal, as roughness is, so the points lie exactly on some other shape as well.
+
+import formfit { BadInput, NoFit, Options, Radius, fit_circle, fit_cylinder, fit_plane, fit_sphere }
+import math { tau }
+import random { Rng }
+import vectors { Vec2, vec2 }
+import ./drawings { probed }
+import ./samples { Pose, V2, heading, range_of, uniform }
+
+type Probing = two_places | ring_on_a_ball | two_lines | two_short_arcs
+
+// The part's radius is `size`.
+fn radius_from(probing: Probing, size: F64, options: Options, edit rng: Rng) -> Radius {
+  (pose, count) = (Pose.random(edit rng), 2 * rng.between(5, 30))
+  (degrees, length) = (uniform(edit rng, 5.0, 150.0), size * uniform(edit rng, 3.0, 10.0))
+  roughness = F64(10.0).pow(uniform(edit rng, -5.0, -3.0))
+  upright = List.filled_by(count, i => {
+    (side, share) = (F64(i % 2), F64(i / 2) / F64(count / 2 - 1))
+    reach = size * (1.0 + roughness * rng.normal())
+    match probing {
+      :two_places => probed(reach, side * degrees, 0.0)
+      :two_lines => probed(reach, side * degrees, share * length)
+      :two_short_arcs => probed(reach, share * degrees / 4.0, side * length)
+      :ring_on_a_ball => {
+        section = heading(degrees.to_radians() / 2.0) * reach
+        probed(section.x, 360.0 * F64(i) / F64(count), section.y)
+      }
+    }
+  })
+
+  points = upright.map(point => pose.at(point.x, point.y, point.z))
+  match probing {
+    :two_places => fit_circle(upright.map(point => point.xy()), options).shape.radius
+    :ring_on_a_ball => fit_sphere(points, options).shape.radius
+    :two_lines | :two_short_arcs => fit_cylinder(points, options).shape.radius
+  }
+}
+
+test "a radius that's pinned is the part's own, however few places were probed" (seed: u32) {
+  set_time_limit(120s)
+  var rng = random.new(seed)
+  size = F64(10.0).pow(uniform(edit rng, -3.0, 3.0))
+  options = Options { point_noise: if rng.below(2) == 0 { 0.0 } else { 1e-5 * size } }
+  if radius_from(each(Probing.all), size, options, edit rng) is :pinned(radius) {
+    expect radius.value.is_near(size, 0.1 * size)
+  }
+}
+
+// The points' depth over their length, with their best line found by the textbook formula.
+fn relative_depth(points: [V2]) -> F64 {
+  var mean = Vec2<F64>.zero()
+  for point in points { mean += point / F64(points.size) }
+  offsets = points.map(point => point - mean)
+  lean = offsets.sum(p => 2.0 * p.x * p.y).atan2(offsets.sum(p => p.x * p.x - p.y * p.y)) / 2.0
+  along = heading(lean)
+  range_of(offsets.map(p => along.cross(p))) / range_of(offsets.map(p => along.dot(p)))
+}
+
+// Given how deep the points are beside their length, this fits them with a shortest arc that's just
+// under ten times that, and with one that's just over.
+fn is_pinned_up_to_its_limit(
+  depth: F64,
+  radius_with: fn(Options) -> Radius fails BadInput | NoFit,
+) -> Bool {
+  radius_with(Options { min_arc: 9.999 * depth }) is :pinned(_)
+    and radius_with(Options { min_arc: 10.001 * depth }) is :too_uncertain(radius)
+    and radius.uncertainty == F64.infinity()
+}
+
+// Exact points in two uneven clusters on a unit circle. They're flat for the arc that they span.
+fn two_clusters(edit rng: Rng) -> List<V2> {
+  (from, apart) = (uniform(edit rng, 0.0, tau), uniform(edit rng, 1.5, 3.0))
+  (few, spread) = (rng.between(3, 9), uniform(edit rng, 0.02, 0.1))
+  List.filled_by(20, i => heading(from + spread * rng.float() + if i < few { 0.0 } else { apart }))
+}
+
+test "a circle is pinned just if its points are deep enough" (seed: u32) {
+  var rng = random.new(seed)
+  points = two_clusters(edit rng).map(way => vec2(3.0, 4.0) + way * 5.0)
+  expect is_pinned_up_to_its_limit(
+    relative_depth(points),
+    options => fit_circle(points, options).shape.radius,
+  )
+}
+
+test "so is a cylinder, as seen along its axis, whether it's a washer or a rod" (seed: u32) {
+  set_time_limit(120s)
+  var rng = random.new(seed)
+  (pose, length) = (Pose.random(edit rng), F64(10.0).pow(uniform(edit rng, -1.0, 2.0)))
+  section = two_clusters(edit rng)
+  points = section.map(flat => pose.at(flat.x, flat.y, length * rng.float()))
+  expect is_pinned_up_to_its_limit(
+    relative_depth(section),
+    options => fit_cylinder(points, options).shape.radius,
+  )
+}
+
+test "so is a sphere, whose depth is across its points' best plane" (seed: u32) {
+  var rng = random.new(seed)
+  (pose, latitude) = (Pose.random(edit rng), uniform(edit rng, 0.0, 0.7))
+  points = List.filled_by(20, _ => {
+    section = heading(latitude + 0.05 * rng.float())
+    around = heading(uniform(edit rng, 0.0, 4.0)) * section.x
+    pose.at(around.x, around.y, section.y)
+  })
+
+  plane = fit_plane(points)
+  expect is_pinned_up_to_its_limit(
+    plane.form_error() / plane.shape.length,
+    options => fit_sphere(points, options).shape.radius,
+  )
+}
