@@ -91,6 +91,7 @@ pub fn simplest_curve(
       and fit.is_report_on(points)
       and fit.shape.has_coverage_of(points)
       and fit.shape.flags_short_arcs(options)
+      and fit.shape.flags_flat(points, options)
       and every deviation in fit.deviations { deviation.abs() <= tolerance }
   }
 
@@ -124,6 +125,7 @@ pub fn simplest_surface(
       and fit.is_report_on(points)
       and fit.shape.has_coverage_of(points)
       and fit.shape.flags_short_arcs(options)
+      and fit.shape.flags_flat(points, options)
       and every deviation in fit.deviations { deviation.abs() <= tolerance }
   }
 
@@ -220,6 +222,7 @@ pub fn fit_circle(points: [Point2], options: Options = Options {}) -> Fit<Circle
 
   claim if succeeds {
     result.shape.radius.respects(result.shape.coverage, options.min_arc, options)
+      and result.shape.flags_flat(points, options)
   }
 
   settings.validate(options)
@@ -261,6 +264,7 @@ pub fn fit_sphere(points: [Point3], options: Options = Options {}) -> Fit<Sphere
 
   claim if succeeds {
     result.shape.radius.respects(result.shape.coverage, options.min_arc, options)
+      and result.shape.flags_flat(points, options)
   }
 
   settings.validate(options)
@@ -276,6 +280,7 @@ pub fn fit_cylinder(points: [Point3], options: Options = Options {}) -> Fit<Cyli
 
   claim if succeeds {
     result.shape.radius.respects(result.shape.coverage, options.min_arc, options)
+      and result.shape.flags_flat(points, options)
   }
 
   settings.validate(options)
@@ -290,7 +295,9 @@ pub fn fit_curve(points: [Point2], kind: CurveKind, options: Options = Options {
   }
 
   claim if succeeds {
-    result.shape.kind() == kind and result.shape.flags_short_arcs(options)
+    result.shape.kind() == kind
+      and result.shape.flags_short_arcs(options)
+      and result.shape.flags_flat(points, options)
   }
 
   settings.validate(options)
@@ -308,7 +315,9 @@ pub fn fit_surface(
   }
 
   claim if succeeds {
-    result.shape.kind() == kind and result.shape.flags_short_arcs(options)
+    result.shape.kind() == kind
+      and result.shape.flags_short_arcs(options)
+      and result.shape.flags_flat(points, options)
   }
 
   settings.validate(options)

@@ -135,6 +135,32 @@ pub fn Cloud.extent(self, along: V3) -> F64 {
   (high - low) * @unit
 }
 
+// How far points stretch where they spread most and where they spread least, in the caller's units.
+pub data Extents { length: F64, depth: F64 }
+
+pub fn Cloud.extents_in_2d(self) -> Extents {
+  Extents { length: @extent(vec3(1.0, 0.0, 0.0)), depth: @extent(vec3(0.0, 1.0, 0.0)) }
+}
+
+pub fn Cloud.extents_in_3d(self) -> Extents {
+  Extents { length: @extent(vec3(1.0, 0.0, 0.0)), depth: @extent(vec3(0.0, 0.0, 1.0)) }
+}
+
+// The same as seen along `axis`, which is a direction in the caller's frame.
+pub fn Cloud.extents_across(self, axis: V3) -> Extents {
+  along = @local(axis)
+  x = along.unit_perpendicular() else panic("an axis has a direction")
+  y = along.cross(x)
+  var scatter = [[0.0; 2]; 2]
+  for point in @points { eigen.add_outer(edit scatter, [point.dot(x), point.dot(y)]) }
+
+  [most, least] = eigen.decompose(scatter).vectors
+  Extents {
+    length: @extent(x * most[0] + y * most[1]),
+    depth: @extent(x * least[0] + y * least[1]),
+  }
+}
+
 // Returns the greatest distance between two points, in the cloud's units. It tries every pair.
 pub fn Cloud.diameter(self) -> F64 {
   var greatest = 0.0

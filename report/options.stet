@@ -9,7 +9,8 @@ pub data Options {
   point_noise: F64 = 0.0,
 
   // A radius is flagged if the points span a smaller angle than this. At 30°, an error of form
-  // already changes the radius by some 30 times its own size.
+  // already changes the radius by some 30 times its own size. It's also flagged if their depth is
+  // less than their length times a tenth of this.
   min_arc: F64 = pi / 6.0,
 
   // The same for an ellipse, whose axes depend on how the bend changes along the arc.

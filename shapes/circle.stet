@@ -13,7 +13,7 @@ import ../report/form { Fit, Shape }
 import ../report/gauge { Gauge, is_sized_for }
 import ../report/options { Options }
 import ../report/problem { NoFit }
-import ../report/radius { Evidence, Radius, judge }
+import ../report/radius { Evidence, Radius, is_too_flat, judge, respects_depth }
 import ../report/zone { Zone, narrower }
 import ./dimensions
 
@@ -40,12 +40,19 @@ spec fn is_arc_about(center: V2, coverage: Coverage, points: [V2]) -> Bool {
   }))
 }
 
+pub spec fn Circle.flags_flat(self, points: [V2], options: Options) -> Bool {
+  Cloud.of_2d(points, 3) returns cloud
+    and respects_depth(@radius, cloud.extents_in_2d(), options.min_arc)
+}
+
 pub fn fit(points: [V2], options: Options) -> Circle {
   claim if succeeds {
     result.radius.respects(result.coverage, options.min_arc, options)
   }
 
-  claim if succeeds { result.has_coverage_of(points) }
+  claim if succeeds {
+    result.has_coverage_of(points) and result.flags_flat(points, options)
+  }
 
   cloud = Cloud.of_2d(points, 3)
   if cloud.is_collinear() { fail NoFit.collinear }
@@ -55,16 +62,20 @@ pub fn fit(points: [V2], options: Options) -> Circle {
 
   noise = Noise.of(cloud, solution.cost, 3, options.point_noise)
   place = dimensions.center(solution, cloud, noise)
-  center = Position2 { value: place.value.xy(), uncertainty: place.uncertainty.xy() }
-  coverage = of_circle(points.map(point => bearing(point.map(plain_zero) - center.value)))
+  center = place.value.xy()
+  coverage = of_circle(points.map(point => bearing(point.map(plain_zero) - center)))
   evidence = Evidence {
     arc: coverage.angle,
     min_arc: options.min_arc,
     is_bend_hidden: noise.hides(cloud.spread.y),
+    is_too_flat: is_too_flat(cloud.extents_in_2d(), options.min_arc),
   }
 
   Circle {
-    center,
+    center: Position2 {
+      value: center,
+      uncertainty: place.uncertainty.xy().map(each => evidence.widen(each)),
+    },
     radius: judge(dimensions.radius(solution, cloud, noise), evidence, options),
     coverage,
   }

@@ -39,7 +39,9 @@ pub Curve is Shape {
 
 pub fn fit(points: [V2], kind: CurveKind, options: Options) -> Curve {
   claim if succeeds { result.kind() == kind and result.flags_short_arcs(options) }
-  claim if succeeds { result.has_coverage_of(points) }
+  claim if succeeds {
+    result.has_coverage_of(points) and result.flags_flat(points, options)
+  }
 
   match kind {
     :line => :line(line.fit(points, options))
@@ -54,6 +56,13 @@ pub spec fn Curve.flags_short_arcs(self, options: Options) -> Bool {
     :circle(shape) => shape.radius.respects(shape.coverage, options.min_arc, options)
     :ellipse(shape) => shape.semi_major.respects(shape.coverage, options.min_ellipse_arc, options)
       and shape.semi_minor.respects(shape.coverage, options.min_ellipse_arc, options)
+  }
+}
+
+pub spec fn Curve.flags_flat(self, points: [V2], options: Options) -> Bool {
+  match self {
+    :line(_) | :ellipse(_) => true
+    :circle(shape) => shape.flags_flat(points, options)
   }
 }
 
@@ -114,6 +123,7 @@ pub spec fn CurveZone.is_sound(self, points: [V2], options: Options) -> Bool {
     :line(zone) => zone.holds(points) and line.is_narrow(zone)
     :circle(zone) => zone.holds(points)
       and circle.is_narrow(zone)
+      and zone.least_squares.shape.flags_flat(points, options)
       and zone.shape.is_flagged_right(points, zone.least_squares.shape, options)
     :least_squares_ellipse(fit) => fit.is_report_on(points)
       and fit.shape.has_coverage_of(points)

@@ -18,7 +18,7 @@ import ../report/form { Fit, Shape }
 import ../report/gauge { Gauge, is_sized_for }
 import ../report/options { Options }
 import ../report/problem { NoFit, NoGauge }
-import ../report/radius { Evidence, Radius, judge }
+import ../report/radius { Evidence, Radius, is_too_flat, judge, respects_depth }
 import ../report/zone { Zone, narrower }
 import ./dimensions
 
@@ -51,6 +51,11 @@ spec fn is_arc_about(center: V3, axis: V3, coverage: Coverage, points: [V3]) -> 
   }))
 }
 
+pub spec fn Cylinder.flags_flat(self, points: [V3], options: Options) -> Bool {
+  Cloud.of(points, 5) returns cloud
+    and respects_depth(@radius, cloud.extents_across(@axis.value), options.min_arc)
+}
+
 // A hint only rules out an axis that's this much farther from it than another, in radians.
 const hint_slack = 0.2
 
@@ -65,7 +70,9 @@ pub fn fit(points: [V3], options: Options) -> Cylinder {
     result.radius.respects(result.coverage, options.min_arc, options)
   }
 
-  claim if succeeds { result.has_coverage_of(points) }
+  claim if succeeds {
+    result.has_coverage_of(points) and result.flags_flat(points, options)
+  }
 
   cloud = Cloud.of(points, 5)
   if cloud.is_collinear() { fail NoFit.collinear }
@@ -94,17 +101,21 @@ pub fn fit(points: [V3], options: Options) -> Cylinder {
     tilt = max(tilt, angle_between_axes(rival.model.along, model.along) + overhang(its_tilt))
   }
 
-  axis = Direction3 { value: oriented(cloud.direction(model.along)), uncertainty: tilt }
-  coverage = of_circle(bearings(points, center.value, axis.value))
+  axis = oriented(cloud.direction(model.along))
+  coverage = of_circle(bearings(points, center.value, axis))
   evidence = Evidence {
     arc: coverage.angle,
     min_arc: options.min_arc,
     is_bend_hidden: noise.hides(cloud.spread.z),
+    is_too_flat: is_too_flat(cloud.extents_across(axis), options.min_arc),
   }
 
   Cylinder {
-    center,
-    axis,
+    center: Position3 {
+      ..center,
+      uncertainty: center.uncertainty.map(each => evidence.widen(each)),
+    },
+    axis: Direction3 { value: axis, uncertainty: evidence.widen(tilt) },
     radius: judge(radius, evidence, options),
     coverage,
     length: cloud.extent(model.along),

@@ -149,6 +149,7 @@ pub fn fit(points: [V2], options: Options) -> Ellipse {
     arc: coverage.angle,
     min_arc: options.min_ellipse_arc,
     is_bend_hidden: noise.hides(cloud.spread.y),
+    is_too_flat: false,
   }
 
   ellipse = Ellipse {

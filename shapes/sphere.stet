@@ -12,7 +12,7 @@ import ../report/form { Fit, Shape }
 import ../report/gauge { Gauge, is_sized_for }
 import ../report/options { Options }
 import ../report/problem { NoFit }
-import ../report/radius { Evidence, Radius, judge }
+import ../report/radius { Evidence, Radius, is_too_flat, judge, respects_depth }
 import ../report/zone { Zone, narrower }
 import ./dimensions
 
@@ -32,12 +32,19 @@ pub spec fn Sphere.has_coverage_of(self, points: [V3]) -> Bool {
   is_cap_of(@coverage.angle, points.map(point => point - @center.value))
 }
 
+pub spec fn Sphere.flags_flat(self, points: [V3], options: Options) -> Bool {
+  Cloud.of(points, 4) returns cloud
+    and respects_depth(@radius, cloud.extents_in_3d(), options.min_arc)
+}
+
 pub fn fit(points: [V3], options: Options) -> Sphere {
   claim if succeeds {
     result.radius.respects(result.coverage, options.min_arc, options)
   }
 
-  claim if succeeds { result.has_coverage_of(points) }
+  claim if succeeds {
+    result.has_coverage_of(points) and result.flags_flat(points, options)
+  }
 
   cloud = Cloud.of(points, 4)
   if cloud.is_collinear() { fail NoFit.collinear }
@@ -53,10 +60,14 @@ pub fn fit(points: [V3], options: Options) -> Sphere {
     arc: coverage.angle,
     min_arc: options.min_arc,
     is_bend_hidden: noise.hides(cloud.spread.z),
+    is_too_flat: is_too_flat(cloud.extents_in_3d(), options.min_arc),
   }
 
   Sphere {
-    center,
+    center: Position3 {
+      ..center,
+      uncertainty: center.uncertainty.map(each => evidence.widen(each)),
+    },
     radius: judge(dimensions.radius(solution, cloud, noise), evidence, options),
     coverage,
   }

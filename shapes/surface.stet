@@ -39,7 +39,9 @@ pub Surface is Shape {
 
 pub fn fit(points: [V3], kind: SurfaceKind, options: Options) -> Surface {
   claim if succeeds { result.kind() == kind and result.flags_short_arcs(options) }
-  claim if succeeds { result.has_coverage_of(points) }
+  claim if succeeds {
+    result.has_coverage_of(points) and result.flags_flat(points, options)
+  }
 
   match kind {
     :plane => :plane(plane.fit(points, options))
@@ -53,6 +55,14 @@ pub spec fn Surface.flags_short_arcs(self, options: Options) -> Bool {
     :plane(_) => true
     :sphere(shape) => shape.radius.respects(shape.coverage, options.min_arc, options)
     :cylinder(shape) => shape.radius.respects(shape.coverage, options.min_arc, options)
+  }
+}
+
+pub spec fn Surface.flags_flat(self, points: [V3], options: Options) -> Bool {
+  match self {
+    :plane(_) => true
+    :sphere(shape) => shape.flags_flat(points, options)
+    :cylinder(shape) => shape.flags_flat(points, options)
   }
 }
 
@@ -111,9 +121,11 @@ pub spec fn SurfaceZone.is_sound(self, points: [V3], options: Options) -> Bool {
     :plane(zone) => zone.holds(points) and plane.is_narrow(zone)
     :sphere(zone) => zone.holds(points)
       and sphere.is_narrow(zone)
+      and zone.least_squares.shape.flags_flat(points, options)
       and zone.shape.is_flagged_right(points, zone.least_squares.shape, options)
     :cylinder(zone) => zone.holds(points)
       and cylinder.is_narrow(zone)
+      and zone.least_squares.shape.flags_flat(points, options)
       and zone.shape.is_flagged_right(points, zone.least_squares.shape, options)
   }
 }

@@ -47,7 +47,8 @@ fn length(estimate: Estimate) -> Dimension {
 // Lists all that a fit gives an uncertainty for. A line's or a plane's offset is taken at `middle`,
 // and so is the place along a cylinder's axis.
 fn dimensions(kind: Kind, points: [V3], middle: V3, noise: F64) -> List<Dimension> {
-  options = Options { point_noise: noise }
+  // A few random points can be too flat to have any uncertainties, unless every arc is allowed.
+  options = Options { point_noise: noise, min_arc: 0.0 }
   match kind {
     :curve(curve) => {
       fit = fit_curve(points.map(point => point.xy()), curve, options)
