@@ -1,8 +1,9 @@
 // Points that are too flat to settle a radius, however well some shape passes through them.
 
-import formfit { Circle, Cylinder, NoDiameter, Options, Radius, Sphere, diameter }
+import formfit { Circle, Cylinder, Ellipse, NoDiameter, Options, Radius, Sphere, diameter }
 import formfit { cylinder_plug, cylinder_ring, cylinder_zone }
-import formfit { fit_circle, fit_cylinder, fit_sphere }
+import formfit { fit_circle, fit_cylinder, fit_ellipse, fit_sphere }
+import math { tau }
 import vectors { vec2, vec3 }
 import ./drawings { is_pinned_within, probed }
 import ./samples { V2, V3, heading }
@@ -17,6 +18,13 @@ fn is_unbounded(radius: Radius) -> Bool {
 
 fn is_unbounded_circle(circle: Circle) -> Bool {
   is_unbounded(circle.radius) and circle.center.uncertainty == anywhere.xy()
+}
+
+fn is_unbounded_ellipse(ellipse: Ellipse) -> Bool {
+  is_unbounded(ellipse.semi_major)
+    and is_unbounded(ellipse.semi_minor)
+    and ellipse.center.uncertainty == anywhere.xy()
+    and ellipse.major_axis.uncertainty == F64.infinity()
 }
 
 fn is_unbounded_sphere(sphere: Sphere) -> Bool {
@@ -137,4 +145,55 @@ test "an arc that's too short keeps that flag, and its uncertainties" {
 test "a washer isn't flat as seen along its axis" {
   washer = List.filled_by(24, i => probed(100.0, F64(i % 12 * 30), F64(i / 12)))
   expect is_pinned_within(fit_cylinder(washer, known_noise).shape.radius, 100.0, 0.0004)
+}
+
+test "a few points of a straight edge don't pin an ellipse" {
+  ellipse = fit_ellipse([
+    vec2(-0.003, -0.015),
+    vec2(3.99, 0.005),
+    vec2(7.998, 0.01),
+    vec2(12.0, 0.011),
+    vec2(15.992, -0.03),
+    vec2(20.002, -0.011),
+  ]).shape
+  expect ellipse.semi_major.even_if_flagged().value.is_near(10.0051, 1e-4)
+  expect ellipse.semi_minor.even_if_flagged().value.is_near(0.0235, 1e-4)
+  expect is_unbounded_ellipse(ellipse)
+}
+
+// The true semi-major axis is 10.
+test "nor do a few points of a short arc" {
+  ellipse = fit_ellipse([
+    vec2(174.2608, -162.7572),
+    vec2(171.3839, -163.6229),
+    vec2(172.6945, -163.3942),
+    vec2(174.5961, -162.5279),
+    vec2(170.9057, -163.5872),
+    vec2(173.7575, -163.0135),
+    vec2(173.8144, -162.9897),
+  ]).shape
+  expect ellipse.semi_major.even_if_flagged().value.is_near(2.1926, 1e-4)
+  expect is_unbounded_ellipse(ellipse)
+}
+
+fn around_ellipse(a: F64, b: F64, count: Size) -> List<V2> {
+  List.filled_by(count, i => vec2(a, b) * heading(tau * F64(i) / F64(count)))
+}
+
+test "eight points only pin a thin ellipse if their noise is given" {
+  points = around_ellipse(10.0, 1.0, 8)
+  expect is_unbounded_ellipse(fit_ellipse(points).shape)
+
+  ellipse = fit_ellipse(points, known_noise).shape
+  expect is_pinned_within(ellipse.semi_major, 10.0, 0.0014)
+  expect is_pinned_within(ellipse.semi_minor, 1.0, 0.001)
+}
+
+test "eleven different points pin it, and ten don't, however often they're given" {
+  ten = around_ellipse(10.0, 1.0, 10)
+  expect is_unbounded_ellipse(fit_ellipse(ten + ten).shape)
+
+  ellipse = fit_ellipse(around_ellipse(10.0, 1.0, 11)).shape
+  expect is_pinned_within(ellipse.semi_major, 10.0, 0.0)
+  expect is_pinned_within(ellipse.semi_minor, 1.0, 0.0)
 }
