@@ -1,16 +1,17 @@
-// A good part that's probed in too few places never gets a confident, wrong radius. Its errors are
-// along the normal, as roughness is, so the points lie exactly on some other shape as well.
+// A good part that's probed in too few places never gets a confident, wrong radius.
 
-import formfit { BadInput, NoFit, Options, Radius, fit_circle, fit_cylinder, fit_plane, fit_sphere }
+import formfit { BadInput, NoFit, Options, Radius, fit_circle, fit_cylinder, fit_ellipse }
+import formfit { fit_plane, fit_sphere }
 import math { tau }
 import random { Rng }
 import vectors { Vec2, vec2 }
 import ./drawings { probed }
-import ./samples { Pose, V2, heading, range_of, uniform }
+import ./samples { Pose, V2, elliptic_arc, heading, range_of, shaken_2d, uniform }
 
 type Probing = two_places | ring_on_a_ball | two_lines | two_short_arcs
 
-// The part's radius is `size`.
+// The part's radius is `size`. Its errors are along the normal, as roughness is, so the points lie
+// on some other shape as well.
 fn radius_from(probing: Probing, size: F64, options: Options, edit rng: Rng) -> Radius {
   (pose, count) = (Pose.random(edit rng), 2 * rng.between(5, 30))
   (degrees, length) = (uniform(edit rng, 5.0, 150.0), size * uniform(edit rng, 3.0, 10.0))
@@ -47,6 +48,20 @@ test "a radius that's pinned is the part's own, however few places were probed" 
   }
 }
 
+test "a few rough points of a straight edge or a short arc never pin an ellipse" {
+  set_time_limit(120s)
+  var rng = random.new(each(0..300))
+  (count, tilt) = (6 + rng.below(5) * rng.below(2), uniform(edit rng, 0.0, tau))
+  exact = if each(true, false) {
+    List.filled_by(count, i => heading(tilt) * F64(i))
+  } else {
+    elliptic_arc(10.0, 6.0, tilt, uniform(edit rng, 0.0, tau), uniform(edit rng, 15.0, 30.0), count)
+  }
+
+  ellipse = fit_ellipse(shaken_2d(exact, 0.02, edit rng)).shape
+  expect ellipse.semi_major is not :pinned(_) and ellipse.semi_minor is not :pinned(_)
+}
+
 // The points' depth over their length, with their best line found by the textbook formula.
 fn relative_depth(points: [V2]) -> F64 {
   var mean = Vec2<F64>.zero()
@@ -61,10 +76,10 @@ fn relative_depth(points: [V2]) -> F64 {
 // under ten times that, and with one that's just over.
 fn is_pinned_up_to_its_limit(
   depth: F64,
-  radius_with: fn(Options) -> Radius fails BadInput | NoFit,
+  radius_with: fn(F64) -> Radius fails BadInput | NoFit,
 ) -> Bool {
-  radius_with(Options { min_arc: 9.999 * depth }) is :pinned(_)
-    and radius_with(Options { min_arc: 10.001 * depth }) is :too_uncertain(radius)
+  radius_with(9.999 * depth) is :pinned(_)
+    and radius_with(10.001 * depth) is :too_uncertain(radius)
     and radius.uncertainty == F64.infinity()
 }
 
@@ -80,7 +95,7 @@ test "a circle is pinned just if its points are deep enough" (seed: u32) {
   points = two_clusters(edit rng).map(way => vec2(3.0, 4.0) + way * 5.0)
   expect is_pinned_up_to_its_limit(
     relative_depth(points),
-    options => fit_circle(points, options).shape.radius,
+    min_arc => fit_circle(points, Options { min_arc }).shape.radius,
   )
 }
 
@@ -92,7 +107,7 @@ test "so is a cylinder, as seen along its axis, whether it's a washer or a rod" 
   points = section.map(flat => pose.at(flat.x, flat.y, length * rng.float()))
   expect is_pinned_up_to_its_limit(
     relative_depth(section),
-    options => fit_cylinder(points, options).shape.radius,
+    min_arc => fit_cylinder(points, Options { min_arc }).shape.radius,
   )
 }
 
@@ -108,6 +123,15 @@ test "so is a sphere, whose depth is across its points' best plane" (seed: u32) 
   plane = fit_plane(points)
   expect is_pinned_up_to_its_limit(
     plane.form_error() / plane.shape.length,
-    options => fit_sphere(points, options).shape.radius,
+    min_arc => fit_sphere(points, Options { min_arc }).shape.radius,
   )
+}
+
+test "so is an ellipse on ten points or fewer, by its own shortest arc" (seed: u32) {
+  var rng = random.new(seed)
+  (b, degrees) = (uniform(edit rng, 0.1, 2.0), uniform(edit rng, 200.0, 300.0))
+  points = elliptic_arc(10.0, b, rng.normal(), rng.normal(), degrees, rng.between(6, 10))
+  expect is_pinned_up_to_its_limit(relative_depth(points), min_ellipse_arc => {
+    fit_ellipse(points, Options { min_ellipse_arc }).shape.semi_major
+  })
 }
