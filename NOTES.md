@@ -28,7 +28,7 @@
 22. Every diameter that I'm given is finite and greater than zero, and comes from a radius that isn't flagged. Otherwise I get a refusal that says why.
 23. A larger ball never makes a bore smaller, or a shaft larger.
 24. A ball that's negative, infinite or not a number is bad input, and that's reported before any other reason for having no diameter.
-25. Points that are too flat never give me a pinned radius or a diameter, whatever uncertainty I allow. They're too flat if their depth is less than their length times a tenth of the shortest arc that my options allow, in radians. Those are their extents where they spread least and most, and for a cylinder, across its reported axis. The radius is then `:too_uncertain` and all the shape's uncertainties are infinite, unless it's `:arc_too_short`, which keeps its numbers.
+25. Points that are too flat never give me a pinned radius or a diameter, whatever uncertainty I allow. They're too flat if their depth is less than their length times a tenth of the shortest arc that my options allow, in radians. Those are their extents where they spread least and most, and for a cylinder, across its reported axis. The radius is then `:too_uncertain` and all the shape's uncertainties are infinite, unless it's `:arc_too_short`, which keeps its numbers. An ellipse uses its own shortest arc, and has this rule only with ten different points or fewer and no noise given.
 
 ## Other rules
 - Unless I choose by zone, the tolerance applies to each side of the least-squares fit. So a shape can be passed over although some other placing of it would have passed.

@@ -240,6 +240,7 @@ pub fn fit_ellipse(points: [Point2], options: Options = Options {}) -> Fit<Ellip
   claim if succeeds {
     result.shape.semi_major.respects(result.shape.coverage, options.min_ellipse_arc, options)
       and result.shape.semi_minor.respects(result.shape.coverage, options.min_ellipse_arc, options)
+      and result.shape.flags_flat(points, options)
   }
 
   settings.validate(options)

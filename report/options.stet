@@ -13,7 +13,8 @@ pub data Options {
   // less than their length times a tenth of this.
   min_arc: F64 = pi / 6.0,
 
-  // The same for an ellipse, whose axes depend on how the bend changes along the arc.
+  // The same for an ellipse, whose axes depend on how the bend changes along the arc. Its depth
+  // only counts with ten points or fewer, and no `point_noise`.
   min_ellipse_arc: F64 = pi / 2.0,
 
   // A radius is also flagged if its uncertainty is more than this share of it.

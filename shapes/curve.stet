@@ -61,8 +61,9 @@ pub spec fn Curve.flags_short_arcs(self, options: Options) -> Bool {
 
 pub spec fn Curve.flags_flat(self, points: [V2], options: Options) -> Bool {
   match self {
-    :line(_) | :ellipse(_) => true
+    :line(_) => true
     :circle(shape) => shape.flags_flat(points, options)
+    :ellipse(shape) => shape.flags_flat(points, options)
   }
 }
 
@@ -128,5 +129,6 @@ pub spec fn CurveZone.is_sound(self, points: [V2], options: Options) -> Bool {
     :least_squares_ellipse(fit) => fit.is_report_on(points)
       and fit.shape.has_coverage_of(points)
       and Curve.ellipse(fit.shape).flags_short_arcs(options)
+      and fit.shape.flags_flat(points, options)
   }
 }

@@ -13,7 +13,7 @@ import ../report/estimate { Direction2, Estimate, Position2, oriented }
 import ../report/form { Shape }
 import ../report/options { Options }
 import ../report/problem { NoFit }
-import ../report/radius { Evidence, Radius, judge }
+import ../report/radius { Evidence, Radius, is_too_flat, judge, respects_depth }
 
 // A deviation is positive outside the ellipse.
 pub type Ellipse {
@@ -56,6 +56,15 @@ pub spec fn Ellipse.has_coverage_of(self, points: [V2]) -> Bool {
   is_span_of(@coverage.angle, points.map(point => @foot(point).phase.y.atan2(@foot(point).phase.x)))
 }
 
+// It only has to if the points are few and their noise isn't given.
+pub spec fn Ellipse.flags_flat(self, points: [V2], options: Options) -> Bool {
+  Cloud.of_2d(points, 5) returns cloud
+    and (cloud.points.size > 10
+      or options.point_noise > 0.0
+      or (respects_depth(@semi_major, cloud.extents_in_2d(), options.min_ellipse_arc)
+        and respects_depth(@semi_minor, cloud.extents_in_2d(), options.min_ellipse_arc)))
+}
+
 // It hasn't opened into a parabola, or collapsed to a line or a point.
 spec fn is_closed(semi_major: F64, semi_minor: F64) -> Bool {
   semi_major.is_finite() and 0.0 < semi_minor <= semi_major
@@ -95,13 +104,19 @@ fn Errors.uncertainty(self, slopes: Row) -> F64 {
   }
 }
 
+// A thin ellipse can all but hit this few points by luck, which hides their noise. With more, or
+// with their noise given, flat points may be a true sliver.
+const few_points = 10
+
 pub fn fit(points: [V2], options: Options) -> Ellipse {
   claim if succeeds {
     result.semi_major.respects(result.coverage, options.min_ellipse_arc, options)
       and result.semi_minor.respects(result.coverage, options.min_ellipse_arc, options)
   }
 
-  claim if succeeds { result.has_coverage_of(points) }
+  claim if succeeds {
+    result.has_coverage_of(points) and result.flags_flat(points, options)
+  }
 
   cloud = Cloud.of_2d(points, 5)
   if cloud.is_collinear() { fail NoFit.collinear }
@@ -145,16 +160,20 @@ pub fn fit(points: [V2], options: Options) -> Ellipse {
 
   spec measured = bearings
   coverage = of_ellipse(long, short, bearings)
+  may_hide_noise = cloud.points.size <= few_points and not (options.point_noise > 0.0)
   evidence = Evidence {
     arc: coverage.angle,
     min_arc: options.min_ellipse_arc,
     is_bend_hidden: noise.hides(cloud.spread.y),
-    is_too_flat: false,
+    is_too_flat: may_hide_noise and is_too_flat(cloud.extents_in_2d(), options.min_ellipse_arc),
   }
 
   ellipse = Ellipse {
-    center,
-    major_axis,
+    center: Position2 {
+      ..center,
+      uncertainty: center.uncertainty.map(each => evidence.widen(each)),
+    },
+    major_axis: Direction2 { ..major_axis, uncertainty: evidence.widen(major_axis.uncertainty) },
     semi_major: judge(a, evidence, options),
     semi_minor: judge(b, evidence, options),
     coverage,

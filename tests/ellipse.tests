@@ -1,4 +1,4 @@
-import formfit { NoFit, fit_circle, fit_ellipse }
+import formfit { NoFit, Options, fit_circle, fit_ellipse }
 import math { pi, tau }
 import random
 import vectors { vec2 }
@@ -15,11 +15,13 @@ test "the ellipse of Gander, Golub and Strebel" {
   expect fit.shape.semi_minor.even_if_flagged().value.is_near(3.0319, 1e-4)
 }
 
+// Nine points that are this flat only pin it if their noise is given.
 test "an exact arc is recovered, from a circle to a sliver" (seed: u32) {
   var rng = random.new(seed)
   b = each(10.0, 6.0, 0.01)
   ellipse = fit_ellipse(
-    elliptic_arc(10.0, b, 2.0, uniform(edit rng, 0.0, tau), each(100.0, 320.0), 9)
+    elliptic_arc(10.0, b, 2.0, uniform(edit rng, 0.0, tau), each(100.0, 320.0), 9),
+    Options { point_noise: 1e-12 },
   ).shape
   expect ellipse.semi_major is :pinned(major) and major.value.is_near(10.0, 1e-6)
   expect ellipse.semi_minor is :pinned(minor) and minor.value.is_near(b, 1e-6)
