@@ -160,3 +160,40 @@ test "a plug that would swing across as it grows has slipped out" {
     cells.map(((x, y, up)) => vec3(F64(x), F64(y), F64(up)))
   ) fails NoGauge.slips_out
 }
+
+// A ring of 11.2 holds these points, if it tilts by 44°.
+test "a good shaft's ring that tilts until it's too small is refused, and its plug isn't" {
+  shaft = [
+    vec3(-1.28, -12.441, 9.371),
+    vec3(-3.857, -11.885, 8.342),
+    vec3(12.433, -1.32, 8.886),
+    vec3(-10.893, 6.135, 16.878),
+    vec3(10.825, 6.244, 12.304),
+    vec3(1.895, -12.352, 14.158),
+    vec3(0.292, 12.505, 3.622),
+    vec3(11.918, 3.785, 0.714),
+    vec3(10.455, -6.855, 3.293),
+  ]
+  plug = cylinder_plug(shaft)
+  expect is_pinned_at(plug.shape.radius, 12.4991)
+  expect plug.least_squares.shape.radius is :pinned(radius)
+    and are_near([radius.value, plug.least_squares.form_error()], [12.5009, 0.012])
+  expect cylinder_ring(shaft) fails NoGauge.tips_over
+}
+
+// A plug of 12.78 fits among these points, if it tilts by 36°.
+test "a good bore's plug that tilts until it's too large is refused, and its ring isn't" {
+  bore = [
+    vec3(-11.922, 3.738, 6.606),
+    vec3(11.938, -3.709, 19.729),
+    vec3(7.715, -9.837, 1.758),
+    vec3(-7.548, 9.979, 3.21),
+    vec3(-10.653, -6.546, 8.772),
+    vec3(-5.859, -11.034, 0.649),
+    vec3(-8.99, 8.688, 15.798),
+    vec3(5.168, -11.372, 12.316),
+    vec3(-7.864, -9.718, 9.631),
+  ]
+  expect is_pinned_at(cylinder_ring(bore).shape.radius, 12.5063)
+  expect cylinder_plug(bore) fails NoGauge.slips_out
+}
