@@ -451,6 +451,7 @@ pub fn cylinder_plug(
   claim if succeeds {
     result.is_report_on(points)
       and result.is_plug()
+      and cylinder.is_true_to_size(result, :plug)
       and identical(result.least_squares, fit_cylinder(points, options))
       and result.shape.is_flagged_right(points, result.least_squares.shape, options)
   }
@@ -466,6 +467,7 @@ pub fn cylinder_ring(
   claim if succeeds {
     result.is_report_on(points)
       and result.is_ring()
+      and cylinder.is_true_to_size(result, :ring)
       and identical(result.least_squares, fit_cylinder(points, options))
       and result.shape.is_flagged_right(points, result.least_squares.shape, options)
   }

@@ -252,6 +252,20 @@ pub fn zone(
   narrower(found, fitted.hub(), fit, points, hub => about(hub, :zone, points, fitted, options))
 }
 
+// An unflagged gauge never flatters the part. It isn't past the least-squares radius by more than
+// the form error, beyond rounding: a ring no smaller, and a plug no larger.
+pub spec fn is_true_to_size(gauge: Gauge<BareCylinder, Cylinder>, goal: Goal) -> Bool {
+  fitted = gauge.least_squares.shape
+  radius = fitted.radius.even_if_flagged().value
+  rounding = 1e-14 * (fitted.center.value.max_abs_component() + radius + fitted.length)
+  leeway = gauge.least_squares.form_error() + rounding
+  match (gauge.shape.radius, goal) {
+    (:pinned(size), :ring) => radius - size <= leeway
+    (:pinned(size), :plug) => size - radius <= leeway
+    else => true
+  }
+}
+
 // Beyond this, an axis is nearer to lying across the part than along it.
 const max_swing = pi / 4.0
 
@@ -267,6 +281,7 @@ pub fn gauge(
 
   claim if succeeds and goal is :plug { result.is_plug() }
   claim if succeeds and goal is :ring { result.is_ring() }
+  claim if succeeds { is_true_to_size(result, goal) }
   claim if succeeds {
     result.shape.is_flagged_right(points, result.least_squares.shape, options)
   }

@@ -5,7 +5,9 @@ import random
 import vectors { vec2, vec3 }
 import ./drawings { dented_circle, is_pinned_at, lobed_bore, probed, short_arc, squashed_ball }
 import ./drawings { staggered_bore, tapered_bore }
-import ./samples { Pose, V3, arc, are_near, cap, heading, rings, shaken, shaken_2d, uniform }
+import ./samples {
+  Pose, V3, arc, are_near, cap, heading, rings, shaken, shaken_2d, sleeve, uniform,
+}
 
 const z = vec3(0.0, 0.0, 1.0)
 
@@ -196,4 +198,43 @@ test "a good bore's plug that tilts until it's too large is refused, and its rin
   ]
   expect is_pinned_at(cylinder_ring(bore).shape.radius, 12.5063)
   expect cylinder_plug(bore) fails NoGauge.slips_out
+}
+
+test "a good part's gauges are its true size or are refused, however few its points" {
+  set_time_limit(120s)
+  var rng = random.new(1), sized = 0
+  for _ in 0..600 {
+    exact = sleeve(Pose.random(edit rng), 12.5, uniform(edit rng, 3.0, 20.0), 360.0, 9, edit rng)
+    points = shaken(exact, 0.005, edit rng)
+    for is_ring in [true, false] {
+      gauge = (if is_ring {
+        cylinder_ring(points)
+      } else {
+        cylinder_plug(points)
+      }) catch NoGauge(_) {
+        continue
+      }
+
+      if gauge.shape.radius is :pinned(radius) {
+        sized += 1
+        expect radius.is_near(12.5, 0.05)
+      }
+    }
+  }
+
+  expect sized > 400
+}
+
+// Its form error is only rounding, and is often less than the rounding of its gauges' radii.
+test "a perfect part has both gauges, whatever its size and wherever it lies" (seed: u32) {
+  set_time_limit(120s)
+  var rng = random.new(seed)
+  size = F64(10.0).pow(uniform(edit rng, -3.0, 3.0))
+  length = size * F64(10.0).pow(uniform(edit rng, -2.0, 2.0))
+  var pose = if rng.below(2) == 0 { Pose.upright() } else { Pose.random(edit rng) }
+  pose.origin *= size * F64(10.0).pow(uniform(edit rng, -4.0, 4.0))
+  points = rings(pose, size, [0.0, 0.4 * length, length], rng.between(5, 12))
+  for gauge in [cylinder_plug(points), cylinder_ring(points)] {
+    expect is_pinned_at(gauge.shape.radius, size)
+  }
 }
