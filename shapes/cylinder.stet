@@ -269,6 +269,10 @@ pub spec fn is_true_to_size(gauge: Gauge<BareCylinder, Cylinder>, goal: Goal) ->
 // Beyond this, an axis is nearer to lying across the part than along it.
 const max_swing = pi / 4.0
 
+// As a share of a cylinder's size and distance from the origin. In trials on perfect parts, a
+// gauge's radius was off by up to a seventh of this.
+const radius_rounding = 1e-14
+
 pub fn gauge(
   points: [V3],
   goal: Goal,
@@ -295,7 +299,22 @@ pub fn gauge(
     if fit.shape.radius is :pinned(_) { fail NoGauge.tips_over }
   }
 
-  Gauge.of(about(as_reported(hub), goal, points, fit.shape, options), points, fit)
+  shape = about(as_reported(hub), goal, points, fit.shape, options)
+  if flatters(shape.radius.even_if_flagged(), goal, fit) {
+    if goal is :plug { fail NoGauge.slips_out }
+    fail NoGauge.tips_over
+  }
+
+  Gauge.of(shape, points, fit)
+}
+
+// Whether a gauge of this size gains more on a pinned radius than the form error explains. It has
+// then tilted into the gaps between the points, where the part is solid.
+fn flatters(size: F64, goal: Goal, fit: Fit<Cylinder>) -> Bool {
+  :pinned(radius) = fit.shape.radius else return false
+  gain = if goal is :plug { size - radius.value } else { radius.value - size }
+  scale = fit.shape.center.value.max_abs_component() + radius.value + fit.shape.length
+  not (gain <= fit.form_error() + radius_rounding * scale)
 }
 
 fn about(hub: Hub, goal: Goal, points: [V3], fitted: Cylinder, options: Options) -> BareCylinder {

@@ -238,3 +238,39 @@ test "a perfect part has both gauges, whatever its size and wherever it lies" (s
     expect is_pinned_at(gauge.shape.radius, size)
   }
 }
+
+fn in_hundredths(points: [(Int, Int, Int)]) -> List<V3> {
+  points.map(((x, y, up)) => vec3(F64(x), F64(y), F64(up)) / 100.0)
+}
+
+test "a ring may gain 0.99 of the form error, and not 1.03 unless the fit is flagged" {
+  kept = cylinder_ring(in_hundredths([
+    (-1044, -684, 87),
+    (-453, 1167, 40),
+    (-1163, 473, 472),
+    (-250, 1220, 382),
+    (-1204, -345, 163),
+    (-1034, -716, 265),
+    (-967, 787, 12),
+    (1084, 625, 422),
+    (95, -1248, 393),
+  ]))
+  expect is_pinned_at(kept.shape.radius, 12.5223 - 0.9944 * kept.least_squares.form_error())
+
+  shaft = in_hundredths([
+    (-54, -1245, 189),
+    (1148, -480, 138),
+    (-345, 1202, 477),
+    (-954, 810, 432),
+    (-721, 1022, 292),
+    (1137, 521, 298),
+    (-178, 1244, 85),
+    (-1235, 174, 208),
+    (-118, -1255, 347),
+  ])
+  expect cylinder_ring(shaft) fails NoGauge.tips_over
+
+  flagged = cylinder_ring(shaft, Options { max_relative_uncertainty: 0.0 })
+  expect flagged.shape.radius is :too_uncertain(radius)
+    and radius.is_near(12.5054 - 1.0306 * flagged.least_squares.form_error(), 1e-4)
+}
