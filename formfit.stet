@@ -250,7 +250,7 @@ pub fn fit_ellipse(points: [Point2], options: Options = Options {}) -> Fit<Ellip
 // Needs 3 points that aren't along one line.
 pub fn fit_plane(points: [Point3], options: Options = Options {}) -> Fit<Plane>
     fails BadInput | NoFit {
-  claim if succeeds { result.is_report_on(points) }
+  claim if succeeds { result.is_report_on(points) and result.shape.is_more_than_a_line() }
 
   settings.validate(options)
   form.measure(plane.fit(points, options), points)

@@ -37,9 +37,14 @@ pub fn Plane.lift(self, flat: V2) -> V3 { @point + @along * flat.x + @across() *
 
 fn Plane.across(self) -> V3 { @normal.value.cross(@along) }
 
+// Its points are at least a thousandth as wide as they're long.
+pub spec fn Plane.is_more_than_a_line(self) -> Bool { not (@width < @length / 1000.0) }
+
 // The last principal axis is exactly the normal of least squared distances, so it needs no
 // refining.
 pub fn fit(points: [V3], options: Options) -> Plane {
+  claim if succeeds { result.is_more_than_a_line() }
+
   cloud = Cloud.of(points, 3)
   if cloud.is_collinear() { fail NoFit.collinear }
 

@@ -1,11 +1,12 @@
 // One probed line doesn't say how a surface lies about it.
 
-import formfit { NoFit, Options, fit_cylinder, fit_plane, fit_sphere }
+import formfit { NoFit, Options, SurfaceKind, fit_cylinder, fit_plane, fit_sphere, fit_surface }
 import formfit {
   cylinder_zone, plane_zone, simplest_surface, simplest_surface_by_zone, sphere_zone,
 }
+import random { Rng }
 import vectors { vec3 }
-import ./samples { V3 }
+import ./samples { Pose, V3, uniform }
 
 test "one line across a level face gets no surface" {
   line = List.filled_by(11, i => vec3(F64(10 * i), 0.0, if i % 2 == 0 { 0.002 } else { -0.002 }))
@@ -37,4 +38,45 @@ test "a strip whose width may be just noise has no bound on its normal" {
   expect (plane.normal.value - vec3(0.0, 0.0, 1.0)).length() < 1e-12
   expect plane.normal.uncertainty == F64.infinity()
   expect plane.offset_uncertainty.is_near(0.049, 1e-4)
+}
+
+// Points along the pose's x axis, which are off it by up to `sway` along y and `rise` along z.
+fn rough_line(pose: Pose, length: F64, sway: F64, rise: F64, edit rng: Rng) -> List<V3> {
+  count = rng.between(10, 40)
+  List.filled_by(count, i => {
+    (y, z) = (uniform(edit rng, -sway, sway), uniform(edit rng, -rise, rise))
+    pose.at(length * F64(i) / F64(count - 1), y, z)
+  })
+}
+
+test "a line with small errors gets no surface, whichever way they lie" (seed: u32) {
+  var rng = random.new(seed)
+  (pose, length) = (Pose.random(edit rng), F64(10.0).pow(uniform(edit rng, -3.0, 6.0)))
+  rise = length * F64(10.0).pow(uniform(edit rng, -12.0, -3.7))
+  line = rough_line(pose, length, rise * each(0.0, 0.1, 1.0), rise, edit rng)
+  for kind in SurfaceKind.all { expect fit_surface(line, kind) fails NoFit.collinear }
+}
+
+test "a rougher line whose noise is given gets a normal that reaches the face's" (seed: u32) {
+  var rng = random.new(seed)
+  (pose, rise) = (Pose.random(edit rng), uniform(edit rng, 1.0, 5.0))
+  line = rough_line(pose, 100.0, rise * each(0.0, 0.1, 1.0), rise, edit rng)
+  normal = fit_plane(line, Options { point_noise: 0.6 * rise }).shape.normal
+  expect normal.value.cross(pose.z).length().asin() <= normal.uncertainty
+}
+
+test "a normal has a bound just if the points stand off their line by 3 times their noise" {
+  twisted = [(0.0, 4.0, 0.5), (0.0, -4.0, -0.5), (100.0, 4.0, -0.5), (100.0, -4.0, 0.5)].map(
+    ((x, y, z)) => vec3(x, y, z)
+  )
+  off_line = F64(4.0).hypot(0.5)
+  expect fit_plane(twisted).shape.normal.uncertainty.is_finite()
+  expect fit_plane(twisted, Options { point_noise: off_line / 3.01 }).shape.normal.uncertainty
+    .is_finite()
+  expect fit_plane(twisted, Options { point_noise: off_line / 2.99 }).shape.normal.uncertainty
+    == F64.infinity()
+
+  // With one point to spare, the scatter is twice each point's distance from the plane.
+  rougher = twisted.map(point => point * vec3(1.0, 1.0, 1.4))
+  expect fit_plane(rougher).shape.normal.uncertainty == F64.infinity()
 }
