@@ -30,6 +30,7 @@
 24. A ball that's negative, infinite or not a number is bad input, and that's reported before any other reason for having no diameter.
 25. Points that are too flat never give me a pinned radius or a diameter, whatever uncertainty I allow. They're too flat if their depth is less than their length times a tenth of the shortest arc that my options allow, in radians. Those are their extents where they spread least and most, and for a cylinder, across its reported axis. The radius is then `:too_uncertain` and all the shape's uncertainties are infinite, unless it's `:arc_too_short`, which keeps its numbers. An ellipse uses its own shortest arc, and has this rule only with ten different points or fewer and no noise given.
 26. A cylinder's unflagged ring is never smaller in radius, nor its plug larger, than the least-squares cylinder by more than the form error, beyond rounding. Where the least-squares radius is pinned, such a ring is refused with `:tips_over`, and such a plug with `:slips_out`. Rounding alone never refuses one.
+27. Points along one line never give me a surface. A plane, a sphere and a cylinder all fail with `:collinear` if the points' width is under a thousandth of their length, as a plane measures those. On wider points, a plane's normal has an infinite uncertainty if they stand off their best line, in root mean square, by less than 3 times their noise.
 
 ## Other rules
 - Unless I choose by zone, the tolerance applies to each side of the least-squares fit. So a shape can be passed over although some other placing of it would have passed.

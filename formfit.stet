@@ -7,6 +7,7 @@
 pub module
 
 import vectors { Vec2, Vec3 }
+import ./numeric/cloud { are_more_than_a_line }
 import ./report/bare_radius
 import ./report/choice
 import ./report/coverage
@@ -122,6 +123,7 @@ pub fn simplest_surface(
 ) -> Choice<SurfaceKind, Surface> fails BadInput {
   claim if succeeds and result.chosen is some(fit) {
     allowed.has(fit.shape.kind())
+      and are_more_than_a_line(points, fit.shape.kind().parameters)
       and fit.is_report_on(points)
       and fit.shape.has_coverage_of(points)
       and fit.shape.flags_short_arcs(options)
@@ -250,13 +252,17 @@ pub fn fit_ellipse(points: [Point2], options: Options = Options {}) -> Fit<Ellip
 // Needs 3 points that aren't along one line.
 pub fn fit_plane(points: [Point3], options: Options = Options {}) -> Fit<Plane>
     fails BadInput | NoFit {
-  claim if succeeds { result.is_report_on(points) and result.shape.is_more_than_a_line() }
+  claim if succeeds {
+    result.is_report_on(points) and result.shape.is_more_than_a_line()
+  }
+
+  claim if succeeds { are_more_than_a_line(points, 3) }
 
   settings.validate(options)
   form.measure(plane.fit(points, options), points)
 }
 
-// Needs 4 points that aren't in one plane.
+// Needs 4 points that aren't in one plane, or along one line.
 pub fn fit_sphere(points: [Point3], options: Options = Options {}) -> Fit<Sphere>
     fails BadInput | NoFit {
   claim if succeeds {
@@ -267,6 +273,8 @@ pub fn fit_sphere(points: [Point3], options: Options = Options {}) -> Fit<Sphere
     result.shape.radius.respects(result.shape.coverage, options.min_arc, options)
       and result.shape.flags_flat(points, options)
   }
+
+  claim if succeeds { are_more_than_a_line(points, 4) }
 
   settings.validate(options)
   form.measure(sphere.fit(points, options), points)
@@ -283,6 +291,8 @@ pub fn fit_cylinder(points: [Point3], options: Options = Options {}) -> Fit<Cyli
     result.shape.radius.respects(result.shape.coverage, options.min_arc, options)
       and result.shape.flags_flat(points, options)
   }
+
+  claim if succeeds { are_more_than_a_line(points, 5) }
 
   settings.validate(options)
   form.measure(cylinder.fit(points, options), points)
@@ -320,6 +330,8 @@ pub fn fit_surface(
       and result.shape.flags_short_arcs(options)
       and result.shape.flags_flat(points, options)
   }
+
+  claim if succeeds { are_more_than_a_line(points, kind.parameters) }
 
   settings.validate(options)
   form.measure(surface.fit(points, kind, options), points)

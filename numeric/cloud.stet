@@ -101,6 +101,18 @@ fn Cloud.turn_to_principal_axes(edit self) {
 
 pub fn Cloud.is_collinear(self) -> Bool { @spread.y <= @grain }
 
+// Whether the points are too thin for any surface. A probed line's errors of form can lie in any
+// plane, so it takes more width than rounding to say how the part lies about it.
+pub fn Cloud.is_one_line_in_space(self) -> Bool {
+  @is_collinear() or @extent(vec3(0.0, 1.0, 0.0)) < @extent(vec3(1.0, 0.0, 0.0)) / 1000.0
+}
+
+// The points are at least a thousandth as wide as they're long, as a plane measures those.
+pub spec fn are_more_than_a_line(points: [V3], needed: Int) -> Bool {
+  Cloud.of(points, needed) returns cloud
+    and not (cloud.extent(vec3(0.0, 1.0, 0.0)) < cloud.extent(vec3(1.0, 0.0, 0.0)) / 1000.0)
+}
+
 pub fn Cloud.is_coplanar(self) -> Bool { @spread.z <= @grain }
 
 // A sum of squared distances that's small enough to be just rounding.

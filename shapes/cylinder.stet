@@ -1,6 +1,6 @@
 import math { pi }
 import ../numeric/axis_search
-import ../numeric/cloud { Cloud, V3, plain_zero }
+import ../numeric/cloud { Cloud, V3, are_more_than_a_line, plain_zero }
 import ../numeric/directions { angle_between_axes }
 import ../numeric/gauge_search
 import ../numeric/hub { Hub }
@@ -74,8 +74,10 @@ pub fn fit(points: [V3], options: Options) -> Cylinder {
     result.has_coverage_of(points) and result.flags_flat(points, options)
   }
 
+  claim if succeeds { are_more_than_a_line(points, 5) }
+
   cloud = Cloud.of(points, 5)
-  if cloud.is_collinear() { fail NoFit.collinear }
+  if cloud.is_one_line_in_space() { fail NoFit.collinear }
 
   tied = plausible(cloud, options.point_noise)
   candidates = left_by_hint(tied, options.axis_hint, cloud)

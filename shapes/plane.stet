@@ -1,5 +1,5 @@
 import vectors { vec2, vec3 }
-import ../numeric/cloud { Cloud, V2, V3 }
+import ../numeric/cloud { Cloud, V2, V3, are_more_than_a_line }
 import ../numeric/flat_search
 import ../numeric/minimax { Goal }
 import ../numeric/noise { Noise }
@@ -43,21 +43,26 @@ pub spec fn Plane.is_more_than_a_line(self) -> Bool { not (@width < @length / 10
 // The last principal axis is exactly the normal of least squared distances, so it needs no
 // refining.
 pub fn fit(points: [V3], options: Options) -> Plane {
-  claim if succeeds { result.is_more_than_a_line() }
+  claim if succeeds {
+    result.is_more_than_a_line() and are_more_than_a_line(points, 3)
+  }
 
   cloud = Cloud.of(points, 3)
-  if cloud.is_collinear() { fail NoFit.collinear }
+  if cloud.is_one_line_in_space() { fail NoFit.collinear }
 
   count = F64(cloud.points.size)
   spread = cloud.spread
   noise = Noise.of(cloud, count * spread.z.powi(2), 3, options.point_noise)
   tilt_gain = cloud.tilt_gain(spread.x, spread.z).hypot(cloud.tilt_gain(spread.y, spread.z))
+
+  // If the points' width may be just their noise, the plane could turn any way about their line.
+  may_be_a_line = noise.hides(spread.y.hypot(spread.z))
   Plane {
     point: cloud.origin,
     offset_uncertainty: noise.uncertainty(cloud.unit / count.sqrt()),
     normal: Direction3 {
       value: oriented(cloud.axes[2]),
-      uncertainty: noise.uncertainty(tilt_gain),
+      uncertainty: if may_be_a_line { F64.infinity() } else { noise.uncertainty(tilt_gain) },
     },
     along: oriented(cloud.axes[0]),
     length: cloud.extent(vec3(1.0, 0.0, 0.0)),

@@ -1,5 +1,5 @@
 import ../numeric/center_search
-import ../numeric/cloud { Cloud, V3 }
+import ../numeric/cloud { Cloud, V3, are_more_than_a_line }
 import ../numeric/gauge_search
 import ../numeric/hub { Hub }
 import ../numeric/minimax { Goal }
@@ -46,8 +46,10 @@ pub fn fit(points: [V3], options: Options) -> Sphere {
     result.has_coverage_of(points) and result.flags_flat(points, options)
   }
 
+  claim if succeeds { are_more_than_a_line(points, 4) }
+
   cloud = Cloud.of(points, 4)
-  if cloud.is_collinear() { fail NoFit.collinear }
+  if cloud.is_one_line_in_space() { fail NoFit.collinear }
   if cloud.is_coplanar() { fail NoFit.coplanar }
 
   solution = center_search.solve(:sphere, cloud)

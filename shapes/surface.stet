@@ -1,6 +1,6 @@
 // Any of the shapes that are fitted to 3D points.
 
-import ../numeric/cloud { V3 }
+import ../numeric/cloud { V3, are_more_than_a_line }
 import ../report/form { Shape }
 import ../report/options { Options }
 import ../report/zone { Zone }
@@ -42,6 +42,8 @@ pub fn fit(points: [V3], kind: SurfaceKind, options: Options) -> Surface {
   claim if succeeds {
     result.has_coverage_of(points) and result.flags_flat(points, options)
   }
+
+  claim if succeeds { are_more_than_a_line(points, kind.parameters) }
 
   match kind {
     :plane => :plane(plane.fit(points, options))
@@ -117,7 +119,7 @@ pub spec fn SurfaceZone.is_within(self, tolerance: F64) -> Bool {
 
 // It reports on these points, and its radius is flagged as it should be.
 pub spec fn SurfaceZone.is_sound(self, points: [V3], options: Options) -> Bool {
-  match self {
+  are_more_than_a_line(points, @kind().parameters) and match self {
     :plane(zone) => zone.holds(points) and plane.is_narrow(zone)
     :sphere(zone) => zone.holds(points)
       and sphere.is_narrow(zone)

@@ -1,12 +1,19 @@
 import formfit { BadInput, NoFit, Options, fit_cylinder }
 import random
 import vectors { vec2, vec3 }
-import ./samples { Pose, arc, heading, is_about_95_percent, rings, shaken, sleeve, uniform }
+import ./samples {
+  Pose, arc, heading, is_about_95_percent, is_one_line, rings, shaken, sleeve, uniform,
+}
 
 test "a washer, a bore and a rod are recovered exactly, whole or in part" {
   var rng = random.new(1)
   pose = Pose.random(edit rng)
-  points = sleeve(pose, 4.0, each(0.2, 8.0, 4000.0), each(10.0, 100.0, 360.0), 15, edit rng)
+  points = sleeve(pose, 4.0, each(0.2, 8.0, 400.0, 4000.0), each(10.0, 100.0, 360.0), 15, edit rng)
+  if is_one_line(points) {
+    expect fit_cylinder(points) fails NoFit.collinear
+    return
+  }
+
   cylinder = fit_cylinder(points).shape
   expect cylinder.radius.even_if_flagged().value.is_near(4.0, 1e-6)
   expect cylinder.axis.value.cross(pose.z).length() < 1e-7
@@ -50,7 +57,8 @@ test "points along a line have no cylinder, and their noise isn't taken for a wi
   pose = Pose.random(edit rng)
   line = List.filled_by(200, i => pose.at(0.0, 0.0, F64(i)))
   expect fit_cylinder(line) fails NoFit.collinear
-  expect fit_cylinder(shaken(line, 0.01, edit rng)).shape.radius is :too_uncertain(_)
+  expect fit_cylinder(shaken(line, 0.01, edit rng)) fails NoFit.collinear
+  expect fit_cylinder(shaken(line, 0.1, edit rng)).shape.radius is :too_uncertain(_)
 }
 
 test "a cylinder's uncertainties hold 19 times in 20" {

@@ -1,6 +1,6 @@
 // Cylinders through eight points or fewer, which can't show their own noise.
 
-import formfit { Options, fit_cylinder, simplest_surface }
+import formfit { NoFit, Options, fit_cylinder, simplest_surface }
 import math { tau }
 import random
 import vectors { vec3 }
@@ -184,7 +184,12 @@ test "five points on a long wire don't pin the wrong radius" {
     vec3(0.09984, -0.00566, 2714.0),
     vec3(-0.04747, -0.08801, 1707.0),
   ]
-  expect fit_cylinder(wire, Options { point_noise: 1e-5 }).shape.radius is :too_uncertain(radius)
+  options = Options { point_noise: 1e-5 }
+  expect fit_cylinder(wire, options) fails NoFit.collinear
+
+  // This is just wide enough for its length.
+  shorter = wire.map(point => vec3(point.x, point.y, point.z / 30.0))
+  expect fit_cylinder(shorter, options).shape.radius is :too_uncertain(radius)
     and radius.value.is_near(0.1, radius.uncertainty + 0.001)
 }
 

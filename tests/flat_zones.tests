@@ -1,7 +1,9 @@
 import formfit { NoFit, fit_line, line_zone, plane_zone }
 import random
 import vectors { Vec3, vec2, vec3 }
-import ./samples { Pose, V2, V3, are_near, heading, points_as_reported, range_of, uniform }
+import ./samples {
+  Pose, V2, V3, are_near, heading, is_one_line, points_as_reported, range_of, uniform,
+}
 
 test "an edge that rises at one end is straighter than least squares says" {
   points = [vec2(0.0, 0.0), vec2(10.0, 0.0), vec2(20.0, 0.0), vec2(30.0, 0.0), vec2(40.0, 0.02)]
@@ -59,8 +61,14 @@ test "a good plate's zone is the narrowest of all, even if it's a thin strip" (s
     vec3(F64(i / 2), breadth * (F64(i % 2) + 0.5 * rng.float()), 0.001 * breadth * rng.normal())
   })
 
+  tilted = points.map(point => pose.at(point.x, point.y, point.z))
+  if is_one_line(points) {
+    expect plane_zone(tilted) fails NoFit.collinear
+    return
+  }
+
   // The brute force gets the points level, since a tilted strip would cost it too many digits.
-  zone = plane_zone(points.map(point => pose.at(point.x, point.y, point.z)))
+  zone = plane_zone(tilted)
   expect zone.width.is_near(least_flatness(points), 1e-12)
   expect points_as_reported(zone.shape.normal)
 }

@@ -62,7 +62,8 @@ test "a rougher line whose noise is given gets a normal that reaches the face's"
   (pose, rise) = (Pose.random(edit rng), uniform(edit rng, 1.0, 5.0))
   line = rough_line(pose, 100.0, rise * each(0.0, 0.1, 1.0), rise, edit rng)
   normal = fit_plane(line, Options { point_noise: 0.6 * rise }).shape.normal
-  expect normal.value.cross(pose.z).length().asin() <= normal.uncertainty
+  expect normal.value.cross(pose.z).length().atan2(normal.value.dot(pose.z).abs())
+    <= normal.uncertainty
 }
 
 test "a normal has a bound just if the points stand off their line by 3 times their noise" {

@@ -1,9 +1,9 @@
 // However many points there are, every cylinder that fits them within their noise has to be found.
 
-import formfit { Estimate, Options, fit_cylinder }
+import formfit { Estimate, NoFit, Options, fit_cylinder }
 import random
 import ./parts { Part, angle_to, crossing, reaches }
-import ./samples { Pose, V3, shaken, sleeve }
+import ./samples { Pose, V3, is_one_line, shaken, sleeve }
 
 // The fit reaches the part, both with no hint and with the part's own axis as the hint.
 fn finds(part: Part, points: [V3], point_noise: F64) -> Bool {
@@ -35,12 +35,16 @@ test "the part is found however often five places on it are probed" (seed: u32) 
   expect finds(part, points, 1e-8)
 }
 
-test "the part is told from its rivals, however slender it is" (seed: u32) {
+test "the part is told from its rivals, unless it's so slender that it's a line" (seed: u32) {
   set_time_limit(120s)
   var rng = random.new(seed)
   part = Part { pose: Pose.random(edit rng), radius: 1.0 }
   points = sleeve(part.pose, 1.0, F64(10.0).powi(rng.between(1, 6)), 360.0, 5, edit rng)
-  expect finds(part, points, 1e-8)
+  if is_one_line(points) {
+    expect fit_cylinder(points) fails NoFit.collinear
+  } else {
+    expect finds(part, points, 1e-8)
+  }
 }
 
 // A hint gives the intervals that would hold if that cylinder were known to be the part.

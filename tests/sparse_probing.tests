@@ -4,9 +4,9 @@ import formfit { BadInput, NoFit, Options, Radius, fit_circle, fit_cylinder, fit
 import formfit { fit_plane, fit_sphere }
 import math { tau }
 import random { Rng }
-import vectors { Vec2, vec2 }
+import vectors { vec2 }
 import ./drawings { probed }
-import ./samples { Pose, V2, elliptic_arc, heading, range_of, shaken_2d, uniform }
+import ./samples { Pose, V2, elliptic_arc, heading, longest_way, range_of, shaken_2d, uniform }
 
 type Probing = two_places | ring_on_a_ball | two_lines | two_short_arcs
 
@@ -62,14 +62,11 @@ test "a few rough points of a straight edge or a short arc never pin an ellipse"
   expect ellipse.semi_major is not :pinned(_) and ellipse.semi_minor is not :pinned(_)
 }
 
-// The points' depth over their length, with their best line found by the textbook formula.
+// The points' depth over their length.
 fn relative_depth(points: [V2]) -> F64 {
-  var mean = Vec2<F64>.zero()
-  for point in points { mean += point / F64(points.size) }
-  offsets = points.map(point => point - mean)
-  lean = offsets.sum(p => 2.0 * p.x * p.y).atan2(offsets.sum(p => p.x * p.x - p.y * p.y)) / 2.0
-  along = heading(lean)
-  range_of(offsets.map(p => along.cross(p))) / range_of(offsets.map(p => along.dot(p)))
+  along = longest_way(points)
+  range_of(points.map(point => along.cross(point)))
+    / range_of(points.map(point => along.dot(point)))
 }
 
 // Given how deep the points are beside their length, this fits them with a shortest arc that's just
