@@ -3,10 +3,9 @@
 import formfit { Circle, Cylinder, Ellipse, NoDiameter, Options, Radius, Sphere, diameter }
 import formfit { cylinder_plug, cylinder_ring, cylinder_zone }
 import formfit { fit_circle, fit_cylinder, fit_ellipse, fit_sphere }
-import math { tau }
 import vectors { vec2, vec3 }
 import ./drawings { is_pinned_within, probed }
-import ./samples { V2, V3, heading }
+import ./samples { V2, V3, around_ellipse, heading }
 
 const along_bore = vec3(0.0, 0.0, 1.0)
 const anywhere = vec3(F64.infinity(), F64.infinity(), F64.infinity())
@@ -174,10 +173,6 @@ test "nor do a few points of a short arc" {
   ]).shape
   expect ellipse.semi_major.even_if_flagged().value.is_near(2.1926, 1e-4)
   expect is_unbounded_ellipse(ellipse)
-}
-
-fn around_ellipse(a: F64, b: F64, count: Size) -> List<V2> {
-  List.filled_by(count, i => vec2(a, b) * heading(tau * F64(i) / F64(count)))
 }
 
 test "eight points only pin a thin ellipse if their noise is given" {

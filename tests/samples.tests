@@ -25,6 +25,11 @@ pub fn elliptic_arc(a: F64, b: F64, tilt: F64, from: F64, degrees: F64, count: S
     .map(phase => vec2(3.0, 4.0) + (vec2(a, b) * phase).rotate(heading(tilt)))
 }
 
+// Even steps of t all round (a cos t, b sin t).
+pub fn around_ellipse(a: F64, b: F64, count: Size) -> List<V2> {
+  List.filled_by(count, i => vec2(a, b) * heading(tau * F64(i) / F64(count)))
+}
+
 // Adds an error with the standard deviation `noise` to each coordinate.
 pub fn shaken_2d(points: [V2], noise: F64, edit rng: Rng) -> List<V2> {
   points.map(point => point + vec2(rng.normal(), rng.normal()) * noise)
