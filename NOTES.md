@@ -10,7 +10,7 @@
 4. A radius from an arc that's too short to pin it down never reaches me unflagged.
 5. If I ask for an ellipse, I never get some other curve.
 6. A least-squares fit is the one with the least sum of squared perpendicular distances from my different points, wherever my part lies and whatever my units are. Only my own `axis_hint` can pick a cylinder that's slightly worse. On very rough points the search can miss it, at the rates in README.md.
-7. The true dimension is within the stated uncertainty about 19 times in 20. The exception is the semi-axes of an ellipse that's nearly round, or probed in a few clusters. They hold less often, and aren't flagged or widened for that.
+7. The true dimension is within the stated uncertainty about 19 times in 20. One exception is the semi-axes of an ellipse that's nearly round, or probed in a few clusters. They hold less often, and aren't flagged or widened for that. The other is an ellipse whose tips have a radius (the semi-minor axis squared, over the semi-major) of under 3 times the points' noise. Both its semi-axes are `:too_uncertain`, unless the arc is too short, and aren't widened.
 8. When several cylinders fit my points about equally well, the stated uncertainties reach them all, unless my hint rules some out.
 9. A hint picks among those cylinders, and never overrules points that settle the matter.
 10. Giving a reading again never changes the shape that I'm told about, or how sure it is.

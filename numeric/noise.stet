@@ -8,6 +8,9 @@ const normal_quantile = 1.959963984540054
 // alone gets to about 2, when a thin shape wraps around it.
 const least_visible_bend = 3.0
 
+// If a tip's radius is under this many times the noise, the fit is off by more than `bulge` says.
+const least_visible_tip = 3.0
+
 // The error of one point, in the cloud's units: its standard deviation, and its 95% half-width.
 pub type Noise { deviation: F64, margin: F64 }
 
@@ -47,6 +50,8 @@ pub fn Noise.unbounded(self) -> Noise { Noise { ..self, margin: F64.infinity() }
 
 // `bend` is the root mean square of the points' distances from the best flat shape.
 pub fn Noise.hides(self, bend: F64) -> Bool { bend < least_visible_bend * @deviation }
+
+pub fn Noise.blurs(self, tip_radius: F64) -> Bool { tip_radius < least_visible_tip * @deviation }
 
 // Returns the cost up to which a quite different shape explains the points as well as the best one.
 // It's generous, since the best of several was picked for having the least scatter by luck.

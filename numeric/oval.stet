@@ -90,6 +90,9 @@ pub fn Oval.curvature_near(self, point: V3) -> F64 {
   @a * @b / (vec2(@b, @a) * @foot(point).phase).length().powi(3)
 }
 
+// The radius of curvature at the ends of the major axis.
+pub fn Oval.tip_radius(self) -> F64 { @b * @b / @a }
+
 pub fn Oval.is_at_limit(self) -> Bool { @a > max_semi_major / 2.0 }
 
 pub Oval is Model {

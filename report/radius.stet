@@ -17,8 +17,8 @@ pub data Evidence {
   arc: F64,
   min_arc: F64,
 
-  // Whether the points are so nearly flat that the fit may just be wrapped around their noise. Its
-  // arc and its uncertainty can then both look good.
+  // Whether the points are so nearly flat that the fit may just be wrapped around their noise, or
+  // that noise blurs an ellipse's tips. Its arc and its uncertainty can then both look good.
   is_bend_hidden: Bool,
 
   // Whether they're too flat to settle a radius, however small their noise seems. Errors of form

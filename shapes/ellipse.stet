@@ -164,7 +164,7 @@ pub fn fit(points: [V2], options: Options) -> Ellipse {
   evidence = Evidence {
     arc: coverage.angle,
     min_arc: options.min_ellipse_arc,
-    is_bend_hidden: noise.hides(cloud.spread.y),
+    is_bend_hidden: noise.hides(cloud.spread.y) or noise.blurs(model.tip_radius()),
     is_too_flat: may_hide_noise and is_too_flat(cloud.extents_in_2d(), options.min_ellipse_arc),
   }
 

@@ -46,7 +46,7 @@ test "pinned semi-axes hold about 19 times in 20, however slender and noisy the 
     }
   }
 
-  expect pinned > 100
+  expect pinned > 70
   expect F64(min(majors, minors)) / F64(pinned) >= 0.92
 }
 

@@ -37,7 +37,7 @@ type RoundShape = circle | ellipse | sphere | cylinder
 fn radius_with_bend(shape: RoundShape, bend: F64) -> Radius {
   var rng = random.new(1)
   if shape is :circle | :ellipse {
-    points = elliptic_arc(5.0, if shape is :circle { 5.0 } else { 3.0 }, 0.0, 0.0, 350.0, 300)
+    points = elliptic_arc(5.0, if shape is :circle { 5.0 } else { 4.0 }, 0.0, 0.0, 350.0, 300)
     options = with_noise(fit_line(points).rms_deviation() / bend)
     if shape is :circle { return fit_circle(points, options).shape.radius }
     return fit_ellipse(points, options).shape.semi_minor
