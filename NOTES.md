@@ -7,7 +7,7 @@
 1. Every point that I give, repeated or not, gets exactly one deviation, in my order, and it's the signed perpendicular distance from the shape that I'm told about.
 2. The worst points that I'm shown really are the worst on each side.
 3. The shape that's chosen is one that I allowed, it meets my tolerance, and no simpler one that I allowed does. If none does, none is chosen.
-4. A radius from an arc that's too short to pin it down never reaches me unflagged.
+4. A radius from an arc that's too short to pin it down never reaches me unflagged. The exception is rough, short arcs that are close together, which can still pin a cylinder across the bore.
 5. If I ask for an ellipse, I never get some other curve.
 6. A least-squares fit is the one with the least sum of squared perpendicular distances from my different points, wherever my part lies and whatever my units are. Only my own `axis_hint` can pick a cylinder that's slightly worse. On very rough points the search can miss it, at the rates in README.md.
 7. The true dimension is within the stated uncertainty about 19 times in 20. One exception is the semi-axes of an ellipse that's nearly round, or probed in a few clusters. They hold less often, and aren't flagged or widened for that. The other is an ellipse whose tips have a radius (the semi-minor axis squared, over the semi-major) of under 3 times the points' noise. Both its semi-axes are `:too_uncertain`, unless the arc is too short, and aren't widened.
@@ -36,7 +36,7 @@
 - Unless I choose by zone, the tolerance applies to each side of the least-squares fit. So a shape can be passed over although some other placing of it would have passed.
 - Too few different points fail with `:too_few_points`. But if they're all in one place, and the list with its repeats is long enough for the shape, they fail with `:coincident`.
 - With just the different points that a shape needs (2 for a line, 3 for a circle or a plane, 4 for a sphere, 5 for an ellipse or a cylinder), uncertainties are infinite unless `point_noise` is given.
-- A radius is also `:too_uncertain` if the points stand off their best line or plane by less than 3 times their noise. That covers a single ring fitted as a sphere or a cylinder, and a thin shape that wraps around the noise of a straight edge.
+- A radius is also `:too_uncertain` if the points stand off their best line or plane by less than 3 times their noise. That covers a single ring fitted as a cylinder, and a thin shape that wraps around the noise of a straight edge.
 - A flagged shape can still be chosen, since it meets the tolerance. So a rough straight edge can come back as a thin, flagged ellipse, unless ellipses aren't allowed.
 - With no noise given, two rings of four that are more than about 15 diameters apart also suit a cylinder that lies across the bore, even if they're staggered. So the radius is flagged unless there's a hint, and a hint across the bore picks that cylinder.
 - Another cylinder fits about equally well if its sum of squares is at most 1.5 times the best one's, plus the square of 5 times a point's 95% error. If its own uncertainty has no bound, it's reached and no more.
@@ -44,7 +44,7 @@
 - A hint only rules out a cylinder whose axis is over 0.2 radians farther from it than another's. You get the best fit of those that it leaves.
 - If a parabola fits about as well as the best ellipse, all the ellipse's uncertainties are infinite. Its semi-major axis stops at about 100,000 times the points' spread.
 - A circle, sphere or cylinder whose radius would be over about 67 million times the points' spread fails with `:no_curvature`.
-- Points count as `:coincident`, `:collinear` or `:coplanar` when they're so to within the rounding of their largest coordinate. They're also `:coincident` if they spread less than 1e-100.
+- Besides rule 27, points count as `:coincident`, `:collinear` or `:coplanar` when they're so to within the rounding of their largest coordinate. They're also `:coincident` if they spread less than 1e-100.
 - A direction points so that its largest component is positive, or the first of those that are within a millionth of the largest. That sets the sign of a line's or a plane's deviations, whatever the points' order.
 - Of several worst points that tie, the first is named.
 - Deviations include rounding, so even perfect points may not meet a tolerance of 0.
@@ -54,6 +54,6 @@
 - A round zone that would be narrowest when flat gets a radius of about 67 million times the points' spread. Its width is then only right to about 1e-7 of that spread.
 - A zone's or a gauge's radius is `:arc_too_short` if its own arc or the least-squares one is too short, even if the least-squares radius is just `:too_uncertain`.
 - Points only hem a shape in if they do so by more than rounding, or 1e-9 radians. So exactly half a circle has no gauges.
-- A plug has slipped out if it grows to twice the distance of the farthest point from the least-squares center or axis, or swings over 45° from that axis.
+- Besides rule 26, a plug has slipped out if it grows to twice the distance of the farthest point from the least-squares center or axis, or swings over 45° from that axis.
 - If a radius is flagged and the ball also leaves no part, the diameter is refused for the flag.
 - A ball of -0 is a ball of 0.

@@ -51,6 +51,8 @@ demo/main.stet is a longer example, which inspects a traced outline and a probed
 
 `allowed` and `options` can be left out. Every call that tries a shape fails with `BadInput` for a coordinate that's NaN or beyond ±1e100, or for a negative tolerance or option. A `fit_` call fails with `NoFit` if the different points are too few, or don't determine the shape, as points along a line don't determine a circle.
 
+**One probed line gets no surface.** A plane, a sphere and a cylinder all fail with `:collinear` if the points' width is under a thousandth of their length, as a `Plane` measures those. That also refuses a real wire or strip that's so slender, so fit a shorter piece of it.
+
 **Allow only the shapes that the part could be.** Two rings probed in a bore also lie exactly on a sphere, which is simpler than a cylinder. So pass `[:plane, :cylinder]`, or probe three rings.
 
 **A repeated point counts once,** so you can pass a closed outline as it is. A point that equals an earlier one in every coordinate (0 equals -0) has no part in the dimensions, uncertainties, flags, coverage or choice. It still gets its own deviation and counts in `rms_deviation()`, and every index is into the list as you gave it. Points that differ at all are different, even by a rounding error. So if an outline's last point was computed afresh, as at 360°, leave it out, or it will pass for a second measurement.
@@ -74,9 +76,25 @@ demo/main.stet is a longer example, which inspects a traced outline and a probed
 | `Sphere` | `center`, `radius` | `coverage` |
 | `Cylinder` | `center`, `axis`, `radius` | `coverage`, `length` |
 
-A center or a direction has a `value` and an `uncertainty`. An uncertainty is the half-width of a 95% confidence interval, supposing that the points' errors are independent and alike. It's infinite if the points put no bound on the dimension. It includes the amount by which noise swells a round shape, which more points don't shrink. One that's widened to reach another cylinder also holds that cylinder's own interval. An ellipse's hold only about 87 times in 100 if it's nearly a circle, or is probed in a few clusters. If its semi-axes differ by no more than the sum of their uncertainties, the points can't show which way the part is oval, and `major_axis` has an infinite uncertainty. `coverage` has the `angle` of the smallest arc or cap that holds the points, and that part's `fraction` of the whole. A cap of a hemisphere or more may be up to 0.2° wider than the smallest. Angles are in radians.
+A center or a direction has a `value` and an `uncertainty`. An uncertainty is the half-width of a 95% confidence interval, supposing that the points' errors are independent and alike. It's infinite if the points put no bound on the dimension. It includes the amount by which noise swells a round shape, which more points don't shrink. One that's widened to reach another cylinder also holds that cylinder's own interval. An ellipse's hold only about 87 times in 100 if it's nearly a circle, or is probed in a few clusters, and can nearly always miss if it's flagged for its sharp tips. If its semi-axes differ by no more than the sum of their uncertainties, the points can't show which way the part is oval, and `major_axis` has an infinite uncertainty. `coverage` has the `angle` of the smallest arc or cap that holds the points, and that part's `fraction` of the whole. A cap of a hemisphere or more may be up to 0.2° wider than the smallest. Angles are in radians.
 
 A radius or a semi-axis is `:pinned(estimate)`, or else it's flagged as `:arc_too_short(estimate)` or `:too_uncertain(estimate)`. `even_if_flagged()` returns the estimate in any case.
+
+### When points can't settle a dimension
+The points' noise here is `point_noise` or their scatter about the fit, whichever is more.
+
+| The points | What you get |
+|-|-|
+| Are too flat: their depth is less than their length times a tenth of `min_arc`, in radians. That's about a twentieth of their length by default. One ring on a ball is too flat, and so are two places on a circle, two lines along a shaft, and two short arcs far apart in a bore | The radius is `:too_uncertain`, and all the shape's uncertainties are infinite |
+| Are too flat for an ellipse, by `min_ellipse_arc`, which is about a sixth of their length by default. This only applies to ten different points or fewer, with no `point_noise` | The same, for both semi-axes. To pin a true sliver, give its noise or more points |
+| Are on an ellipse whose tips have a radius of under 3 times their noise. That radius is the semi-minor axis squared, over the semi-major | Both semi-axes are `:too_uncertain`. They keep their uncertainties, which **may then hold far less often than 19 times in 20** |
+| Stand off their best line, in root mean square, by less than 3 times their noise | A plane's `normal` has an infinite uncertainty |
+
+Length and depth are the points' extents along the directions in which they spread most and least. For a cylinder, they're taken in the plane across its reported axis. A radius that's `:arc_too_short` keeps that flag and its uncertainties.
+
+**Rough, short arcs that are close together can still pin a cylinder across the bore.** Take two arcs of 20° that are 2 apart, in a bore of radius 12.5, with five points on each that are 0.02 in and out by turns. They're pinned at a radius of 1.003, even with a hint. A `point_noise` of 0.02 gets them flagged. So give the roughness as noise, or probe a third arc.
+
+**A line that's rough enough can still get a confident plane.** If its errors span over a thousandth of its length and all lie in one plane, they pass for the face's width, unless `point_noise` covers them.
 
 To fit a circle to a ring that was probed in 3D, fit a plane, pass each point through its `flatten`, and bring the center back with its `lift`.
 
@@ -130,8 +148,10 @@ A zone is refused just when the fit is, and for the same reason. So is a gauge, 
 | `NoGauge` | When |
 |-|-|
 | `:not_hemmed_in` | The least-squares center or axis could shift or tilt without coming nearer to any point. A circle or a sphere needs a coverage over 180°. A cylinder can have more than that and still be free to tilt, so probe all round at both ends |
-| `:slips_out` | The plug would slip out through a gap as it grows |
-| `:tips_over` | A short cylinder's ring would tip over as it shrinks, to more than 45° from the least-squares axis, and so pass for too small. If the least-squares radius is flagged, you get that ring instead, flagged too |
+| `:slips_out` | The plug would slip out through a gap as it grows. That includes a cylinder's plug whose radius would be larger than a pinned least-squares radius by more than the least-squares form error |
+| `:tips_over` | A cylinder's ring would tip over as it shrinks, and so pass for too small. It would tilt more than 45° from the least-squares axis, or its radius would be smaller than the least-squares one by more than the least-squares form error. If the least-squares radius is flagged, you get that ring instead, flagged too |
+
+Even a good, long part can have a gauge refused if its points are few, since the gauge can tilt into the gaps between them. Rounding alone never refuses one.
 
 ### Choosing by zone
 **The tolerance applies to each side, but a drawing gives the whole width.** A zone of 0.018 meets a tolerance of 0.009. So halve the drawing's figure, or you'll pass parts that are twice as far out as it allows. The same goes for `meets`.
@@ -154,7 +174,7 @@ The search slides from the least-squares shape until no small shift or tilt help
 | Circle's or sphere's ring | None | | None |
 | Cylinder's ring | 0.7%, by up to 4% | | 12%, by up to 17% |
 
-For a line or a plane, the noise is a share of half its length. The good cylinders that missed all had 14 points or fewer. A miss isn't flagged as one.
+For a line or a plane, the noise is a share of half its length. The good cylinders that missed all had 14 points or fewer. The trials counted any better gauge, even one so tilted that it would be refused. A miss isn't flagged as one.
 
 ## Diameters
 A machine records the center of its probe's ball, so a bore's points are too small by one ball, and a shaft's too large. `diameter(measured, ball_diameter, side)` allows for that, as in the bore's check above.
@@ -178,7 +198,7 @@ A least-squares diameter is twice as uncertain as its radius, if the ball's size
 | Field of `Options` | Default | Meaning |
 |-|-|-|
 | `point_noise` | 0 | The standard deviation of one measurement, if you know it. Uncertainties come from this or from the points' scatter, whichever gives more |
-| `min_arc` | 30° | A radius is `:arc_too_short` if the points span less |
+| `min_arc` | 30° | A radius is `:arc_too_short` if the points span less. It also sets how flat they may be |
 | `min_ellipse_arc` | 90° | The same, for an ellipse |
 | `max_relative_uncertainty` | 0.05 | A radius is `:too_uncertain` if its uncertainty is a larger share of it |
 | `axis_hint` | none | Roughly a cylinder's axis, for when several cylinders fit about equally well. It only picks among those |
@@ -205,14 +225,16 @@ These are proved of the fit that a `fit_` call returns, and of the one that a `s
 | `highest` and `lowest` are the worst points, or the first of those that tie, and `max_deviation()` is the largest deviation on either side. | |
 | A chosen shape is an allowed one, and every deviation is within the tolerance. No simpler allowed shape has a fit from this package that meets the tolerance. If none is chosen, no allowed shape has. | A simpler shape might meet the tolerance if it were placed some other way. |
 | A radius is `:arc_too_short` exactly when the coverage's `angle` is under the limit. One that's `:pinned` has a reported uncertainty within the limit. | The uncertainty itself is only tested. |
-| For a circle or a cylinder, that `angle` is the shortest arc that holds all your points, to within 1e-12, as seen from the reported center or axis. | **A short arc of your part can go unflagged if the wrong shape fits it better.** Two arcs of 20° in a bore can be pinned as half of a cylinder that lies across it. A point's own angle, and `fraction`, are only tested. |
+| For a circle or a cylinder, that `angle` is the shortest arc that holds all your points, to within 1e-12, as seen from the reported center or axis. | **A short arc of your part can go unflagged if the wrong shape fits it better.** Rough arcs that are close together in a bore can be pinned as half of a cylinder that lies across it. A point's own angle, and `fraction`, are only tested. |
 | For an ellipse it's the same, but measured as if the ellipse were squeezed into a circle. | Finding each point's place on the ellipse is only tested. |
 | For a sphere, that `angle` is a cap about the reported center that holds all your points, with one on its rim. | That it's the smallest such cap is only tested, so a sphere's flag rests on that test. |
+| Points that are too flat never get a `:pinned` radius, and its uncertainty is infinite unless it's `:arc_too_short`. For an ellipse, that's with ten different points or fewer and no `point_noise`. | Measuring their length and depth is only tested. So is that the other uncertainties are infinite too, and that deeper points are pinned. |
+| Points whose width is under a thousandth of their length never get a plane, a sphere or a cylinder. | Measuring those is only tested. So is the reason for the refusal, and that wider points get a fit. |
 | An ellipse is closed: its semi-axes are finite and positive, and the major is at least the minor. | They're clamped to between 1e-150 and 1e150, which is proved to change nothing if the points spread from 1e-30 to 1e50. That the center is finite is checked on every call. |
 | An ellipse's `major_axis` has an infinite uncertainty unless its semi-axes differ by more than the sum of theirs. | That it has a bound when they do is only tested, and so are their uncertainties. |
 | A hint only picks among the cylinders that were found to fit about equally well. | Only the picking is proved. Finding those cylinders, which of them the hint rules out, and that you get the best of the rest are only tested. |
 
-Uncertainties are only tested: that they follow `point_noise`, that they hold 19 times in 20, and that they reach every cylinder that fits about equally well and that a hint doesn't rule out.
+Uncertainties are only tested: that they follow `point_noise`, that they hold 19 times in 20, and that they reach every cylinder that fits about equally well and that a hint doesn't rule out. So are the flag on an ellipse's sharp tips, and the infinite uncertainty of a narrow plane's normal.
 
 These are proved of the zones and gauges that are returned, and of the zone that's chosen.
 
@@ -221,9 +243,10 @@ These are proved of the zones and gauges that are returned, and of the zone that
 | Each point has exactly one deviation from the shape, in input order, and `highest` and `lowest` are as for a fit. | |
 | A zone's `width` is twice its largest deviation, so every point lies within it. | That the shape is midway, to within rounding, is only tested. |
 | A zone is no wider than the least-squares form error, or else it has the least-squares center, axis or direction. | That it's then no wider beyond rounding is only tested. |
-| No point has a negative deviation from a plug, or a positive one from a ring, and one point touches each. | **That's about your points, and not the surface between them.** With few points, a cylinder's gauge can tilt by up to 45° unflagged, even on a good, long part. Its ring is then too small, or its plug too large. That the points hem a gauge in, and the limit on its tilt, are only tested. |
+| No point has a negative deviation from a plug, or a positive one from a ring, and one point touches each. | **That's about your points, and not the surface between them.** That the points hem a gauge in, and the limit on its tilt, are only tested. |
+| A cylinder's `:pinned` ring is never smaller in radius than the least-squares cylinder, nor its plug larger, by more than the least-squares form error, beyond rounding. | That's checked on every call, and any other is refused. Rounding is 1e-14 of the sum of the fit's radius, its length and its center's largest coordinate. That a perfect part is never refused for it is only tested. |
 | From a `_zone`, `_plug` or `_ring` call, `least_squares` is just what the `fit_` call returns. | That the refusals are the same is only tested. |
-| A radius is `:pinned` exactly when the least-squares radius is and its own coverage isn't under `min_arc`. That coverage is about its own center or axis. | The coverage is proved as far as a fit's is, above. |
+| A radius is `:pinned` exactly when the least-squares radius is and its own coverage isn't under `min_arc`, so points that are too flat never pin one. That coverage is about its own center or axis. | The coverage is proved as far as a fit's is, above. |
 | A shape that's chosen by zone is an allowed one, and every deviation is within the tolerance. No simpler allowed shape has a zone from this package, or for an ellipse a fit, that meets the tolerance. If none is chosen, no allowed shape has. | That it tries the same zone as the shape's own call gives is only tested. |
 
 That no small shift or tilt gives a narrower zone, a larger plug or a smaller ring is only tested.
