@@ -1,7 +1,7 @@
 # Notes
 
 ## Open questions about the spec
-1. Should a flagged radius have a diameter? The ticket doesn't mention flags, and a plain number can't carry one. So today it's refused, with the flag as the reason. Rule 4 demands that for `:arc_too_short`. For `:too_uncertain` it's a choice, and it means that a circle on just three points has no diameter unless `point_noise` is given.
+None.
 
 ## Rules that must always hold
 1. Every point that I give, repeated or not, gets exactly one deviation, in my order, and it's the signed perpendicular distance from the shape that I'm told about.
@@ -11,7 +11,7 @@
 5. If I ask for an ellipse, I never get some other curve.
 6. A least-squares fit is the one with the least sum of squared perpendicular distances from my different points, wherever my part lies and whatever my units are. Only my own `axis_hint` can pick a cylinder that's slightly worse. On very rough points the search can miss it, at the rates in README.md.
 7. The true dimension is within the stated uncertainty about 19 times in 20. One exception is the semi-axes of an ellipse that's nearly round, or probed in a few clusters. They hold less often, and aren't flagged or widened for that. The other is an ellipse whose tips have a radius (the semi-minor axis squared, over the semi-major) of under 3 times the points' noise. Both its semi-axes are `:too_uncertain`, unless the arc is too short, and aren't widened.
-8. When several cylinders fit my points about equally well, the stated uncertainties reach them all, unless my hint rules some out.
+8. When several cylinders fit my points about equally well, the stated uncertainties reach them all, unless my hint rules some out. The exception, here and in rule 9, is thousands of unrounded points with no noise given, which can get just one.
 9. A hint picks among those cylinders, and never overrules points that settle the matter.
 10. Giving a reading again never changes the shape that I'm told about, or how sure it is.
 11. I'm never told which way a part is oval unless its semi-axes can be told apart.
@@ -40,7 +40,7 @@
 - A flagged shape can still be chosen, since it meets the tolerance. So a rough straight edge can come back as a thin, flagged ellipse, unless ellipses aren't allowed.
 - With no noise given, two rings of four that are more than about 15 diameters apart also suit a cylinder that lies across the bore, even if they're staggered. So the radius is flagged unless there's a hint, and a hint across the bore picks that cylinder.
 - Another cylinder fits about equally well if its sum of squares is at most 1.5 times the best one's, plus the square of 5 times a point's 95% error. If its own uncertainty has no bound, it's reached and no more.
-- Points that lie exactly on both a plane and a cylinder, as a perfect ring does, get the cylinder, flagged. If the plane is better by more than rounding, the fit fails with `:no_curvature`.
+- Points that lie exactly on both a plane and a cylinder, as a perfect ring does, get the cylinder, flagged, unless there are thousands of them. If the plane is better by more than rounding, the fit fails with `:no_curvature`.
 - A hint only rules out a cylinder whose axis is over 0.2 radians farther from it than another's. You get the best fit of those that it leaves.
 - If a parabola fits about as well as the best ellipse, all the ellipse's uncertainties are infinite. Its semi-major axis stops at about 100,000 times the points' spread.
 - A circle, sphere or cylinder whose radius would be over about 67 million times the points' spread fails with `:no_curvature`.

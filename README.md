@@ -55,11 +55,15 @@ demo/main.stet is a longer example, which inspects a traced outline and a probed
 
 **Allow only the shapes that the part could be.** Two rings probed in a bore also lie exactly on a sphere, which is simpler than a cylinder. So pass `[:plane, :cylinder]`, or probe three rings.
 
-**A repeated point counts once,** so you can pass a closed outline as it is. A point that equals an earlier one in every coordinate (0 equals -0) has no part in the dimensions, uncertainties, flags, coverage or choice. It still gets its own deviation and counts in `rms_deviation()`, and every index is into the list as you gave it. Points that differ at all are different, even by a rounding error. So if an outline's last point was computed afresh, as at 360°, leave it out, or it will pass for a second measurement.
+**A repeated point counts once,** so you can pass a closed outline as it is. A point that equals an earlier one in every coordinate (0 equals -0) has no part in the dimensions, uncertainties, flags, coverage or choice. It still gets its own deviation and counts in `rms_deviation()`, and every index is into the list as you gave it. Points that differ at all are different, even by a rounding error. So if an outline's last point was computed afresh, as at 360°, leave it out, or it will pass for a second measurement. **That can cost you the radius.** Two rings of four in a bore of radius 12.5 are flagged, but closing each at 360° can pin them at 13.346, even with a hint.
 
 **With few points, give their noise if they're rough.** Several cylinders can fit about equally well, as three do for two rings of four points. You then get the best one, with uncertainties that reach the others, unless `axis_hint` rules them out. Eight different points or fewer can't show their own noise. So if you give no `point_noise`, another cylinder also counts if it's the best fit near its own axis, and misses no point by more than a thousandth of the greatest distance between two points. That's 0.03 for two rings that are 20 apart in a bore of diameter 25. If your points are rougher than that, give `point_noise`, or the wrong cylinder may be pinned.
 
-**With few points in a bore, `point_noise` has to cover the part's own form error too,** and not just the probe's. Take two rings of four that are 20 apart, in a bore whose radius tapers from 12.5 to 12.515. With a `point_noise` of 0.002, the bore is ruled out, and a cylinder across it is pinned at the wrong radius of 13.35, even with a hint along the bore. With 0.0075, which is half the taper, the hint gets the bore.
+**With few points in a bore, `point_noise` has to cover the part's own form error too,** and not just the probe's. Take two rings of four that are 20 apart, in a bore whose radius tapers from 12.5 to 12.515. With a `point_noise` of 0.002, the bore is ruled out, and a cylinder across it is pinned at the wrong radius of 13.35, even with a hint along the bore. It gets a diameter too, of 30.700 for a bore of 29.015 with a ball of 4. With 0.0075, which is half the taper, the hint gets the bore.
+
+**Thousands of unrounded points, as from a CAD model, can go wrong as a cylinder.**
+- A single perfect ring of more than about 4,000 points can fail with `:no_curvature`, where fewer get a flagged cylinder. Fit a plane and a circle to it instead.
+- Points that lie exactly on two cylinders can get just one, pinned, even against a hint. On the edges of a hole of radius 3 through a shaft of radius 10, 7,200 points pin the hole. Give a `point_noise`, or round them to 9 places.
 
 ## What a Fit holds
 - `deviations` has one for each point, in input order. They're positive outside a round shape, left of a line's `direction`, and on the side of a plane's `normal`.
@@ -79,6 +83,8 @@ demo/main.stet is a longer example, which inspects a traced outline and a probed
 A center or a direction has a `value` and an `uncertainty`. An uncertainty is the half-width of a 95% confidence interval, supposing that the points' errors are independent and alike. It's infinite if the points put no bound on the dimension. It includes the amount by which noise swells a round shape, which more points don't shrink. One that's widened to reach another cylinder also holds that cylinder's own interval. An ellipse's hold only about 87 times in 100 if it's nearly a circle, or is probed in a few clusters, and can nearly always miss if it's flagged for its sharp tips. If its semi-axes differ by no more than the sum of their uncertainties, the points can't show which way the part is oval, and `major_axis` has an infinite uncertainty. `coverage` has the `angle` of the smallest arc or cap that holds the points, and that part's `fraction` of the whole. A cap of a hemisphere or more may be up to 0.2° wider than the smallest. Angles are in radians.
 
 A radius or a semi-axis is `:pinned(estimate)`, or else it's flagged as `:arc_too_short(estimate)` or `:too_uncertain(estimate)`. `even_if_flagged()` returns the estimate in any case.
+
+**With few points and no `point_noise`, a pinned radius is often one that was lucky in its scatter.** Four points on 60° of a circle of radius 10, with errors of 0.05, hold their interval 19 times in 20. But one trial in twelve is pinned, and under half of those hold. With their noise given, none is pinned.
 
 ### When points can't settle a dimension
 The points' noise here is `point_noise` or their scatter about the fit, whichever is more.
@@ -192,7 +198,11 @@ A ball that's negative, infinite or NaN fails with `BadInput.ball`, before anyth
 | `:no_part_left` | The diameter would be zero or less |
 | `:not_finite` | It would be infinite or NaN, which takes a shape that you built yourself |
 
-A least-squares diameter is twice as uncertain as its radius, if the ball's size is exact. Flags go by the radius of the ball's centers, so a shaft that's much thinner than the ball can be uncertain by more than `max_relative_uncertainty` of its own size.
+A least-squares diameter is twice as uncertain as its radius, if the ball's size is exact. These are its limits:
+- **A flagged radius has no diameter,** whichever flag it has. To use one anyway, work it out from `even_if_flagged()`.
+- **A diameter doesn't show its doubt, and by default it can be uncertain by 5%.** Two staggered rings of three that are 3 apart, in a bore of 25, pin a radius of 11.92 ± 0.58, and give a plain 23.835. Lower `max_relative_uncertainty` to what your drawing needs.
+- **Flags go by the radius of the ball's centers,** so a shaft that's much thinner than the ball can be uncertain by far more of its own size. With a ball of 4, a pinned radius of 2.05 ± 0.043 gives a diameter of 0.100 that's uncertain by 0.086.
+- **A chosen sphere gives its own diameter, even if a cylinder fits as well.** Two rings that are 20 apart in a bore of 29 are chosen as a sphere, and give 36.016 with a ball of 4. So allow only the shapes that the part could be.
 
 ## Options
 | Field of `Options` | Default | Meaning |
@@ -204,7 +214,7 @@ A least-squares diameter is twice as uncertain as its radius, if the ball's size
 | `axis_hint` | none | Roughly a cylinder's axis, for when several cylinders fit about equally well. It only picks among those |
 
 ## Speed
-bench/main.stet fits a million points on one core. A line or a plane takes 0.05 s, a circle 0.5 s, a sphere 1 to 2 s, a cylinder 2 s and an ellipse 5 s. Finding repeats adds about 0.05 to 0.2 s for each shape that's tried. Points that don't determine the shape are slower: a cylinder on a plane takes 10 s, and an ellipse on a straight edge 25 s. A cylinder on a few dozen points takes about 10 ms. Points that are far off a circle, a sphere or an ellipse get more starts, which adds up to about 10 ms, or 0.1 s for an ellipse.
+bench/main.stet fits a million points on one core. A line or a plane takes 0.05 s, a circle 0.5 s, a sphere 1 to 2 s, a cylinder 2 s and an ellipse 5 s. Finding repeats adds about 0.05 to 0.2 s for each shape that's tried. Points that don't determine the shape are slower: a cylinder on a plane takes 10 s, and an ellipse on a straight edge 25 s. A sphere on two opposite caps of 2° takes 25 s too, and a cylinder on noisy readings of just four places nearly 2 minutes. A cylinder on a few dozen points takes about 10 ms. Points that are far off a circle, a sphere or an ellipse get more starts, which adds up to about 10 ms, or 0.1 s for an ellipse.
 
 bench/zones.stet times zones and gauges. On a million points of a good part, each takes 0.1 to 0.3 s more than least squares, or up to 1.5 s more for a sphere. Choosing a surface by zone takes about 0.5 s more than choosing it by least squares.
 

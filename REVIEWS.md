@@ -1,4 +1,5 @@
 # Reviews
+These describe the commits that they name. Each bug and question below has since been fixed, or settled as built. README.md gives the limits that remain.
 
 ## 2027-01-09, of 946f18d
 I called the package from a separate program. I tried 10,000 bores with lobes, taper and noise, 36,000 scans built from a known answer, and 2,500 plane and circle zones each against brute force. I also tried gauges on scattered points, how often intervals hold, scans of 200,000 to a million points with many ties, and about 250,000 calls on degenerate points and extreme options. The package never panicked or gave a NaN.
