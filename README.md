@@ -93,6 +93,8 @@ The points' noise here is `point_noise` or their scatter about the fit, whicheve
 |-|-|
 | Are too flat: their depth is less than their length times a tenth of `min_arc`, in radians. That's about a twentieth of their length by default. One ring on a ball is too flat, and so are two places on a circle, two lines along a shaft, and two short arcs far apart in a bore | The radius is `:too_uncertain`, and all the shape's uncertainties are infinite |
 | Are too flat for an ellipse, by `min_ellipse_arc`, which is about a sixth of their length by default. This only applies to ten different points or fewer, with no `point_noise` | The same, for both semi-axes. To pin a true sliver, give its noise or more points |
+| Stand off their best line or plane by less than 3 times their noise, as a single ring does when it's fitted as a cylinder | The radius is `:too_uncertain` |
+| Are just as many as the shape needs (2 for a line, 3 for a circle or a plane, 4 for a sphere, 5 for an ellipse or a cylinder), with no `point_noise` | All the uncertainties are infinite |
 | Are on an ellipse whose tips have a radius of under 3 times their noise. That radius is the semi-minor axis squared, over the semi-major | Both semi-axes are `:too_uncertain`. They keep their uncertainties, which **may then hold far less often than 19 times in 20** |
 | Stand off their best line, in root mean square, by less than 3 times their noise | A plane's `normal` has an infinite uncertainty |
 
