@@ -5,7 +5,7 @@ import formfit { cylinder_plug, cylinder_ring, cylinder_zone }
 import formfit { fit_circle, fit_cylinder, fit_ellipse, fit_sphere }
 import vectors { vec2, vec3 }
 import ./drawings { is_pinned_within, probed }
-import ./samples { V2, V3, around_ellipse, heading }
+import ./samples { V2, V3, are_near, around_ellipse, heading }
 
 const along_bore = vec3(0.0, 0.0, 1.0)
 const anywhere = vec3(F64.infinity(), F64.infinity(), F64.infinity())
@@ -139,6 +139,26 @@ test "an arc that's too short keeps that flag, and its uncertainties" {
     and radius.value.is_near(10.0, 1e-4)
     and radius.uncertainty.is_near(0.6292, 1e-4)
   expect circle.center.uncertainty.is_finite()
+}
+
+test "a cylinder that's both too flat and too short keeps every uncertainty" {
+  points = List.filled_by(15, i => probed(12.5, F64(i % 5 * 5), F64(i / 5 * 10)))
+  cylinder = fit_cylinder(points, known_noise).shape
+  expect cylinder.radius is :arc_too_short(radius)
+    and are_near([radius.value, radius.uncertainty], [12.5, 0.079])
+  center = cylinder.center.uncertainty
+  expect are_near([center.x, center.y, center.z], [0.0784, 0.0144, 0.0008])
+  expect cylinder.axis.uncertainty.is_near(0.0005, 1e-4)
+}
+
+test "a sphere that's both too flat and too short keeps every uncertainty" {
+  rim = heading(F64(10.0).to_radians()) * 12.5
+  points = List.filled_by(6, i => probed(rim.y, F64(60 * i), rim.x)) + [vec3(0.0, 0.0, 12.5)]
+  sphere = fit_sphere(points, known_noise).shape
+  expect sphere.radius is :arc_too_short(radius)
+    and are_near([radius.value, radius.uncertainty], [12.5, 0.1375])
+  center = sphere.center.uncertainty
+  expect are_near([center.x, center.y, center.z], [0.0065, 0.0065, 0.1393])
 }
 
 test "a washer isn't flat as seen along its axis" {

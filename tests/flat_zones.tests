@@ -82,6 +82,23 @@ test "a zone doesn't stay balanced on two corners" {
   expect plane_zone(solid).width.is_near(least_flatness(solid), 1e-12)
 }
 
+test "near a diagonal, a zone can point the other way from least squares, and so can its signs" {
+  points = [
+    vec2(0.0, 0.0),
+    vec2(10.0, -9.95),
+    vec2(20.0, -19.99),
+    vec2(30.0, -29.99),
+    vec2(40.0, -39.99),
+  ]
+  fit = fit_line(points)
+  expect are_near([fit.shape.direction.value.x, fit.shape.direction.value.y], [-0.707, 0.7072])
+  expect fit.deviations[1].is_near(-0.0226, 1e-4)
+
+  zone = line_zone(points)
+  expect are_near([zone.shape.direction.x, zone.shape.direction.y], [0.7072, -0.707])
+  expect are_near([zone.width, zone.deviations[1]], [0.0336, 0.0168])
+}
+
 test "points that have no line or plane have no zone" {
   expect line_zone([vec2(1.0, 2.0)]) fails NoFit.too_few_points(2)
   expect plane_zone(List.filled_by(5, i => vec3(F64(i), 0.0, 0.0))) fails NoFit.collinear

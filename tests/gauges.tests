@@ -4,7 +4,7 @@ import math { pi }
 import random
 import vectors { vec2, vec3 }
 import ./drawings { dented_circle, is_pinned_at, lobed_bore, probed, short_arc, squashed_ball }
-import ./drawings { staggered_bore, tapered_bore }
+import ./drawings { is_pinned_within, staggered_bore, tapered_bore }
 import ./samples {
   Pose, V3, arc, are_near, cap, heading, rings, shaken, shaken_2d, sleeve, uniform,
 }
@@ -273,4 +273,21 @@ test "a ring may gain 0.99 of the form error, and not 1.03 unless the fit is fla
   flagged = cylinder_ring(shaft, Options { max_relative_uncertainty: 0.0 })
   expect flagged.shape.radius is :too_uncertain(radius)
     and radius.is_near(12.5054 - 1.0306 * flagged.least_squares.form_error(), 1e-4)
+}
+
+// The ring would gain 0.19 on the least-squares radius, so only the limit of 45° refuses it.
+test "a ring that would tip over is refused, even if it's within the form error" {
+  points = [(12.5, 0.0), (13.0, 2.0)].flat_map(((radius, height)) => {
+    List.filled_by(12, i => probed(radius, F64(30 * i), height))
+  })
+
+  plug = cylinder_plug(points)
+  expect is_pinned_within(plug.least_squares.shape.radius, 12.75, 0.1231)
+  expect plug.least_squares.form_error().is_near(0.5, 1e-4)
+  expect is_pinned_at(plug.shape.radius, 12.5)
+  expect cylinder_ring(points) fails NoGauge.tips_over
+
+  flagged = cylinder_ring(points, Options { max_relative_uncertainty: 0.0 }).shape
+  expect flagged.radius is :too_uncertain(radius) and radius.is_near(12.557, 1e-4)
+  expect flagged.axis.z.abs() < 1e-4
 }

@@ -5,7 +5,12 @@ test "a failure says what's wrong" {
   expect "{BadInput.point(3)}"
     == "point 3 has a coordinate that isn't a number from -1e100 to 1e100"
   expect "{BadInput.option("tolerance")}" == "tolerance has to be a number that isn't negative"
+  expect "{BadInput.axis_hint}" == "axis_hint has to be a finite vector that isn't zero"
   expect "{NoFit.too_few_points(5)}" == "it takes at least 5 points"
+  expect "{NoFit.coincident}" == "the points are all in one place"
+  expect "{NoFit.collinear}" == "the points lie along a straight line"
+  expect "{NoFit.coplanar}" == "the points lie in a plane"
+  expect "{NoFit.no_curvature}" == "no bend fits the points better than a flat shape does"
   expect "{NoGauge.not_hemmed_in}" == "the points don't hem the shape in"
   expect "{NoGauge.slips_out}" == "the plug would slip out through a gap as it grows"
   expect "{NoGauge.tips_over}"

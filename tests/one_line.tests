@@ -4,12 +4,17 @@ import formfit { NoFit, Options, SurfaceKind, fit_cylinder, fit_plane, fit_spher
 import formfit {
   cylinder_zone, plane_zone, simplest_surface, simplest_surface_by_zone, sphere_zone,
 }
+import formfit { cylinder_plug, cylinder_ring, sphere_plug, sphere_ring }
 import random { Rng }
 import vectors { vec3 }
 import ./samples { Pose, V3, uniform }
 
+fn line_across_a_face() -> List<V3> {
+  List.filled_by(11, i => vec3(F64(10 * i), 0.0, if i % 2 == 0 { 0.002 } else { -0.002 }))
+}
+
 test "one line across a level face gets no surface" {
-  line = List.filled_by(11, i => vec3(F64(10 * i), 0.0, if i % 2 == 0 { 0.002 } else { -0.002 }))
+  line = line_across_a_face()
   options = Options { point_noise: each(0.0, 0.002) }
   expect fit_plane(line, options) fails NoFit.collinear
   expect fit_sphere(line, options) fails NoFit.collinear
@@ -19,6 +24,30 @@ test "one line across a level face gets no surface" {
   expect cylinder_zone(line, options) fails NoFit.collinear
   expect simplest_surface(line, 0.01, options: options).chosen is none
   expect simplest_surface_by_zone(line, 0.01, options: options).chosen is none
+}
+
+test "a choice rejects each surface on one line for that, simplest first" {
+  line = line_across_a_face()
+  expect simplest_surface(line, 0.01).rejected
+    is [:no_fit(:plane, :collinear), :no_fit(:sphere, :collinear), :no_fit(:cylinder, :collinear)]
+  expect simplest_surface_by_zone(line, 0.01).rejected
+    is [:no_fit(:plane, :collinear), :no_fit(:sphere, :collinear), :no_fit(:cylinder, :collinear)]
+}
+
+test "too few points are reported ahead of their lying along a line" {
+  expect simplest_surface(line_across_a_face()[..4], 0.01).rejected is [
+    :no_fit(:plane, :collinear),
+    :no_fit(:sphere, :collinear),
+    :no_fit(:cylinder, :too_few_points(5)),
+  ]
+}
+
+test "one line across a level face gets no gauges" {
+  line = line_across_a_face()
+  expect sphere_plug(line) fails NoFit.collinear
+  expect sphere_ring(line) fails NoFit.collinear
+  expect cylinder_plug(line) fails NoFit.collinear
+  expect cylinder_ring(line) fails NoFit.collinear
 }
 
 fn strip(width: F64) -> List<V3> {

@@ -1,4 +1,4 @@
-import formfit { NoFit, fit_plane }
+import formfit { NoFit, fit_circle, fit_plane }
 import random
 import vectors { vec3 }
 import ./samples { Pose, is_about_95_percent, shaken }
@@ -26,6 +26,23 @@ test "a plane is found in any pose, and its points flatten and lift back" (seed:
   for point in points {
     expect (fit.shape.lift(fit.shape.flatten(point)) - point).length() < 1e-12
   }
+}
+
+test "a ring that's probed in space is flattened, fitted as a circle and lifted back" {
+  ring = [
+    vec3(6.0, 2.0, 3.0),
+    vec3(4.0, 5.2, 0.6),
+    vec3(1.0, 6.0, 0.0),
+    vec3(-4.0, 2.0, 3.0),
+    vec3(1.0, -2.0, 6.0),
+  ]
+  plane = fit_plane(ring).shape
+  expect (plane.normal.value - vec3(0.0, 0.6, 0.8)).length() < 1e-4
+
+  circle = fit_circle(ring.map(point => plane.flatten(point))).shape
+  expect circle.radius is :pinned(radius) and radius.value.is_near(5.0, 1e-4)
+  expect circle.coverage.angle.to_degrees().is_near(270.0, 1e-4)
+  expect (plane.lift(circle.center.value) - vec3(1.0, 2.0, 3.0)).length() < 1e-4
 }
 
 test "points along a line have no plane" (seed: u32) {
