@@ -4,7 +4,10 @@ import formfit { BadInput, CurveKind, Fit, NoFit, Shape, SurfaceKind, fit_curve,
 import formfit { fit_circle, fit_cylinder, fit_ellipse, fit_line, fit_plane, fit_sphere }
 import random
 import vectors { vec2, vec3 }
-import ./samples { Pose, V2, V3, cap, each_once, elliptic_arc, heading, shaken, shaken_2d, sleeve }
+import ./helpers/point_makers {
+  Pose, V2, V3, cap, elliptic_arc, heading, shaken, shaken_2d, sleeve,
+}
+import ./helpers/slow_models { each_once }
 
 fn sample_2d(edit rng: random.Rng) -> List<V2> {
   shaken_2d(elliptic_arc(10.0, 8.0, 0.5, 0.0, 150.0, 12), 0.05, edit rng)

@@ -7,7 +7,9 @@ import formfit { cylinder_plug, cylinder_ring, cylinder_zone, fit_curve, fit_sur
 import formfit { plane_zone, sphere_plug, sphere_ring, sphere_zone }
 import random
 import vectors { Vec3, vec3 }
-import ./samples { Pose, V3, cap, points_as_reported, range_of, shaken, sleeve }
+import ./helpers/checks { points_as_reported }
+import ./helpers/point_makers { Pose, V3, cap, shaken, sleeve }
+import ./helpers/slow_models { range_of }
 
 type Kind = line | circle | plane | sphere | cylinder
 type Goal = zone | plug | ring

@@ -3,7 +3,9 @@ import formfit {
 }
 import random
 import vectors { vec2 }
-import ./samples { Pose, V2, V3, arc, cap, elliptic_arc, rings, shaken, shaken_2d, sleeve }
+import ./helpers/point_makers {
+  Pose, V2, V3, arc, cap, elliptic_arc, rings, shaken, shaken_2d, sleeve,
+}
 
 fn curve_kind(points: [V2], tolerance: F64, allowed: [CurveKind] = CurveKind.all) -> CurveKind? {
   simplest_curve(points, tolerance, allowed).chosen.map(fit => fit.shape.kind())

@@ -3,8 +3,8 @@ import formfit { Options, simplest_curve, simplest_curve_by_zone, simplest_surfa
 import formfit { plane_zone, simplest_surface_by_zone, sphere_zone }
 import random
 import vectors { vec2, vec3 }
-import ./drawings { lobed_bore, tapered_bore }
-import ./samples { Pose, V2, shaken, sleeve, uniform }
+import ./helpers/point_makers { Pose, V2, shaken, sleeve, uniform }
+import ./helpers/worked_examples { lobed_bore, tapered_bore }
 
 fn bumped_edge() -> List<V2> {
   List.filled_by(21, i => vec2(F64(i), if i == 10 { 0.018 } else { 0.0 }))

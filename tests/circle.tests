@@ -2,7 +2,8 @@ import formfit { NoFit, fit_circle }
 import math { tau }
 import random
 import vectors { vec2 }
-import ./samples { V2, arc, heading, is_about_95_percent, shaken_2d, uniform }
+import ./helpers/checks { is_about_95_percent }
+import ./helpers/point_makers { V2, arc, heading, shaken_2d, uniform }
 
 fn cost(points: [V2], center: V2, radius: F64) -> F64 {
   points.sum(point => ((point - center).length() - radius).powi(2))

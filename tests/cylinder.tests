@@ -1,9 +1,9 @@
 import formfit { BadInput, NoFit, Options, fit_cylinder }
 import random
 import vectors { vec2, vec3 }
-import ./samples {
-  Pose, arc, heading, is_about_95_percent, is_one_line, rings, shaken, sleeve, uniform,
-}
+import ./helpers/checks { is_about_95_percent }
+import ./helpers/point_makers { Pose, arc, heading, rings, shaken, sleeve, uniform }
+import ./helpers/slow_models { is_one_line }
 
 test "a washer, a bore and a rod are recovered exactly, whole or in part" {
   var rng = random.new(1)

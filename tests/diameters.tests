@@ -7,8 +7,9 @@ import formfit {
 }
 import random
 import vectors { vec2, vec3 }
-import ./drawings { dented_circle, lobed_bore, short_arc, squashed_ball }
-import ./samples { Pose, V2, V3, arc, are_near, cap, rings, shaken, shaken_2d, uniform }
+import ./helpers/checks { are_near }
+import ./helpers/point_makers { Pose, V2, V3, arc, cap, rings, shaken, shaken_2d, uniform }
+import ./helpers/worked_examples { dented_circle, lobed_bore, short_arc, squashed_ball }
 
 fn circle_of_five() -> List<V2> {
   [vec2(5.0, 0.0), vec2(0.0, 5.0), vec2(-5.0, 0.0), vec2(0.0, -5.0), vec2(3.0, 4.0)]

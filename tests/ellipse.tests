@@ -2,7 +2,8 @@ import formfit { NoFit, Options, fit_circle, fit_ellipse }
 import math { pi, tau }
 import random
 import vectors { vec2 }
-import ./samples { elliptic_arc, heading, is_about_95_percent, shaken_2d, uniform }
+import ./helpers/checks { is_about_95_percent }
+import ./helpers/point_makers { elliptic_arc, heading, shaken_2d, uniform }
 
 // From "Least-squares fitting of circles and ellipses" (1994).
 test "the ellipse of Gander, Golub and Strebel" {

@@ -4,8 +4,8 @@ import formfit { NoFit, Options, fit_cylinder, simplest_surface }
 import math { tau }
 import random
 import vectors { vec3 }
-import ./parts { angle_to, crossing, reaches }
-import ./samples { V3, heading, shaken, uniform }
+import ./helpers/known_cylinders { angle_to, crossing, reaches }
+import ./helpers/point_makers { V3, heading, shaken, uniform }
 
 // Three probings of a bore of radius 12.5 about the z axis.
 const rings_of_three: List<V3> = [

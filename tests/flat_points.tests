@@ -4,8 +4,8 @@ import formfit { Circle, Cylinder, Ellipse, NoDiameter, Options, Radius, Sphere,
 import formfit { cylinder_plug, cylinder_ring, cylinder_zone }
 import formfit { fit_circle, fit_cylinder, fit_ellipse, fit_sphere }
 import vectors { vec2, vec3 }
-import ./drawings { is_pinned_within, probed }
-import ./samples { V2, V3, are_near, around_ellipse, heading }
+import ./helpers/checks { are_near, is_pinned_within }
+import ./helpers/point_makers { V2, V3, around_ellipse, heading, probed }
 
 const along_bore = vec3(0.0, 0.0, 1.0)
 const anywhere = vec3(F64.infinity(), F64.infinity(), F64.infinity())

@@ -1,9 +1,9 @@
 import formfit { NoFit, fit_line, line_zone, plane_zone }
 import random
 import vectors { Vec3, vec2, vec3 }
-import ./samples {
-  Pose, V2, V3, are_near, heading, is_one_line, points_as_reported, range_of, uniform,
-}
+import ./helpers/checks { are_near, points_as_reported }
+import ./helpers/point_makers { Pose, V2, V3, heading, uniform }
+import ./helpers/slow_models { is_one_line, range_of }
 
 test "an edge that rises at one end is straighter than least squares says" {
   points = [vec2(0.0, 0.0), vec2(10.0, 0.0), vec2(20.0, 0.0), vec2(30.0, 0.0), vec2(40.0, 0.02)]

@@ -3,10 +3,12 @@ import formfit { fit_circle, fit_sphere, sphere_plug, sphere_ring }
 import math { pi }
 import random
 import vectors { vec2, vec3 }
-import ./drawings { dented_circle, is_pinned_at, lobed_bore, probed, short_arc, squashed_ball }
-import ./drawings { is_pinned_within, staggered_bore, tapered_bore }
-import ./samples {
-  Pose, V3, arc, are_near, cap, heading, rings, shaken, shaken_2d, sleeve, uniform,
+import ./helpers/checks { are_near, is_pinned_at, is_pinned_within }
+import ./helpers/point_makers {
+  Pose, V3, arc, cap, heading, probed, rings, shaken, shaken_2d, sleeve, uniform,
+}
+import ./helpers/worked_examples {
+  dented_circle, lobed_bore, short_arc, squashed_ball, staggered_bore, tapered_bore,
 }
 
 const z = vec3(0.0, 0.0, 1.0)

@@ -3,7 +3,7 @@
 import formfit { Cylinder, Fit, Options, fit_cylinder }
 import math { pi }
 import random { Rng }
-import ./samples { Pose, V3, heading, rings, shaken }
+import ./helpers/point_makers { Pose, V3, heading, rings, shaken }
 
 // Two rings of four lie on a bore about the pose's z axis, and on two cylinders across it. The
 // noise here leaves the points exactly on the bore, and a different distance from each of the

@@ -3,7 +3,7 @@
 import formfit { Options, fit_circle, fit_cylinder, fit_ellipse, fit_sphere }
 import random
 import vectors { vec2 }
-import ./samples { Pose, arc, elliptic_arc, heading, rings, shaken, shaken_2d, sleeve }
+import ./helpers/point_makers { Pose, arc, elliptic_arc, heading, rings, shaken, shaken_2d, sleeve }
 
 test "a dense ring and a few points off it fix a sphere" {
   var rng = random.new(each(1..=4))

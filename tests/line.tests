@@ -1,7 +1,8 @@
 import formfit { BadInput, Estimate, Extreme, Options, fit_line }
 import random
 import vectors { vec2 }
-import ./samples { heading, is_about_95_percent, shaken_2d }
+import ./helpers/checks { is_about_95_percent }
+import ./helpers/point_makers { heading, shaken_2d }
 
 test "deviations are signed and in input order, with the worst on each side" {
   fit = fit_line([

@@ -7,7 +7,7 @@ import formfit {
 import formfit { cylinder_plug, cylinder_ring, sphere_plug, sphere_ring }
 import random { Rng }
 import vectors { vec3 }
-import ./samples { Pose, V3, uniform }
+import ./helpers/point_makers { Pose, V3, uniform }
 
 fn line_across_a_face() -> List<V3> {
   List.filled_by(11, i => vec3(F64(10 * i), 0.0, if i % 2 == 0 { 0.002 } else { -0.002 }))

@@ -4,7 +4,7 @@ import formfit { fit_cylinder, fit_ellipse }
 import math { tau }
 import random { Rng }
 import vectors { vec2 }
-import ./samples { Pose, V2, elliptic_arc, heading, shaken, shaken_2d, uniform }
+import ./helpers/point_makers { Pose, V2, elliptic_arc, heading, shaken, shaken_2d, uniform }
 
 // The last four are crowded into one place, with a few points elsewhere that settle the shape.
 type Pattern = spiral | rings | lines | patch | ring | line | two_lines

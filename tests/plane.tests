@@ -1,7 +1,8 @@
 import formfit { NoFit, fit_circle, fit_plane }
 import random
 import vectors { vec3 }
-import ./samples { Pose, is_about_95_percent, shaken }
+import ./helpers/checks { is_about_95_percent }
+import ./helpers/point_makers { Pose, shaken }
 
 test "a twisted plate has two high corners and two low ones" {
   fit = fit_plane([

@@ -5,7 +5,8 @@ import formfit { CurveKind, Fit, Shape, SurfaceKind, fit_curve, fit_plane, fit_s
 import formfit { simplest_curve, simplest_surface }
 import random { Rng }
 import vectors { vec2, vec3 }
-import ./samples { Pose, V2, V3, each_once, rings, shaken, sleeve }
+import ./helpers/point_makers { Pose, V2, V3, rings, shaken, sleeve }
+import ./helpers/slow_models { each_once }
 
 test "closing an outline of three points doesn't pin its radius" {
   closed = [vec2(10.01, 0.0), vec2(-5.0, 8.67), vec2(-4.99, -8.65), vec2(10.01, 0.0)]

@@ -2,8 +2,9 @@
 
 import formfit { Estimate, NoFit, Options, fit_cylinder }
 import random
-import ./parts { Part, angle_to, crossing, reaches }
-import ./samples { Pose, V3, is_one_line, shaken, sleeve }
+import ./helpers/known_cylinders { Part, angle_to, crossing, reaches }
+import ./helpers/point_makers { Pose, V3, shaken, sleeve }
+import ./helpers/slow_models { is_one_line }
 
 // The fit reaches the part, both with no hint and with the part's own axis as the hint.
 fn finds(part: Part, points: [V3], point_noise: F64) -> Bool {

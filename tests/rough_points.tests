@@ -3,7 +3,8 @@
 import formfit { fit_circle, fit_line, fit_plane, fit_sphere }
 import random { Rng }
 import vectors { Vec3, vec2, vec3 }
-import ./samples { V2, V3, each_once, reread }
+import ./helpers/point_makers { V2, V3, reread }
+import ./helpers/slow_models { each_once }
 
 fn sum_of_squares(deviations: [F64]) -> F64 { deviations.sum(each => each * each) }
 

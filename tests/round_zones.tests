@@ -1,8 +1,9 @@
 import formfit { NoFit, Options, circle_zone, cylinder_zone, sphere_zone }
 import vectors { vec2, vec3 }
-import ./drawings { dented_circle, is_pinned_at, lobed_bore, short_arc, squashed_ball }
-import ./drawings { staggered_bore, tapered_bore }
-import ./samples { are_near }
+import ./helpers/checks { are_near, is_pinned_at }
+import ./helpers/worked_examples {
+  dented_circle, lobed_bore, short_arc, squashed_ball, staggered_bore, tapered_bore,
+}
 
 const zigzag = [vec2(0.0, 0.0), vec2(1.0, 0.01), vec2(2.0, 0.0), vec2(3.0, 0.01), vec2(4.0, 0.002)]
 const z = vec3(0.0, 0.0, 1.0)

@@ -2,8 +2,8 @@
 
 import formfit { Options, fit_ellipse }
 import random
-import ./drawings { is_pinned_within }
-import ./samples { are_near, around_ellipse, elliptic_arc, shaken_2d, uniform }
+import ./helpers/checks { are_near, is_pinned_within }
+import ./helpers/point_makers { around_ellipse, elliptic_arc, shaken_2d, uniform }
 
 // The tips have a radius of 0.25.
 test "an ellipse is flagged once its tips are under 3 times the noise, and keeps its numbers" {

@@ -4,7 +4,7 @@ import formfit {
 import math { tau }
 import random
 import vectors { vec2 }
-import ./samples { Pose, arc, cap, elliptic_arc, shaken_2d, sleeve, uniform }
+import ./helpers/point_makers { Pose, arc, cap, elliptic_arc, shaken_2d, sleeve, uniform }
 
 const center = vec2(3.0, 4.0)
 

@@ -5,8 +5,8 @@ import formfit { fit_plane, fit_sphere }
 import math { tau }
 import random { Rng }
 import vectors { vec2 }
-import ./drawings { probed }
-import ./samples { Pose, V2, elliptic_arc, heading, longest_way, range_of, shaken_2d, uniform }
+import ./helpers/point_makers { Pose, V2, elliptic_arc, heading, probed, shaken_2d, uniform }
+import ./helpers/slow_models { longest_way, range_of }
 
 type Probing = two_places | ring_on_a_ball | two_lines | two_short_arcs
 

@@ -2,7 +2,8 @@ import formfit { NoFit, Options, fit_sphere }
 import math { pi }
 import random
 import vectors { vec2, vec3 }
-import ./samples { Pose, V3, arc, cap, heading, is_about_95_percent, reread, shaken, uniform }
+import ./helpers/checks { is_about_95_percent }
+import ./helpers/point_makers { Pose, V3, arc, cap, heading, reread, shaken, uniform }
 
 fn cost(points: [V3], center: V3, radius: F64) -> F64 {
   points.sum(point => ((point - center).length() - radius).powi(2))

@@ -2,7 +2,7 @@
 
 import formfit { Options, fit_cylinder }
 import vectors { vec3 }
-import ./samples { V3 }
+import ./helpers/point_makers { V3 }
 
 const along_bore = vec3(0.0, 0.0, 1.0)
 

@@ -5,8 +5,7 @@ import formfit { cylinder_zone, sphere_plug, sphere_ring, sphere_zone }
 import math { tau }
 import random { Rng }
 import vectors { Vec3, vec2 }
-import ./drawings { probed }
-import ./samples { Pose, V2, V3, cap, heading, shaken, sleeve, uniform }
+import ./helpers/point_makers { Pose, V2, V3, cap, heading, probed, shaken, sleeve, uniform }
 
 type Goal = zone | plug | ring
 

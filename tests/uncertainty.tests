@@ -5,7 +5,7 @@ import formfit { fit_curve, fit_surface }
 import math { tau }
 import random { Rng }
 import vectors { Vec3, vec3 }
-import ./samples { Pose, V3, arc, cap, elliptic_arc, heading, reread, shaken, sleeve, uniform }
+import ./helpers/point_makers { Pose, V3, arc, cap, elliptic_arc, heading, reread, shaken, uniform }
 
 type Kind = curve(CurveKind) | surface(SurfaceKind)
 

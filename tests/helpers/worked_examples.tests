@@ -1,16 +1,7 @@
 // The parts that the owner worked out zones and gauges for.
 
-import formfit { BareRadius, Radius }
 import vectors { vec2, vec3 }
-import ./samples { V2, V3, are_near, heading }
-
-pub fn is_pinned_at(radius: BareRadius, expected: F64) -> Bool {
-  radius is :pinned(value) and value.is_near(expected, 1e-4)
-}
-
-pub fn is_pinned_within(radius: Radius, value: F64, uncertainty: F64) -> Bool {
-  radius is :pinned(found) and are_near([found.value, found.uncertainty], [value, uncertainty])
-}
+import ./point_makers { V2, V3, heading, probed }
 
 pub fn dented_circle() -> List<V2> {
   [
@@ -35,12 +26,6 @@ pub fn squashed_ball() -> List<V3> {
     vec3(3.0054, 0.0, 4.0072),
     vec3(0.0, 3.0054, 4.0072),
   ]
-}
-
-// A point that's this far from the z axis.
-pub fn probed(radius: F64, degrees: F64, height: F64) -> V3 {
-  around = heading(degrees.to_radians()) * radius
-  vec3(around.x, around.y, height)
 }
 
 pub fn lobed_bore() -> List<V3> {

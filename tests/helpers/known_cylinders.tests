@@ -4,7 +4,7 @@ import formfit { Cylinder }
 import math { tau }
 import random { Rng }
 import vectors { Vec3 }
-import ./samples { Pose, V3, heading, uniform }
+import ./point_makers { Pose, V3, heading, uniform }
 
 // A cylinder of this radius about the pose's z axis, which the points are known to lie on.
 pub data Part { pose: Pose, radius: F64 }

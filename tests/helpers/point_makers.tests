@@ -11,6 +11,12 @@ pub fn uniform(edit rng: Rng, low: F64, high: F64) -> F64 { low + (high - low) *
 
 pub fn heading(angle: F64) -> V2 { vec2(angle.cos(), angle.sin()) }
 
+// A point that's this far from the z axis.
+pub fn probed(radius: F64, degrees: F64, height: F64) -> V3 {
+  around = heading(degrees.to_radians()) * radius
+  vec3(around.x, around.y, height)
+}
+
 // Spaces the points evenly, from one end of the arc to the other.
 pub fn arc(center: V2, radius: F64, from: F64, degrees: F64, count: Size) -> List<V2> {
   List.filled_by(
@@ -37,13 +43,6 @@ pub fn shaken_2d(points: [V2], noise: F64, edit rng: Rng) -> List<V2> {
 
 pub fn shaken(points: [V3], noise: F64, edit rng: Rng) -> List<V3> {
   points.map(point => point + gaussian(edit rng) * noise)
-}
-
-// Keeps the first of each set of equal points.
-pub fn each_once<Point: Equal + Copy>(points: [Point]) -> List<Point> {
-  var different = List<Point>()
-  for point in points { different.push_unique(point) }
-  different
 }
 
 // Gives the whole list many times, moved by just enough that no point is a repeat.
@@ -106,51 +105,4 @@ pub fn rings(pose: Pose, radius: F64, heights: [F64], per_ring: Size) -> List<V3
     around = heading(tau * F64(i) / F64(per_ring)) * radius
     pose.at(around.x, around.y, height)
   }))
-}
-
-// Whether `hits` of 400 trials is about 19 in 20. This allows three standard deviations.
-pub fn is_about_95_percent(hits: Int) -> Bool { 367 <= hits <= 393 }
-
-// Whether each value is right to within 0.0001, as the owner's cases are.
-pub fn are_near(values: [F64], expected: [F64]) -> Bool {
-  values.size == expected.size
-    and List.filled_by(values.size, i => values[i] - expected[i]).all(miss => miss.abs() <= 1e-4)
-}
-
-// The distance from the least value to the greatest.
-pub fn range_of(values: [F64]) -> F64 {
-  (values.max() else panic("there are values")) - (values.min() else panic("there are values"))
-}
-
-// The direction in which the points spread most, by the textbook formula.
-pub fn longest_way(points: [V2]) -> V2 {
-  var mean = Vec2<F64>.zero()
-  for point in points { mean += point / F64(points.size) }
-  offsets = points.map(point => point - mean)
-  heading(offsets.sum(p => 2.0 * p.x * p.y).atan2(offsets.sum(p => p.x * p.x - p.y * p.y)) / 2.0)
-}
-
-// Whether the points' width is under a thousandth of their length. The search for the length's
-// direction only settles on slender points, which are the ones that matter.
-pub fn is_one_line(points: [V3]) -> Bool {
-  var mean = Vec3<F64>.zero()
-  for point in points { mean += point / F64(points.size) }
-  var along = points[0] - points[points.size - 1]
-  for _ in 0..5 {
-    var pull = Vec3<F64>.zero()
-    for point in points { pull += (point - mean) * along.dot(point - mean) }
-    along = pull.normalize_or_zero()
-  }
-
-  x = along.unit_perpendicular() else panic("the points spread")
-  section = points.map(point => vec2(x.dot(point), along.cross(x).dot(point)))
-  across = longest_way(section)
-  range_of(section.map(flat => across.dot(flat)))
-    < range_of(points.map(point => along.dot(point))) / 1000.0
-}
-
-// Whether it's a unit vector whose largest component is positive, or one that ties with that.
-pub fn points_as_reported(way: V3) -> Bool {
-  way.length().is_near(1.0, 1e-12)
-    and max(way.x, max(way.y, way.z)) >= way.max_abs_component() - 1e-6
 }
