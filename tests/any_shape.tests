@@ -5,7 +5,7 @@ import formfit { fit_circle, fit_cylinder, fit_ellipse, fit_line, fit_plane, fit
 import random
 import vectors { vec2, vec3 }
 import ./helpers/point_makers {
-  Pose, V2, V3, cap, elliptic_arc, heading, shaken, shaken_2d, sleeve,
+  Cells, Pose, V2, V3, cap, elliptic_arc, heading, on_grid, shaken, shaken_2d, sleeve,
 }
 import ./helpers/slow_models { each_once }
 
@@ -73,7 +73,7 @@ test "a deviation is the distance to the nearest point of the curve" (seed: u32)
   expect around.any(step => fit.deviation_of(point + step * 1.001) > 0.0)
 }
 
-fn is_sound<S: Shape>(fit: Fit<S>, count: Int) -> Bool {
+fn has_finite_deviations<S: Shape>(fit: Fit<S>, count: Int) -> Bool {
   fit.deviations.size == count and fit.deviations.all(deviation => deviation.is_finite())
 }
 
@@ -82,18 +82,14 @@ fn scatter<S: Shape>(fit: Fit<S>, different: [S.Point]) -> F64 {
   (different.sum(point => fit.deviation_of(point).powi(2)) / F64(different.size)).sqrt()
 }
 
-// On so small a grid, points are often repeated, in line or symmetric.
-type Cell = Int where -2 <= it <= 2
-type Cells = List<(Cell, Cell, Cell)> where it.size <= 12
-
 test "points on a small grid are fitted or refused, and never fitted worse than flat" (
   cells: Cells,
 ) {
-  points = cells.map(((x, y, z)) => vec3(F64(x), F64(y), F64(z)))
+  points = on_grid(cells)
   different = each_once(points)
   for kind in SurfaceKind.all {
     fit = fit_surface(points, kind) catch NoFit(_) { continue }
-    expect is_sound(fit, points.size) and different.size >= kind.parameters
+    expect has_finite_deviations(fit, points.size) and different.size >= kind.parameters
     expect scatter(fit, different) <= scatter(fit_surface(points, :plane), different) + 1e-7
   }
 
@@ -101,7 +97,7 @@ test "points on a small grid are fitted or refused, and never fitted worse than 
   different_flat = each_once(flat)
   for kind in CurveKind.all {
     fit = fit_curve(flat, kind) catch NoFit(_) { continue }
-    expect is_sound(fit, flat.size) and different_flat.size >= kind.parameters
+    expect has_finite_deviations(fit, flat.size) and different_flat.size >= kind.parameters
     expect scatter(fit, different_flat) <= scatter(fit_curve(flat, :line), different_flat) + 1e-7
   }
 }
@@ -111,13 +107,13 @@ test "coordinates of wildly different sizes are fitted or refused" (
   powers: (i8, i8, i8),
 ) {
   scale = vec3(F64(powers.0), F64(powers.1), F64(powers.2)).map(power => F64(10.0).pow(power))
-  points = cells.map(((x, y, z)) => vec3(F64(x), F64(y), F64(z)) * scale)
+  points = on_grid(cells).map(point => point * scale)
   for kind in SurfaceKind.all {
-    expect is_sound(fit_surface(points, kind) catch _ { continue }, points.size)
+    expect has_finite_deviations(fit_surface(points, kind) catch _ { continue }, points.size)
   }
 
   for kind in CurveKind.all {
-    expect is_sound(
+    expect has_finite_deviations(
       fit_curve(points.map(point => point.xy()), kind) catch _ { continue },
       points.size,
     )

@@ -8,11 +8,10 @@ import formfit { plane_zone, sphere_plug, sphere_ring, sphere_zone }
 import random
 import vectors { Vec3, vec3 }
 import ./helpers/checks { points_as_reported }
-import ./helpers/point_makers { Pose, V3, cap, shaken, sleeve }
-import ./helpers/slow_models { range_of }
+import ./helpers/point_makers { Cells, Pose, V3, cap, on_grid, shaken, sleeve }
+import ./helpers/slow_models { Goal, centroid, range_of }
 
 type Kind = line | circle | plane | sphere | cylinder
-type Goal = zone | plug | ring
 
 const calls: List<(Kind, Goal)> = [
   (:line, :zone),
@@ -105,10 +104,6 @@ fn good_part(kind: Kind, count: Size, edit rng: random.Rng) -> List<V3> {
   shaken(exact, 0.001, edit rng)
 }
 
-// On so small a grid, points are often repeated, in line or symmetric.
-type Cell = Int where -2 <= it <= 2
-type Cells = List<(Cell, Cell, Cell)> where it.size <= 12
-
 // A zone that's all but flat has a huge radius, and so a rounding of about 1e-7.
 fn keeps_the_rules(points: [V3], rounding: F64) -> Bool {
   calls.all(((kind, goal)) => {
@@ -136,14 +131,14 @@ test "points on a small grid get what least squares does, and a zone that's no w
   cells: Cells,
 ) {
   set_time_limit(120s)
-  expect keeps_the_rules(cells.map(((x, y, z)) => vec3(F64(x), F64(y), F64(z))), 1e-7)
+  expect keeps_the_rules(on_grid(cells), 1e-7)
 }
 
 test "so do coordinates of wildly different sizes" (cells: Cells, powers: (i8, i8, i8)) {
   set_time_limit(120s)
   scale =
     vec3(F64(powers.0), F64(powers.1), F64(powers.2)).map(power => F64(10.0).pow(0.75 * power))
-  points = cells.map(((x, y, z)) => vec3(F64(x), F64(y), F64(z)) * scale)
+  points = on_grid(cells).map(point => point * scale)
   expect keeps_the_rules(points, 1e-7 * scale.max_abs_component())
 }
 
@@ -188,14 +183,12 @@ test "a large scan gets what its worst points alone would" {
 test "a cylinder's axis points as a fit's does, and its center is nearest the centroid" {
   var rng = random.new(each(0..10))
   points = shaken(sleeve(Pose.random(edit rng), 5.0, 12.0, 360.0, 40, edit rng), 0.05, edit rng)
-  var centroid = Vec3<F64>.zero()
-  for point in points { centroid += point / 40.0 }
   for shape in [
     cylinder_zone(points).shape,
     cylinder_plug(points).shape,
     cylinder_ring(points).shape,
   ] {
     expect points_as_reported(shape.axis)
-      and (shape.center - centroid).dot(shape.axis).abs() < 1e-10
+      and (shape.center - centroid(points)).dot(shape.axis).abs() < 1e-10
   }
 }

@@ -3,7 +3,7 @@ import formfit { Options, simplest_curve, simplest_curve_by_zone, simplest_surfa
 import formfit { plane_zone, simplest_surface_by_zone, sphere_zone }
 import random
 import vectors { vec2, vec3 }
-import ./helpers/point_makers { Pose, V2, shaken, sleeve, uniform }
+import ./helpers/point_makers { Pose, V2, shaken, sleeve, uniform, z_axis }
 import ./helpers/worked_examples { lobed_bore, tapered_bore }
 
 fn bumped_edge() -> List<V2> {
@@ -56,7 +56,7 @@ test "a bore that least squares would scrap is chosen by zone" {
 }
 
 test "the choice follows a hint" {
-  options = Options { point_noise: 0.002, axis_hint: vec3(0.0, 0.0, 1.0) }
+  options = Options { point_noise: 0.002, axis_hint: z_axis }
   expect simplest_surface_by_zone(tapered_bore(), 0.004, [:cylinder], options).chosen is none
 }
 

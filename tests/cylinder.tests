@@ -2,7 +2,7 @@ import formfit { BadInput, NoFit, Options, fit_cylinder }
 import random
 import vectors { vec2, vec3 }
 import ./helpers/checks { is_about_95_percent }
-import ./helpers/point_makers { Pose, arc, heading, rings, shaken, sleeve, uniform }
+import ./helpers/point_makers { Pose, arc, heading, log_uniform, rings, shaken, sleeve, uniform }
 import ./helpers/slow_models { is_one_line }
 
 test "a washer, a bore and a rod are recovered exactly, whole or in part" {
@@ -36,7 +36,7 @@ test "the search never ends on a worse cylinder than the true one" (seed: u32) {
   set_time_limit(120s)
   var rng = random.new(seed)
   pose = Pose.random(edit rng)
-  length = F64(10.0).pow(uniform(edit rng, -1.0, 2.0))
+  length = log_uniform(edit rng, 0.1, 100.0)
   exact = sleeve(pose, 1.0, length, uniform(edit rng, 10.0, 360.0), rng.between(7, 30), edit rng)
   points = shaken(exact, 1e-4, edit rng)
   true_cost = points.sum(point => ((point - pose.origin).cross(pose.z).length() - 1.0).powi(2))

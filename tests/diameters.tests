@@ -8,7 +8,9 @@ import formfit {
 import random
 import vectors { vec2, vec3 }
 import ./helpers/checks { are_near }
-import ./helpers/point_makers { Pose, V2, V3, arc, cap, rings, shaken, shaken_2d, uniform }
+import ./helpers/point_makers {
+  Pose, V2, V3, arc, cap, log_uniform, rings, shaken, shaken_2d, uniform,
+}
 import ./helpers/worked_examples { dented_circle, lobed_bore, short_arc, squashed_ball }
 
 fn circle_of_five() -> List<V2> {
@@ -119,7 +121,7 @@ test "a part of a known size gets that size back, whatever ball touched it" (
   side: Side,
 ) {
   var rng = random.new(seed)
-  size = F64(10.0).pow(uniform(edit rng, -3.0, 3.0))
+  size = log_uniform(edit rng, 0.001, 1000.0)
   ball = size * uniform(edit rng, 0.0, if side is :inside { 0.9 } else { 3.0 })
   (pose, noise, slack) = (Pose.random(edit rng), 1e-7 * size, 1e-5 * size)
 

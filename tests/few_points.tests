@@ -5,7 +5,7 @@ import math { tau }
 import random
 import vectors { vec3 }
 import ./helpers/known_cylinders { angle_to, crossing, reaches }
-import ./helpers/point_makers { V3, heading, shaken, uniform }
+import ./helpers/point_makers { V3, heading, shaken, uniform, z_axis }
 
 // Three probings of a bore of radius 12.5 about the z axis.
 const rings_of_three: List<V3> = [
@@ -39,7 +39,6 @@ const staggered_rings: List<V3> = [
   vec3(8.839, -8.838, 20.0),
 ]
 
-const along_bore = vec3(0.0, 0.0, 1.0)
 const across_bore = vec3(1.0, 0.0, 0.0)
 
 test "two rings of three are flagged, in millimetres or metres" {
@@ -60,10 +59,10 @@ test "two rings of four are flagged" {
 test "a hint along the bore pins it, in millimetres or metres" {
   (points, expected) = each((rings_of_three, 12.5006), (rings_of_four, 12.5009))
   unit = each(1.0, 1000.0)
-  options = Options { axis_hint: along_bore }
+  options = Options { axis_hint: z_axis }
   cylinder = fit_cylinder(points.map(point => point / unit), options).shape
   expect cylinder.radius is :pinned(radius) and (radius.value * unit).is_near(expected, 1e-4)
-  expect cylinder.axis.value.cross(along_bore).length() < 0.001
+  expect cylinder.axis.value.cross(z_axis).length() < 0.001
 }
 
 test "the simplest surface for two rings of three is the flagged cylinder" {
@@ -79,7 +78,7 @@ test "staggered rings pin the bore, even against a hint" {
   expect cylinder.radius is :pinned(radius)
     and radius.value.is_near(12.5002, 1e-4)
     and radius.uncertainty < 0.001
-  expect cylinder.axis.value.cross(along_bore).length() < 0.001
+  expect cylinder.axis.value.cross(z_axis).length() < 0.001
 }
 
 test "if points suit two cylinders, both are reached, and a hint picks either" (seed: u32) {
@@ -137,7 +136,7 @@ test "a ninth point or a given noise is left to settle it" {
   points = twisted_rings(4, 20.0, 0.002)
   expect fit_cylinder(points).shape.radius is :too_uncertain(_)
   for fit in [
-    fit_cylinder(points + [points[0] + along_bore * 1e-9], Options { axis_hint: diagonal }),
+    fit_cylinder(points + [points[0] + z_axis * 1e-9], Options { axis_hint: diagonal }),
     fit_cylinder(points, Options { point_noise: 1e-4, axis_hint: diagonal }),
   ] {
     expect fit.shape.radius is :pinned(radius) and radius.value.is_near(12.5, 1e-6)
@@ -154,7 +153,7 @@ test "staggered rings far apart suit a cylinder across the bore, and a hint rule
   points = shaken(twisted_rings(4, length, tau / 8.0), 0.001, edit rng)
   expect fit_cylinder(points).shape.radius is :too_uncertain(radius)
     and radius.uncertainty > 0.45 * length
-  expect fit_cylinder(points, Options { axis_hint: along_bore }).shape.radius is :pinned(radius)
+  expect fit_cylinder(points, Options { axis_hint: z_axis }).shape.radius is :pinned(radius)
     and radius.value.is_near(12.5, 0.01)
 }
 

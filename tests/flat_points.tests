@@ -5,9 +5,8 @@ import formfit { cylinder_plug, cylinder_ring, cylinder_zone }
 import formfit { fit_circle, fit_cylinder, fit_ellipse, fit_sphere }
 import vectors { vec2, vec3 }
 import ./helpers/checks { are_near, is_pinned_within }
-import ./helpers/point_makers { V2, V3, around_ellipse, heading, probed }
+import ./helpers/point_makers { V2, V3, around_ellipse, cylindrical, heading, z_axis }
 
-const along_bore = vec3(0.0, 0.0, 1.0)
 const anywhere = vec3(F64.infinity(), F64.infinity(), F64.infinity())
 const known_noise = Options { point_noise: 0.001 }
 
@@ -45,7 +44,7 @@ fn to_four_places(point: V3) -> V3 { point.map(part => (part * 1e4).round() / 1e
 
 fn arcs_in_a_bore(degrees: F64, per_arc: Size, heights: [F64]) -> List<V3> {
   heights.flat_map(height => List.filled_by(per_arc, i => {
-    probed(wavy_radius(i), degrees * F64(i) / F64(per_arc - 1), height)
+    cylindrical(wavy_radius(i), degrees * F64(i) / F64(per_arc - 1), height)
   }))
 }
 
@@ -66,7 +65,7 @@ test "two short arcs in a bore don't pin the cylinder that lies across it" {
 }
 
 test "nor do two dense arcs of 40° with their noise and a hint, but a third arc pins the bore" {
-  options = Options { point_noise: 0.002, axis_hint: along_bore }
+  options = Options { point_noise: 0.002, axis_hint: z_axis }
   expect is_unbounded_cylinder(fit_cylinder(arcs_in_a_bore(40.0, 101, [0.0, 50.0]), options).shape)
 
   three = fit_cylinder(arcs_in_a_bore(40.0, 101, [0.0, 50.0, 25.0])).shape
@@ -77,7 +76,7 @@ test "one ring doesn't pin a ball, until its pole is probed too" {
   latitude = heading(F64(60.0).to_radians())
   ring = List.filled_by(12, i => {
     section = latitude * wavy_radius(i + 1)
-    to_four_places(probed(section.x, F64(30 * i), section.y))
+    to_four_places(cylindrical(section.x, F64(30 * i), section.y))
   })
 
   expect ring[..2] == [vec3(6.249, 0.0, 10.8236), vec3(5.4135, 3.1255, 10.827)]
@@ -102,7 +101,7 @@ test "two places don't pin a circle" {
 
 test "two lines don't pin a shaft" {
   points = [0.0, 20.0].flat_map(degrees => {
-    List.filled_by(5, i => to_four_places(probed(wavy_radius(i + 1), degrees, F64(10 * i))))
+    List.filled_by(5, i => to_four_places(cylindrical(wavy_radius(i + 1), degrees, F64(10 * i))))
   })
 
   cylinder = fit_cylinder(points).shape
@@ -142,7 +141,7 @@ test "an arc that's too short keeps that flag, and its uncertainties" {
 }
 
 test "a cylinder that's both too flat and too short keeps every uncertainty" {
-  points = List.filled_by(15, i => probed(12.5, F64(i % 5 * 5), F64(i / 5 * 10)))
+  points = List.filled_by(15, i => cylindrical(12.5, F64(i % 5 * 5), F64(i / 5 * 10)))
   cylinder = fit_cylinder(points, known_noise).shape
   expect cylinder.radius is :arc_too_short(radius)
     and are_near([radius.value, radius.uncertainty], [12.5, 0.079])
@@ -153,7 +152,7 @@ test "a cylinder that's both too flat and too short keeps every uncertainty" {
 
 test "a sphere that's both too flat and too short keeps every uncertainty" {
   rim = heading(F64(10.0).to_radians()) * 12.5
-  points = List.filled_by(6, i => probed(rim.y, F64(60 * i), rim.x)) + [vec3(0.0, 0.0, 12.5)]
+  points = List.filled_by(6, i => cylindrical(rim.y, F64(60 * i), rim.x)) + [vec3(0.0, 0.0, 12.5)]
   sphere = fit_sphere(points, known_noise).shape
   expect sphere.radius is :arc_too_short(radius)
     and are_near([radius.value, radius.uncertainty], [12.5, 0.1375])
@@ -162,7 +161,7 @@ test "a sphere that's both too flat and too short keeps every uncertainty" {
 }
 
 test "a washer isn't flat as seen along its axis" {
-  washer = List.filled_by(24, i => probed(100.0, F64(i % 12 * 30), F64(i / 12)))
+  washer = List.filled_by(24, i => cylindrical(100.0, F64(i % 12 * 30), F64(i / 12)))
   expect is_pinned_within(fit_cylinder(washer, known_noise).shape.radius, 100.0, 0.0004)
 }
 

@@ -2,7 +2,7 @@ import formfit { NoFit, fit_line, line_zone, plane_zone }
 import random
 import vectors { Vec3, vec2, vec3 }
 import ./helpers/checks { are_near, points_as_reported }
-import ./helpers/point_makers { Pose, V2, V3, heading, uniform }
+import ./helpers/point_makers { Pose, V2, V3, heading, log_uniform }
 import ./helpers/slow_models { is_one_line, range_of }
 
 test "an edge that rises at one end is straighter than least squares says" {
@@ -46,7 +46,7 @@ fn least_flatness(points: [V3]) -> F64 {
 
 test "a good edge's zone is the narrowest of all" (seed: u32) {
   var rng = random.new(seed)
-  (turn, error) = (heading(rng.normal()), F64(10.0).pow(uniform(edit rng, -9.0, -2.0)))
+  (turn, error) = (heading(rng.normal()), log_uniform(edit rng, 1e-9, 0.01))
   points = List.filled_by(rng.between(3, 50), i => vec2(F64(i), error * rng.normal()).rotate(turn))
   zone = line_zone(points)
   expect zone.width.is_near(least_straightness(points), 1e-12)
@@ -56,7 +56,7 @@ test "a good edge's zone is the narrowest of all" (seed: u32) {
 test "a good plate's zone is the narrowest of all, even if it's a thin strip" (seed: u32) {
   var rng = random.new(seed)
   pose = Pose.random(edit rng)
-  breadth = F64(10.0).pow(uniform(edit rng, -4.0, 0.0))
+  breadth = log_uniform(edit rng, 1e-4, 1.0)
   points = List.filled_by(rng.between(4, 12), i => {
     vec3(F64(i / 2), breadth * (F64(i % 2) + 0.5 * rng.float()), 0.001 * breadth * rng.normal())
   })

@@ -5,13 +5,12 @@ import random
 import vectors { vec2, vec3 }
 import ./helpers/checks { are_near, is_pinned_at, is_pinned_within }
 import ./helpers/point_makers {
-  Pose, V3, arc, cap, heading, probed, rings, shaken, shaken_2d, sleeve, uniform,
+  Pose, V3, arc, cap, cylindrical, heading, log_uniform, rings, shaken, shaken_2d, sleeve, uniform,
+  z_axis,
 }
 import ./helpers/worked_examples {
   dented_circle, lobed_bore, short_arc, squashed_ball, staggered_bore, tapered_bore,
 }
-
-const z = vec3(0.0, 0.0, 1.0)
 
 test "a dented circle's plug and ring each have their own center, however often it's given" {
   points = List.filled(each(1, 2), dented_circle()).flat_map(once => once)
@@ -33,16 +32,16 @@ test "a lobed bore's gauges are about its true axis" {
   (plug, ring) = (cylinder_plug(lobed_bore()).shape, cylinder_ring(lobed_bore()).shape)
   expect is_pinned_at(plug.radius, 12.496) and is_pinned_at(ring.radius, 12.504)
   for gauge in [plug, ring] {
-    expect (gauge.axis - z).length() < 1e-4 and gauge.center.xy().length() < 1e-4
+    expect (gauge.axis - z_axis).length() < 1e-4 and gauge.center.xy().length() < 1e-4
   }
 }
 
 test "a tapered bore's gauges follow the hint, though a larger plug lies across the bore" {
-  options = Options { point_noise: 0.002, axis_hint: z }
+  options = Options { point_noise: 0.002, axis_hint: z_axis }
   plug = cylinder_plug(tapered_bore(), options).shape
   ring = cylinder_ring(tapered_bore(), options).shape
   expect is_pinned_at(plug.radius, 12.5) and is_pinned_at(ring.radius, 12.51)
-  expect (plug.axis - z).length() < 0.001 and (ring.axis - z).length() < 0.001
+  expect (plug.axis - z_axis).length() < 0.001 and (ring.axis - z_axis).length() < 0.001
 
   // The ring is balanced on the z axis, and shrinks as it tilts either way.
   expect ring.radius.even_if_flagged() < 12.51 - 1e-6
@@ -70,7 +69,7 @@ test "just half a shape has no gauges, and a little more has" (seed: u32) {
   half = arc(pose.origin.xy(), 5.0, from, degrees, 7)
   dome = cap(pose, 5.0, degrees, 12, edit rng)
   trough = List
-    .filled_by(15, i => probed(5.0, degrees * F64(i % 5) / 4.0, F64(i / 5 * 4)))
+    .filled_by(15, i => cylindrical(5.0, degrees * F64(i % 5) / 4.0, F64(i / 5 * 4)))
     .map(point => pose.at(point.x, point.y, point.z))
   if degrees == 180.0 {
     expect circle_plug(half) fails NoGauge.not_hemmed_in
@@ -111,7 +110,7 @@ test "a single ring doesn't hem a cylinder in" {
 }
 
 test "nor does a ring with only an arc above it" {
-  above = [0.0, 40.0, 80.0, 120.0].map(degrees => probed(4.0, degrees, 9.0))
+  above = [0.0, 40.0, 80.0, 120.0].map(degrees => cylindrical(4.0, degrees, 9.0))
   expect cylinder_plug(rings(Pose.upright(), 4.0, [0.0], 12) + above) fails NoGauge.not_hemmed_in
 }
 
@@ -135,7 +134,7 @@ test "a plug that would slip out through a gap is refused, and the ring isn't" {
 fn tapered_shaft(length: F64) -> List<V3> {
   List.filled_by(18, i => {
     share = F64(i / 6) / 2.0
-    probed(12.5 + 0.01 * share, F64(i % 6 * 60), length * share)
+    cylindrical(12.5 + 0.01 * share, F64(i % 6 * 60), length * share)
   })
 }
 
@@ -231,10 +230,10 @@ test "a good part's gauges are its true size or are refused, however few its poi
 test "a perfect part has both gauges, whatever its size and wherever it lies" (seed: u32) {
   set_time_limit(120s)
   var rng = random.new(seed)
-  size = F64(10.0).pow(uniform(edit rng, -3.0, 3.0))
-  length = size * F64(10.0).pow(uniform(edit rng, -2.0, 2.0))
+  size = log_uniform(edit rng, 0.001, 1000.0)
+  length = size * log_uniform(edit rng, 0.01, 100.0)
   var pose = if rng.below(2) == 0 { Pose.upright() } else { Pose.random(edit rng) }
-  pose.origin *= size * F64(10.0).pow(uniform(edit rng, -4.0, 4.0))
+  pose.origin *= size * log_uniform(edit rng, 1e-4, 1e4)
   points = rings(pose, size, [0.0, 0.4 * length, length], rng.between(5, 12))
   for gauge in [cylinder_plug(points), cylinder_ring(points)] {
     expect is_pinned_at(gauge.shape.radius, size)
@@ -280,7 +279,7 @@ test "a ring may gain 0.99 of the form error, and not 1.03 unless the fit is fla
 // The ring would gain 0.19 on the least-squares radius, so only the limit of 45° refuses it.
 test "a ring that would tip over is refused, even if it's within the form error" {
   points = [(12.5, 0.0), (13.0, 2.0)].flat_map(((radius, height)) => {
-    List.filled_by(12, i => probed(radius, F64(30 * i), height))
+    List.filled_by(12, i => cylindrical(radius, F64(30 * i), height))
   })
 
   plug = cylinder_plug(points)

@@ -3,16 +3,16 @@
 import formfit { Cylinder, Fit, Options, fit_cylinder }
 import math { pi }
 import random { Rng }
+import ./helpers/known_cylinders { Part }
 import ./helpers/point_makers { Pose, V3, heading, rings, shaken }
 
 // Two rings of four lie on a bore about the pose's z axis, and on two cylinders across it. The
 // noise here leaves the points exactly on the bore, and a different distance from each of the
 // others.
 fn two_rings(pose: Pose, edit rng: Rng) -> List<V3> {
-  shaken(rings(pose, 12.5, [0.0, 20.0], 4), 0.001, edit rng).map(point => {
-    on_axis = pose.at(0.0, 0.0, (point - pose.origin).dot(pose.z))
-    on_axis + (point - on_axis).normalize_or_zero() * 12.5
-  })
+  bore = Part { pose, radius: 12.5 }
+  shaken(rings(pose, bore.radius, [0.0, 20.0], 4), 0.001, edit rng)
+    .map(point => bore.nearest(point))
 }
 
 // The axes of the two that lie across the bore.

@@ -7,7 +7,7 @@ import formfit {
 import formfit { cylinder_plug, cylinder_ring, sphere_plug, sphere_ring }
 import random { Rng }
 import vectors { vec3 }
-import ./helpers/point_makers { Pose, V3, uniform }
+import ./helpers/point_makers { Pose, V3, log_uniform, uniform, z_axis }
 
 fn line_across_a_face() -> List<V3> {
   List.filled_by(11, i => vec3(F64(10 * i), 0.0, if i % 2 == 0 { 0.002 } else { -0.002 }))
@@ -58,13 +58,13 @@ test "a strip has to be a thousandth as wide as it's long" {
   expect fit_plane(strip(0.09)) fails NoFit.collinear
 
   normal = fit_plane(strip(0.11), Options { point_noise: 0.001 }).shape.normal
-  expect (normal.value - vec3(0.0, 0.0, 1.0)).length() < 1e-12
+  expect (normal.value - z_axis).length() < 1e-12
   expect normal.uncertainty.is_near(0.0178, 1e-4)
 }
 
 test "a strip whose width may be just noise has no bound on its normal" {
   plane = fit_plane(strip(0.11), Options { point_noise: 0.05 }).shape
-  expect (plane.normal.value - vec3(0.0, 0.0, 1.0)).length() < 1e-12
+  expect (plane.normal.value - z_axis).length() < 1e-12
   expect plane.normal.uncertainty == F64.infinity()
   expect plane.offset_uncertainty.is_near(0.049, 1e-4)
 }
@@ -80,8 +80,8 @@ fn rough_line(pose: Pose, length: F64, sway: F64, rise: F64, edit rng: Rng) -> L
 
 test "a line with small errors gets no surface, whichever way they lie" (seed: u32) {
   var rng = random.new(seed)
-  (pose, length) = (Pose.random(edit rng), F64(10.0).pow(uniform(edit rng, -3.0, 6.0)))
-  rise = length * F64(10.0).pow(uniform(edit rng, -12.0, -3.7))
+  (pose, length) = (Pose.random(edit rng), log_uniform(edit rng, 0.001, 1e6))
+  rise = length * log_uniform(edit rng, 1e-12, 2e-4)
   line = rough_line(pose, length, rise * each(0.0, 0.1, 1.0), rise, edit rng)
   for kind in SurfaceKind.all { expect fit_surface(line, kind) fails NoFit.collinear }
 }

@@ -4,7 +4,9 @@ import formfit { fit_cylinder, fit_ellipse }
 import math { tau }
 import random { Rng }
 import vectors { vec2 }
-import ./helpers/point_makers { Pose, V2, elliptic_arc, heading, shaken, shaken_2d, uniform }
+import ./helpers/point_makers {
+  Pose, V2, elliptic_arc, heading, log_uniform, shaken, shaken_2d, uniform,
+}
 
 // The last four are crowded into one place, with a few points elsewhere that settle the shape.
 type Pattern = spiral | rings | lines | patch | ring | line | two_lines
@@ -26,10 +28,6 @@ fn places(pattern: Pattern, count: Size, edit rng: Rng) -> List<V2> {
 
   if pattern is :spiral | :rings | :lines { return many }
   many + List.filled_by(rng.between(2, 7), _ => vec2(rng.float(), rng.float()))
-}
-
-fn log_uniform(edit rng: Rng, low: F64, high: F64) -> F64 {
-  uniform(edit rng, low.ln(), high.ln()).exp()
 }
 
 test "no pattern of probing gets a worse cylinder than the true one" {

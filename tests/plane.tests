@@ -2,7 +2,7 @@ import formfit { NoFit, fit_circle, fit_plane }
 import random
 import vectors { vec3 }
 import ./helpers/checks { is_about_95_percent }
-import ./helpers/point_makers { Pose, shaken }
+import ./helpers/point_makers { Pose, shaken, z_axis }
 
 test "a twisted plate has two high corners and two low ones" {
   fit = fit_plane([
@@ -11,7 +11,7 @@ test "a twisted plate has two high corners and two low ones" {
     vec3(8.0, 3.0, 5.01),
     vec3(0.0, 3.0, 4.99),
   ])
-  expect (fit.shape.normal.value - vec3(0.0, 0.0, 1.0)).length() < 1e-12
+  expect (fit.shape.normal.value - z_axis).length() < 1e-12
   expect fit.shape.length.is_near(8.0, 1e-12) and fit.shape.width.is_near(3.0, 1e-12)
   for i, deviation in [0.01, -0.01, 0.01, -0.01] {
     expect fit.deviations[i].is_near(deviation, 1e-12)

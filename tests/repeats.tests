@@ -5,7 +5,7 @@ import formfit { CurveKind, Fit, Shape, SurfaceKind, fit_curve, fit_plane, fit_s
 import formfit { simplest_curve, simplest_surface }
 import random { Rng }
 import vectors { vec2, vec3 }
-import ./helpers/point_makers { Pose, V2, V3, rings, shaken, sleeve }
+import ./helpers/point_makers { Pose, V2, V3, rings, shaken, sleeve, z_axis }
 import ./helpers/slow_models { each_once }
 
 test "closing an outline of three points doesn't pin its radius" {
@@ -51,7 +51,7 @@ test "closing each ring of a bore doesn't pin the wrong radius, or silence a hin
   expect unhinted.shape.radius is :too_uncertain(radius)
     and radius.value.is_near(13.345, 1e-4)
     and radius.uncertainty >= 0.845
-  hinted = fit_cylinder(points, Options { axis_hint: vec3(0.0, 0.0, 1.0) })
+  hinted = fit_cylinder(points, Options { axis_hint: z_axis })
   expect hinted.shape.radius is :pinned(radius)
     and radius.value.is_near(12.4989, 1e-4)
     and radius.uncertainty.is_near(0.0016, 1e-4)
@@ -137,7 +137,7 @@ fn expect_curves_ignore_repeats(given: [V2], options: Options) {
 
 type Probing = few | two_rings | scan | grid | mirrored
 
-fn probed(probing: Probing, edit rng: Rng) -> List<V3> {
+fn points_from(probing: Probing, edit rng: Rng) -> List<V3> {
   pose = Pose.random(edit rng)
   cells = List.filled_by(rng.between(1, 12), _ => {
     vec3(F64(rng.between(-3, 3)), F64(rng.between(-3, 3)), F64(rng.between(-1, 1)))
@@ -159,10 +159,10 @@ test "giving points again changes nothing about any shape, and each gets its dev
 ) {
   set_time_limit(120s)
   var rng = random.new(seed)
-  given = with_repeats(probed(Probing.all[rng.below(Probing.all.size)], edit rng), edit rng)
+  given = with_repeats(points_from(Probing.all[rng.below(Probing.all.size)], edit rng), edit rng)
   options = Options {
     point_noise: if rng.below(2) == 0 { 0.0 } else { 0.01 },
-    axis_hint: if rng.below(2) == 0 { none } else { vec3(0.0, 0.0, 1.0) },
+    axis_hint: if rng.below(2) == 0 { none } else { z_axis },
   }
 
   expect_surfaces_ignore_repeats(given, options)

@@ -1,12 +1,12 @@
 import formfit { NoFit, Options, circle_zone, cylinder_zone, sphere_zone }
 import vectors { vec2, vec3 }
 import ./helpers/checks { are_near, is_pinned_at }
+import ./helpers/point_makers { z_axis }
 import ./helpers/worked_examples {
   dented_circle, lobed_bore, short_arc, squashed_ball, staggered_bore, tapered_bore,
 }
 
 const zigzag = [vec2(0.0, 0.0), vec2(1.0, 0.01), vec2(2.0, 0.0), vec2(3.0, 0.01), vec2(4.0, 0.002)]
-const z = vec3(0.0, 0.0, 1.0)
 
 test "a dented circle is rounder than least squares says, however often it's given" {
   points = List.filled(each(1, 2), dented_circle()).flat_map(once => once)
@@ -24,14 +24,14 @@ test "a squashed ball's zone" {
 test "extra points in one lobe of a bore don't pull its zone aside" {
   zone = cylinder_zone(lobed_bore())
   expect are_near([zone.width, zone.least_squares.form_error()], [0.008, 0.0094])
-  expect is_pinned_at(zone.shape.radius, 12.5) and (zone.shape.axis - z).length() < 1e-4
-  expect (zone.shape.center - z * (420.0 / 39.0)).length() < 1e-4
+  expect is_pinned_at(zone.shape.radius, 12.5) and (zone.shape.axis - z_axis).length() < 1e-4
+  expect (zone.shape.center - z_axis * (420.0 / 39.0)).length() < 1e-4
 }
 
 test "a tapered bore's zone follows the hint, though one across the bore is narrower" {
-  hinted = cylinder_zone(tapered_bore(), Options { point_noise: 0.002, axis_hint: z })
+  hinted = cylinder_zone(tapered_bore(), Options { point_noise: 0.002, axis_hint: z_axis })
   expect hinted.width.is_near(0.01, 1e-4) and hinted.shape.radius is :pinned(_)
-  expect (hinted.shape.axis - z).length() < 0.001
+  expect (hinted.shape.axis - z_axis).length() < 0.001
 
   across = cylinder_zone(tapered_bore(), Options { point_noise: 0.002 })
   expect across.width < 1e-4

@@ -3,7 +3,7 @@
 import formfit { Options, fit_ellipse }
 import random
 import ./helpers/checks { are_near, is_pinned_within }
-import ./helpers/point_makers { around_ellipse, elliptic_arc, shaken_2d, uniform }
+import ./helpers/point_makers { around_ellipse, elliptic_arc, log_uniform, shaken_2d, uniform }
 
 // The tips have a radius of 0.25.
 test "an ellipse is flagged once its tips are under 3 times the noise, and keeps its numbers" {
@@ -35,7 +35,7 @@ test "pinned semi-axes hold about 19 times in 20, however slender and noisy the 
   set_time_limit(120s)
   var rng = random.new(1), pinned = 0, majors = 0, minors = 0
   for _ in 0..200 {
-    (b, noise) = (uniform(edit rng, 3.0, 20.0), F64(10.0).pow(uniform(edit rng, -1.0, 0.3)))
+    (b, noise) = (uniform(edit rng, 3.0, 20.0), log_uniform(edit rng, 0.1, 2.0))
     points = shaken_2d(around_ellipse(100.0, b, 600), noise, edit rng)
     options = Options { point_noise: if rng.below(2) == 0 { noise } else { 0.0 } }
     ellipse = fit_ellipse(points, options).shape

@@ -4,7 +4,9 @@ import formfit {
 import math { tau }
 import random
 import vectors { vec2 }
-import ./helpers/point_makers { Pose, arc, cap, elliptic_arc, shaken_2d, sleeve, uniform }
+import ./helpers/point_makers {
+  Pose, arc, cap, elliptic_arc, log_uniform, shaken_2d, sleeve, uniform,
+}
 
 const center = vec2(3.0, 4.0)
 
@@ -95,7 +97,7 @@ test "a radius that isn't flagged is never far off" {
   var rng = random.new(4), pinned = 0
   for _ in 0..500 {
     exact = arc(center, 5.0, 0.0, uniform(edit rng, 1.0, 12.0).powi(2), rng.between(6, 40))
-    fit = fit_circle(shaken_2d(exact, F64(10.0).pow(uniform(edit rng, -4.0, 0.0)), edit rng))
+    fit = fit_circle(shaken_2d(exact, log_uniform(edit rng, 1e-4, 1.0), edit rng))
     if fit.shape.radius is :pinned(radius) {
       pinned += 1
       expect radius.value.is_near(5.0, 0.5)

@@ -5,7 +5,9 @@ import formfit { fit_plane, fit_sphere }
 import math { tau }
 import random { Rng }
 import vectors { vec2 }
-import ./helpers/point_makers { Pose, V2, elliptic_arc, heading, probed, shaken_2d, uniform }
+import ./helpers/point_makers {
+  Pose, V2, cylindrical, elliptic_arc, heading, log_uniform, shaken_2d, uniform,
+}
 import ./helpers/slow_models { longest_way, range_of }
 
 type Probing = two_places | ring_on_a_ball | two_lines | two_short_arcs
@@ -15,17 +17,17 @@ type Probing = two_places | ring_on_a_ball | two_lines | two_short_arcs
 fn radius_from(probing: Probing, size: F64, options: Options, edit rng: Rng) -> Radius {
   (pose, count) = (Pose.random(edit rng), 2 * rng.between(5, 30))
   (degrees, length) = (uniform(edit rng, 5.0, 150.0), size * uniform(edit rng, 3.0, 10.0))
-  roughness = F64(10.0).pow(uniform(edit rng, -5.0, -3.0))
+  roughness = log_uniform(edit rng, 1e-5, 0.001)
   upright = List.filled_by(count, i => {
     (side, share) = (F64(i % 2), F64(i / 2) / F64(count / 2 - 1))
     reach = size * (1.0 + roughness * rng.normal())
     match probing {
-      :two_places => probed(reach, side * degrees, 0.0)
-      :two_lines => probed(reach, side * degrees, share * length)
-      :two_short_arcs => probed(reach, share * degrees / 4.0, side * length)
+      :two_places => cylindrical(reach, side * degrees, 0.0)
+      :two_lines => cylindrical(reach, side * degrees, share * length)
+      :two_short_arcs => cylindrical(reach, share * degrees / 4.0, side * length)
       :ring_on_a_ball => {
         section = heading(degrees.to_radians() / 2.0) * reach
-        probed(section.x, 360.0 * F64(i) / F64(count), section.y)
+        cylindrical(section.x, 360.0 * F64(i) / F64(count), section.y)
       }
     }
   })
@@ -41,7 +43,7 @@ fn radius_from(probing: Probing, size: F64, options: Options, edit rng: Rng) -> 
 test "a radius that's pinned is the part's own, however few places were probed" (seed: u32) {
   set_time_limit(120s)
   var rng = random.new(seed)
-  size = F64(10.0).pow(uniform(edit rng, -3.0, 3.0))
+  size = log_uniform(edit rng, 0.001, 1000.0)
   options = Options { point_noise: if rng.below(2) == 0 { 0.0 } else { 1e-5 * size } }
   if radius_from(each(Probing.all), size, options, edit rng) is :pinned(radius) {
     expect radius.value.is_near(size, 0.1 * size)
@@ -99,7 +101,7 @@ test "a circle is pinned just if its points are deep enough" (seed: u32) {
 test "so is a cylinder, as seen along its axis, whether it's a washer or a rod" (seed: u32) {
   set_time_limit(120s)
   var rng = random.new(seed)
-  (pose, length) = (Pose.random(edit rng), F64(10.0).pow(uniform(edit rng, -1.0, 2.0)))
+  (pose, length) = (Pose.random(edit rng), log_uniform(edit rng, 0.1, 100.0))
   section = two_clusters(edit rng)
   points = section.map(flat => pose.at(flat.x, flat.y, length * rng.float()))
   expect is_pinned_up_to_its_limit(

@@ -2,22 +2,8 @@
 
 import formfit { Options, fit_cylinder }
 import vectors { vec3 }
-import ./helpers/point_makers { V3 }
-
-const along_bore = vec3(0.0, 0.0, 1.0)
-
-// Two rings of four in a bore whose lower radius is 12.5. Whatever its taper, they lie exactly on
-// a cylinder across it, whose radius is about 13.35.
-fn tapered_bore(upper_radius: F64) -> List<V3> {
-  [(12.5, 0.0), (upper_radius, 20.0)].flat_map(((radius, z)) => {
-    [
-      vec3(radius, 0.0, z),
-      vec3(-radius, 0.0, z),
-      vec3(0.0, radius, z),
-      vec3(0.0, -radius, z),
-    ].list()
-  })
-}
+import ./helpers/point_makers { V3, z_axis }
+import ./helpers/worked_examples { tapered_bore }
 
 // Puts a 5 by 5 by 5 grid of step 0.002 in place of each point.
 fn blurred(points: [V3]) -> List<V3> {
@@ -30,7 +16,7 @@ test "a bore that's tapered by a few times the noise is still reached, and a hin
   expect fit_cylinder(points, Options { point_noise: 0.002 }).shape.radius is :too_uncertain(radius)
     and radius.value.is_near(13.3487, 1e-4)
     and radius.uncertainty >= 0.85
-  hinted = fit_cylinder(points, Options { point_noise: 0.002, axis_hint: along_bore })
+  hinted = fit_cylinder(points, Options { point_noise: 0.002, axis_hint: z_axis })
   expect hinted.shape.radius is :pinned(radius) and radius.value.is_near(12.505, 1e-4)
 }
 
@@ -58,7 +44,7 @@ test "another cylinder counts up to 1.5 times the best sum of squares, plus that
 // README.md warns of this.
 test "a taper that the given noise doesn't cover rules out the bore, even with a hint" {
   points = tapered_bore(12.515)
-  options = Options { point_noise: 0.002, axis_hint: along_bore }
+  options = Options { point_noise: 0.002, axis_hint: z_axis }
   expect fit_cylinder(points, options).shape.radius is :pinned(radius)
     and radius.value.is_near(13.35, 0.005)
   covered = Options { ..options, point_noise: 0.0075 }

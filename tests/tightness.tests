@@ -5,9 +5,10 @@ import formfit { cylinder_zone, sphere_plug, sphere_ring, sphere_zone }
 import math { tau }
 import random { Rng }
 import vectors { Vec3, vec2 }
-import ./helpers/point_makers { Pose, V2, V3, cap, heading, probed, shaken, sleeve, uniform }
-
-type Goal = zone | plug | ring
+import ./helpers/point_makers {
+  Pose, V2, V3, cap, cylindrical, heading, log_uniform, shaken, sleeve, uniform,
+}
+import ./helpers/slow_models { Goal }
 
 // Lower is better.
 fn score(goal: Goal, distances: [F64]) -> F64 {
@@ -61,7 +62,7 @@ fn possible_centers(points: [V2]) -> List<V2> {
 
 test "a good circle's zone, plug and ring are the best of all" (seed: u32) {
   var rng = random.new(seed)
-  (count, error) = (rng.between(5, 12), F64(10.0).pow(uniform(edit rng, -9.0, -3.0)))
+  (count, error) = (rng.between(5, 12), log_uniform(edit rng, 1e-9, 0.001))
   points = List.filled_by(count, i => {
     heading(tau * (F64(i) + 0.5 * rng.float()) / F64(count)) * (1.0 + error * rng.normal())
   })
@@ -116,16 +117,16 @@ fn is_tight_cylinder(goal: Goal, points: [V3], edit rng: Rng) -> Bool {
 test "no small move improves a sphere's zone or gauge, however rough the points" (seed: u32) {
   var rng = random.new(seed)
   exact = cap(Pose.upright(), 1.0, uniform(edit rng, 20.0, 360.0), rng.between(5, 60), edit rng)
-  points = shaken(exact, F64(10.0).pow(uniform(edit rng, -6.0, -0.5)), edit rng)
+  points = shaken(exact, log_uniform(edit rng, 1e-6, 0.32), edit rng)
   for goal in Goal.all { expect is_tight_sphere(goal, points, edit rng) }
 }
 
 test "no small move improves a cylinder's, on a washer, a bore or a rod" (seed: u32) {
   set_time_limit(120s)
   var rng = random.new(seed)
-  (length, degrees) = (F64(10.0).pow(uniform(edit rng, -2.0, 2.0)), uniform(edit rng, 20.0, 700.0))
+  (length, degrees) = (log_uniform(edit rng, 0.01, 100.0), uniform(edit rng, 20.0, 700.0))
   exact = sleeve(Pose.upright(), 1.0, length, degrees, rng.between(6, 40), edit rng)
-  points = shaken(exact, F64(10.0).pow(uniform(edit rng, -6.0, -0.5)), edit rng)
+  points = shaken(exact, log_uniform(edit rng, 1e-6, 0.32), edit rng)
   expect is_tight_cylinder(Goal.all[rng.below(3)], points, edit rng)
 }
 
@@ -141,7 +142,7 @@ test "a zone doesn't stay balanced where it would narrow if pushed" {
 test "a ring gets to the bottom of a narrow valley" {
   points = List.filled_by(48, i => {
     (degrees, height) = (F64(i % 16) * 22.5, F64(i / 16))
-    probed(1.0 + 0.001 * ((2.0 * degrees).to_radians().cos() + height), degrees, height)
+    cylindrical(1.0 + 0.001 * ((2.0 * degrees).to_radians().cos() + height), degrees, height)
   })
 
   least = 1.003 / F64(1.0).hypot(0.001)

@@ -6,6 +6,7 @@ import math { tau }
 import random { Rng }
 import vectors { Vec3, vec3 }
 import ./helpers/point_makers { Pose, V3, arc, cap, elliptic_arc, heading, reread, shaken, uniform }
+import ./helpers/slow_models { centroid }
 
 type Kind = curve(CurveKind) | surface(SurfaceKind)
 
@@ -103,12 +104,6 @@ fn dimensions(kind: Kind, points: [V3], middle: V3, noise: F64) -> List<Dimensio
       }
     }
   }
-}
-
-fn centroid(points: [V3]) -> V3 {
-  var total = Vec3<F64>.zero()
-  for point in points { total += point }
-  total / F64(points.size)
 }
 
 fn uncertainties(kind: Kind, points: [V3], noise: F64) -> List<F64> {

@@ -4,7 +4,7 @@ import formfit { Cylinder }
 import math { tau }
 import random { Rng }
 import vectors { Vec3 }
-import ./point_makers { Pose, V3, heading, uniform }
+import ./point_makers { Pose, V3, heading, log_uniform, uniform }
 
 // A cylinder of this radius about the pose's z axis, which the points are known to lie on.
 pub data Part { pose: Pose, radius: F64 }
@@ -32,7 +32,7 @@ pub fn angle_to(cylinder: Cylinder, axis: V3) -> F64 {
 // Returns a narrow cylinder, a wider one that crosses it, and points that are on both.
 pub fn crossing(count: Size, edit rng: Rng) -> (Part, Part, List<V3>) {
   pose = Pose.random(edit rng)
-  narrow = Part { pose, radius: F64(10.0).pow(uniform(edit rng, -3.0, 3.0)) }
+  narrow = Part { pose, radius: log_uniform(edit rng, 0.001, 1000.0) }
   lean = heading(uniform(edit rng, 0.7, 1.5))
   offset = narrow.radius * uniform(edit rng, 0.0, 0.1)
   wide = Part {

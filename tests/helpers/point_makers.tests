@@ -7,12 +7,19 @@ import vectors { Vec2, Vec3, vec2, vec3 }
 pub type V2 = Vec2<F64>
 pub type V3 = Vec3<F64>
 
+pub const z_axis = vec3(0.0, 0.0, 1.0)
+
 pub fn uniform(edit rng: Rng, low: F64, high: F64) -> F64 { low + (high - low) * rng.float() }
+
+// Every power of ten from `low` to `high` is as likely as any other.
+pub fn log_uniform(edit rng: Rng, low: F64, high: F64) -> F64 {
+  uniform(edit rng, low.ln(), high.ln()).exp()
+}
 
 pub fn heading(angle: F64) -> V2 { vec2(angle.cos(), angle.sin()) }
 
-// A point that's this far from the z axis.
-pub fn probed(radius: F64, degrees: F64, height: F64) -> V3 {
+// The point that's this far from the z axis, this far round it, and this far along it.
+pub fn cylindrical(radius: F64, degrees: F64, height: F64) -> V3 {
   around = heading(degrees.to_radians()) * radius
   vec3(around.x, around.y, height)
 }
@@ -64,12 +71,7 @@ pub fn Pose.random(edit rng: Rng) -> Pose {
 }
 
 pub fn Pose.upright() -> Pose {
-  Pose {
-    origin: vec3(0.0, 0.0, 0.0),
-    x: vec3(1.0, 0.0, 0.0),
-    y: vec3(0.0, 1.0, 0.0),
-    z: vec3(0.0, 0.0, 1.0),
-  }
+  Pose { origin: vec3(0.0, 0.0, 0.0), x: vec3(1.0, 0.0, 0.0), y: vec3(0.0, 1.0, 0.0), z: z_axis }
 }
 
 pub fn Pose.at(self, x: F64, y: F64, z: F64) -> V3 { @origin + @x * x + @y * y + @z * z }
@@ -106,3 +108,9 @@ pub fn rings(pose: Pose, radius: F64, heights: [F64], per_ring: Size) -> List<V3
     pose.at(around.x, around.y, height)
   }))
 }
+
+// On so small a grid, points are often repeated, in line or symmetric.
+pub type Cell = Int where -2 <= it <= 2
+pub type Cells = List<(Cell, Cell, Cell)> where it.size <= 12
+
+pub fn on_grid(cells: Cells) -> List<V3> { cells.map(((x, y, z)) => vec3(F64(x), F64(y), F64(z))) }
