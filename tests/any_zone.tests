@@ -6,7 +6,7 @@ import formfit {
 import formfit { cylinder_plug, cylinder_ring, cylinder_zone, fit_curve, fit_surface, line_zone }
 import formfit { plane_zone, sphere_plug, sphere_ring, sphere_zone }
 import random
-import vectors { Vec3, vec3 }
+import vectors { vec3 }
 import ./helpers/checks { points_as_reported }
 import ./helpers/point_makers { Cells, Pose, V3, cap, on_grid, shaken, sleeve }
 import ./helpers/slow_models { Goal, centroid, range_of }

@@ -2,7 +2,7 @@ import formfit { BadInput, SurfaceKind, circle_zone, cylinder_zone, line_zone }
 import formfit { Options, simplest_curve, simplest_curve_by_zone, simplest_surface }
 import formfit { plane_zone, simplest_surface_by_zone, sphere_zone }
 import random
-import vectors { vec2, vec3 }
+import vectors { vec2 }
 import ./helpers/point_makers { Pose, V2, shaken, sleeve, uniform, z_axis }
 import ./helpers/worked_examples { lobed_bore, tapered_bore }
 

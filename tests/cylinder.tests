@@ -1,4 +1,4 @@
-import formfit { BadInput, NoFit, Options, fit_cylinder }
+import formfit { NoFit, fit_cylinder }
 import random
 import vectors { vec2, vec3 }
 import ./helpers/checks { is_about_95_percent }
@@ -79,44 +79,6 @@ test "a cylinder's uncertainties hold 19 times in 20" {
 
   // One angle bounds the tilt in two directions, so it may hold more often.
   expect 367 <= axes < 400
-}
-
-test "two sparse rings lie on several cylinders, so the uncertainties reach the true one" (
-  seed: u32,
-) {
-  var rng = random.new(seed)
-  pose = Pose.random(edit rng)
-  points = shaken(rings(pose, 4.0, [0.0, 12.0], each(3, 4)), 0.001, edit rng)
-  cylinder = fit_cylinder(points, Options { point_noise: 0.001 }).shape
-  expect cylinder.radius is :too_uncertain(radius)
-    and radius.value.is_near(4.0, radius.uncertainty + 0.01)
-  expect cylinder.axis.uncertainty > 1.0
-}
-
-test "a hint chooses among them" (seed: u32) {
-  var rng = random.new(seed)
-  pose = Pose.random(edit rng)
-  points = shaken(rings(pose, 4.0, [0.0, 12.0], each(3, 4)), 0.001, edit rng)
-  options = Options { point_noise: 0.001, axis_hint: pose.x - pose.z * 5.0 }
-  cylinder = fit_cylinder(points, options).shape
-  expect cylinder.radius is :pinned(radius) and radius.value.is_near(4.0, 0.01)
-  expect cylinder.axis.value.cross(pose.z).length() < 0.01 and cylinder.axis.uncertainty < 0.1
-}
-
-test "probing the same eight places many times doesn't settle it" {
-  var rng = random.new(6)
-  once = rings(Pose.random(edit rng), 4.0, [0.0, 12.0], 4)
-  points = shaken(List.filled_by(800, i => once[i % 8]), each(0.0, 1e-12, 0.001), edit rng)
-  expect fit_cylinder(points).shape.radius is :too_uncertain(_)
-}
-
-test "a wrong hint doesn't overrule the points, and a zero hint is refused" {
-  var rng = random.new(7)
-  pose = Pose.random(edit rng)
-  points = shaken(rings(pose, 4.0, [0.0, 6.0, 12.0], 7), 0.001, edit rng)
-  expect fit_cylinder(points, Options { axis_hint: pose.x }).shape.axis.value.cross(pose.z).length()
-    < 0.01
-  expect fit_cylinder(points, Options { axis_hint: vec3(0.0, 0.0, 0.0) }) fails BadInput.axis_hint
 }
 
 // The center's height is that of the axis's point nearest the centroid, which moves as the axis

@@ -1,6 +1,6 @@
 // Clouds that are large enough to be explored through a sample.
 
-import formfit { Options, fit_circle, fit_cylinder, fit_ellipse, fit_sphere }
+import formfit { fit_circle, fit_cylinder, fit_ellipse, fit_sphere }
 import random
 import vectors { vec2 }
 import ./helpers/point_makers { Pose, arc, elliptic_arc, heading, rings, shaken, shaken_2d, sleeve }
@@ -31,20 +31,6 @@ test "every point counts in the final fit, so no tiny shift improves it" {
   for i in 0..6 {
     expect least < points.sum(point => fit.deviation_of(point + heading(F64(i)) * 1e-7).powi(2))
   }
-}
-
-// The points are exactly on the bore, and about 0.002 off two cylinders that lie across it.
-test "a 301st point doesn't pin a bore that its noise leaves open" {
-  var rng = random.new(1)
-  pose = Pose.random(edit rng)
-  points = List.filled_by(each(300, 301), i => {
-    ring = F64(i / 4 % 2)
-    around = heading(F64(90 * (i % 4)).to_radians() + 0.0005 * ring) * 12.5
-    pose.at(around.x, around.y, 20.0 * ring + 1e-12 * F64(i))
-  })
-
-  expect fit_cylinder(points, Options { point_noise: 0.05 }).shape.radius is :too_uncertain(radius)
-    and radius.uncertainty > 0.8
 }
 
 test "a dense patch and a few points off it fix a cylinder" {

@@ -1,6 +1,6 @@
 // Every uncertainty of every shape, and what `point_noise` does to it.
 
-import formfit { CurveKind, Direction3, Estimate, Options, Radius, SurfaceKind }
+import formfit { CurveKind, Estimate, Options, SurfaceKind }
 import formfit { fit_curve, fit_surface }
 import math { tau }
 import random { Rng }

@@ -1,7 +1,7 @@
 // Plain ways to work out what the package does about a list of points. They have to share nothing
 // with it, or one slip would change both.
 
-import vectors { Vec2, Vec3, vec2 }
+import vectors { Vec3, vec2 }
 import ./point_makers { V2, V3, heading }
 
 // What a call that rests on the extreme points looks for.
