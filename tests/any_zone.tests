@@ -134,7 +134,10 @@ test "points on a small grid get what least squares does, and a zone that's no w
   expect keeps_the_rules(on_grid(cells), 1e-7)
 }
 
-test "so do coordinates of wildly different sizes" (cells: Cells, powers: (i8, i8, i8)) {
+test "coordinates of wildly different sizes get what least squares does, and no wider a zone" (
+  cells: Cells,
+  powers: (i8, i8, i8),
+) {
   set_time_limit(120s)
   scale =
     vec3(F64(powers.0), F64(powers.1), F64(powers.2)).map(power => F64(10.0).pow(0.75 * power))

@@ -37,7 +37,7 @@ test "a three-lobed bore has its lobes as deviations, positive outside" {
   }
 }
 
-test "an exact arc is recovered, however short" (seed: u32) {
+test "an exact arc of a circle is recovered, however short" (seed: u32) {
   var rng = random.new(seed)
   center = vec2(rng.normal(), rng.normal()) * 50.0
   circle =

@@ -82,7 +82,7 @@ test "a cylinder's uncertainties hold 19 times in 20" {
 }
 
 // The center's height is that of the axis's point nearest the centroid, which moves as the axis
-// tilts. It used to be stated as all but exact.
+// tilts, and so isn't exact.
 test "the height of an upright half bore's center holds 19 times in 20" {
   set_time_limit(120s)
   var rng = random.new(8), heights = 0

@@ -53,7 +53,7 @@ test "a perfect sphere has the same diameter by least squares and by zone" {
   expect are_near(both_sides(sphere_zone(sphere_of_fourteen()), 3.0), [31.0, 25.0])
 }
 
-test "a lobed bore's diameters" {
+test "a lobed bore's fit, zone and gauges each have their own diameter" {
   points = lobed_bore()
   expect diameter(fit_cylinder(points), 4.0, :inside).is_near(28.9996, 1e-4)
   expect diameter(cylinder_zone(points), 4.0, :inside).is_near(29.0, 1e-4)
@@ -149,7 +149,7 @@ test "a chosen circle has the diameter of its fit or its zone" {
   expect diameter(zone, 3.0, :inside).is_near(23.0, 1e-4)
 }
 
-test "so has a chosen sphere or cylinder" {
+test "a chosen sphere or cylinder has the diameter of its fit or its zone" {
   (bore, globe) = (lobed_bore(), squashed_ball())
   expect diameter(the(simplest_surface(bore, 0.01).chosen), 4.0, :inside).is_near(28.9996, 1e-4)
   expect diameter(the(simplest_surface_by_zone(bore, 0.005).chosen), 4.0, :inside)

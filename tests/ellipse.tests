@@ -17,7 +17,7 @@ test "the ellipse of Gander, Golub and Strebel" {
 }
 
 // Nine points that are this flat only pin it if their noise is given.
-test "an exact arc is recovered, from a circle to a sliver" (seed: u32) {
+test "an exact arc of an ellipse is recovered, from a circle to a sliver" (seed: u32) {
   var rng = random.new(seed)
   b = each(10.0, 6.0, 0.01)
   ellipse = fit_ellipse(

@@ -70,7 +70,7 @@ test "two short arcs in a bore don't pin the cylinder that lies across it" {
   }
 }
 
-test "nor do two dense arcs of 40° with their noise and a hint, but a third arc pins the bore" {
+test "two dense arcs of 40° don't pin a bore, even with their noise and a hint, but three do" {
   options = Options { point_noise: 0.002, axis_hint: z_axis }
   expect is_unbounded_cylinder(fit_cylinder(arcs_in_a_bore(40.0, 101, [0.0, 50.0]), options).shape)
 
@@ -186,7 +186,7 @@ test "a few points of a straight edge don't pin an ellipse" {
 }
 
 // The true semi-major axis is 10.
-test "nor do a few points of a short arc" {
+test "a few points of a short arc don't pin an ellipse" {
   ellipse = fit_ellipse([
     vec2(174.2608, -162.7572),
     vec2(171.3839, -163.6229),
@@ -209,7 +209,7 @@ test "eight points only pin a thin ellipse if their noise is given" {
   expect is_pinned_within(ellipse.semi_minor, 1.0, 0.001)
 }
 
-test "eleven different points pin it, and ten don't, however often they're given" {
+test "eleven different points pin a thin ellipse, and ten don't, however often they're given" {
   ten = around_ellipse(10.0, 1.0, 10)
   expect is_unbounded_ellipse(fit_ellipse(ten + ten).shape)
 
@@ -310,7 +310,9 @@ test "a circle is pinned just if its points are deep enough" (seed: u32) {
   )
 }
 
-test "so is a cylinder, as seen along its axis, whether it's a washer or a rod" (seed: u32) {
+test "a washer or a rod is pinned just if its points are deep enough, as seen along its axis" (
+  seed: u32,
+) {
   set_time_limit(120s)
   var rng = random.new(seed)
   (pose, length) = (Pose.random(edit rng), log_uniform(edit rng, 0.1, 100.0))
@@ -322,7 +324,7 @@ test "so is a cylinder, as seen along its axis, whether it's a washer or a rod" 
   )
 }
 
-test "so is a sphere, whose depth is across its points' best plane" (seed: u32) {
+test "a sphere is pinned just if its points are deep enough, across their best plane" (seed: u32) {
   var rng = random.new(seed)
   (pose, latitude) = (Pose.random(edit rng), uniform(edit rng, 0.0, 0.7))
   points = List.filled_by(20, _ => {
@@ -338,7 +340,9 @@ test "so is a sphere, whose depth is across its points' best plane" (seed: u32) 
   )
 }
 
-test "so is an ellipse on ten points or fewer, by its own shortest arc" (seed: u32) {
+test "an ellipse on ten points or fewer is pinned just if they're deep enough for its own arc" (
+  seed: u32,
+) {
   var rng = random.new(seed)
   (b, degrees) = (uniform(edit rng, 0.1, 2.0), uniform(edit rng, 200.0, 300.0))
   points = elliptic_arc(10.0, b, rng.normal(), rng.normal(), degrees, rng.between(6, 10))

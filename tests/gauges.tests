@@ -23,7 +23,7 @@ test "a dented circle's plug and ring each have their own center, however often 
   expect plug.deviation_of(plug.shape.center).is_near(-9.9792, 1e-4)
 }
 
-test "a squashed ball's gauges" {
+test "a squashed ball's plug touches its nearest points, and its ring its farthest" {
   expect is_pinned_at(sphere_plug(squashed_ball()).shape.radius, 4.99)
   expect is_pinned_at(sphere_ring(squashed_ball()).shape.radius, 5.01)
 }
@@ -109,7 +109,7 @@ test "a single ring doesn't hem a cylinder in" {
   expect cylinder_ring(rings(Pose.upright(), 4.0, [0.0], 12)) fails NoGauge.not_hemmed_in
 }
 
-test "nor does a ring with only an arc above it" {
+test "a ring with only an arc above it doesn't hem a cylinder in" {
   above = [0.0, 40.0, 80.0, 120.0].map(degrees => cylindrical(4.0, degrees, 9.0))
   expect cylinder_plug(rings(Pose.upright(), 4.0, [0.0], 12) + above) fails NoGauge.not_hemmed_in
 }

@@ -103,7 +103,7 @@ test "two sparse rings lie on several cylinders, so the uncertainties reach the 
   expect cylinder.axis.uncertainty > 1.0
 }
 
-test "probing the same eight places many times doesn't settle it" {
+test "probing the same eight places many times doesn't pin a bore" {
   var rng = random.new(6)
   once = rings(Pose.random(edit rng), 4.0, [0.0, 12.0], 4)
   points = shaken(List.filled_by(800, i => once[i % 8]), each(0.0, 1e-12, 0.001), edit rng)
@@ -188,7 +188,7 @@ test "another cylinder counts up to the square of 5 times a point's 95% error" {
 
 // The best sum of squares is 0.008, and the bore's is 1000 (taper / 2)² more. The scatter's own
 // allowance is 0.00077, so the limit is at a taper of 0.00437.
-test "another cylinder counts up to 1.5 times the best sum of squares, plus that" {
+test "another cylinder counts up to 1.5 times the best sum of squares, plus the noise's share" {
   expect fit_cylinder(blurred(tapered_bore(12.5043))).shape.radius is :too_uncertain(_)
   expect fit_cylinder(blurred(tapered_bore(12.5044))).shape.radius is :pinned(_)
 }
@@ -242,7 +242,7 @@ test "another cylinder counts just if it misses no point by over a thousandth of
   }
 }
 
-test "a ninth point or a given noise is left to settle it" {
+test "a near miss doesn't count once there's a ninth point, or the noise is given" {
   points = twisted_rings(4, 20.0, 0.002)
   expect fit_cylinder(points).shape.radius is :too_uncertain(_)
   for fit in [
@@ -361,7 +361,7 @@ test "five points that are nearly in one plane along a rod don't pin the wrong r
 
 // Which cylinders a hint leaves, and which of those is returned.
 
-test "a hint along the bore pins it, in millimetres or metres" {
+test "a hint along the bore pins two rings of three or four, in millimetres or metres" {
   (points, expected) = each((rings_of_three, 12.5006), (rings_of_four, 12.5009))
   unit = each(1.0, 1000.0)
   options = Options { axis_hint: z_axis }
@@ -379,7 +379,7 @@ test "staggered rings pin the bore, even against a hint" {
   expect cylinder.axis.value.cross(z_axis).length() < 0.001
 }
 
-test "a hint chooses among them" (seed: u32) {
+test "a hint chooses among the cylinders that two sparse rings lie on" (seed: u32) {
   var rng = random.new(seed)
   pose = Pose.random(edit rng)
   points = shaken(rings(pose, 4.0, [0.0, 12.0], each(3, 4)), 0.001, edit rng)

@@ -16,7 +16,7 @@ test "a dented circle is rounder than least squares says, however often it's giv
   expect is_pinned_at(zone.shape.radius, 10.0) and zone.deviations.size == points.size
 }
 
-test "a squashed ball's zone" {
+test "a squashed ball is rounder than least squares says" {
   zone = sphere_zone(squashed_ball())
   expect are_near([zone.width, zone.least_squares.form_error()], [0.02, 0.0225])
 }

@@ -67,7 +67,7 @@ test "a radius is flagged if the points bend by less than 3 times their noise" {
   expect radius_with_bend(shape, 3.01) is :pinned(_)
 }
 
-test "the caller can change both limits" {
+test "the caller can change the limits on a radius's arc and on its uncertainty" {
   points = arc(center, 5.0, 1.0, 10.0, 20)
   expect fit_circle(points, Options { min_arc: 0.1 }).shape.radius is :pinned(_)
   expect fit_circle(points, Options { min_arc: 0.1, max_relative_uncertainty: 0.0 }).shape.radius
@@ -107,7 +107,8 @@ test "a radius that isn't flagged is never far off" {
   expect 100 < pinned < 400
 }
 
-// Some of these used to be pinned as ellipses a tenth of the true size, and within 2%.
+// Some of these fit an ellipse a tenth of the true size, and their scatter alone would pin it to
+// 2%.
 test "a short noisy arc isn't taken for half of a thin ellipse" {
   var rng = random.new(5), hooked = 0
   for _ in 0..300 {

@@ -121,7 +121,7 @@ test "no small move improves a sphere's zone or gauge, however rough the points"
   for goal in Goal.all { expect is_tight_sphere(goal, points, edit rng) }
 }
 
-test "no small move improves a cylinder's, on a washer, a bore or a rod" (seed: u32) {
+test "no small move improves a cylinder's zone or gauge, on a washer, a bore or a rod" (seed: u32) {
   set_time_limit(120s)
   var rng = random.new(seed)
   (length, degrees) = (log_uniform(edit rng, 0.01, 100.0), uniform(edit rng, 20.0, 700.0))
