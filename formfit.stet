@@ -14,6 +14,7 @@ import ./report/coverage
 import ./report/estimate
 import ./report/form
 import ./report/gauge
+import ./report/kinds
 import ./report/options as settings
 import ./report/probe
 import ./report/problem
@@ -54,10 +55,10 @@ pub type BareCylinder = cylinder.BareCylinder
 pub type BareRadius = bare_radius.BareRadius
 
 pub type Curve = curve.Curve
-pub type CurveKind = curve.CurveKind
+pub type CurveKind = kinds.CurveKind
 pub type CurveZone = curve.CurveZone
 pub type Surface = surface.Surface
-pub type SurfaceKind = surface.SurfaceKind
+pub type SurfaceKind = kinds.SurfaceKind
 pub type SurfaceZone = surface.SurfaceZone
 
 pub trait Shape = form.Shape
@@ -105,9 +106,9 @@ pub fn simplest_curve(
   }
 
   settings.refuse_negative("tolerance", tolerance)
-  kinds = CurveKind.all.filter(kind => allowed.has(kind))
+  to_try = CurveKind.all.filter(kind => allowed.has(kind))
   choice.first_adequate(
-    kinds,
+    to_try,
     kind => fit_curve(points, kind, options),
     fit => fit.meets(tolerance),
   )
@@ -123,7 +124,7 @@ pub fn simplest_surface(
 ) -> Choice<SurfaceKind, Surface> fails BadInput {
   claim if succeeds and result.chosen is some(fit) {
     allowed.has(fit.shape.kind())
-      and are_more_than_a_line(points, fit.shape.kind().parameters)
+      and are_more_than_a_line(points, fit.shape.kind())
       and fit.is_report_on(points)
       and fit.shape.has_coverage_of(points)
       and fit.shape.flags_short_arcs(options)
@@ -140,9 +141,9 @@ pub fn simplest_surface(
   }
 
   settings.refuse_negative("tolerance", tolerance)
-  kinds = SurfaceKind.all.filter(kind => allowed.has(kind))
+  to_try = SurfaceKind.all.filter(kind => allowed.has(kind))
   choice.first_adequate(
-    kinds,
+    to_try,
     kind => fit_surface(points, kind, options),
     fit => fit.meets(tolerance),
   )
@@ -169,9 +170,9 @@ pub fn simplest_curve_by_zone(
   }
 
   settings.refuse_negative("tolerance", tolerance)
-  kinds = CurveKind.all.filter(kind => allowed.has(kind))
+  to_try = CurveKind.all.filter(kind => allowed.has(kind))
   choice.first_adequate(
-    kinds,
+    to_try,
     kind => curve_zone(points, kind, options),
     each => each.meets(tolerance),
   )
@@ -198,9 +199,9 @@ pub fn simplest_surface_by_zone(
   }
 
   settings.refuse_negative("tolerance", tolerance)
-  kinds = SurfaceKind.all.filter(kind => allowed.has(kind))
+  to_try = SurfaceKind.all.filter(kind => allowed.has(kind))
   choice.first_adequate(
-    kinds,
+    to_try,
     kind => surface_zone(points, kind, options),
     each => each.meets(tolerance),
   )
@@ -256,7 +257,7 @@ pub fn fit_plane(points: [Point3], options: Options = Options {}) -> Fit<Plane>
     result.is_report_on(points) and result.shape.is_more_than_a_line()
   }
 
-  claim if succeeds { are_more_than_a_line(points, 3) }
+  claim if succeeds { are_more_than_a_line(points, :plane) }
 
   settings.validate(options)
   form.measure(plane.fit(points, options), points)
@@ -274,7 +275,7 @@ pub fn fit_sphere(points: [Point3], options: Options = Options {}) -> Fit<Sphere
       and result.shape.flags_flat(points, options)
   }
 
-  claim if succeeds { are_more_than_a_line(points, 4) }
+  claim if succeeds { are_more_than_a_line(points, :sphere) }
 
   settings.validate(options)
   form.measure(sphere.fit(points, options), points)
@@ -292,7 +293,7 @@ pub fn fit_cylinder(points: [Point3], options: Options = Options {}) -> Fit<Cyli
       and result.shape.flags_flat(points, options)
   }
 
-  claim if succeeds { are_more_than_a_line(points, 5) }
+  claim if succeeds { are_more_than_a_line(points, :cylinder) }
 
   settings.validate(options)
   form.measure(cylinder.fit(points, options), points)
@@ -331,7 +332,7 @@ pub fn fit_surface(
       and result.shape.flags_flat(points, options)
   }
 
-  claim if succeeds { are_more_than_a_line(points, kind.parameters) }
+  claim if succeeds { are_more_than_a_line(points, kind) }
 
   settings.validate(options)
   form.measure(surface.fit(points, kind, options), points)

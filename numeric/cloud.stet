@@ -2,6 +2,7 @@
 // turned or what units it's measured in.
 
 import vectors { Vec2, Vec3, vec3 }
+import ../report/kinds { CurveKind, SurfaceKind }
 import ../report/problem { BadInput, NoFit, max_coordinate, min_spread }
 import ./eigen
 
@@ -15,6 +16,9 @@ pub type Cloud {
   pub readonly points: List<V3>,
   pub readonly spread: V3,  // The root mean square of each coordinate.
 
+  // How many numbers fix the shape that they're for. There are at least this many points.
+  pub readonly parameters: Int,
+
   // A length that's small enough to be just the rounding of the caller's coordinates.
   pub readonly grain: F64,
 
@@ -25,11 +29,15 @@ pub type Cloud {
 }
   claim @unit > min_spread
 
-pub fn Cloud.of_2d(points: [V2], needed: Int) -> Cloud {
-  Cloud.of(points.map(point => Vec3.of(point, 0.0)), needed)
+pub fn Cloud.for_curve(points: [V2], kind: CurveKind) -> Cloud {
+  Cloud.of(points.map(point => Vec3.of(point, 0.0)), kind.parameters)
 }
 
-pub fn Cloud.of(given: [V3], needed: Int) -> Cloud {
+pub fn Cloud.for_surface(points: [V3], kind: SurfaceKind) -> Cloud {
+  Cloud.of(points, kind.parameters)
+}
+
+fn Cloud.of(given: [V3], needed: Int) -> Cloud {
   var magnitude = 0.0
   for index, point in given {
     largest = point.max_abs_component()
@@ -51,6 +59,7 @@ pub fn Cloud.of(given: [V3], needed: Int) -> Cloud {
   var cloud = Cloud {
     points: points.map(point => (point - origin) / unit),
     spread: Vec3.zero(),
+    parameters: needed,
     grain: rounding / unit,
     origin,
     axes: [vec3(1.0, 0.0, 0.0), vec3(0.0, 1.0, 0.0), vec3(0.0, 0.0, 1.0)],
@@ -108,8 +117,8 @@ pub fn Cloud.is_one_line_in_space(self) -> Bool {
 }
 
 // The points are at least a thousandth as wide as they're long, as a plane measures those.
-pub spec fn are_more_than_a_line(points: [V3], needed: Int) -> Bool {
-  Cloud.of(points, needed) returns cloud
+pub spec fn are_more_than_a_line(points: [V3], kind: SurfaceKind) -> Bool {
+  Cloud.for_surface(points, kind) returns cloud
     and not (cloud.extent(vec3(0.0, 1.0, 0.0)) < cloud.extent(vec3(1.0, 0.0, 0.0)) / 1000.0)
 }
 

@@ -19,7 +19,7 @@ test "a cloud's points map back to the caller's, each once" (grid: List<(i8, i8,
 
 test "2D points stay in their plane, even along a line" (x: i8, y: i8) {
   step = vec2(F64(x) + 0.1, F64(y) + 0.3)
-  cloud = Cloud.of_2d(List.filled_by(7, i => step * F64(i)), 2)
+  cloud = Cloud.for_curve(List.filled_by(7, i => step * F64(i)), :line)
   expect cloud.axes[2] == vec3(0.0, 0.0, 1.0)
   expect cloud.spread.y <= cloud.grain
 }

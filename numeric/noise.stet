@@ -14,11 +14,11 @@ const least_visible_tip = 3.0
 // The error of one point, in the cloud's units: its standard deviation, and its 95% half-width.
 pub type Noise { deviation: F64, margin: F64 }
 
-// `cost` is the sum of squared deviations from a shape that has `parameters` free numbers. `known`
-// is the standard deviation that the caller gave, in the caller's units, or 0.
-pub fn Noise.of(cloud: Cloud, cost: F64, parameters: Int, known: F64) -> Noise {
+// `cost` is the sum of squared deviations from the cloud's shape. `known` is the standard
+// deviation that the caller gave, in the caller's units, or 0.
+pub fn Noise.of(cloud: Cloud, cost: F64, known: F64) -> Noise {
   least = max(known / cloud.unit, cloud.grain)
-  spare = cloud.points.size - parameters
+  spare = cloud.points.size - cloud.parameters
 
   // With no spare point the shape passes through them all, however bad they are.
   if spare <= 0 {

@@ -47,14 +47,15 @@ test "a step toward a hyperbola stops at the longest ellipse" {
 test "the algebraic guess is exact for exact points" {
   points =
     List.filled_by(6, i => vec2(5.0 * F64(i).cos(), 2.0 * F64(i).sin()).rotate(vec2(0.6, 0.8)))
-  cloud = Cloud.of_2d(points, 5)
+  cloud = Cloud.for_curve(points, :ellipse)
   oval = Oval.guess(cloud) else panic("the points are on an ellipse")
   expect (oval.a * cloud.unit).is_near(5.0, 1e-9) and (oval.b * cloud.unit).is_near(2.0, 1e-9)
   expect cloud.position(vec3(oval.center.x, oval.center.y, 0.0)).length() < 1e-9
 }
 
 test "the solver slides along the limit to fit a parabola" {
-  cloud = Cloud.of_2d(List.filled_by(9, i => vec2(F64(i - 3), F64((i - 3) * (i - 3)))), 5)
+  cloud =
+    Cloud.for_curve(List.filled_by(9, i => vec2(F64(i - 3), F64((i - 3) * (i - 3)))), :ellipse)
   start = Oval.of(vec2(0.0, 0.0), vec2(1.0, 0.0), 1.4, 0.4) else panic("it's an ellipse")
   solution = solver.refine(start, cloud.points)
   expect solution.has_settled and solution.model.is_at_limit() and solution.cost < 1e-10

@@ -7,7 +7,7 @@ test "on a few rough points, random starts lead to no better ellipse" {
   var rng = random.new(each(0..100))
   thickness = each(1.0, 0.1)
   points = List.filled_by(9, _ => vec2(rng.normal(), thickness * rng.normal()))
-  cloud = Cloud.of_2d(points, 5)
+  cloud = Cloud.for_curve(points, :ellipse)
   found = solve(cloud, parabola.solve(cloud)?.model.oval)
   for _ in 0..30 {
     (angle, a) = (3.0 * rng.normal(), 1.0 + 3.0 * rng.float())

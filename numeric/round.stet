@@ -5,6 +5,7 @@
 // passes through 0. (Lukács, Martin and Marshall, 1998.)
 
 import vectors { Vec3, vec3 }
+import ../report/kinds { CurveKind, SurfaceKind }
 import ./cloud { V3 }
 import ./eigen
 import ./solver { Model, ParameterCount, Row, Solution }
@@ -12,10 +13,10 @@ import ./solver { Model, ParameterCount, Row, Solution }
 // A step changes the curvature, moves the anchor along `normal`, tilts `normal` toward `across`,
 // tilts it toward `along`, and spins `across` toward `along`. Each kind uses the first few of
 // those.
-pub table RoundKind | parameters: ParameterCount | bend_along: F64 {
-  circle            | 3                          | 0.0
-  sphere            | 4                          | 1.0
-  cylinder          | 5                          | 0.0
+pub table RoundKind | parameters: ParameterCount      | bend_along: F64 {
+  circle            | CurveKind.circle.parameters     | 0.0
+  sphere            | SurfaceKind.sphere.parameters   | 1.0
+  cylinder          | SurfaceKind.cylinder.parameters | 0.0
 }
 
 // The three directions are unit vectors at right angles. `along` is a cylinder's axis, and is z for

@@ -10,7 +10,7 @@ fn far_rings() -> Cloud {
     vec3(radius * angle.cos(), radius * angle.sin(), 60.0 * F64(i % 2))
   })
 
-  Cloud.of(points, 5)
+  Cloud.for_surface(points, :cylinder)
 }
 
 test "a valley is followed to its bottom, past where the solver gives up" {

@@ -41,7 +41,7 @@ spec fn is_arc_about(center: V2, coverage: Coverage, points: [V2]) -> Bool {
 }
 
 pub spec fn Circle.flags_flat(self, points: [V2], options: Options) -> Bool {
-  Cloud.of_2d(points, 3) returns cloud
+  Cloud.for_curve(points, :circle) returns cloud
     and respects_depth(@radius, cloud.extents_in_2d(), options.min_arc)
 }
 
@@ -54,13 +54,13 @@ pub fn fit(points: [V2], options: Options) -> Circle {
     result.has_coverage_of(points) and result.flags_flat(points, options)
   }
 
-  cloud = Cloud.of_2d(points, 3)
+  cloud = Cloud.for_curve(points, :circle)
   if cloud.is_collinear() { fail NoFit.collinear }
 
   solution = center_search.solve(:circle, cloud)
   if solution.model.is_flat() { fail NoFit.no_curvature }
 
-  noise = Noise.of(cloud, solution.cost, 3, options.point_noise)
+  noise = Noise.of(cloud, solution.cost, options.point_noise)
   place = dimensions.center(solution, cloud, noise)
   center = place.value.xy()
   coverage = of_circle(points.map(point => bearing(point.map(plain_zero) - center)))
@@ -118,7 +118,7 @@ pub fn zone(points: [V2], take fit: Fit<Circle>, options: Options) -> Zone<BareC
 
   fitted = fit.shape
   start = fitted.center.value
-  found = zone_search.narrowest(Hub.of_circle(start), Cloud.of_2d(points, 3)).center.xy()
+  found = zone_search.narrowest(Hub.of_circle(start), Cloud.for_curve(points, :circle)).center.xy()
   narrower(found, start, fit, points, center => about(center, :zone, points, fitted, options))
 }
 
@@ -138,7 +138,11 @@ pub fn gauge(
     result.shape.is_flagged_right(points, result.least_squares.shape, options)
   }
 
-  hub = gauge_search.tightest(Hub.of_circle(fit.shape.center.value), goal, Cloud.of_2d(points, 3))
+  hub = gauge_search.tightest(
+    Hub.of_circle(fit.shape.center.value),
+    goal,
+    Cloud.for_curve(points, :circle),
+  )
   Gauge.of(about(hub.center.xy(), goal, points, fit.shape, options), points, fit)
 }
 

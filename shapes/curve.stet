@@ -2,18 +2,12 @@
 
 import ../numeric/cloud { V2 }
 import ../report/form { Fit, Shape }
+import ../report/kinds { CurveKind }
 import ../report/options { Options }
 import ../report/zone { Zone }
 import ./circle { BareCircle, Circle }
 import ./ellipse { Ellipse }
 import ./line { BareLine, Line }
-
-// A shape is simpler if it takes fewer numbers to fix it. The simplest comes first.
-pub table CurveKind | parameters: Int {
-  line              | 2
-  circle            | 3
-  ellipse           | 5
-}
 
 pub type Curve = line(Line) | circle(Circle) | ellipse(Ellipse)
 

@@ -52,7 +52,7 @@ spec fn is_arc_about(center: V3, axis: V3, coverage: Coverage, points: [V3]) -> 
 }
 
 pub spec fn Cylinder.flags_flat(self, points: [V3], options: Options) -> Bool {
-  Cloud.of(points, 5) returns cloud
+  Cloud.for_surface(points, :cylinder) returns cloud
     and respects_depth(@radius, cloud.extents_across(@axis.value), options.min_arc)
 }
 
@@ -74,23 +74,23 @@ pub fn fit(points: [V3], options: Options) -> Cylinder {
     result.has_coverage_of(points) and result.flags_flat(points, options)
   }
 
-  claim if succeeds { are_more_than_a_line(points, 5) }
+  claim if succeeds { are_more_than_a_line(points, :cylinder) }
 
-  cloud = Cloud.of(points, 5)
+  cloud = Cloud.for_surface(points, :cylinder)
   if cloud.is_one_line_in_space() { fail NoFit.collinear }
 
   tied = plausible(cloud, options.point_noise)
   candidates = left_by_hint(tied, options.axis_hint, cloud)
   solution = candidates.first() else fail NoFit.no_curvature
   model = solution.model
-  noise = Noise.of(cloud, solution.cost, 5, options.point_noise)
+  noise = Noise.of(cloud, solution.cost, options.point_noise)
   var center = dimensions.center(solution, cloud, noise)
   var radius = dimensions.radius(solution, cloud, noise)
   var tilt = noise.uncertainty(axis_gain(solution))
 
   // The part may be any of the others, so each interval has to hold theirs.
   for rival in candidates[1..] {
-    its_noise = Noise.of(cloud, rival.cost, 5, options.point_noise)
+    its_noise = Noise.of(cloud, rival.cost, options.point_noise)
     its_center = dimensions.center(rival, cloud, its_noise)
     its_radius = dimensions.radius(rival, cloud, its_noise)
     its_tilt = its_noise.uncertainty(axis_gain(rival))
@@ -164,7 +164,7 @@ fn plausible(cloud: Cloud, point_noise: F64) -> List<Solution<Round>> {
 }
 
 fn tying_cost(best_cost: F64, cloud: Cloud, point_noise: F64) -> F64 {
-  Noise.of(cloud, best_cost, 5, point_noise).tying_cost(best_cost, cloud)
+  Noise.of(cloud, best_cost, point_noise).tying_cost(best_cost, cloud)
 }
 
 // Returns the cylinders whose axes are about as near to the hint as any.
@@ -250,7 +250,7 @@ pub fn zone(
   }
 
   fitted = fit.shape
-  found = as_reported(zone_search.narrowest(fitted.hub(), Cloud.of(points, 5)))
+  found = as_reported(zone_search.narrowest(fitted.hub(), Cloud.for_surface(points, :cylinder)))
   narrower(found, fitted.hub(), fit, points, hub => about(hub, :zone, points, fitted, options))
 }
 
@@ -292,7 +292,7 @@ pub fn gauge(
     result.shape.is_flagged_right(points, result.least_squares.shape, options)
   }
 
-  hub = gauge_search.tightest(fit.shape.hub(), goal, Cloud.of(points, 5))
+  hub = gauge_search.tightest(fit.shape.hub(), goal, Cloud.for_surface(points, :cylinder))
   if angle_between_axes(hub.axis, fit.shape.axis.value) > max_swing {
     if goal is :plug { fail NoGauge.slips_out }
 

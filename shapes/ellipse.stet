@@ -58,7 +58,7 @@ pub spec fn Ellipse.has_coverage_of(self, points: [V2]) -> Bool {
 
 // It only has to if the points are few and their noise isn't given.
 pub spec fn Ellipse.flags_flat(self, points: [V2], options: Options) -> Bool {
-  Cloud.of_2d(points, 5) returns cloud
+  Cloud.for_curve(points, :ellipse) returns cloud
     and (cloud.points.size > 10
       or options.point_noise > 0.0
       or (respects_depth(@semi_major, cloud.extents_in_2d(), options.min_ellipse_arc)
@@ -118,13 +118,13 @@ pub fn fit(points: [V2], options: Options) -> Ellipse {
     result.has_coverage_of(points) and result.flags_flat(points, options)
   }
 
-  cloud = Cloud.of_2d(points, 5)
+  cloud = Cloud.for_curve(points, :ellipse)
   if cloud.is_collinear() { fail NoFit.collinear }
 
   open = parabola.solve(cloud)
   solution = oval_search.solve(cloud, open?.model.oval)
   model = solution.model
-  scatter = Noise.of(cloud, solution.cost, 5, options.point_noise)
+  scatter = Noise.of(cloud, solution.cost, options.point_noise)
 
   // A thin ellipse can hook its tips around the ends of a short noisy arc, and then looks both well
   // covered and precise. What gives it away is that an open curve does about as well.

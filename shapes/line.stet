@@ -24,9 +24,9 @@ pub Line is Shape {
 
 // The first principal axis is exactly the line of least squared distances, so it needs no refining.
 pub fn fit(points: [V2], options: Options) -> Line {
-  cloud = Cloud.of_2d(points, 2)
+  cloud = Cloud.for_curve(points, :line)
   count = F64(cloud.points.size)
-  noise = Noise.of(cloud, count * cloud.spread.y.powi(2), 2, options.point_noise)
+  noise = Noise.of(cloud, count * cloud.spread.y.powi(2), options.point_noise)
   Line {
     point: cloud.origin.xy(),
     offset_uncertainty: noise.uncertainty(cloud.unit / count.sqrt()),
@@ -62,7 +62,7 @@ pub fn zone(points: [V2], take fit: Fit<Line>) -> Zone<BareLine, Line> {
     result.holds(points) and is_narrow(result) and identical(result.least_squares, old fit)
   }
 
-  normal = flat_search.narrowest_line(Cloud.of_2d(points, 2))
+  normal = flat_search.narrowest_line(Cloud.for_curve(points, :line))
   found = oriented(vec3(normal.y, -normal.x, 0.0)).xy()
   (centroid, start) = (fit.shape.point, fit.shape.direction.value)
   narrower(found, start, fit, points, direction => midway(direction, centroid, points))

@@ -44,15 +44,15 @@ pub spec fn Plane.is_more_than_a_line(self) -> Bool { not (@width < @length / 10
 // refining.
 pub fn fit(points: [V3], options: Options) -> Plane {
   claim if succeeds {
-    result.is_more_than_a_line() and are_more_than_a_line(points, 3)
+    result.is_more_than_a_line() and are_more_than_a_line(points, :plane)
   }
 
-  cloud = Cloud.of(points, 3)
+  cloud = Cloud.for_surface(points, :plane)
   if cloud.is_one_line_in_space() { fail NoFit.collinear }
 
   count = F64(cloud.points.size)
   spread = cloud.spread
-  noise = Noise.of(cloud, count * spread.z.powi(2), 3, options.point_noise)
+  noise = Noise.of(cloud, count * spread.z.powi(2), options.point_noise)
   tilt_gain = cloud.tilt_gain(spread.x, spread.z).hypot(cloud.tilt_gain(spread.y, spread.z))
 
   // If the points' width may be just their noise, the plane could turn any way about their line.
@@ -94,7 +94,7 @@ pub fn zone(points: [V3], take fit: Fit<Plane>) -> Zone<BarePlane, Plane> {
     result.holds(points) and is_narrow(result) and identical(result.least_squares, old fit)
   }
 
-  found = oriented(flat_search.narrowest_plane(Cloud.of(points, 3)))
+  found = oriented(flat_search.narrowest_plane(Cloud.for_surface(points, :plane)))
   (centroid, start) = (fit.shape.point, fit.shape.normal.value)
   narrower(found, start, fit, points, normal => midway(normal, centroid, points))
 }

@@ -33,7 +33,7 @@ pub spec fn Sphere.has_coverage_of(self, points: [V3]) -> Bool {
 }
 
 pub spec fn Sphere.flags_flat(self, points: [V3], options: Options) -> Bool {
-  Cloud.of(points, 4) returns cloud
+  Cloud.for_surface(points, :sphere) returns cloud
     and respects_depth(@radius, cloud.extents_in_3d(), options.min_arc)
 }
 
@@ -46,16 +46,16 @@ pub fn fit(points: [V3], options: Options) -> Sphere {
     result.has_coverage_of(points) and result.flags_flat(points, options)
   }
 
-  claim if succeeds { are_more_than_a_line(points, 4) }
+  claim if succeeds { are_more_than_a_line(points, :sphere) }
 
-  cloud = Cloud.of(points, 4)
+  cloud = Cloud.for_surface(points, :sphere)
   if cloud.is_one_line_in_space() { fail NoFit.collinear }
   if cloud.is_coplanar() { fail NoFit.coplanar }
 
   solution = center_search.solve(:sphere, cloud)
   if solution.model.is_flat() { fail NoFit.no_curvature }
 
-  noise = Noise.of(cloud, solution.cost, 4, options.point_noise)
+  noise = Noise.of(cloud, solution.cost, options.point_noise)
   center = dimensions.center(solution, cloud, noise)
   coverage = of_sphere(points.map(point => point - center.value))
   evidence = Evidence {
@@ -113,7 +113,7 @@ pub fn zone(points: [V3], take fit: Fit<Sphere>, options: Options) -> Zone<BareS
 
   fitted = fit.shape
   start = fitted.center.value
-  found = zone_search.narrowest(Hub.of_sphere(start), Cloud.of(points, 4)).center
+  found = zone_search.narrowest(Hub.of_sphere(start), Cloud.for_surface(points, :sphere)).center
   narrower(found, start, fit, points, center => about(center, :zone, points, fitted, options))
 }
 
@@ -133,7 +133,11 @@ pub fn gauge(
     result.shape.is_flagged_right(points, result.least_squares.shape, options)
   }
 
-  hub = gauge_search.tightest(Hub.of_sphere(fit.shape.center.value), goal, Cloud.of(points, 4))
+  hub = gauge_search.tightest(
+    Hub.of_sphere(fit.shape.center.value),
+    goal,
+    Cloud.for_surface(points, :sphere),
+  )
   Gauge.of(about(hub.center, goal, points, fit.shape, options), points, fit)
 }
 

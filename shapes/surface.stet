@@ -2,18 +2,12 @@
 
 import ../numeric/cloud { V3, are_more_than_a_line }
 import ../report/form { Shape }
+import ../report/kinds { SurfaceKind }
 import ../report/options { Options }
 import ../report/zone { Zone }
 import ./cylinder { BareCylinder, Cylinder }
 import ./plane { BarePlane, Plane }
 import ./sphere { BareSphere, Sphere }
-
-// A shape is simpler if it takes fewer numbers to fix it. The simplest comes first.
-pub table SurfaceKind | parameters: Int {
-  plane               | 3
-  sphere              | 4
-  cylinder            | 5
-}
 
 pub type Surface = plane(Plane) | sphere(Sphere) | cylinder(Cylinder)
 
@@ -43,7 +37,7 @@ pub fn fit(points: [V3], kind: SurfaceKind, options: Options) -> Surface {
     result.has_coverage_of(points) and result.flags_flat(points, options)
   }
 
-  claim if succeeds { are_more_than_a_line(points, kind.parameters) }
+  claim if succeeds { are_more_than_a_line(points, kind) }
 
   match kind {
     :plane => :plane(plane.fit(points, options))
@@ -119,7 +113,7 @@ pub spec fn SurfaceZone.is_within(self, tolerance: F64) -> Bool {
 
 // It reports on these points, and its radius is flagged as it should be.
 pub spec fn SurfaceZone.is_sound(self, points: [V3], options: Options) -> Bool {
-  are_more_than_a_line(points, @kind().parameters) and match self {
+  are_more_than_a_line(points, @kind()) and match self {
     :plane(zone) => zone.holds(points) and plane.is_narrow(zone)
     :sphere(zone) => zone.holds(points)
       and sphere.is_narrow(zone)
