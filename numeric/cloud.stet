@@ -15,6 +15,7 @@ pub type V3 = Vec3<F64>
 pub type Cloud {
   pub readonly points: List<V3>,
   pub readonly spread: V3,  // The root mean square of each coordinate.
+  is_2d: Bool,
 
   // How many numbers fix the shape that they're for. There are at least this many points.
   pub readonly parameters: Int,
@@ -30,14 +31,14 @@ pub type Cloud {
   claim @unit > min_spread
 
 pub fn Cloud.for_curve(points: [V2], kind: CurveKind) -> Cloud {
-  Cloud.of(points.map(point => Vec3.of(point, 0.0)), kind.parameters)
+  Cloud.of(points.map(point => Vec3.of(point, 0.0)), kind.parameters, is_2d: true)
 }
 
 pub fn Cloud.for_surface(points: [V3], kind: SurfaceKind) -> Cloud {
-  Cloud.of(points, kind.parameters)
+  Cloud.of(points, kind.parameters, is_2d: false)
 }
 
-fn Cloud.of(given: [V3], needed: Int) -> Cloud {
+fn Cloud.of(given: [V3], needed: Int, is_2d: Bool) -> Cloud {
   var magnitude = 0.0
   for index, point in given {
     largest = point.max_abs_component()
@@ -59,6 +60,7 @@ fn Cloud.of(given: [V3], needed: Int) -> Cloud {
   var cloud = Cloud {
     points: points.map(point => (point - origin) / unit),
     spread: Vec3.zero(),
+    is_2d,
     parameters: needed,
     grain: rounding / unit,
     origin,
@@ -113,13 +115,14 @@ pub fn Cloud.is_collinear(self) -> Bool { @spread.y <= @grain }
 // Whether the points are too thin for any surface. A probed line's errors of form can lie in any
 // plane, so it takes more width than rounding to say how the part lies about it.
 pub fn Cloud.is_one_line_in_space(self) -> Bool {
-  @is_collinear() or @extent(vec3(0.0, 1.0, 0.0)) < @extent(vec3(1.0, 0.0, 0.0)) / 1000.0
+  extents = @extents()
+  @is_collinear() or extents.width < extents.length / 1000.0
 }
 
 // The points are at least a thousandth as wide as they're long, as a plane measures those.
 pub spec fn are_more_than_a_line(points: [V3], kind: SurfaceKind) -> Bool {
   Cloud.for_surface(points, kind) returns cloud
-    and not (cloud.extent(vec3(0.0, 1.0, 0.0)) < cloud.extent(vec3(1.0, 0.0, 0.0)) / 1000.0)
+    and not (cloud.extents().width < cloud.extents().length / 1000.0)
 }
 
 pub fn Cloud.is_coplanar(self) -> Bool { @spread.z <= @grain }
@@ -156,18 +159,19 @@ pub fn Cloud.extent(self, along: V3) -> F64 {
   (high - low) * @unit
 }
 
-// How far points stretch where they spread most and where they spread least, in the caller's units.
-pub data Extents { length: F64, depth: F64 }
+// How far points stretch along their principal axes, in the caller's units. `depth` is where they
+// spread least, so in 2D it's the same as `width`.
+pub data Extents { length: F64, width: F64, depth: F64 }
 
-pub fn Cloud.extents_in_2d(self) -> Extents {
-  Extents { length: @extent(vec3(1.0, 0.0, 0.0)), depth: @extent(vec3(0.0, 1.0, 0.0)) }
+pub fn Cloud.extents(self) -> Extents {
+  var low = @points[0], high = @points[0]
+  for point in @points { (low, high) = (low.min(point), high.max(point)) }
+
+  size = (high - low) * @unit
+  Extents { length: size.x, width: size.y, depth: if @is_2d { size.y } else { size.z } }
 }
 
-pub fn Cloud.extents_in_3d(self) -> Extents {
-  Extents { length: @extent(vec3(1.0, 0.0, 0.0)), depth: @extent(vec3(0.0, 0.0, 1.0)) }
-}
-
-// The same as seen along `axis`, which is a direction in the caller's frame.
+// The same in 2D, as seen along `axis`, which is a direction in the caller's frame.
 pub fn Cloud.extents_across(self, axis: V3) -> Extents {
   along = @local(axis)
   x = along.unit_perpendicular() else panic("an axis has a direction")
@@ -176,10 +180,8 @@ pub fn Cloud.extents_across(self, axis: V3) -> Extents {
   for point in @points { eigen.add_outer(edit scatter, [point.dot(x), point.dot(y)]) }
 
   [most, least] = eigen.decompose(scatter).vectors
-  Extents {
-    length: @extent(x * most[0] + y * most[1]),
-    depth: @extent(x * least[0] + y * least[1]),
-  }
+  width = @extent(x * least[0] + y * least[1])
+  Extents { length: @extent(x * most[0] + y * most[1]), width, depth: width }
 }
 
 // Returns the greatest distance between two points, in the cloud's units. It tries every pair.

@@ -42,7 +42,7 @@ spec fn is_arc_about(center: V2, coverage: Coverage, points: [V2]) -> Bool {
 
 pub spec fn Circle.flags_flat(self, points: [V2], options: Options) -> Bool {
   Cloud.for_curve(points, :circle) returns cloud
-    and respects_depth(@radius, cloud.extents_in_2d(), options.min_arc)
+    and respects_depth(@radius, cloud.extents(), options.min_arc)
 }
 
 pub fn fit(points: [V2], options: Options) -> Circle {
@@ -68,7 +68,7 @@ pub fn fit(points: [V2], options: Options) -> Circle {
     arc: coverage.angle,
     min_arc: options.min_arc,
     is_bend_hidden: noise.hides(cloud.spread.y),
-    is_too_flat: is_too_flat(cloud.extents_in_2d(), options.min_arc),
+    is_too_flat: is_too_flat(cloud.extents(), options.min_arc),
   }
 
   Circle {

@@ -61,8 +61,8 @@ pub spec fn Ellipse.flags_flat(self, points: [V2], options: Options) -> Bool {
   Cloud.for_curve(points, :ellipse) returns cloud
     and (cloud.points.size > 10
       or options.point_noise > 0.0
-      or (respects_depth(@semi_major, cloud.extents_in_2d(), options.min_ellipse_arc)
-        and respects_depth(@semi_minor, cloud.extents_in_2d(), options.min_ellipse_arc)))
+      or (respects_depth(@semi_major, cloud.extents(), options.min_ellipse_arc)
+        and respects_depth(@semi_minor, cloud.extents(), options.min_ellipse_arc)))
 }
 
 // It hasn't opened into a parabola, or collapsed to a line or a point.
@@ -165,7 +165,7 @@ pub fn fit(points: [V2], options: Options) -> Ellipse {
     arc: coverage.angle,
     min_arc: options.min_ellipse_arc,
     is_bend_hidden: noise.hides(cloud.spread.y) or noise.blurs(model.tip_radius()),
-    is_too_flat: may_hide_noise and is_too_flat(cloud.extents_in_2d(), options.min_ellipse_arc),
+    is_too_flat: may_hide_noise and is_too_flat(cloud.extents(), options.min_ellipse_arc),
   }
 
   ellipse = Ellipse {

@@ -34,7 +34,7 @@ pub fn fit(points: [V2], options: Options) -> Line {
       value: oriented(cloud.axes[0]).xy(),
       uncertainty: noise.uncertainty(cloud.tilt_gain(cloud.spread.x, cloud.spread.y)),
     },
-    length: cloud.extent(vec3(1.0, 0.0, 0.0)),
+    length: cloud.extents().length,
   }
 }
 

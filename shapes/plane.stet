@@ -1,4 +1,4 @@
-import vectors { vec2, vec3 }
+import vectors { vec2 }
 import ../numeric/cloud { Cloud, V2, V3, are_more_than_a_line }
 import ../numeric/flat_search
 import ../numeric/minimax { Goal }
@@ -51,7 +51,7 @@ pub fn fit(points: [V3], options: Options) -> Plane {
   if cloud.is_one_line_in_space() { fail NoFit.collinear }
 
   count = F64(cloud.points.size)
-  spread = cloud.spread
+  (spread, extents) = (cloud.spread, cloud.extents())
   noise = Noise.of(cloud, count * spread.z.powi(2), options.point_noise)
   tilt_gain = cloud.tilt_gain(spread.x, spread.z).hypot(cloud.tilt_gain(spread.y, spread.z))
 
@@ -65,8 +65,8 @@ pub fn fit(points: [V3], options: Options) -> Plane {
       uncertainty: if may_be_a_line { F64.infinity() } else { noise.uncertainty(tilt_gain) },
     },
     along: oriented(cloud.axes[0]),
-    length: cloud.extent(vec3(1.0, 0.0, 0.0)),
-    width: cloud.extent(vec3(0.0, 1.0, 0.0)),
+    length: extents.length,
+    width: extents.width,
   }
 }
 

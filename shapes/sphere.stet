@@ -34,7 +34,7 @@ pub spec fn Sphere.has_coverage_of(self, points: [V3]) -> Bool {
 
 pub spec fn Sphere.flags_flat(self, points: [V3], options: Options) -> Bool {
   Cloud.for_surface(points, :sphere) returns cloud
-    and respects_depth(@radius, cloud.extents_in_3d(), options.min_arc)
+    and respects_depth(@radius, cloud.extents(), options.min_arc)
 }
 
 pub fn fit(points: [V3], options: Options) -> Sphere {
@@ -62,7 +62,7 @@ pub fn fit(points: [V3], options: Options) -> Sphere {
     arc: coverage.angle,
     min_arc: options.min_arc,
     is_bend_hidden: noise.hides(cloud.spread.z),
-    is_too_flat: is_too_flat(cloud.extents_in_3d(), options.min_arc),
+    is_too_flat: is_too_flat(cloud.extents(), options.min_arc),
   }
 
   Sphere {
