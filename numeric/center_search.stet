@@ -23,7 +23,7 @@ pub fn solve(kind: RoundKind, cloud: Cloud) -> Solution<Round> {
   if found.cost <= max_smooth_cost { return found }
 
   sample = search.sample(cloud.points)
-  more = centers(kind).filter_map(center => Round.about(kind, center, sample))
+  more = centers(kind).filter_map(center => Round.best_about(kind, center, sample))
   search.improve(found, more, cloud)
 }
 

@@ -4,6 +4,7 @@
 import vectors { Vec2, Vec3, vec3 }
 import ../report/kinds { CurveKind, SurfaceKind }
 import ../report/problem { BadInput, NoFit, max_coordinate, min_spread }
+import ./directions { side_of }
 import ./eigen
 
 pub type V2 = Vec2<F64>
@@ -110,11 +111,14 @@ fn Cloud.turn_to_principal_axes(edit self) {
   @axes = [@direction(turn[0]), @direction(turn[1]), @direction(turn[2])]
 }
 
+// These two allow only for rounding.
 pub fn Cloud.is_collinear(self) -> Bool { @spread.y <= @grain }
 
-// Whether the points are too thin for any surface. A probed line's errors of form can lie in any
-// plane, so it takes more width than rounding to say how the part lies about it.
-pub fn Cloud.is_one_line_in_space(self) -> Bool {
+pub fn Cloud.is_coplanar(self) -> Bool { @spread.z <= @grain }
+
+// A probed line's errors of form can lie in any plane, so it takes more width than rounding to say
+// how the part lies about it.
+pub fn Cloud.is_too_narrow_for_a_surface(self) -> Bool {
   extents = @extents()
   @is_collinear() or extents.width < extents.length / 1000.0
 }
@@ -124,8 +128,6 @@ pub spec fn are_more_than_a_line(points: [V3], kind: SurfaceKind) -> Bool {
   Cloud.for_surface(points, kind) returns cloud
     and not (cloud.extents().width < cloud.extents().length / 1000.0)
 }
-
-pub fn Cloud.is_coplanar(self) -> Bool { @spread.z <= @grain }
 
 // A sum of squared distances that's small enough to be just rounding.
 pub fn Cloud.rounding_cost(self) -> F64 { F64(@points.size) * @grain * @grain }
@@ -174,7 +176,7 @@ pub fn Cloud.extents(self) -> Extents {
 // The same in 2D, as seen along `axis`, which is a direction in the caller's frame.
 pub fn Cloud.extents_across(self, axis: V3) -> Extents {
   along = @local(axis)
-  x = along.unit_perpendicular() else panic("an axis has a direction")
+  x = side_of(along)
   y = along.cross(x)
   var scatter = [[0.0; 2]; 2]
   for point in @points { eigen.add_outer(edit scatter, [point.dot(x), point.dot(y)]) }
@@ -185,7 +187,7 @@ pub fn Cloud.extents_across(self, axis: V3) -> Extents {
 }
 
 // Returns the greatest distance between two points, in the cloud's units. It tries every pair.
-pub fn Cloud.diameter(self) -> F64 {
+pub fn Cloud.greatest_distance(self) -> F64 {
   var greatest = 0.0
   for a in @points {
     for b in @points { greatest = max(greatest, (a - b).length()) }

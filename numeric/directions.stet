@@ -14,6 +14,9 @@ pub fn hemisphere(count: Size) -> List<V3> {
   })
 }
 
+// Returns a unit vector at right angles to this one.
+pub fn side_of(way: V3) -> V3 { way.unit_perpendicular() else panic("it's a unit vector") }
+
 // The angle counterclockwise from the x axis, from -pi to pi.
 pub fn bearing(way: V2) -> F64 { way.y.atan2(way.x) }
 

@@ -2,9 +2,9 @@
 
 import ../report/problem { NoGauge }
 import ./cloud { Cloud, V3 }
+import ./directions { side_of }
 import ./hub { Hub }
 import ./minimax { Goal }
-import ./round { side_of }
 import ./search
 import ./simplex { Piece }
 import ./solver { Model, ParameterCount, Row }

@@ -7,6 +7,7 @@
 import vectors { Vec3, vec3 }
 import ../report/kinds { CurveKind, SurfaceKind }
 import ./cloud { V3 }
+import ./directions { side_of }
 import ./eigen
 import ./solver { Model, ParameterCount, Row, Solution }
 
@@ -134,7 +135,7 @@ pub fn Round.guess(kind: RoundKind, points: [V3], axis: V3) -> Round? {
 
 // Returns the circle or the sphere about `center` that best fits the points, or none if that center
 // is the origin.
-pub fn Round.about(kind: RoundKind, center: V3, points: [V3]) -> Round? {
+pub fn Round.best_about(kind: RoundKind, center: V3, points: [V3]) -> Round? {
   radius = points.sum(point => (point - center).length()) / F64(points.size)
   normal = try (-center).normalize()
   along = if kind is :sphere { try normal.unit_perpendicular() } else { vec3(0.0, 0.0, 1.0) }
@@ -144,15 +145,13 @@ pub fn Round.about(kind: RoundKind, center: V3, points: [V3]) -> Round? {
 
 // Returns the shape that has this center and radius, anchored on the side that faces the origin. A
 // circle or a cylinder is about the unit vector `axis`.
-pub fn Round.around(kind: RoundKind, center: V3, axis: V3, radius: F64) -> Round {
+pub fn Round.of(kind: RoundKind, center: V3, axis: V3, radius: F64) -> Round {
   inward = without(-center, axis * (1.0 - kind.bend_along))
   normal = if inward.length() > dead_center { inward / inward.length() } else { side_of(axis) }
   along = if kind is :sphere { side_of(normal) } else { axis }
   anchor = center + normal * radius
   Round { kind, anchor, normal, across: along.cross(normal), along, curvature: 1.0 / radius }
 }
-
-pub fn side_of(way: V3) -> V3 { way.unit_perpendicular() else panic("it's a unit vector") }
 
 // Removes the part of `vector` that lies along `direction`, which has a length of 1 or 0.
 fn without(vector: V3, direction: V3) -> V3 { vector - direction * vector.dot(direction) }

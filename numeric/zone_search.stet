@@ -9,7 +9,7 @@ import ./round { Round }
 pub fn narrowest(fitted: Hub, cloud: Cloud) -> Hub {
   hub = fitted.into(cloud)
   radius = Goal.zone.level(cloud.points.map(point => hub.way_to(point).length()))
-  start = Round.around(hub.kind, hub.center, hub.axis, radius)
+  start = Round.of(hub.kind, hub.center, hub.axis, radius)
   found = minimax.settle(start, :zone, start.strides(), cloud.points).with_a_bend()
   Hub { ..hub, center: found.center(), axis: found.along }.out_of(cloud)
 }

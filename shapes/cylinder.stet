@@ -1,7 +1,7 @@
 import math { pi }
 import ../numeric/axis_search
 import ../numeric/cloud { Cloud, V3, are_more_than_a_line, plain_zero }
-import ../numeric/directions { angle_between_axes }
+import ../numeric/directions { angle_between_axes, side_of }
 import ../numeric/gauge_search
 import ../numeric/hub { Hub }
 import ../numeric/minimax { Goal }
@@ -62,7 +62,8 @@ const hint_slack = 0.2
 // This few points can't show their own noise, since a cylinder can all but hit them by luck.
 const few_points = 8
 
-// So unless their noise is given, a miss of this share of their diameter may be just noise.
+// So unless their noise is given, a miss of this share of the greatest distance between them may be
+// just noise.
 const max_miss = 0.001
 
 pub fn fit(points: [V3], options: Options) -> Cylinder {
@@ -77,7 +78,7 @@ pub fn fit(points: [V3], options: Options) -> Cylinder {
   claim if succeeds { are_more_than_a_line(points, :cylinder) }
 
   cloud = Cloud.for_surface(points, :cylinder)
-  if cloud.is_one_line_in_space() { fail NoFit.collinear }
+  if cloud.is_too_narrow_for_a_surface() { fail NoFit.collinear }
 
   tied = plausible(cloud, options.point_noise)
   candidates = left_by_hint(tied, options.axis_hint, cloud)
@@ -132,7 +133,7 @@ fn overhang(uncertainty: F64) -> F64 {
 
 // Returns each point's angle around the axis.
 fn bearings(points: [V3], center: V3, axis: V3) -> List<F64> {
-  x = axis.unit_perpendicular() else panic("an axis has a direction")
+  x = side_of(axis)
   y = axis.cross(x)
   points.map(point => {
     offset = point.map(plain_zero) - center
@@ -191,7 +192,7 @@ spec fn is_best_first(fits: [Solution<Round>]) -> Bool {
 // Follows each fit until it's the best near its own axis, and returns those that are then close to
 // every point.
 fn near_misses(fits: [Solution<Round>], cloud: Cloud) -> List<Solution<Round>> {
-  limit = max_miss * cloud.diameter()
+  limit = max_miss * cloud.greatest_distance()
   fits
     .map(each => valley.bottom(each.model, cloud.points))
     .filter(each => cloud.points.all(point => each.model.distance(point).0.abs() <= limit))

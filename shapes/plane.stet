@@ -48,7 +48,7 @@ pub fn fit(points: [V3], options: Options) -> Plane {
   }
 
   cloud = Cloud.for_surface(points, :plane)
-  if cloud.is_one_line_in_space() { fail NoFit.collinear }
+  if cloud.is_too_narrow_for_a_surface() { fail NoFit.collinear }
 
   count = F64(cloud.points.size)
   (spread, extents) = (cloud.spread, cloud.extents())

@@ -49,7 +49,7 @@ pub fn fit(points: [V3], options: Options) -> Sphere {
   claim if succeeds { are_more_than_a_line(points, :sphere) }
 
   cloud = Cloud.for_surface(points, :sphere)
-  if cloud.is_one_line_in_space() { fail NoFit.collinear }
+  if cloud.is_too_narrow_for_a_surface() { fail NoFit.collinear }
   if cloud.is_coplanar() { fail NoFit.coplanar }
 
   solution = center_search.solve(:sphere, cloud)
