@@ -111,6 +111,11 @@ fn Cloud.turn_to_principal_axes(edit self) {
   @axes = [@direction(turn[0]), @direction(turn[1]), @direction(turn[2])]
 }
 
+// The root mean square of the points' distances from their best line in 2D, or plane in 3D.
+pub fn Cloud.bend(self) -> F64 {
+  if @is_2d { @spread.y } else { @spread.z }
+}
+
 // These two allow only for rounding.
 pub fn Cloud.is_collinear(self) -> Bool { @spread.y <= @grain }
 

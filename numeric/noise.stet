@@ -45,9 +45,6 @@ pub fn Noise.bulge(self, curvature: F64) -> F64 {
   min(0.5 * curvature * @deviation * @deviation, @deviation)
 }
 
-// For a shape whose dimensions the points put no bound on.
-pub fn Noise.unbounded(self) -> Noise { Noise { ..self, margin: F64.infinity() } }
-
 // `bend` is the root mean square of the points' distances from the best flat shape.
 pub fn Noise.hides(self, bend: F64) -> Bool { bend < least_visible_bend * @deviation }
 

@@ -1,4 +1,5 @@
 // A radius, which can't be read without seeing whether the points pin it down.
+// shapes/doubts.stet decides that.
 
 import ../numeric/cloud { Extents }
 import ./coverage { Coverage, is_span_of, turn }
@@ -11,54 +12,6 @@ pub type Radius =
   | arc_too_short(Estimate)
   // They span enough, but are too few, too scattered or too flat to fix the radius.
   | too_uncertain(Estimate)
-
-// What's known about how well the points support a radius.
-pub data Evidence {
-  arc: F64,
-  min_arc: F64,
-
-  // Whether the points are so nearly flat that the fit may just be wrapped around their noise, or
-  // that noise blurs an ellipse's tips. Its arc and its uncertainty can then both look good.
-  is_bend_hidden: Bool,
-
-  // Whether they're too flat to settle a radius, however small their noise seems. Errors of form
-  // can then put them exactly on a wrong shape, as two short arcs in a bore are on a cylinder
-  // across it.
-  is_too_flat: Bool,
-}
-
-// An even arc's depth is about an eighth of its length for each radian, so one that's long enough
-// clears this.
-pub fn is_too_flat(extents: Extents, min_arc: F64) -> Bool {
-  extents.depth < extents.length * min_arc / 10.0
-}
-
-// Returns the uncertainty to report for any of a shape's dimensions. Flat points put no bound on
-// them, but an arc that's too short has its own flag, and keeps its numbers.
-pub fn Evidence.widen(self, uncertainty: F64) -> F64 {
-  if @is_too_flat and not (@arc < @min_arc) { F64.infinity() } else { uncertainty }
-}
-
-pub fn judge(found: Estimate, evidence: Evidence, options: Options) -> Radius {
-  claim identical(result.even_if_flagged().value, found.value)
-  claim identical(result.even_if_flagged().uncertainty, evidence.widen(found.uncertainty))
-  claim (result is :arc_too_short(_)) == (evidence.arc < evidence.min_arc)
-  claim (result is :pinned(_))
-    == (not (evidence.arc < evidence.min_arc)
-      and not evidence.is_bend_hidden
-      and not evidence.is_too_flat
-      and found.uncertainty <= options.max_relative_uncertainty * found.value)
-
-  estimate = Estimate { ..found, uncertainty: evidence.widen(found.uncertainty) }
-  if evidence.arc < evidence.min_arc { return :arc_too_short(estimate) }
-
-  is_precise = estimate.uncertainty <= options.max_relative_uncertainty * estimate.value
-  if is_precise and not evidence.is_bend_hidden and not evidence.is_too_flat {
-    :pinned(estimate)
-  } else {
-    :too_uncertain(estimate)
-  }
-}
 
 // Returns the radius of the shape that was fitted. If it's flagged, the part's own may be far off.
 pub fn Radius.even_if_flagged(self) -> Estimate {

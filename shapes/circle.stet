@@ -13,9 +13,10 @@ import ../report/form { Fit, Shape }
 import ../report/gauge { Gauge, is_sized_for }
 import ../report/options { Options }
 import ../report/problem { NoFit }
-import ../report/radius { Evidence, Radius, is_too_flat, judge, respects_depth }
+import ../report/radius { Radius, respects_depth }
 import ../report/zone { Zone, narrower }
 import ./dimensions
+import ./doubts { Doubts }
 
 // A deviation is positive outside the circle.
 pub data Circle { center: Position2, radius: Radius, coverage: Coverage }
@@ -61,24 +62,14 @@ pub fn fit(points: [V2], options: Options) -> Circle {
   if solution.model.is_flat() { fail NoFit.no_curvature }
 
   noise = Noise.of(cloud, solution.cost, options.point_noise)
-  place = dimensions.center(solution, cloud, noise)
-  center = place.value.xy()
-  coverage = of_circle(points.map(point => bearing(point.map(plain_zero) - center)))
-  evidence = Evidence {
-    arc: coverage.angle,
-    min_arc: options.min_arc,
-    is_bend_hidden: noise.hides(cloud.spread.y),
-    is_too_flat: is_too_flat(cloud.extents(), options.min_arc),
-  }
+  found = dimensions.of_round(solution, cloud, noise)
+  coverage = coverage_about(found.center.value.xy(), points)
+  judged = Doubts.of_round(coverage, cloud.extents(), cloud, noise, options).judge(found, options)
+  Circle { center: judged.center_2d(), radius: judged.radius, coverage }
+}
 
-  Circle {
-    center: Position2 {
-      value: center,
-      uncertainty: place.uncertainty.xy().map(each => evidence.widen(each)),
-    },
-    radius: judge(dimensions.radius(solution, cloud, noise), evidence, options),
-    coverage,
-  }
+fn coverage_about(center: V2, points: [V2]) -> Coverage {
+  of_circle(points.map(point => bearing(point.map(plain_zero) - center)))
 }
 
 // A circle that has no uncertainties. A deviation is positive outside it.
@@ -151,6 +142,6 @@ fn about(center: V2, goal: Goal, points: [V2], fitted: Circle, options: Options)
   claim is_sized_for(goal, result, points)
 
   size = goal.level(points.map(point => (point - center).length()))
-  coverage = of_circle(points.map(point => bearing(point.map(plain_zero) - center)))
+  coverage = coverage_about(center, points)
   BareCircle { center, radius: BareRadius.of(size, coverage, fitted.radius, options), coverage }
 }

@@ -6,7 +6,7 @@ import ../numeric/gauge_search
 import ../numeric/hub { Hub }
 import ../numeric/minimax { Goal }
 import ../numeric/noise { Noise }
-import ../numeric/round { Round, axis_gain }
+import ../numeric/round { Round }
 import ../numeric/search
 import ../numeric/solver { Solution }
 import ../numeric/valley
@@ -18,9 +18,10 @@ import ../report/form { Fit, Shape }
 import ../report/gauge { Gauge, is_sized_for }
 import ../report/options { Options }
 import ../report/problem { NoFit, NoGauge }
-import ../report/radius { Evidence, Radius, is_too_flat, judge, respects_depth }
+import ../report/radius { Radius, respects_depth }
 import ../report/zone { Zone, narrower }
 import ./dimensions
+import ./doubts { Doubts }
 
 // A deviation is positive outside the cylinder, which has no ends.
 pub data Cylinder {
@@ -85,41 +86,28 @@ pub fn fit(points: [V3], options: Options) -> Cylinder {
   solution = candidates.first() else fail NoFit.no_curvature
   model = solution.model
   noise = Noise.of(cloud, solution.cost, options.point_noise)
-  var center = dimensions.center(solution, cloud, noise)
-  var radius = dimensions.radius(solution, cloud, noise)
-  var tilt = noise.uncertainty(axis_gain(solution))
+  var found = dimensions.of_round(solution, cloud, noise)
 
   // The part may be any of the others, so each interval has to hold theirs.
   for rival in candidates[1..] {
-    its_noise = Noise.of(cloud, rival.cost, options.point_noise)
-    its_center = dimensions.center(rival, cloud, its_noise)
-    its_radius = dimensions.radius(rival, cloud, its_noise)
-    its_tilt = its_noise.uncertainty(axis_gain(rival))
-    shift = (its_center.value - center.value).abs()
-    center.uncertainty = center.uncertainty.max(shift + its_center.uncertainty.map(overhang))
-    radius.uncertainty = max(
-      radius.uncertainty,
-      (its_radius.value - radius.value).abs() + overhang(its_radius.uncertainty),
-    )
-    tilt = max(tilt, angle_between_axes(rival.model.along, model.along) + overhang(its_tilt))
+    its = dimensions.of_round(rival, cloud, Noise.of(cloud, rival.cost, options.point_noise))
+    shift = (its.center.value - found.center.value).abs()
+    growth = (its.radius.value - found.radius.value).abs()
+    tilt = angle_between_axes(rival.model.along, model.along)
+    found.center.uncertainty =
+      found.center.uncertainty.max(shift + its.center.uncertainty.map(overhang))
+    found.radius.uncertainty =
+      max(found.radius.uncertainty, growth + overhang(its.radius.uncertainty))
+    found.axis.uncertainty = max(found.axis.uncertainty, tilt + overhang(its.axis.uncertainty))
   }
 
-  axis = oriented(cloud.direction(model.along))
-  coverage = of_circle(bearings(points, center.value, axis))
-  evidence = Evidence {
-    arc: coverage.angle,
-    min_arc: options.min_arc,
-    is_bend_hidden: noise.hides(cloud.spread.z),
-    is_too_flat: is_too_flat(cloud.extents_across(axis), options.min_arc),
-  }
-
+  coverage = of_circle(bearings(points, found.center.value, found.axis.value))
+  section = cloud.extents_across(found.axis.value)
+  judged = Doubts.of_round(coverage, section, cloud, noise, options).judge(found, options)
   Cylinder {
-    center: Position3 {
-      ..center,
-      uncertainty: center.uncertainty.map(each => evidence.widen(each)),
-    },
-    axis: Direction3 { value: axis, uncertainty: evidence.widen(tilt) },
-    radius: judge(radius, evidence, options),
+    center: judged.center,
+    axis: judged.axis,
+    radius: judged.radius,
     coverage,
     length: cloud.extent(model.along),
   }

@@ -9,11 +9,13 @@ import ../numeric/oval_search
 import ../numeric/parabola
 import ../numeric/solver { Row, Solution }
 import ../report/coverage { Coverage, is_span_of, of_ellipse }
-import ../report/estimate { Direction2, Estimate, Position2, oriented }
+import ../report/estimate { Direction2, Direction3, Estimate, Position2, Position3, oriented }
 import ../report/form { Shape }
 import ../report/options { Options }
 import ../report/problem { NoFit }
-import ../report/radius { Evidence, Radius, is_too_flat, judge, respects_depth }
+import ../report/radius { Radius, respects_depth }
+import ./dimensions { Dimensions }
+import ./doubts { Doubts }
 
 // A deviation is positive outside the ellipse.
 pub type Ellipse {
@@ -104,9 +106,30 @@ fn Errors.uncertainty(self, slopes: Row) -> F64 {
   }
 }
 
-// A thin ellipse can all but hit this few points by luck, which hides their noise. With more, or
-// with their noise given, flat points may be a true sliver.
-const few_points = 10
+// Returns the semi-minor axis beside the rest.
+fn dimensions_of(
+  solution: Solution<Oval>,
+  cloud: Cloud,
+  noise: Noise,
+) -> (Dimensions<Estimate>, Estimate) {
+  (model, errors) = (solution.model, Errors.of(solution, noise, cloud))
+  (a, b) = semi_axes(model, cloud)
+  found = Dimensions {
+    center: Position3 {
+      value: cloud.position(Vec3.of(model.center, 0.0)),
+      uncertainty: cloud.by_coordinate(
+        direction => errors.uncertainty(model.center_slopes(direction.xy())) * cloud.unit
+      ),
+    },
+    axis: Direction3 {
+      value: oriented(cloud.direction(Vec3.of(model.major, 0.0))),
+      uncertainty: errors.uncertainty(model.angle_slopes()),
+    },
+    radius: Estimate { value: a, uncertainty: errors.uncertainty(model.a_slopes()) * cloud.unit },
+  }
+
+  (found, Estimate { value: b, uncertainty: errors.uncertainty(model.b_slopes()) * cloud.unit })
+}
 
 pub fn fit(points: [V2], options: Options) -> Ellipse {
   claim if succeeds {
@@ -123,59 +146,24 @@ pub fn fit(points: [V2], options: Options) -> Ellipse {
 
   open = parabola.solve(cloud)
   solution = oval_search.solve(cloud, open?.model.oval)
-  model = solution.model
-  scatter = Noise.of(cloud, solution.cost, options.point_noise)
+  noise = Noise.of(cloud, solution.cost, options.point_noise)
+  (found, semi_minor) = dimensions_of(solution, cloud, noise)
+  (center, major) = (found.center.value.xy(), found.axis.value.xy())
+  if not center.is_finite() { panic("an ellipse that follows the points has a center") }
 
-  // A thin ellipse can hook its tips around the ends of a short noisy arc, and then looks both well
-  // covered and precise. What gives it away is that an open curve does about as well.
-  may_be_open = model.is_at_limit()
-    or (open is some(rival) and rival.cost <= scatter.tying_cost(solution.cost, cloud))
-  noise = if may_be_open { scatter.unbounded() } else { scatter }
-  errors = Errors.of(solution, noise, cloud)
-  center = Position2 {
-    value: cloud.position(Vec3.of(model.center, 0.0)).xy(),
-    uncertainty: cloud
-      .by_coordinate(
-        direction => errors.uncertainty(model.center_slopes(direction.xy())) * cloud.unit
-      )
-      .xy(),
-  }
-
-  if not center.value.is_finite() { panic("an ellipse that follows the points has a center") }
-
-  (long, short) = semi_axes(model, cloud)
-  a = Estimate { value: long, uncertainty: errors.uncertainty(model.a_slopes()) * cloud.unit }
-  b = Estimate { value: short, uncertainty: errors.uncertainty(model.b_slopes()) * cloud.unit }
-
-  // Noise makes one axis of a round part the longer, and which it picks means nothing.
-  is_oval = long - short > a.uncertainty + b.uncertainty
-  major_axis = Direction2 {
-    value: oriented(cloud.direction(Vec3.of(model.major, 0.0))).xy(),
-    uncertainty: if is_oval { errors.uncertainty(model.angle_slopes()) } else { F64.infinity() },
-  }
-
-  bearings = points.map(point => {
-    bearing(foot.nearest(long, short, along_axes(point, center.value, major_axis.value)).phase)
-  })
-
+  (a, b) = (found.radius.value, semi_minor.value)
+  bearings =
+    points.map(point => bearing(foot.nearest(a, b, along_axes(point, center, major)).phase))
   spec measured = bearings
-  coverage = of_ellipse(long, short, bearings)
-  may_hide_noise = cloud.points.size <= few_points and not (options.point_noise > 0.0)
-  evidence = Evidence {
-    arc: coverage.angle,
-    min_arc: options.min_ellipse_arc,
-    is_bend_hidden: noise.hides(cloud.spread.y) or noise.blurs(model.tip_radius()),
-    is_too_flat: may_hide_noise and is_too_flat(cloud.extents(), options.min_ellipse_arc),
-  }
-
+  coverage = of_ellipse(a, b, bearings)
+  in_doubt =
+    Doubts.of_ellipse(coverage, (found.radius, semi_minor), solution, open, cloud, noise, options)
+  judged = in_doubt.judge(found, options)
   ellipse = Ellipse {
-    center: Position2 {
-      ..center,
-      uncertainty: center.uncertainty.map(each => evidence.widen(each)),
-    },
-    major_axis: Direction2 { ..major_axis, uncertainty: evidence.widen(major_axis.uncertainty) },
-    semi_major: judge(a, evidence, options),
-    semi_minor: judge(b, evidence, options),
+    center: judged.center_2d(),
+    major_axis: judged.axis_2d(),
+    semi_major: judged.radius,
+    semi_minor: in_doubt.judge_radius(semi_minor, options),
     coverage,
   }
 

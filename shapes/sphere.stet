@@ -12,9 +12,10 @@ import ../report/form { Fit, Shape }
 import ../report/gauge { Gauge, is_sized_for }
 import ../report/options { Options }
 import ../report/problem { NoFit }
-import ../report/radius { Evidence, Radius, is_too_flat, judge, respects_depth }
+import ../report/radius { Radius, respects_depth }
 import ../report/zone { Zone, narrower }
 import ./dimensions
+import ./doubts { Doubts }
 
 // A deviation is positive outside the sphere.
 pub data Sphere { center: Position3, radius: Radius, coverage: Coverage }
@@ -56,23 +57,10 @@ pub fn fit(points: [V3], options: Options) -> Sphere {
   if solution.model.is_flat() { fail NoFit.no_curvature }
 
   noise = Noise.of(cloud, solution.cost, options.point_noise)
-  center = dimensions.center(solution, cloud, noise)
-  coverage = of_sphere(points.map(point => point - center.value))
-  evidence = Evidence {
-    arc: coverage.angle,
-    min_arc: options.min_arc,
-    is_bend_hidden: noise.hides(cloud.spread.z),
-    is_too_flat: is_too_flat(cloud.extents(), options.min_arc),
-  }
-
-  Sphere {
-    center: Position3 {
-      ..center,
-      uncertainty: center.uncertainty.map(each => evidence.widen(each)),
-    },
-    radius: judge(dimensions.radius(solution, cloud, noise), evidence, options),
-    coverage,
-  }
+  found = dimensions.of_round(solution, cloud, noise)
+  coverage = of_sphere(points.map(point => point - found.center.value))
+  judged = Doubts.of_round(coverage, cloud.extents(), cloud, noise, options).judge(found, options)
+  Sphere { center: judged.center, radius: judged.radius, coverage }
 }
 
 // A sphere that has no uncertainties. A deviation is positive outside it.
