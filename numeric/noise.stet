@@ -22,7 +22,7 @@ pub fn Noise.of(cloud: Cloud, cost: F64, known: F64) -> Noise {
 
   // With no spare point the shape passes through them all, however bad they are.
   if spare <= 0 {
-    deviation = if known > 0.0 { least } else { F64.infinity() }
+    deviation = if is_given(known) { least } else { F64.infinity() }
     return Noise { deviation, margin: normal_quantile * deviation }
   }
 
@@ -31,6 +31,14 @@ pub fn Noise.of(cloud: Cloud, cost: F64, known: F64) -> Noise {
     deviation: max(scatter, least),
     margin: max(student_quantile(spare) * scatter, normal_quantile * least),
   }
+}
+
+fn is_given(known: F64) -> Bool { known > 0.0 }
+
+// Whether the points' noise may be far more than their scatter shows, and the caller hasn't given
+// it. `max_lucky` is how many points the shape can all but hit by luck.
+pub fn may_hide_noise(cloud: Cloud, max_lucky: Int, known: F64) -> Bool {
+  cloud.points.size <= max_lucky and not is_given(known)
 }
 
 // Returns the uncertainty of a dimension that moves by `gain` for each unit of a point's error.

@@ -12,7 +12,7 @@ import ./solver { Solution }
 const max_smooth_scatter = 0.03
 
 // With more points each start takes too long, so they're first followed on the landmarks.
-const few_points = 100
+const max_unscouted_points = 100
 const max_scouted = 4
 
 // How far each start lies from the centroid, and its semi-axes, in units of the points' spread.
@@ -22,7 +22,9 @@ pub fn solve(cloud: Cloud, parabola_start: Oval?) -> Solution<Oval> {
   found = search.best(starts(cloud, parabola_start), cloud)
   is_smooth = (found.cost / F64(cloud.points.size)).sqrt() <= max_smooth_scatter * cloud.spread.y
   if is_smooth { return found }
-  if cloud.points.size <= few_points { return search.improve(found, more_starts(cloud), cloud) }
+  if cloud.points.size <= max_unscouted_points {
+    return search.improve(found, more_starts(cloud), cloud)
+  }
 
   scouted = search.scout(more_starts(cloud), search.landmarks(cloud), cloud)
   lower = search.minima(scouted.first_items(max_scouted), cloud, _ => found.cost).first()

@@ -1,15 +1,10 @@
 import math { pi }
-import ../numeric/axis_search
 import ../numeric/cloud { Cloud, V3, are_more_than_a_line, plain_zero }
 import ../numeric/directions { angle_between_axes, side_of }
 import ../numeric/gauge_search
 import ../numeric/hub { Hub }
 import ../numeric/minimax { Goal }
 import ../numeric/noise { Noise }
-import ../numeric/round { Round }
-import ../numeric/search
-import ../numeric/solver { Solution }
-import ../numeric/valley
 import ../numeric/zone_search
 import ../report/bare_radius { BareRadius }
 import ../report/coverage { Coverage, is_span_of, of_circle }
@@ -20,8 +15,8 @@ import ../report/options { Options }
 import ../report/problem { NoFit, NoGauge }
 import ../report/radius { Radius, respects_depth }
 import ../report/zone { Zone, narrower }
-import ./dimensions
 import ./doubts { Doubts }
+import ./rivals
 
 // A deviation is positive outside the cylinder, which has no ends.
 pub data Cylinder {
@@ -57,16 +52,6 @@ pub spec fn Cylinder.flags_flat(self, points: [V3], options: Options) -> Bool {
     and respects_depth(@radius, cloud.extents_across(@axis.value), options.min_arc)
 }
 
-// A hint only rules out an axis that's this much farther from it than another, in radians.
-const hint_slack = 0.2
-
-// This few points can't show their own noise, since a cylinder can all but hit them by luck.
-const few_points = 8
-
-// So unless their noise is given, a miss of this share of the greatest distance between them may be
-// just noise.
-const max_miss = 0.001
-
 pub fn fit(points: [V3], options: Options) -> Cylinder {
   claim if succeeds {
     result.radius.respects(result.coverage, options.min_arc, options)
@@ -81,26 +66,10 @@ pub fn fit(points: [V3], options: Options) -> Cylinder {
   cloud = Cloud.for_surface(points, :cylinder)
   if cloud.is_too_narrow_for_a_surface() { fail NoFit.collinear }
 
-  tied = plausible(cloud, options.point_noise)
-  candidates = left_by_hint(tied, options.axis_hint, cloud)
-  solution = candidates.first() else fail NoFit.no_curvature
-  model = solution.model
-  noise = Noise.of(cloud, solution.cost, options.point_noise)
-  var found = dimensions.of_round(solution, cloud, noise)
-
-  // The part may be any of the others, so each interval has to hold theirs.
-  for rival in candidates[1..] {
-    its = dimensions.of_round(rival, cloud, Noise.of(cloud, rival.cost, options.point_noise))
-    shift = (its.center.value - found.center.value).abs()
-    growth = (its.radius.value - found.radius.value).abs()
-    tilt = angle_between_axes(rival.model.along, model.along)
-    found.center.uncertainty =
-      found.center.uncertainty.max(shift + its.center.uncertainty.map(overhang))
-    found.radius.uncertainty =
-      max(found.radius.uncertainty, growth + overhang(its.radius.uncertainty))
-    found.axis.uncertainty = max(found.axis.uncertainty, tilt + overhang(its.axis.uncertainty))
-  }
-
+  candidates = rivals.candidates(cloud, options)
+  best = candidates.first() else fail NoFit.no_curvature
+  noise = Noise.of(cloud, best.cost, options.point_noise)
+  found = rivals.reaching(best, candidates[1..], cloud, options.point_noise)
   coverage = of_circle(bearings(points, found.center.value, found.axis.value))
   section = cloud.extents_across(found.axis.value)
   judged = Doubts.of_round(coverage, section, cloud, noise, options).judge(found, options)
@@ -109,14 +78,8 @@ pub fn fit(points: [V3], options: Options) -> Cylinder {
     axis: judged.axis,
     radius: judged.radius,
     coverage,
-    length: cloud.extent(model.along),
+    length: cloud.extent(best.model.along),
   }
-}
-
-// How far to reach past a rival that has this uncertainty. One that has no bound is usually just a
-// start that was slow to settle, so it's reached and no more.
-fn overhang(uncertainty: F64) -> F64 {
-  if uncertainty.is_finite() { uncertainty } else { 0.0 }
 }
 
 // Returns each point's angle around the axis.
@@ -127,67 +90,6 @@ fn bearings(points: [V3], center: V3, axis: V3) -> List<F64> {
     offset = point.map(plain_zero) - center
     offset.dot(y).atan2(offset.dot(x))
   })
-}
-
-// Returns the cylinders that fit about equally well, with the best first, or nothing if the best is
-// flat. Common probing patterns have several: two rings of four points lie on three cylinders.
-fn plausible(cloud: Cloud, point_noise: F64) -> List<Solution<Round>> {
-  claim is_best_first(result)
-
-  minima =
-    search.minima(axis_search.guesses(cloud), cloud, cost => tying_cost(cost, cloud, point_noise))
-  best = minima.first() else panic("there's always the flat start")
-
-  // An exact ring lies on its plane as well as on its cylinder, and rounding mustn't choose.
-  best_round = minima.first_where(each => not each.model.is_flat()) else return []
-  if best_round.cost > best.cost + cloud.rounding_cost() { return [] }
-
-  limit = tying_cost(best.cost, cloud, point_noise)
-  var tied = minima.filter(each => each.cost <= limit)
-  if cloud.points.size <= few_points and point_noise == 0.0 {
-    tied += near_misses(minima.filter(each => each.cost > limit), cloud)
-  }
-
-  tied.retain(each => not each.model.is_flat())
-  tied.sorted_by(each => each.cost)
-}
-
-fn tying_cost(best_cost: F64, cloud: Cloud, point_noise: F64) -> F64 {
-  Noise.of(cloud, best_cost, point_noise).tying_cost(best_cost, cloud)
-}
-
-// Returns the cylinders whose axes are about as near to the hint as any.
-fn left_by_hint(tied: [Solution<Round>], axis_hint: V3?, cloud: Cloud) -> List<Solution<Round>> {
-  // A hint only picks among them, and the best of those that it leaves is still first.
-  claim every kept in result {
-    any each in tied { identical(kept, each) }
-  }
-
-  claim if is_best_first(tied) { is_best_first(result) }
-  claim if axis_hint is none { identical(result[..], tied) }
-
-  hint = axis_hint else return copy tied
-  nearest = tied.map(each => angle_to_hint(each.model, hint, cloud)).min() else return []
-  tied.filter(each => angle_to_hint(each.model, hint, cloud) <= nearest + hint_slack)
-}
-
-spec fn is_best_first(fits: [Solution<Round>]) -> Bool {
-  every i in 0..fits.size {
-    every j in i..fits.size { not (fits[j].cost < fits[i].cost) }
-  }
-}
-
-// Follows each fit until it's the best near its own axis, and returns those that are then close to
-// every point.
-fn near_misses(fits: [Solution<Round>], cloud: Cloud) -> List<Solution<Round>> {
-  limit = max_miss * cloud.greatest_distance()
-  fits
-    .map(each => valley.bottom(each.model, cloud.points))
-    .filter(each => cloud.points.all(point => each.model.distance(point).0.abs() <= limit))
-}
-
-fn angle_to_hint(model: Round, hint: V3, cloud: Cloud) -> F64 {
-  angle_between_axes(cloud.direction(model.along), hint / hint.max_abs_component())
 }
 
 // A cylinder that has no uncertainties. A deviation is positive outside it.

@@ -1,7 +1,7 @@
 // Decides every flag on a round shape's fit, and which of its uncertainties the points don't bound.
 
 import ../numeric/cloud { Cloud, Extents }
-import ../numeric/noise { Noise }
+import ../numeric/noise { Noise, may_hide_noise }
 import ../numeric/oval { Oval }
 import ../numeric/parabola { Parabola }
 import ../numeric/solver { Solution }
@@ -53,7 +53,7 @@ pub fn Doubts.of_round(
 
 // A thin ellipse can all but hit this few points by luck, which hides their noise. With more, or
 // with their noise given, flat points may be a true sliver.
-const few_points = 10
+const max_lucky_for_ellipse = 10
 
 pub fn Doubts.of_ellipse(
   coverage: Coverage,
@@ -65,10 +65,10 @@ pub fn Doubts.of_ellipse(
   options: Options,
 ) -> Doubts {
   (a, b) = semi_axes
-  may_hide_noise = cloud.points.size <= few_points and not (options.point_noise > 0.0)
   Doubts {
     is_arc_short: coverage.angle < options.min_ellipse_arc,
-    is_too_flat: may_hide_noise and is_too_flat(cloud.extents(), options.min_ellipse_arc),
+    is_too_flat: may_hide_noise(cloud, max_lucky_for_ellipse, options.point_noise)
+      and is_too_flat(cloud.extents(), options.min_ellipse_arc),
     is_bend_hidden: noise.hides(cloud.bend()),
     has_sharp_tips: noise.blurs(solution.model.tip_radius()),
     may_be_open: solution.model.is_at_limit()
