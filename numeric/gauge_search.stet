@@ -1,6 +1,5 @@
 // Finds the hub of a plug or a ring, starting from that of the least-squares shape.
 
-import ../report/problem { NoGauge }
 import ./cloud { Cloud, V3 }
 import ./directions { side_of }
 import ./hub { Hub }
@@ -50,36 +49,39 @@ fn Pose.parts(self, size: F64) -> Row {
 // A plug that the points hold is no larger than a ring about them. This leaves room for a tilt.
 const max_growth = 2.0
 
-// Both hubs are in the caller's frame.
-pub fn tightest(fitted: Hub, goal: Goal, cloud: Cloud) -> Hub {
-  start = Pose.of(fitted.into(cloud))
-  radius = Goal.ring.level(cloud.points.map(point => start.distance(point).0))
+// The least-squares hub, and its distance from the farthest point, in the cloud's frame.
+pub type Start { pose: Pose, radius: F64 }
 
-  // A half circle mustn't pass for more than that by the rounding of its center.
-  margin = max(1e-9, 16.0 * cloud.grain / radius)
-  if not is_hemmed_in(start, search.sample(cloud.points), margin)
-      and not is_hemmed_in(start, cloud.points, margin) {
-    fail NoGauge.not_hemmed_in
-  }
+// `fitted` is in the caller's frame.
+pub fn Start.of(fitted: Hub, cloud: Cloud) -> Start {
+  pose = Pose.of(fitted.into(cloud))
+  Start { pose, radius: Goal.ring.level(cloud.points.map(point => pose.distance(point).0)) }
+}
 
-  strides = start.parts(min(radius, 1.0))
-  found = minimax.settle(start, goal, strides, cloud.points, -max_growth * radius)
-  if goal is :plug and cloud.points.all(point => found.distance(point).0 > max_growth * radius) {
-    fail NoGauge.slips_out
-  }
+// Returns the gauge's hub in the caller's frame, or none for a plug that grows out of the points.
+pub fn Start.tightest(self, goal: Goal, cloud: Cloud) -> Hub? {
+  (strides, limit) = (@pose.parts(min(@radius, 1.0)), max_growth * @radius)
+  found = minimax.settle(@pose, goal, strides, cloud.points, -limit)
+  if goal is :plug and cloud.points.all(point => found.distance(point).0 > limit) { return none }
 
   found.hub.out_of(cloud)
 }
 
+pub fn Start.is_hemmed_in(self, cloud: Cloud) -> Bool {
+  // A half circle mustn't pass for more than that by the rounding of its center.
+  margin = max(1e-9, 16.0 * cloud.grain / @radius)
+  @pose.is_hemmed_in_by(search.sample(cloud.points), margin)
+    or @pose.is_hemmed_in_by(cloud.points, margin)
+}
+
 // Whether every small move brings the hub nearer to some point, by more than `margin` times the
 // move's largest part. It takes each part in turn as that, and lets the others do their best.
-fn is_hemmed_in(pose: Pose, points: [V3], margin: F64) -> Bool {
-  var approaches =
-    points.map(point => Piece { value: 0.0, slopes: pose.distance(point).1 }.negated())
-  for part, size in pose.parts(1.0) {
+fn Pose.is_hemmed_in_by(self, points: [V3], margin: F64) -> Bool {
+  var approaches = points.map(point => Piece { value: 0.0, slopes: @distance(point).1 }.negated())
+  for part, size in @parts(1.0) {
     if size == 0.0 { continue }
 
-    var bounds = pose.parts(1.0)
+    var bounds = @parts(1.0)
     bounds[part] = 0.0
     for sign in [1.0, -1.0] {
       for edit approach in approaches { approach.value = sign * approach.slopes[part] }

@@ -1,7 +1,6 @@
 import ../numeric/center_search
 import ../numeric/cloud { Cloud, V2, plain_zero }
 import ../numeric/directions { bearing }
-import ../numeric/gauge_search
 import ../numeric/hub { Hub }
 import ../numeric/minimax { Goal }
 import ../numeric/noise { Noise }
@@ -17,6 +16,7 @@ import ../report/radius { Radius, respects_depth }
 import ../report/zone { Zone, narrower }
 import ./dimensions
 import ./doubts { Doubts }
+import ./gauge_limits
 
 // A deviation is positive outside the circle.
 pub data Circle { center: Position2, radius: Radius, coverage: Coverage }
@@ -69,6 +69,8 @@ pub fn fit(points: [V2], options: Options) -> Circle {
 }
 
 fn coverage_about(center: V2, points: [V2]) -> Coverage {
+  claim is_arc_about(center, result, points)
+
   of_circle(points.map(point => bearing(point.map(plain_zero) - center)))
 }
 
@@ -129,11 +131,8 @@ pub fn gauge(
     result.shape.is_flagged_right(points, result.least_squares.shape, options)
   }
 
-  hub = gauge_search.tightest(
-    Hub.of_circle(fit.shape.center.value),
-    goal,
-    Cloud.for_curve(points, :circle),
-  )
+  cloud = Cloud.for_curve(points, :circle)
+  hub = gauge_limits.resting_hub(Hub.of_circle(fit.shape.center.value), goal, cloud)
   Gauge.of(about(hub.center.xy(), goal, points, fit.shape, options), points, fit)
 }
 

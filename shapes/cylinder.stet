@@ -1,7 +1,5 @@
-import math { pi }
 import ../numeric/cloud { Cloud, V3, are_more_than_a_line, plain_zero }
-import ../numeric/directions { angle_between_axes, side_of }
-import ../numeric/gauge_search
+import ../numeric/directions { side_of }
 import ../numeric/hub { Hub }
 import ../numeric/minimax { Goal }
 import ../numeric/noise { Noise }
@@ -10,12 +8,13 @@ import ../report/bare_radius { BareRadius }
 import ../report/coverage { Coverage, is_span_of, of_circle }
 import ../report/estimate { Direction3, Position3, oriented }
 import ../report/form { Fit, Shape }
-import ../report/gauge { Gauge, is_sized_for }
+import ../report/gauge { Gauge }
 import ../report/options { Options }
-import ../report/problem { NoFit, NoGauge }
+import ../report/problem { NoFit }
 import ../report/radius { Radius, respects_depth }
 import ../report/zone { Zone, narrower }
 import ./doubts { Doubts }
+import ./gauge_limits
 import ./rivals
 
 // A deviation is positive outside the cylinder, which has no ends.
@@ -70,7 +69,7 @@ pub fn fit(points: [V3], options: Options) -> Cylinder {
   best = candidates.first() else fail NoFit.no_curvature
   noise = Noise.of(cloud, best.cost, options.point_noise)
   found = rivals.reaching(best, candidates[1..], cloud, options.point_noise)
-  coverage = of_circle(bearings(points, found.center.value, found.axis.value))
+  coverage = coverage_about(found.center.value, found.axis.value, points)
   section = cloud.extents_across(found.axis.value)
   judged = Doubts.of_round(coverage, section, cloud, noise, options).judge(found, options)
   Cylinder {
@@ -82,14 +81,15 @@ pub fn fit(points: [V3], options: Options) -> Cylinder {
   }
 }
 
-// Returns each point's angle around the axis.
-fn bearings(points: [V3], center: V3, axis: V3) -> List<F64> {
+fn coverage_about(center: V3, axis: V3, points: [V3]) -> Coverage {
+  claim is_arc_about(center, axis, result, points)
+
   x = side_of(axis)
   y = axis.cross(x)
-  points.map(point => {
+  of_circle(points.map(point => {
     offset = point.map(plain_zero) - center
     offset.dot(y).atan2(offset.dot(x))
-  })
+  }))
 }
 
 // A cylinder that has no uncertainties. A deviation is positive outside it.
@@ -142,7 +142,9 @@ pub fn zone(
 
   fitted = fit.shape
   found = as_reported(zone_search.narrowest(fitted.hub(), Cloud.for_surface(points, :cylinder)))
-  narrower(found, fitted.hub(), fit, points, hub => about(hub, :zone, points, fitted, options))
+  narrower(found, fitted.hub(), fit, points, hub => {
+    about(hub, size_about(hub, :zone, points), points, fitted, options)
+  })
 }
 
 // An unflagged gauge never flatters the part. It isn't past the least-squares radius by more than
@@ -158,13 +160,6 @@ pub spec fn is_true_to_size(gauge: Gauge<BareCylinder, Cylinder>, goal: Goal) ->
     else => true
   }
 }
-
-// Beyond this, an axis is nearer to lying across the part than along it.
-const max_swing = pi / 4.0
-
-// As a share of a cylinder's size and distance from the origin. In trials on perfect parts, a
-// gauge's radius was off by up to a seventh of this.
-const radius_rounding = 1e-14
 
 pub fn gauge(
   points: [V3],
@@ -183,42 +178,25 @@ pub fn gauge(
     result.shape.is_flagged_right(points, result.least_squares.shape, options)
   }
 
-  hub = gauge_search.tightest(fit.shape.hub(), goal, Cloud.for_surface(points, :cylinder))
-  if angle_between_axes(hub.axis, fit.shape.axis.value) > max_swing {
-    if goal is :plug { fail NoGauge.slips_out }
-
-    // A ring keeps shrinking as it tilts about a short part, which then goes through it like a coin
-    // through a slot. Its radius would be too small, with nothing to say so.
-    if fit.shape.radius is :pinned(_) { fail NoGauge.tips_over }
-  }
-
-  shape = about(as_reported(hub), goal, points, fit.shape, options)
-  if flatters(shape.radius.even_if_flagged(), goal, fit) {
-    if goal is :plug { fail NoGauge.slips_out }
-    fail NoGauge.tips_over
-  }
-
-  Gauge.of(shape, points, fit)
+  cloud = Cloud.for_surface(points, :cylinder)
+  hub = as_reported(gauge_limits.resting_hub(fit.shape.hub(), goal, cloud))
+  size = size_about(hub, goal, points)
+  gauge_limits.refuse_tilted(hub.axis, size, goal, fit)
+  Gauge.of(about(hub, size, points, fit.shape, options), points, fit)
 }
 
-// Whether a gauge of this size gains more on a pinned radius than the form error explains. It has
-// then tilted into the gaps between the points, where the part is solid.
-fn flatters(size: F64, goal: Goal, fit: Fit<Cylinder>) -> Bool {
-  :pinned(radius) = fit.shape.radius else return false
-  gain = if goal is :plug { size - radius.value } else { radius.value - size }
-  scale = fit.shape.center.value.max_abs_component() + radius.value + fit.shape.length
-  not (gain <= fit.form_error() + radius_rounding * scale)
+fn size_about(hub: Hub, goal: Goal, points: [V3]) -> F64 {
+  goal.level(points.map(point => (point - hub.center).cross(hub.axis).length()))
 }
 
-fn about(hub: Hub, goal: Goal, points: [V3], fitted: Cylinder, options: Options) -> BareCylinder {
+fn about(hub: Hub, size: F64, points: [V3], fitted: Cylinder, options: Options) -> BareCylinder {
   claim identical(result.center, hub.center)
     and identical(result.axis, hub.axis)
+    and identical(result.radius.even_if_flagged(), size)
     and result.is_flagged_right(points, fitted, options)
-  claim is_sized_for(goal, result, points)
 
   (center, axis) = (hub.center, hub.axis)
-  size = goal.level(points.map(point => (point - center).cross(axis).length()))
-  coverage = of_circle(bearings(points, center, axis))
+  coverage = coverage_about(center, axis, points)
   BareCylinder {
     center,
     axis,

@@ -1,6 +1,5 @@
 import ../numeric/center_search
 import ../numeric/cloud { Cloud, V3, are_more_than_a_line }
-import ../numeric/gauge_search
 import ../numeric/hub { Hub }
 import ../numeric/minimax { Goal }
 import ../numeric/noise { Noise }
@@ -16,6 +15,7 @@ import ../report/radius { Radius, respects_depth }
 import ../report/zone { Zone, narrower }
 import ./dimensions
 import ./doubts { Doubts }
+import ./gauge_limits
 
 // A deviation is positive outside the sphere.
 pub data Sphere { center: Position3, radius: Radius, coverage: Coverage }
@@ -121,11 +121,8 @@ pub fn gauge(
     result.shape.is_flagged_right(points, result.least_squares.shape, options)
   }
 
-  hub = gauge_search.tightest(
-    Hub.of_sphere(fit.shape.center.value),
-    goal,
-    Cloud.for_surface(points, :sphere),
-  )
+  cloud = Cloud.for_surface(points, :sphere)
+  hub = gauge_limits.resting_hub(Hub.of_sphere(fit.shape.center.value), goal, cloud)
   Gauge.of(about(hub.center, goal, points, fit.shape, options), points, fit)
 }
 
