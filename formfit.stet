@@ -3,11 +3,13 @@
 // Angles are in radians, and lengths are in the points' own units. Every uncertainty is the
 // half-width of a 95% confidence interval. A point that's given again counts once toward a shape
 // and the points that it needs, but gets its own deviation.
+//
+// promises.stet lists what each `kept_by_` in a claim stands for.
 
 pub module
 
 import vectors { Vec2, Vec3 }
-import ./numeric/cloud { are_more_than_a_line }
+import ./promises
 import ./report/bare_radius
 import ./report/choice
 import ./report/coverage
@@ -89,11 +91,11 @@ pub fn simplest_curve(
   options: Options = Options {},
 ) -> Choice<CurveKind, Curve> fails BadInput {
   claim if succeeds and result.chosen is some(fit) {
+    fit.is_report_on(points) and promises.kept_by_curve(fit.shape, points, options)
+  }
+
+  claim if succeeds and result.chosen is some(fit) {
     allowed.has(fit.shape.kind())
-      and fit.is_report_on(points)
-      and fit.shape.has_coverage_of(points)
-      and fit.shape.flags_short_arcs(options)
-      and fit.shape.flags_flat(points, options)
       and every deviation in fit.deviations { deviation.abs() <= tolerance }
   }
 
@@ -123,12 +125,11 @@ pub fn simplest_surface(
   options: Options = Options {},
 ) -> Choice<SurfaceKind, Surface> fails BadInput {
   claim if succeeds and result.chosen is some(fit) {
+    fit.is_report_on(points) and promises.kept_by_surface(fit.shape, points, options)
+  }
+
+  claim if succeeds and result.chosen is some(fit) {
     allowed.has(fit.shape.kind())
-      and are_more_than_a_line(points, fit.shape.kind())
-      and fit.is_report_on(points)
-      and fit.shape.has_coverage_of(points)
-      and fit.shape.flags_short_arcs(options)
-      and fit.shape.flags_flat(points, options)
       and every deviation in fit.deviations { deviation.abs() <= tolerance }
   }
 
@@ -220,12 +221,7 @@ pub fn fit_line(points: [Point2], options: Options = Options {}) -> Fit<Line>
 pub fn fit_circle(points: [Point2], options: Options = Options {}) -> Fit<Circle>
     fails BadInput | NoFit {
   claim if succeeds {
-    result.is_report_on(points) and result.shape.has_coverage_of(points)
-  }
-
-  claim if succeeds {
-    result.shape.radius.respects(result.shape.coverage, options.min_arc, options)
-      and result.shape.flags_flat(points, options)
+    result.is_report_on(points) and promises.kept_by_circle(result.shape, points, options)
   }
 
   settings.validate(options)
@@ -237,13 +233,7 @@ pub fn fit_circle(points: [Point2], options: Options = Options {}) -> Fit<Circle
 pub fn fit_ellipse(points: [Point2], options: Options = Options {}) -> Fit<Ellipse>
     fails BadInput | NoFit {
   claim if succeeds {
-    result.is_report_on(points) and result.shape.has_coverage_of(points)
-  }
-
-  claim if succeeds {
-    result.shape.semi_major.respects(result.shape.coverage, options.min_ellipse_arc, options)
-      and result.shape.semi_minor.respects(result.shape.coverage, options.min_ellipse_arc, options)
-      and result.shape.flags_flat(points, options)
+    result.is_report_on(points) and promises.kept_by_ellipse(result.shape, points, options)
   }
 
   settings.validate(options)
@@ -254,10 +244,8 @@ pub fn fit_ellipse(points: [Point2], options: Options = Options {}) -> Fit<Ellip
 pub fn fit_plane(points: [Point3], options: Options = Options {}) -> Fit<Plane>
     fails BadInput | NoFit {
   claim if succeeds {
-    result.is_report_on(points) and result.shape.is_more_than_a_line()
+    result.is_report_on(points) and promises.kept_by_plane(result.shape, points)
   }
-
-  claim if succeeds { are_more_than_a_line(points, :plane) }
 
   settings.validate(options)
   form.measure(plane.fit(points, options), points)
@@ -267,15 +255,8 @@ pub fn fit_plane(points: [Point3], options: Options = Options {}) -> Fit<Plane>
 pub fn fit_sphere(points: [Point3], options: Options = Options {}) -> Fit<Sphere>
     fails BadInput | NoFit {
   claim if succeeds {
-    result.is_report_on(points) and result.shape.has_coverage_of(points)
+    result.is_report_on(points) and promises.kept_by_sphere(result.shape, points, options)
   }
-
-  claim if succeeds {
-    result.shape.radius.respects(result.shape.coverage, options.min_arc, options)
-      and result.shape.flags_flat(points, options)
-  }
-
-  claim if succeeds { are_more_than_a_line(points, :sphere) }
 
   settings.validate(options)
   form.measure(sphere.fit(points, options), points)
@@ -285,15 +266,8 @@ pub fn fit_sphere(points: [Point3], options: Options = Options {}) -> Fit<Sphere
 pub fn fit_cylinder(points: [Point3], options: Options = Options {}) -> Fit<Cylinder>
     fails BadInput | NoFit {
   claim if succeeds {
-    result.is_report_on(points) and result.shape.has_coverage_of(points)
+    result.is_report_on(points) and promises.kept_by_cylinder(result.shape, points, options)
   }
-
-  claim if succeeds {
-    result.shape.radius.respects(result.shape.coverage, options.min_arc, options)
-      and result.shape.flags_flat(points, options)
-  }
-
-  claim if succeeds { are_more_than_a_line(points, :cylinder) }
 
   settings.validate(options)
   form.measure(cylinder.fit(points, options), points)
@@ -303,14 +277,10 @@ pub fn fit_cylinder(points: [Point3], options: Options = Options {}) -> Fit<Cyli
 pub fn fit_curve(points: [Point2], kind: CurveKind, options: Options = Options {}) -> Fit<Curve>
     fails BadInput | NoFit {
   claim if succeeds {
-    result.is_report_on(points) and result.shape.has_coverage_of(points)
+    result.is_report_on(points) and promises.kept_by_curve(result.shape, points, options)
   }
 
-  claim if succeeds {
-    result.shape.kind() == kind
-      and result.shape.flags_short_arcs(options)
-      and result.shape.flags_flat(points, options)
-  }
+  claim if succeeds { result.shape.kind() == kind }
 
   settings.validate(options)
   form.measure(curve.fit(points, kind, options), points)
@@ -323,16 +293,10 @@ pub fn fit_surface(
   options: Options = Options {},
 ) -> Fit<Surface> fails BadInput | NoFit {
   claim if succeeds {
-    result.is_report_on(points) and result.shape.has_coverage_of(points)
+    result.is_report_on(points) and promises.kept_by_surface(result.shape, points, options)
   }
 
-  claim if succeeds {
-    result.shape.kind() == kind
-      and result.shape.flags_short_arcs(options)
-      and result.shape.flags_flat(points, options)
-  }
-
-  claim if succeeds { are_more_than_a_line(points, kind) }
+  claim if succeeds { result.shape.kind() == kind }
 
   settings.validate(options)
   form.measure(surface.fit(points, kind, options), points)

@@ -128,12 +128,6 @@ pub fn Cloud.is_too_narrow_for_a_surface(self) -> Bool {
   @is_collinear() or extents.width < extents.length / 1000.0
 }
 
-// The points are at least a thousandth as wide as they're long, as a plane measures those.
-pub spec fn are_more_than_a_line(points: [V3], kind: SurfaceKind) -> Bool {
-  Cloud.for_surface(points, kind) returns cloud
-    and not (cloud.extents().width < cloud.extents().length / 1000.0)
-}
-
 // A sum of squared distances that's small enough to be just rounding.
 pub fn Cloud.rounding_cost(self) -> F64 { F64(@points.size) * @grain * @grain }
 
@@ -171,7 +165,7 @@ pub fn Cloud.extent(self, along: V3) -> F64 {
 pub data Extents { length: F64, width: F64, depth: F64 }
 
 pub fn Cloud.extents(self) -> Extents {
-  var low = @points[0], high = @points[0]
+  var low = vec3(1.0, 1.0, 1.0) * F64.infinity(), high = -low
   for point in @points { (low, high) = (low.min(point), high.max(point)) }
 
   size = (high - low) * @unit

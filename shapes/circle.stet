@@ -5,6 +5,7 @@ import ../numeric/hub { Hub }
 import ../numeric/minimax { Goal }
 import ../numeric/noise { Noise }
 import ../numeric/zone_search
+import ../promises { kept_by_circle }
 import ../report/bare_radius { BareRadius }
 import ../report/coverage { Coverage, is_span_of, of_circle }
 import ../report/estimate { Position2 }
@@ -12,7 +13,7 @@ import ../report/form { Fit, Shape }
 import ../report/gauge { Gauge, is_sized_for }
 import ../report/options { Options }
 import ../report/problem { NoFit }
-import ../report/radius { Radius, respects_depth }
+import ../report/radius { Radius }
 import ../report/zone { Zone, narrower }
 import ./dimensions
 import ./doubts { Doubts }
@@ -41,19 +42,8 @@ spec fn is_arc_about(center: V2, coverage: Coverage, points: [V2]) -> Bool {
   }))
 }
 
-pub spec fn Circle.flags_flat(self, points: [V2], options: Options) -> Bool {
-  Cloud.for_curve(points, :circle) returns cloud
-    and respects_depth(@radius, cloud.extents(), options.min_arc)
-}
-
 pub fn fit(points: [V2], options: Options) -> Circle {
-  claim if succeeds {
-    result.radius.respects(result.coverage, options.min_arc, options)
-  }
-
-  claim if succeeds {
-    result.has_coverage_of(points) and result.flags_flat(points, options)
-  }
+  claim if succeeds { kept_by_circle(result, points, options) }
 
   cloud = Cloud.for_curve(points, :circle)
   if cloud.is_collinear() { fail NoFit.collinear }

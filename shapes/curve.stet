@@ -1,6 +1,7 @@
 // Any of the shapes that are fitted to 2D points.
 
 import ../numeric/cloud { V2 }
+import ../promises { kept_by_curve }
 import ../report/form { Fit, Shape }
 import ../report/kinds { CurveKind }
 import ../report/options { Options }
@@ -32,40 +33,14 @@ pub Curve is Shape {
 }
 
 pub fn fit(points: [V2], kind: CurveKind, options: Options) -> Curve {
-  claim if succeeds { result.kind() == kind and result.flags_short_arcs(options) }
   claim if succeeds {
-    result.has_coverage_of(points) and result.flags_flat(points, options)
+    result.kind() == kind and kept_by_curve(result, points, options)
   }
 
   match kind {
     :line => :line(line.fit(points, options))
     :circle => :circle(circle.fit(points, options))
     :ellipse => :ellipse(ellipse.fit(points, options))
-  }
-}
-
-pub spec fn Curve.flags_short_arcs(self, options: Options) -> Bool {
-  match self {
-    :line(_) => true
-    :circle(shape) => shape.radius.respects(shape.coverage, options.min_arc, options)
-    :ellipse(shape) => shape.semi_major.respects(shape.coverage, options.min_ellipse_arc, options)
-      and shape.semi_minor.respects(shape.coverage, options.min_ellipse_arc, options)
-  }
-}
-
-pub spec fn Curve.flags_flat(self, points: [V2], options: Options) -> Bool {
-  match self {
-    :line(_) => true
-    :circle(shape) => shape.flags_flat(points, options)
-    :ellipse(shape) => shape.flags_flat(points, options)
-  }
-}
-
-pub spec fn Curve.has_coverage_of(self, points: [V2]) -> Bool {
-  match self {
-    :line(_) => true
-    :circle(shape) => shape.has_coverage_of(points)
-    :ellipse(shape) => shape.has_coverage_of(points)
   }
 }
 
@@ -118,11 +93,9 @@ pub spec fn CurveZone.is_sound(self, points: [V2], options: Options) -> Bool {
     :line(zone) => zone.holds(points) and line.is_narrow(zone)
     :circle(zone) => zone.holds(points)
       and circle.is_narrow(zone)
-      and zone.least_squares.shape.flags_flat(points, options)
+      and promises.kept_by_circle(zone.least_squares.shape, points, options)
       and zone.shape.is_flagged_right(points, zone.least_squares.shape, options)
-    :least_squares_ellipse(fit) => fit.is_report_on(points)
-      and fit.shape.has_coverage_of(points)
-      and Curve.ellipse(fit.shape).flags_short_arcs(options)
-      and fit.shape.flags_flat(points, options)
+    :least_squares_ellipse(fit) =>
+      fit.is_report_on(points) and promises.kept_by_ellipse(fit.shape, points, options)
   }
 }

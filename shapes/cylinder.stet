@@ -1,9 +1,10 @@
-import ../numeric/cloud { Cloud, V3, are_more_than_a_line, plain_zero }
+import ../numeric/cloud { Cloud, V3, plain_zero }
 import ../numeric/directions { side_of }
 import ../numeric/hub { Hub }
 import ../numeric/minimax { Goal }
 import ../numeric/noise { Noise }
 import ../numeric/zone_search
+import ../promises { kept_by_cylinder }
 import ../report/bare_radius { BareRadius }
 import ../report/coverage { Coverage, is_span_of, of_circle }
 import ../report/estimate { Direction3, Position3, oriented }
@@ -11,7 +12,7 @@ import ../report/form { Fit, Shape }
 import ../report/gauge { Gauge }
 import ../report/options { Options }
 import ../report/problem { NoFit }
-import ../report/radius { Radius, respects_depth }
+import ../report/radius { Radius }
 import ../report/zone { Zone, narrower }
 import ./doubts { Doubts }
 import ./gauge_limits
@@ -46,21 +47,8 @@ spec fn is_arc_about(center: V3, axis: V3, coverage: Coverage, points: [V3]) -> 
   }))
 }
 
-pub spec fn Cylinder.flags_flat(self, points: [V3], options: Options) -> Bool {
-  Cloud.for_surface(points, :cylinder) returns cloud
-    and respects_depth(@radius, cloud.extents_across(@axis.value), options.min_arc)
-}
-
 pub fn fit(points: [V3], options: Options) -> Cylinder {
-  claim if succeeds {
-    result.radius.respects(result.coverage, options.min_arc, options)
-  }
-
-  claim if succeeds {
-    result.has_coverage_of(points) and result.flags_flat(points, options)
-  }
-
-  claim if succeeds { are_more_than_a_line(points, :cylinder) }
+  claim if succeeds { kept_by_cylinder(result, points, options) }
 
   cloud = Cloud.for_surface(points, :cylinder)
   if cloud.is_too_narrow_for_a_surface() { fail NoFit.collinear }

@@ -5,6 +5,7 @@ import ../numeric/noise { Noise, may_hide_noise }
 import ../numeric/oval { Oval }
 import ../numeric/parabola { Parabola }
 import ../numeric/solver { Solution }
+import ../promises { is_pinned_only_if_precise }
 import ../report/coverage { Coverage }
 import ../report/estimate { Direction3, Estimate, Position3 }
 import ../report/options { Options }
@@ -85,6 +86,10 @@ fn is_too_flat(extents: Extents, min_arc: F64) -> Bool {
 
 // Returns the dimensions as they're reported.
 pub fn Doubts.judge(self, found: Dimensions<Estimate>, options: Options) -> Dimensions<Radius> {
+  claim identical(result.center.value, found.center.value)
+    and identical(result.axis.value, found.axis.value)
+    and identical(result.radius, @judge_radius(found.radius, options))
+
   center = found.center.uncertainty.map(each => @reported(each))
   tilt = if @may_be_a_circle { F64.infinity() } else { @reported(found.axis.uncertainty) }
   Dimensions {
@@ -97,6 +102,7 @@ pub fn Doubts.judge(self, found: Dimensions<Estimate>, options: Options) -> Dime
 pub fn Doubts.judge_radius(self, found: Estimate, options: Options) -> Radius {
   claim identical(result.even_if_flagged().value, found.value)
   claim identical(result.even_if_flagged().uncertainty, @reported(found.uncertainty))
+  claim is_pinned_only_if_precise(result, options)
   claim (result is :arc_too_short(_)) == @is_arc_short
   claim (result is :pinned(_))
     == (not (@is_arc_short or @is_too_flat or @is_bend_hidden or @has_sharp_tips)

@@ -8,12 +8,13 @@ import ../numeric/oval { Oval }
 import ../numeric/oval_search
 import ../numeric/parabola
 import ../numeric/solver { Row, Solution }
+import ../promises { kept_by_ellipse }
 import ../report/coverage { Coverage, is_span_of, of_ellipse }
 import ../report/estimate { Direction2, Direction3, Estimate, Position2, Position3, oriented }
 import ../report/form { Shape }
 import ../report/options { Options }
 import ../report/problem { NoFit }
-import ../report/radius { Radius, respects_depth }
+import ../report/radius { Radius }
 import ./dimensions { Dimensions }
 import ./doubts { Doubts }
 
@@ -56,15 +57,6 @@ fn along_axes(point: V2, center: V2, major: V2) -> V2 {
 // The coverage is the shortest arc that holds the feet that the deviations are measured from.
 pub spec fn Ellipse.has_coverage_of(self, points: [V2]) -> Bool {
   is_span_of(@coverage.angle, points.map(point => @foot(point).phase.y.atan2(@foot(point).phase.x)))
-}
-
-// It only has to if the points are few and their noise isn't given.
-pub spec fn Ellipse.flags_flat(self, points: [V2], options: Options) -> Bool {
-  Cloud.for_curve(points, :ellipse) returns cloud
-    and (cloud.points.size > 10
-      or options.point_noise > 0.0
-      or (respects_depth(@semi_major, cloud.extents(), options.min_ellipse_arc)
-        and respects_depth(@semi_minor, cloud.extents(), options.min_ellipse_arc)))
 }
 
 // It hasn't opened into a parabola, or collapsed to a line or a point.
@@ -112,6 +104,8 @@ fn dimensions_of(
   cloud: Cloud,
   noise: Noise,
 ) -> (Dimensions<Estimate>, Estimate) {
+  claim is_closed(result.0.radius.value, result.1.value)
+
   (model, errors) = (solution.model, Errors.of(solution, noise, cloud))
   (a, b) = semi_axes(model, cloud)
   found = Dimensions {
@@ -132,14 +126,7 @@ fn dimensions_of(
 }
 
 pub fn fit(points: [V2], options: Options) -> Ellipse {
-  claim if succeeds {
-    result.semi_major.respects(result.coverage, options.min_ellipse_arc, options)
-      and result.semi_minor.respects(result.coverage, options.min_ellipse_arc, options)
-  }
-
-  claim if succeeds {
-    result.has_coverage_of(points) and result.flags_flat(points, options)
-  }
+  claim if succeeds { kept_by_ellipse(result, points, options) }
 
   cloud = Cloud.for_curve(points, :ellipse)
   if cloud.is_collinear() { fail NoFit.collinear }
@@ -171,5 +158,6 @@ pub fn fit(points: [V2], options: Options) -> Ellipse {
     measured,
     points.map(point => ellipse.foot(point).phase.y.atan2(ellipse.foot(point).phase.x)),
   )
+  prove ellipse.has_coverage_of(points)
   ellipse
 }

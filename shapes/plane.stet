@@ -1,8 +1,9 @@
 import vectors { vec2 }
-import ../numeric/cloud { Cloud, V2, V3, are_more_than_a_line }
+import ../numeric/cloud { Cloud, V2, V3 }
 import ../numeric/flat_search
 import ../numeric/minimax { Goal }
 import ../numeric/noise { Noise }
+import ../promises { kept_by_plane }
 import ../report/estimate { Direction3, oriented }
 import ../report/form { Fit, Shape }
 import ../report/options { Options }
@@ -37,15 +38,10 @@ pub fn Plane.lift(self, flat: V2) -> V3 { @point + @along * flat.x + @across() *
 
 fn Plane.across(self) -> V3 { @normal.value.cross(@along) }
 
-// Its points are at least a thousandth as wide as they're long.
-pub spec fn Plane.is_more_than_a_line(self) -> Bool { not (@width < @length / 1000.0) }
-
 // The last principal axis is exactly the normal of least squared distances, so it needs no
 // refining.
 pub fn fit(points: [V3], options: Options) -> Plane {
-  claim if succeeds {
-    result.is_more_than_a_line() and are_more_than_a_line(points, :plane)
-  }
+  claim if succeeds { kept_by_plane(result, points) }
 
   cloud = Cloud.for_surface(points, :plane)
   if cloud.is_too_narrow_for_a_surface() { fail NoFit.collinear }

@@ -1,9 +1,10 @@
 import ../numeric/center_search
-import ../numeric/cloud { Cloud, V3, are_more_than_a_line }
+import ../numeric/cloud { Cloud, V3 }
 import ../numeric/hub { Hub }
 import ../numeric/minimax { Goal }
 import ../numeric/noise { Noise }
 import ../numeric/zone_search
+import ../promises { kept_by_sphere }
 import ../report/bare_radius { BareRadius }
 import ../report/coverage { Coverage, is_cap_of, of_sphere }
 import ../report/estimate { Position3 }
@@ -11,7 +12,7 @@ import ../report/form { Fit, Shape }
 import ../report/gauge { Gauge, is_sized_for }
 import ../report/options { Options }
 import ../report/problem { NoFit }
-import ../report/radius { Radius, respects_depth }
+import ../report/radius { Radius }
 import ../report/zone { Zone, narrower }
 import ./dimensions
 import ./doubts { Doubts }
@@ -33,21 +34,8 @@ pub spec fn Sphere.has_coverage_of(self, points: [V3]) -> Bool {
   is_cap_of(@coverage.angle, points.map(point => point - @center.value))
 }
 
-pub spec fn Sphere.flags_flat(self, points: [V3], options: Options) -> Bool {
-  Cloud.for_surface(points, :sphere) returns cloud
-    and respects_depth(@radius, cloud.extents(), options.min_arc)
-}
-
 pub fn fit(points: [V3], options: Options) -> Sphere {
-  claim if succeeds {
-    result.radius.respects(result.coverage, options.min_arc, options)
-  }
-
-  claim if succeeds {
-    result.has_coverage_of(points) and result.flags_flat(points, options)
-  }
-
-  claim if succeeds { are_more_than_a_line(points, :sphere) }
+  claim if succeeds { kept_by_sphere(result, points, options) }
 
   cloud = Cloud.for_surface(points, :sphere)
   if cloud.is_too_narrow_for_a_surface() { fail NoFit.collinear }

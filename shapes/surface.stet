@@ -1,6 +1,7 @@
 // Any of the shapes that are fitted to 3D points.
 
-import ../numeric/cloud { V3, are_more_than_a_line }
+import ../numeric/cloud { V3 }
+import ../promises { kept_by_surface }
 import ../report/form { Shape }
 import ../report/kinds { SurfaceKind }
 import ../report/options { Options }
@@ -32,41 +33,14 @@ pub Surface is Shape {
 }
 
 pub fn fit(points: [V3], kind: SurfaceKind, options: Options) -> Surface {
-  claim if succeeds { result.kind() == kind and result.flags_short_arcs(options) }
   claim if succeeds {
-    result.has_coverage_of(points) and result.flags_flat(points, options)
+    result.kind() == kind and kept_by_surface(result, points, options)
   }
-
-  claim if succeeds { are_more_than_a_line(points, kind) }
 
   match kind {
     :plane => :plane(plane.fit(points, options))
     :sphere => :sphere(sphere.fit(points, options))
     :cylinder => :cylinder(cylinder.fit(points, options))
-  }
-}
-
-pub spec fn Surface.flags_short_arcs(self, options: Options) -> Bool {
-  match self {
-    :plane(_) => true
-    :sphere(shape) => shape.radius.respects(shape.coverage, options.min_arc, options)
-    :cylinder(shape) => shape.radius.respects(shape.coverage, options.min_arc, options)
-  }
-}
-
-pub spec fn Surface.flags_flat(self, points: [V3], options: Options) -> Bool {
-  match self {
-    :plane(_) => true
-    :sphere(shape) => shape.flags_flat(points, options)
-    :cylinder(shape) => shape.flags_flat(points, options)
-  }
-}
-
-pub spec fn Surface.has_coverage_of(self, points: [V3]) -> Bool {
-  match self {
-    :plane(_) => true
-    :sphere(shape) => shape.has_coverage_of(points)
-    :cylinder(shape) => shape.has_coverage_of(points)
   }
 }
 
@@ -113,15 +87,17 @@ pub spec fn SurfaceZone.is_within(self, tolerance: F64) -> Bool {
 
 // It reports on these points, and its radius is flagged as it should be.
 pub spec fn SurfaceZone.is_sound(self, points: [V3], options: Options) -> Bool {
-  are_more_than_a_line(points, @kind()) and match self {
-    :plane(zone) => zone.holds(points) and plane.is_narrow(zone)
+  match self {
+    :plane(zone) => zone.holds(points)
+      and plane.is_narrow(zone)
+      and promises.kept_by_plane(zone.least_squares.shape, points)
     :sphere(zone) => zone.holds(points)
       and sphere.is_narrow(zone)
-      and zone.least_squares.shape.flags_flat(points, options)
+      and promises.kept_by_sphere(zone.least_squares.shape, points, options)
       and zone.shape.is_flagged_right(points, zone.least_squares.shape, options)
     :cylinder(zone) => zone.holds(points)
       and cylinder.is_narrow(zone)
-      and zone.least_squares.shape.flags_flat(points, options)
+      and promises.kept_by_cylinder(zone.least_squares.shape, points, options)
       and zone.shape.is_flagged_right(points, zone.least_squares.shape, options)
   }
 }
