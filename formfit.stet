@@ -159,7 +159,11 @@ pub fn simplest_curve_by_zone(
   options: Options = Options {},
 ) -> ZoneChoice<CurveKind, CurveZone> fails BadInput {
   claim if succeeds and result.chosen is some(chosen) {
-    allowed.has(chosen.kind()) and chosen.is_sound(points, options) and chosen.is_within(tolerance)
+    promises.kept_by_curve_zone(chosen, points, options)
+  }
+
+  claim if succeeds and result.chosen is some(chosen) {
+    allowed.has(chosen.kind()) and chosen.is_within(tolerance)
   }
 
   // Nothing simpler would have done, and if none is chosen, nothing at all.
@@ -188,7 +192,11 @@ pub fn simplest_surface_by_zone(
   options: Options = Options {},
 ) -> ZoneChoice<SurfaceKind, SurfaceZone> fails BadInput {
   claim if succeeds and result.chosen is some(chosen) {
-    allowed.has(chosen.kind()) and chosen.is_sound(points, options) and chosen.is_within(tolerance)
+    promises.kept_by_surface_zone(chosen, points, options)
+  }
+
+  claim if succeeds and result.chosen is some(chosen) {
+    allowed.has(chosen.kind()) and chosen.is_within(tolerance)
   }
 
   // Nothing simpler would have done, and if none is chosen, nothing at all.
@@ -305,11 +313,8 @@ pub fn fit_surface(
 // The closest pair of parallel lines that holds the points. Its width is their straightness.
 pub fn line_zone(points: [Point2], options: Options = Options {}) -> Zone<BareLine, Line>
     fails BadInput | NoFit {
-  claim if succeeds {
-    result.holds(points)
-      and line.is_narrow(result)
-      and identical(result.least_squares, fit_line(points, options))
-  }
+  claim if succeeds { promises.kept_by_line_zone(result, points) }
+  claim if succeeds { identical(result.least_squares, fit_line(points, options)) }
 
   line.zone(points, fit_line(points, options))
 }
@@ -317,12 +322,8 @@ pub fn line_zone(points: [Point2], options: Options = Options {}) -> Zone<BareLi
 // The closest pair of concentric circles that holds the points. Its width is their roundness.
 pub fn circle_zone(points: [Point2], options: Options = Options {}) -> Zone<BareCircle, Circle>
     fails BadInput | NoFit {
-  claim if succeeds {
-    result.holds(points)
-      and circle.is_narrow(result)
-      and identical(result.least_squares, fit_circle(points, options))
-      and result.shape.is_flagged_right(points, result.least_squares.shape, options)
-  }
+  claim if succeeds { promises.kept_by_circle_zone(result, points, options) }
+  claim if succeeds { identical(result.least_squares, fit_circle(points, options)) }
 
   circle.zone(points, fit_circle(points, options), options)
 }
@@ -330,11 +331,8 @@ pub fn circle_zone(points: [Point2], options: Options = Options {}) -> Zone<Bare
 // The closest pair of parallel planes that holds the points. Its width is their flatness.
 pub fn plane_zone(points: [Point3], options: Options = Options {}) -> Zone<BarePlane, Plane>
     fails BadInput | NoFit {
-  claim if succeeds {
-    result.holds(points)
-      and plane.is_narrow(result)
-      and identical(result.least_squares, fit_plane(points, options))
-  }
+  claim if succeeds { promises.kept_by_plane_zone(result, points) }
+  claim if succeeds { identical(result.least_squares, fit_plane(points, options)) }
 
   plane.zone(points, fit_plane(points, options))
 }
@@ -342,12 +340,8 @@ pub fn plane_zone(points: [Point3], options: Options = Options {}) -> Zone<BareP
 // The closest pair of concentric spheres that holds the points.
 pub fn sphere_zone(points: [Point3], options: Options = Options {}) -> Zone<BareSphere, Sphere>
     fails BadInput | NoFit {
-  claim if succeeds {
-    result.holds(points)
-      and sphere.is_narrow(result)
-      and identical(result.least_squares, fit_sphere(points, options))
-      and result.shape.is_flagged_right(points, result.least_squares.shape, options)
-  }
+  claim if succeeds { promises.kept_by_sphere_zone(result, points, options) }
+  claim if succeeds { identical(result.least_squares, fit_sphere(points, options)) }
 
   sphere.zone(points, fit_sphere(points, options), options)
 }
@@ -358,11 +352,9 @@ pub fn cylinder_zone(
   points: [Point3],
   options: Options = Options {},
 ) -> Zone<BareCylinder, Cylinder> fails BadInput | NoFit {
+  claim if succeeds { promises.kept_by_cylinder_zone(result, points, options) }
   claim if succeeds {
-    result.holds(points)
-      and cylinder.is_narrow(result)
-      and identical(result.least_squares, fit_cylinder(points, options))
-      and result.shape.is_flagged_right(points, result.least_squares.shape, options)
+    identical(result.least_squares, fit_cylinder(points, options))
   }
 
   cylinder.zone(points, fit_cylinder(points, options), options)
@@ -372,11 +364,10 @@ pub fn cylinder_zone(
 pub fn circle_plug(points: [Point2], options: Options = Options {}) -> Gauge<BareCircle, Circle>
     fails BadInput | NoFit | NoGauge {
   claim if succeeds {
-    result.is_report_on(points)
-      and result.is_plug()
-      and identical(result.least_squares, fit_circle(points, options))
-      and result.shape.is_flagged_right(points, result.least_squares.shape, options)
+    promises.kept_by_circle_gauge(result, :plug, points, options)
   }
+
+  claim if succeeds { identical(result.least_squares, fit_circle(points, options)) }
 
   circle.gauge(points, :plug, fit_circle(points, options), options)
 }
@@ -385,11 +376,10 @@ pub fn circle_plug(points: [Point2], options: Options = Options {}) -> Gauge<Bar
 pub fn circle_ring(points: [Point2], options: Options = Options {}) -> Gauge<BareCircle, Circle>
     fails BadInput | NoFit | NoGauge {
   claim if succeeds {
-    result.is_report_on(points)
-      and result.is_ring()
-      and identical(result.least_squares, fit_circle(points, options))
-      and result.shape.is_flagged_right(points, result.least_squares.shape, options)
+    promises.kept_by_circle_gauge(result, :ring, points, options)
   }
+
+  claim if succeeds { identical(result.least_squares, fit_circle(points, options)) }
 
   circle.gauge(points, :ring, fit_circle(points, options), options)
 }
@@ -398,11 +388,10 @@ pub fn circle_ring(points: [Point2], options: Options = Options {}) -> Gauge<Bar
 pub fn sphere_plug(points: [Point3], options: Options = Options {}) -> Gauge<BareSphere, Sphere>
     fails BadInput | NoFit | NoGauge {
   claim if succeeds {
-    result.is_report_on(points)
-      and result.is_plug()
-      and identical(result.least_squares, fit_sphere(points, options))
-      and result.shape.is_flagged_right(points, result.least_squares.shape, options)
+    promises.kept_by_sphere_gauge(result, :plug, points, options)
   }
+
+  claim if succeeds { identical(result.least_squares, fit_sphere(points, options)) }
 
   sphere.gauge(points, :plug, fit_sphere(points, options), options)
 }
@@ -411,11 +400,10 @@ pub fn sphere_plug(points: [Point3], options: Options = Options {}) -> Gauge<Bar
 pub fn sphere_ring(points: [Point3], options: Options = Options {}) -> Gauge<BareSphere, Sphere>
     fails BadInput | NoFit | NoGauge {
   claim if succeeds {
-    result.is_report_on(points)
-      and result.is_ring()
-      and identical(result.least_squares, fit_sphere(points, options))
-      and result.shape.is_flagged_right(points, result.least_squares.shape, options)
+    promises.kept_by_sphere_gauge(result, :ring, points, options)
   }
+
+  claim if succeeds { identical(result.least_squares, fit_sphere(points, options)) }
 
   sphere.gauge(points, :ring, fit_sphere(points, options), options)
 }
@@ -426,11 +414,11 @@ pub fn cylinder_plug(
   options: Options = Options {},
 ) -> Gauge<BareCylinder, Cylinder> fails BadInput | NoFit | NoGauge {
   claim if succeeds {
-    result.is_report_on(points)
-      and result.is_plug()
-      and cylinder.is_true_to_size(result, :plug)
-      and identical(result.least_squares, fit_cylinder(points, options))
-      and result.shape.is_flagged_right(points, result.least_squares.shape, options)
+    promises.kept_by_cylinder_gauge(result, :plug, points, options)
+  }
+
+  claim if succeeds {
+    identical(result.least_squares, fit_cylinder(points, options))
   }
 
   cylinder.gauge(points, :plug, fit_cylinder(points, options), options)
@@ -442,11 +430,11 @@ pub fn cylinder_ring(
   options: Options = Options {},
 ) -> Gauge<BareCylinder, Cylinder> fails BadInput | NoFit | NoGauge {
   claim if succeeds {
-    result.is_report_on(points)
-      and result.is_ring()
-      and cylinder.is_true_to_size(result, :ring)
-      and identical(result.least_squares, fit_cylinder(points, options))
-      and result.shape.is_flagged_right(points, result.least_squares.shape, options)
+    promises.kept_by_cylinder_gauge(result, :ring, points, options)
+  }
+
+  claim if succeeds {
+    identical(result.least_squares, fit_cylinder(points, options))
   }
 
   cylinder.gauge(points, :ring, fit_cylinder(points, options), options)
@@ -472,7 +460,9 @@ pub fn diameter<S: Sizable>(measured: S, ball_diameter: F64, side: Side) -> F64
 }
 
 fn curve_zone(points: [Point2], kind: CurveKind, options: Options) -> CurveZone {
-  claim if succeeds { result.kind() == kind and result.is_sound(points, options) }
+  claim if succeeds {
+    result.kind() == kind and promises.kept_by_curve_zone(result, points, options)
+  }
 
   match kind {
     :line => :line(line_zone(points, options))
@@ -482,7 +472,9 @@ fn curve_zone(points: [Point2], kind: CurveKind, options: Options) -> CurveZone 
 }
 
 fn surface_zone(points: [Point3], kind: SurfaceKind, options: Options) -> SurfaceZone {
-  claim if succeeds { result.kind() == kind and result.is_sound(points, options) }
+  claim if succeeds {
+    result.kind() == kind and promises.kept_by_surface_zone(result, points, options)
+  }
 
   match kind {
     :plane => :plane(plane_zone(points, options))

@@ -1,5 +1,6 @@
 // The radius of a zone or a gauge. It has no uncertainty, but still can't be read without its flag.
 
+import ../promises { flags_follow_the_fit }
 import ./coverage { Coverage }
 import ./options { Options }
 import ./radius { Radius }
@@ -18,7 +19,8 @@ pub fn BareRadius.of(
   fitted: Radius,
   options: Options,
 ) -> BareRadius {
-  claim identical(result.even_if_flagged(), value) and result.respects(coverage, fitted, options)
+  claim identical(result.even_if_flagged(), value)
+  claim flags_follow_the_fit(result, coverage, fitted, options)
 
   if coverage.angle < options.min_arc { return :arc_too_short(value) }
 
@@ -34,18 +36,6 @@ pub fn BareRadius.even_if_flagged(self) -> F64 {
   match self {
     :pinned(value) | :arc_too_short(value) | :too_uncertain(value) => value
   }
-}
-
-// It's flagged just when the least-squares radius is, or its own arc is too short.
-pub spec fn BareRadius.respects(
-  self,
-  coverage: Coverage,
-  fitted: Radius,
-  options: Options,
-) -> Bool {
-  (self is :pinned(_)) == (fitted is :pinned(_) and not (coverage.angle < options.min_arc))
-    and (self is :arc_too_short(_))
-      == (fitted is :arc_too_short(_) or coverage.angle < options.min_arc)
 }
 
 pub BareRadius is Shown {

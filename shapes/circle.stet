@@ -5,7 +5,9 @@ import ../numeric/hub { Hub }
 import ../numeric/minimax { Goal }
 import ../numeric/noise { Noise }
 import ../numeric/zone_search
-import ../promises { kept_by_circle }
+import ../promises {
+  flags_follow_the_fit, kept_by_circle, kept_by_circle_gauge, kept_by_circle_zone,
+}
 import ../report/bare_radius { BareRadius }
 import ../report/coverage { Coverage, is_span_of, of_circle }
 import ../report/estimate { Position2 }
@@ -73,31 +75,14 @@ pub BareCircle is Shape {
   fn deviation(self, point: V2) -> F64 { (point - @center).length() - @radius.even_if_flagged() }
 }
 
-// Its coverage is about its own center, and its flag follows from that and the least-squares one.
-pub spec fn BareCircle.is_flagged_right(
-  self,
-  points: [V2],
-  fitted: Circle,
-  options: Options,
-) -> Bool {
-  is_arc_about(@center, @coverage, points) and @radius.respects(@coverage, fitted.radius, options)
-}
-
-// The zone is no wider than the form error, or else it's about the fit's center, and so has that
-// width but for rounding.
-pub spec fn is_narrow(zone: Zone<BareCircle, Circle>) -> Bool {
-  zone.width <= zone.least_squares.form_error()
-    or identical(zone.shape.center, zone.least_squares.shape.center.value)
+// The coverage is as for a fit, but about its own center.
+pub spec fn BareCircle.has_coverage_of(self, points: [V2]) -> Bool {
+  is_arc_about(@center, @coverage, points)
 }
 
 pub fn zone(points: [V2], take fit: Fit<Circle>, options: Options) -> Zone<BareCircle, Circle> {
-  claim if succeeds {
-    result.holds(points) and is_narrow(result) and identical(result.least_squares, old fit)
-  }
-
-  claim if succeeds {
-    result.shape.is_flagged_right(points, result.least_squares.shape, options)
-  }
+  claim if succeeds { kept_by_circle_zone(result, points, options) }
+  claim if succeeds { identical(result.least_squares, old fit) }
 
   fitted = fit.shape
   start = fitted.center.value
@@ -111,15 +96,8 @@ pub fn gauge(
   take fit: Fit<Circle>,
   options: Options,
 ) -> Gauge<BareCircle, Circle> {
-  claim if succeeds {
-    result.is_report_on(points) and identical(result.least_squares, old fit)
-  }
-
-  claim if succeeds and goal is :plug { result.is_plug() }
-  claim if succeeds and goal is :ring { result.is_ring() }
-  claim if succeeds {
-    result.shape.is_flagged_right(points, result.least_squares.shape, options)
-  }
+  claim if succeeds { kept_by_circle_gauge(result, goal, points, options) }
+  claim if succeeds { identical(result.least_squares, old fit) }
 
   cloud = Cloud.for_curve(points, :circle)
   hub = gauge_limits.resting_hub(Hub.of_circle(fit.shape.center.value), goal, cloud)
@@ -127,7 +105,8 @@ pub fn gauge(
 }
 
 fn about(center: V2, goal: Goal, points: [V2], fitted: Circle, options: Options) -> BareCircle {
-  claim identical(result.center, center) and result.is_flagged_right(points, fitted, options)
+  claim identical(result.center, center) and result.has_coverage_of(points)
+  claim flags_follow_the_fit(result.radius, result.coverage, fitted.radius, options)
   claim is_sized_for(goal, result, points)
 
   size = goal.level(points.map(point => (point - center).length()))

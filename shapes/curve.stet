@@ -86,16 +86,3 @@ pub spec fn CurveZone.is_within(self, tolerance: F64) -> Bool {
     }
   }
 }
-
-// It reports on these points, and its radius is flagged as it should be.
-pub spec fn CurveZone.is_sound(self, points: [V2], options: Options) -> Bool {
-  match self {
-    :line(zone) => zone.holds(points) and line.is_narrow(zone)
-    :circle(zone) => zone.holds(points)
-      and circle.is_narrow(zone)
-      and promises.kept_by_circle(zone.least_squares.shape, points, options)
-      and zone.shape.is_flagged_right(points, zone.least_squares.shape, options)
-    :least_squares_ellipse(fit) =>
-      fit.is_report_on(points) and promises.kept_by_ellipse(fit.shape, points, options)
-  }
-}

@@ -4,7 +4,9 @@ import ../numeric/hub { Hub }
 import ../numeric/minimax { Goal }
 import ../numeric/noise { Noise }
 import ../numeric/zone_search
-import ../promises { kept_by_cylinder }
+import ../promises {
+  flags_follow_the_fit, kept_by_cylinder, kept_by_cylinder_gauge, kept_by_cylinder_zone,
+}
 import ../report/bare_radius { BareRadius }
 import ../report/coverage { Coverage, is_span_of, of_circle }
 import ../report/estimate { Direction3, Position3, oriented }
@@ -96,23 +98,9 @@ pub BareCylinder is Shape {
   }
 }
 
-// Its coverage is about its own axis, and its flag follows from that and the least-squares one.
-pub spec fn BareCylinder.is_flagged_right(
-  self,
-  points: [V3],
-  fitted: Cylinder,
-  options: Options,
-) -> Bool {
+// The coverage is as for a fit, but about its own axis.
+pub spec fn BareCylinder.has_coverage_of(self, points: [V3]) -> Bool {
   is_arc_about(@center, @axis, @coverage, points)
-    and @radius.respects(@coverage, fitted.radius, options)
-}
-
-// The zone is no wider than the form error, or else it's about the fit's axis, and so has that
-// width but for rounding.
-pub spec fn is_narrow(zone: Zone<BareCylinder, Cylinder>) -> Bool {
-  zone.width <= zone.least_squares.form_error()
-    or (identical(zone.shape.center, zone.least_squares.shape.center.value)
-      and identical(zone.shape.axis, zone.least_squares.shape.axis.value))
 }
 
 pub fn zone(
@@ -120,13 +108,8 @@ pub fn zone(
   take fit: Fit<Cylinder>,
   options: Options,
 ) -> Zone<BareCylinder, Cylinder> {
-  claim if succeeds {
-    result.holds(points) and is_narrow(result) and identical(result.least_squares, old fit)
-  }
-
-  claim if succeeds {
-    result.shape.is_flagged_right(points, result.least_squares.shape, options)
-  }
+  claim if succeeds { kept_by_cylinder_zone(result, points, options) }
+  claim if succeeds { identical(result.least_squares, old fit) }
 
   fitted = fit.shape
   found = as_reported(zone_search.narrowest(fitted.hub(), Cloud.for_surface(points, :cylinder)))
@@ -135,42 +118,24 @@ pub fn zone(
   })
 }
 
-// An unflagged gauge never flatters the part. It isn't past the least-squares radius by more than
-// the form error, beyond rounding: a ring no smaller, and a plug no larger.
-pub spec fn is_true_to_size(gauge: Gauge<BareCylinder, Cylinder>, goal: Goal) -> Bool {
-  fitted = gauge.least_squares.shape
-  radius = fitted.radius.even_if_flagged().value
-  rounding = 1e-14 * (fitted.center.value.max_abs_component() + radius + fitted.length)
-  leeway = gauge.least_squares.form_error() + rounding
-  match (gauge.shape.radius, goal) {
-    (:pinned(size), :ring) => radius - size <= leeway
-    (:pinned(size), :plug) => size - radius <= leeway
-    else => true
-  }
-}
-
 pub fn gauge(
   points: [V3],
   goal: Goal,
   take fit: Fit<Cylinder>,
   options: Options,
 ) -> Gauge<BareCylinder, Cylinder> {
-  claim if succeeds {
-    result.is_report_on(points) and identical(result.least_squares, old fit)
-  }
-
-  claim if succeeds and goal is :plug { result.is_plug() }
-  claim if succeeds and goal is :ring { result.is_ring() }
-  claim if succeeds { is_true_to_size(result, goal) }
-  claim if succeeds {
-    result.shape.is_flagged_right(points, result.least_squares.shape, options)
-  }
+  claim if succeeds { kept_by_cylinder_gauge(result, goal, points, options) }
+  claim if succeeds { identical(result.least_squares, old fit) }
 
   cloud = Cloud.for_surface(points, :cylinder)
   hub = as_reported(gauge_limits.resting_hub(fit.shape.hub(), goal, cloud))
   size = size_about(hub, goal, points)
   gauge_limits.refuse_tilted(hub.axis, size, goal, fit)
-  Gauge.of(about(hub, size, points, fit.shape, options), points, fit)
+  found = Gauge.of(about(hub, size, points, fit.shape, options), points, fit)
+
+  // Without this step, the proof needs the longer search.
+  prove promises.is_true_to_size(found, goal)
+  found
 }
 
 fn size_about(hub: Hub, goal: Goal, points: [V3]) -> F64 {
@@ -181,7 +146,8 @@ fn about(hub: Hub, size: F64, points: [V3], fitted: Cylinder, options: Options) 
   claim identical(result.center, hub.center)
     and identical(result.axis, hub.axis)
     and identical(result.radius.even_if_flagged(), size)
-    and result.is_flagged_right(points, fitted, options)
+    and result.has_coverage_of(points)
+  claim flags_follow_the_fit(result.radius, result.coverage, fitted.radius, options)
 
   (center, axis) = (hub.center, hub.axis)
   coverage = coverage_about(center, axis, points)

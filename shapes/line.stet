@@ -3,6 +3,7 @@ import ../numeric/cloud { Cloud, V2 }
 import ../numeric/flat_search
 import ../numeric/minimax { Goal }
 import ../numeric/noise { Noise }
+import ../promises { kept_by_line_zone }
 import ../report/estimate { Direction2, oriented }
 import ../report/form { Fit, Shape }
 import ../report/options { Options }
@@ -50,17 +51,9 @@ pub BareLine is Shape {
   fn deviation(self, point: V2) -> F64 { @direction.cross(point - @point) }
 }
 
-// The zone is no wider than the form error, or else it's parallel to the fit, and so has that width
-// but for rounding.
-pub spec fn is_narrow(zone: Zone<BareLine, Line>) -> Bool {
-  zone.width <= zone.least_squares.form_error()
-    or identical(zone.shape.direction, zone.least_squares.shape.direction.value)
-}
-
 pub fn zone(points: [V2], take fit: Fit<Line>) -> Zone<BareLine, Line> {
-  claim if succeeds {
-    result.holds(points) and is_narrow(result) and identical(result.least_squares, old fit)
-  }
+  claim if succeeds { kept_by_line_zone(result, points) }
+  claim if succeeds { identical(result.least_squares, old fit) }
 
   normal = flat_search.narrowest_line(Cloud.for_curve(points, :line))
   found = oriented(vec3(normal.y, -normal.x, 0.0)).xy()

@@ -3,7 +3,7 @@ import ../numeric/cloud { Cloud, V2, V3 }
 import ../numeric/flat_search
 import ../numeric/minimax { Goal }
 import ../numeric/noise { Noise }
-import ../promises { kept_by_plane }
+import ../promises { kept_by_plane, kept_by_plane_zone }
 import ../report/estimate { Direction3, oriented }
 import ../report/form { Fit, Shape }
 import ../report/options { Options }
@@ -78,17 +78,9 @@ pub BarePlane is Shape {
   fn deviation(self, point: V3) -> F64 { @normal.dot(point - @point) }
 }
 
-// The zone is no wider than the form error, or else it's parallel to the fit, and so has that width
-// but for rounding.
-pub spec fn is_narrow(zone: Zone<BarePlane, Plane>) -> Bool {
-  zone.width <= zone.least_squares.form_error()
-    or identical(zone.shape.normal, zone.least_squares.shape.normal.value)
-}
-
 pub fn zone(points: [V3], take fit: Fit<Plane>) -> Zone<BarePlane, Plane> {
-  claim if succeeds {
-    result.holds(points) and is_narrow(result) and identical(result.least_squares, old fit)
-  }
+  claim if succeeds { kept_by_plane_zone(result, points) }
+  claim if succeeds { identical(result.least_squares, old fit) }
 
   found = oriented(flat_search.narrowest_plane(Cloud.for_surface(points, :plane)))
   (centroid, start) = (fit.shape.point, fit.shape.normal.value)

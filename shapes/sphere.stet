@@ -4,7 +4,9 @@ import ../numeric/hub { Hub }
 import ../numeric/minimax { Goal }
 import ../numeric/noise { Noise }
 import ../numeric/zone_search
-import ../promises { kept_by_sphere }
+import ../promises {
+  flags_follow_the_fit, kept_by_sphere, kept_by_sphere_gauge, kept_by_sphere_zone,
+}
 import ../report/bare_radius { BareRadius }
 import ../report/coverage { Coverage, is_cap_of, of_sphere }
 import ../report/estimate { Position3 }
@@ -60,32 +62,14 @@ pub BareSphere is Shape {
   fn deviation(self, point: V3) -> F64 { (point - @center).length() - @radius.even_if_flagged() }
 }
 
-// Its coverage is about its own center, and its flag follows from that and the least-squares one.
-pub spec fn BareSphere.is_flagged_right(
-  self,
-  points: [V3],
-  fitted: Sphere,
-  options: Options,
-) -> Bool {
+// The coverage is as for a fit, but about its own center.
+pub spec fn BareSphere.has_coverage_of(self, points: [V3]) -> Bool {
   is_cap_of(@coverage.angle, points.map(point => point - @center))
-    and @radius.respects(@coverage, fitted.radius, options)
-}
-
-// The zone is no wider than the form error, or else it's about the fit's center, and so has that
-// width but for rounding.
-pub spec fn is_narrow(zone: Zone<BareSphere, Sphere>) -> Bool {
-  zone.width <= zone.least_squares.form_error()
-    or identical(zone.shape.center, zone.least_squares.shape.center.value)
 }
 
 pub fn zone(points: [V3], take fit: Fit<Sphere>, options: Options) -> Zone<BareSphere, Sphere> {
-  claim if succeeds {
-    result.holds(points) and is_narrow(result) and identical(result.least_squares, old fit)
-  }
-
-  claim if succeeds {
-    result.shape.is_flagged_right(points, result.least_squares.shape, options)
-  }
+  claim if succeeds { kept_by_sphere_zone(result, points, options) }
+  claim if succeeds { identical(result.least_squares, old fit) }
 
   fitted = fit.shape
   start = fitted.center.value
@@ -99,15 +83,8 @@ pub fn gauge(
   take fit: Fit<Sphere>,
   options: Options,
 ) -> Gauge<BareSphere, Sphere> {
-  claim if succeeds {
-    result.is_report_on(points) and identical(result.least_squares, old fit)
-  }
-
-  claim if succeeds and goal is :plug { result.is_plug() }
-  claim if succeeds and goal is :ring { result.is_ring() }
-  claim if succeeds {
-    result.shape.is_flagged_right(points, result.least_squares.shape, options)
-  }
+  claim if succeeds { kept_by_sphere_gauge(result, goal, points, options) }
+  claim if succeeds { identical(result.least_squares, old fit) }
 
   cloud = Cloud.for_surface(points, :sphere)
   hub = gauge_limits.resting_hub(Hub.of_sphere(fit.shape.center.value), goal, cloud)
@@ -115,7 +92,8 @@ pub fn gauge(
 }
 
 fn about(center: V3, goal: Goal, points: [V3], fitted: Sphere, options: Options) -> BareSphere {
-  claim identical(result.center, center) and result.is_flagged_right(points, fitted, options)
+  claim identical(result.center, center) and result.has_coverage_of(points)
+  claim flags_follow_the_fit(result.radius, result.coverage, fitted.radius, options)
   claim is_sized_for(goal, result, points)
 
   size = goal.level(points.map(point => (point - center).length()))

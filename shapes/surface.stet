@@ -84,20 +84,3 @@ pub spec fn SurfaceZone.is_within(self, tolerance: F64) -> Bool {
     :cylinder(zone) => every deviation in zone.deviations { deviation.abs() <= tolerance }
   }
 }
-
-// It reports on these points, and its radius is flagged as it should be.
-pub spec fn SurfaceZone.is_sound(self, points: [V3], options: Options) -> Bool {
-  match self {
-    :plane(zone) => zone.holds(points)
-      and plane.is_narrow(zone)
-      and promises.kept_by_plane(zone.least_squares.shape, points)
-    :sphere(zone) => zone.holds(points)
-      and sphere.is_narrow(zone)
-      and promises.kept_by_sphere(zone.least_squares.shape, points, options)
-      and zone.shape.is_flagged_right(points, zone.least_squares.shape, options)
-    :cylinder(zone) => zone.holds(points)
-      and cylinder.is_narrow(zone)
-      and promises.kept_by_cylinder(zone.least_squares.shape, points, options)
-      and zone.shape.is_flagged_right(points, zone.least_squares.shape, options)
-  }
-}
