@@ -4,7 +4,7 @@
 None.
 
 ## Rules that must always hold
-README.md explains the words, and gives each exception's figures under "Limits".
+README.md explains the words, and gives the figures for each rule and exception.
 
 ### Every result
 1. Every point that I give, repeated or not, gets exactly one deviation, in my order, and it's the signed perpendicular distance from the shape that I'm told about. The worst points that I'm shown really are the worst on each side.
