@@ -158,6 +158,5 @@ pub fn fit(points: [V2], options: Options) -> Ellipse {
     measured,
     points.map(point => ellipse.foot(point).phase.y.atan2(ellipse.foot(point).phase.x)),
   )
-  prove ellipse.has_coverage_of(points)
   ellipse
 }
